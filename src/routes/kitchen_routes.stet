@@ -1,0 +1,30 @@
+// The kitchens.
+import json { Json }
+import server/http { Created, Reply, Request, Response, SignedIn, Staff }
+import server/verbs { Verbs }
+import /src/state { database, Kitchen, KitchenId, KitchenName }
+
+pub fn add_routes(edit router: http.Router<Text>) {
+  router.write("POST /kitchens", open)
+  router.read("GET /kitchens", list)
+}
+
+data NewKitchen is Json { name: KitchenName }
+data KitchenView is Json { id: KitchenId, name: Text }
+
+fn open(caller: Staff<Text>, request: Request, new: NewKitchen) -> Response {
+  database.write(request, caller, (state, tx) => {
+    id = KitchenId(tx.new_id())
+    state.kitchens.insert(id, Kitchen { name: new.name })
+    Created(KitchenView { id, name: new.name }).respond()
+  })
+}
+
+data KitchenList is Json { kitchens: List<KitchenView> }
+
+fn list(_: SignedIn<Text>, request: Request) -> KitchenList {
+  database.read(request, state => {
+    rows = state.kitchens.all().to_list()
+    KitchenList { kitchens: rows.map(((id, kitchen)) => KitchenView { id, name: kitchen.name }) }
+  })
+}
