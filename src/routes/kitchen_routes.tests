@@ -1,11 +1,11 @@
 import server/scenarios { anonymous, kill, start }
-import /src/scenes { log_in, open_kitchen, with_server }
+import /src/scenes { signed_in, open_kitchen, with_server }
 
 with scenarios
 
 test "a kitchen is listed after a crash, but not to a stranger" {
   with_server(() => {
-    admin = log_in("root")
+    admin = signed_in("root")
     id = open_kitchen(admin, "Antakya Parkı")
     expect admin.post("/kitchens", `{"name":" "}`).status() == 400
 
