@@ -1,5 +1,5 @@
 // Helpers for the tests that run the real server on a simulated network, disk and clock.
-import json
+import json { Json }
 import server/scenarios { TestClient, anonymous, as_user }
 import ./main
 
@@ -28,3 +28,39 @@ pub fn enlist(by: TestClient, name: Str, role: Str) -> TestClient {
 pub fn new_account(name: Str, role: Str) -> Text {
   json.object().put("name", name).put("password", "{name}'s password").put("role", role).finish()
 }
+
+// A server that has two kitchens, a coordinator and a volunteer.
+pub data Camp { coordinator: TestClient, volunteer: TestClient, park: Text, school: Text }
+
+pub fn with_camp(scene: fn(Camp)) {
+  with_server(() => {
+    coordinator = enlist(signed_in("root"), "deniz", "coordinator")
+    volunteer = enlist(coordinator, "umut", "volunteer")
+    (park, school) = (open_kitchen(coordinator, "Park"), open_kitchen(coordinator, "Okul"))
+    scene(Camp { coordinator, volunteer, park, school })
+  })
+}
+
+data Entry is Json { name: Text, age: Int }
+
+pub fn registration(kitchen: Str, people: [(Str, Int)]) -> Text {
+  entries = people.map(((name, age)) => Entry { name, age })
+  json.object().put("kitchen", kitchen).put("people", entries).finish()
+}
+
+// A card's number, and the ids of the people on it.
+pub data Family { card: Text, people: List<Text> }
+
+pub fn Camp.register(self, kitchen: Str, people: [(Str, Int)]) -> Family {
+  reply = @volunteer.post("/cards", registration(kitchen, people))
+  expect reply.status() == 201
+  Family { card: reply.text_at("number"), people: texts_at(reply, "people", "id") }
+}
+
+// Returns one field of each item in a reply's list.
+pub fn texts_at(reply: scenarios.Reply, list: Str, name: Str) -> List<Text> {
+  List.filled_by(reply.int_at("{list}.size"), at => reply.text_at("{list}.{at}.{name}"))
+}
+
+pub fn Camp.card(self, number: Str) -> scenarios.Reply { @volunteer.get("/cards/{number}") }
+pub fn Camp.people_on(self, number: Str) -> List<Text> { texts_at(@card(number), "people", "id") }

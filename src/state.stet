@@ -1,13 +1,34 @@
 // The stored data, and the rules that every change to it has to follow.
 import server/saved_state { Tx }
 import server/store
+import ./names { Name }
 
 pub type KitchenId = distinct Text
+pub type HouseholdId = distinct Text
+pub type PersonId = distinct Text
+
+// What's written on a card.
+pub type CardNumber = distinct Text
 
 pub type KitchenName = Text
   where not it.is_blank() and it.char_count() <= 100, "must have 1 to 100 characters"
 
 pub data Kitchen { name: KitchenName }
+
+// The people who share a card. A household outlasts its cards, and is kept when it's empty.
+pub data Household { card: CardNumber, kitchen: KitchenId }
+
+// A rough age in years, as it was given.
+pub type Age = Int where 0 <= it <= 120
+
+// One registration. Someone who registered twice has two.
+pub data Person { name: Name, age: Age, household: HouseholdId }
+
+pub data PersonIndexes { household: store.Index<HouseholdId> }
+
+pub PersonIndexes is store.Indexes<PersonId, Person> {
+  fn add_keys(edit self, _id: PersonId, person: Person) { @household.add(person.household) }
+}
 
 // A higher rank may do all that a lower one may.
 pub table Role | rank: Int {
@@ -16,7 +37,13 @@ pub table Role | rank: Int {
   admin        | 2
 }
 
-pub type State { pub kitchens: store.Table<KitchenId, Kitchen> = store.Table() }
+pub type State {
+  pub kitchens: store.Table<KitchenId, Kitchen> = store.Table(),
+  pub households: store.Table<HouseholdId, Household> = store.Table(),
+  pub cards: store.Table<CardNumber, HouseholdId> = store.Table(),  // every card ever issued
+  pub people: store.Table<PersonId, Person, store.InMemory, PersonIndexes> = store.Table(),
+}
+
 pub State is store.Tables
 
 pub const database = saved_state.Database<State>.new()
@@ -25,9 +52,42 @@ pub State is saved_state.Stored {
   keeps_members = true
 
   fn rules(before: State, after: State, edit tx: Tx) {
-    State { kitchens } = after
+    State { kitchens, households, cards, people } = after
 
     kitchens_stay = kitchens.all_changes(before.kitchens, (_, _, kitchen) => kitchen is not none)
     tx.guard_rule("a kitchen is never removed", kitchens_stay)
+
+    has_household = people.all_changes(before.people, (_, _, row) => {
+      row is some(person) and households.has(person.household)
+    })
+
+    tx.guard_rule("everyone stays registered, in a household", has_household)
+
+    has_card = households.all_changes(before.households, (id, _, row) => {
+      row is some(household) and cards.get(household.card) == id and kitchens.has(household.kitchen)
+    })
+
+    tx.guard_rule("every household keeps a card of its own and a kitchen", has_card)
+
+    numbers_stay = cards.all_old_rows(before.cards, _ => false)
+    tx.guard_rule("a card's number is never used again", numbers_stay)
   }
+}
+
+// These two are for ids that were read from the State. Look up one from a request with `get`.
+pub fn State.person(self, id: PersonId) -> Person {
+  @people.get(id) else panic("a person is never removed")
+}
+
+pub fn State.household(self, id: HouseholdId) -> Household {
+  @households.get(id) else panic("a household is never removed")
+}
+
+// Returns the people who draw a portion on a household's card, in the order that they registered.
+pub fn State.members_of(self, household: HouseholdId) -> List<PersonId> {
+  @people.all_with_key(it => it.household, household).keys()
+}
+
+pub fn State.size_of(self, household: HouseholdId) -> Int {
+  @people.count_by(it => it.household, household)
 }

@@ -1,0 +1,46 @@
+// Registering households, and looking after their cards.
+import json { Json }
+import server/http { Created, Reply, Request, Response, SignedIn }
+import server/verbs { Verbs }
+import /src/cards
+import /src/names { Name }
+import /src/state { Age, CardNumber, database, KitchenId }
+import ./views { CardView }
+
+pub fn add_routes(edit router: http.Router<Text>) {
+  router.write("POST /cards", register)
+  router.read("GET /cards/:number", show)
+  router.write("POST /cards/:number/people", add_person)
+}
+
+data NewPerson is Json { name: Name, age: Age }
+type NewPeople = List<NewPerson> where 1 <= it.size <= cards.max_people
+data Registration is Json { kitchen: KitchenId, people: NewPeople }
+
+fn register(caller: SignedIn<Text>, request: Request, new: Registration) -> Response {
+  database.write(request, caller, (state, tx) => {
+    household = cards.open_household(edit state, edit tx, new.kitchen)
+    for person in new.people {
+      cards.add_person(edit state, edit tx, household, person.name, person.age)
+    }
+
+    Created(views.current_card(state, household)).respond()
+  })
+}
+
+fn show(_: SignedIn<Text>, request: Request, number: CardNumber) -> CardView {
+  database.read(request, state => views.current_card(state, cards.holder(state, number)))
+}
+
+fn add_person(
+  caller: SignedIn<Text>,
+  request: Request,
+  number: CardNumber,
+  new: NewPerson,
+) -> Response {
+  database.write(request, caller, (state, tx) => {
+    household = cards.holder(state, number)
+    cards.add_person(edit state, edit tx, household, new.name, new.age)
+    Created(views.current_card(state, household)).respond()
+  })
+}

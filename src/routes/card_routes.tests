@@ -1,0 +1,36 @@
+import server/scenarios { kill, start }
+import /src/scenes { registration, texts_at, with_camp }
+
+with scenarios
+
+test "a family gets a card, which keeps their names as they were typed" {
+  with_camp(camp => {
+    family = camp.register(camp.park, [("Ayşe Yılmaz", 35), ("ELİF", 4)])
+    added = camp.volunteer.post("/cards/{family.card}/people", `{"name":"Bebek","age":0}`)
+    expect added.status() == 201
+
+    kill()
+    start([])
+    expect texts_at(camp.card(family.card), "people", "name") == ["Ayşe Yılmaz", "ELİF", "Bebek"]
+    expect camp.card("000").status() == 404
+  })
+}
+
+test "a registration needs a kitchen, and people with names and ages" {
+  with_camp(camp => {
+    expect camp.volunteer.post("/cards", registration("nowhere", [("Ali", 5)])).status() == 404
+    expect camp.volunteer.post("/cards", registration(camp.park, [])).status() == 400
+    for person in [("?", 5), ("Ali", -1), ("Ali", 121)] {
+      expect camp.volunteer.post("/cards", registration(camp.park, [person])).status() == 400
+    }
+  })
+}
+
+test "a card holds 50 people" {
+  with_camp(camp => {
+    group = camp.register(camp.park, List.filled(50, ("Ali", 20)))
+    refusal = camp.volunteer.post("/cards/{group.card}/people", `{"name":"Can","age":9}`)
+    expect refusal.text_at("error") == "card_full"
+    expect camp.people_on(group.card).size == 50
+  })
+}
