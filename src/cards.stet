@@ -7,9 +7,29 @@ import ./state { Age, CardNumber, Household, HouseholdId, KitchenId, Person, Per
 // A larger group takes several cards.
 pub const max_people = 50
 
-// Returns the household that a card feeds.
+pub type Status = live | replaced
+pub data Card { household: HouseholdId, status: Status }
+
+pub fn find(state: State, number: CardNumber) -> Card {
+  household = state.cards.get(number) else fail error.not_found("There's no such card.")
+  if state.household(household).card != number { return Card { household, status: :replaced } }
+  Card { household, status: :live }
+}
+
+// Returns the household that a live card feeds, and refuses any other card.
 pub fn holder(state: State, number: CardNumber) -> HouseholdId {
-  state.cards.get(number) else fail error.not_found("There's no such card.")
+  card = find(state, number)
+  match card.status {
+    :live => card.household
+    :replaced => fail error.conflict("This card has been replaced.", code: "card_replaced")
+  }
+}
+
+// Gives a household a new card in place of the one that it has.
+pub fn reissue(edit state: State, household: HouseholdId) {
+  card = unused_number(state)
+  state.cards.insert(card, household)
+  state.households.put(household, Household { ..state.household(household), card })
 }
 
 pub fn check_kitchen(state: State, kitchen: KitchenId) {

@@ -71,6 +71,13 @@ pub State is saved_state.Stored {
 
     numbers_stay = cards.all_old_rows(before.cards, _ => false)
     tx.guard_rule("a card's number is never used again", numbers_stay)
+
+    only_new_cards = households.all_new_values(
+      before.households,
+      household => household.card,
+      card => not before.cards.has(card),
+    )
+    tx.guard_rule("a replaced card never works again", only_new_cards)
   }
 }
 

@@ -11,6 +11,7 @@ pub fn add_routes(edit router: http.Router<Text>) {
   router.write("POST /cards", register)
   router.read("GET /cards/:number", show)
   router.write("POST /cards/:number/people", add_person)
+  router.write("POST /cards/:number/replacement", replace_lost)
 }
 
 data NewPerson is Json { name: Name, age: Age }
@@ -29,7 +30,7 @@ fn register(caller: SignedIn<Text>, request: Request, new: Registration) -> Resp
 }
 
 fn show(_: SignedIn<Text>, request: Request, number: CardNumber) -> CardView {
-  database.read(request, state => views.current_card(state, cards.holder(state, number)))
+  database.read(request, state => views.card(state, number))
 }
 
 fn add_person(
@@ -41,6 +42,14 @@ fn add_person(
   database.write(request, caller, (state, tx) => {
     household = cards.holder(state, number)
     cards.add_person(edit state, edit tx, household, new.name, new.age)
+    Created(views.current_card(state, household)).respond()
+  })
+}
+
+fn replace_lost(caller: SignedIn<Text>, request: Request, number: CardNumber) -> Response {
+  database.write(request, caller, (state, _) => {
+    household = cards.holder(state, number)
+    cards.reissue(edit state, household)
     Created(views.current_card(state, household)).respond()
   })
 }

@@ -1,3 +1,4 @@
+import tasks
 import server/scenarios { kill, start }
 import /src/scenes { registration, texts_at, with_camp }
 
@@ -32,5 +33,28 @@ test "a card holds 50 people" {
     refusal = camp.volunteer.post("/cards/{group.card}/people", `{"name":"Can","age":9}`)
     expect refusal.text_at("error") == "card_full"
     expect camp.people_on(group.card).size == 50
+  })
+}
+
+test "a replacement has the same people, and the lost card stops working" {
+  with_camp(camp => {
+    family = camp.register(camp.park, [("Ayşe Yılmaz", 35), ("Elif Yılmaz", 4)])
+    new = camp.volunteer.post("/cards/{family.card}/replacement", "").text_at("number")
+    expect camp.people_on(new) == family.people
+
+    lost = camp.card(family.card)
+    expect lost.text_at("status") == "replaced" and lost.text_at("see_card") == new
+    expect lost.int_at("people.size") == 0
+    refusal = camp.volunteer.post("/cards/{family.card}/people", `{"name":"Can","age":9}`)
+    expect refusal.text_at("error") == "card_replaced"
+  })
+}
+
+test "when two kitchens replace a card at once, only one hands out a new one" {
+  with_camp(camp => {
+    path = "/cards/{camp.register(camp.park, [("Ayşe Yılmaz", 35)]).card}/replacement"
+    statuses =
+      simulate(only: [], () => tasks.map_index(2, _ => camp.volunteer.post(path, "").status()))
+    expect statuses.sorted() == [201, 409]
   })
 }

@@ -1,5 +1,6 @@
 // The replies that several routes share.
 import json { Json }
+import /src/cards
 import /src/names { Name }
 import /src/state { CardNumber, HouseholdId, KitchenId, PersonId, State }
 
@@ -10,13 +11,27 @@ pub fn summary(state: State, id: PersonId) -> PersonSummary {
   PersonSummary { id, name: person.name, age: person.age }
 }
 
-pub data CardView is Json { number: CardNumber, kitchen: KitchenId, people: List<PersonSummary> }
+// If the card isn't live, `see_card` says where to look for the people who were on it.
+pub data CardView is Json {
+  number: CardNumber,
+  status: cards.Status,
+  kitchen: KitchenId,
+  people: List<PersonSummary> = [],
+  see_card: CardNumber? = none,
+}
 
-pub fn current_card(state: State, id: HouseholdId) -> CardView {
-  household = state.household(id)
-  CardView {
-    number: household.card,
-    kitchen: household.kitchen,
-    people: state.members_of(id).map(member => summary(state, member)),
+pub fn card(state: State, number: CardNumber) -> CardView {
+  found = cards.find(state, number)
+  household = state.household(found.household)
+  var view = CardView { number, status: found.status, kitchen: household.kitchen }
+  match found.status {
+    :live => view.people = state.members_of(found.household).map(id => summary(state, id))
+    :replaced => view.see_card = household.card
   }
+
+  view
+}
+
+pub fn current_card(state: State, household: HouseholdId) -> CardView {
+  card(state, state.household(household).card)
 }
