@@ -32,6 +32,10 @@ pub fn reissue(edit state: State, household: HouseholdId) {
   state.households.put(household, Household { ..state.household(household), card })
 }
 
+pub fn find_person(state: State, id: PersonId) -> Person {
+  state.people.get(id) else fail error.not_found("There's no such person.")
+}
+
 pub fn check_kitchen(state: State, kitchen: KitchenId) {
   if not state.kitchens.has(kitchen) { fail error.not_found("There's no such kitchen.") }
 }

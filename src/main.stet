@@ -11,12 +11,14 @@ import server/saved_state
 import ./routes/account_routes
 import ./routes/card_routes
 import ./routes/kitchen_routes
+import ./routes/person_routes
 import ./state { database, Role }
 
 fn add_routes(edit router: http.Router<Text>) {
   account_routes.add_routes(edit router)
   kitchen_routes.add_routes(edit router)
   card_routes.add_routes(edit router)
+  person_routes.add_routes(edit router)
   router.health("/healthz", () => true)
 }
 

@@ -24,10 +24,13 @@ pub type Age = Int where 0 <= it <= 120
 // One registration. Someone who registered twice has two.
 pub data Person { name: Name, age: Age, household: HouseholdId }
 
-pub data PersonIndexes { household: store.Index<HouseholdId> }
+pub data PersonIndexes { household: store.Index<HouseholdId>, name: store.Index<(Text, Int)> }
 
 pub PersonIndexes is store.Indexes<PersonId, Person> {
-  fn add_keys(edit self, _id: PersonId, person: Person) { @household.add(person.household) }
+  fn add_keys(edit self, _id: PersonId, person: Person) {
+    @household.add(person.household)
+    for key in person.name.search_keys() { @name.add((key, person.age)) }
+  }
 }
 
 // A higher rank may do all that a lower one may.

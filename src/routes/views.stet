@@ -7,8 +7,31 @@ import /src/state { CardNumber, HouseholdId, KitchenId, PersonId, State }
 pub data PersonSummary is Json { id: PersonId, name: Name, age: Int }
 
 pub fn summary(state: State, id: PersonId) -> PersonSummary {
-  person = state.person(id)
-  PersonSummary { id, name: person.name, age: person.age }
+  found = state.person(id)
+  PersonSummary { id, name: found.name, age: found.age }
+}
+
+pub data PersonView is Json {
+  id: PersonId,
+  name: Name,
+  age: Int,
+  card: CardNumber,
+  kitchen: KitchenId,
+  companions: List<PersonSummary>,
+}
+
+pub fn person(state: State, id: PersonId) -> PersonView {
+  found = cards.find_person(state, id)
+  household = state.household(found.household)
+  companions = state.members_of(found.household).filter(other => other != id)
+  PersonView {
+    id,
+    name: found.name,
+    age: found.age,
+    card: household.card,
+    kitchen: household.kitchen,
+    companions: companions.map(other => summary(state, other)),
+  }
 }
 
 // If the card isn't live, `see_card` says where to look for the people who were on it.

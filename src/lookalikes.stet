@@ -1,0 +1,44 @@
+// Finding the registrations that could be of a given person.
+import ./names { Name }
+import ./state { Age, HouseholdId, PersonId, State }
+
+// Rough ages get rougher with age: a child's may be 2 years apart, and those near 70 may be 10.
+pub fn are_close(age: Age, other: Age) -> Bool { (age - other).abs() <= 2 + max(age, other) / 8 }
+
+const all_ages: List<Age> = List.filled_by(121, age => Age(age))
+
+// This keeps a registration quick even if thousands have one name, as they would a placeholder.
+const max_rows_read = 2_000
+
+pub data Lookalike { id: PersonId, household: HouseholdId, has_same_name: Bool, age_gap: Int }
+
+// Returns those who have the same or a similar name and a close age, the closest first.
+pub fn find(state: State, name: Name, age: Age?) -> List<Lookalike> {
+  ages = all_ages.filter(other => are_close(age else other, other))
+  (youngest, oldest) = (Int(ages[0]), Int(ages[ages.size - 1]))
+  keys = name.search_keys()
+
+  var seen = Set<PersonId>(), found = List<Lookalike>()
+  for key in keys {
+    rows = state.people.all_by(it => it.name).from((key, youngest)).through((key, oldest))
+    for id in rows.limit(max_rows_read / keys.size).keys() {
+      if seen.has(id) { continue }
+      seen.add(id)
+      person = state.person(id)
+      likeness = name.likeness(person.name)
+      if likeness == :different { continue }
+      age_gap = (person.age - (age else person.age)).abs()
+      found.push(Lookalike {
+        id,
+        household: person.household,
+        has_same_name: likeness == :same,
+        age_gap,
+      })
+    }
+  }
+
+  found.sort_by(lookalike => (not lookalike.has_same_name, lookalike.age_gap))
+  found
+}
+
+expect are_close(4, 6) and not are_close(4, 7) and are_close(70, 60) and not are_close(70, 59)

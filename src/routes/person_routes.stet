@@ -1,0 +1,42 @@
+// Finding people, as when they've lost their card, and correcting what was entered.
+import json { Json }
+import server/http { Request, Response, SignedIn }
+import server/verbs { Verbs }
+import /src/cards
+import /src/lookalikes
+import /src/names { Name }
+import /src/state { Age, database, Person, PersonId }
+import ./views { PersonView }
+
+pub fn add_routes(edit router: http.Router<Text>) {
+  router.read("GET /people", search)
+  router.read("GET /people/:id", show)
+  router.write("PUT /people/:id", correct)
+}
+
+const max_results = 50
+
+data Search is http.Query { name: Name, age: Age? = none }
+data Results is Json { people: List<PersonView>, has_more: Bool }
+
+fn search(_: SignedIn<Text>, request: Request, wanted: Search) -> Results {
+  database.read(request, state => {
+    found = lookalikes.find(state, wanted.name, wanted.age)
+    people = found.first_items(max_results).map(lookalike => views.person(state, lookalike.id))
+    Results { people, has_more: found.size > max_results }
+  })
+}
+
+fn show(_: SignedIn<Text>, request: Request, id: PersonId) -> PersonView {
+  database.read(request, state => views.person(state, id))
+}
+
+data Correction is Json { name: Name, age: Age }
+
+fn correct(caller: SignedIn<Text>, request: Request, id: PersonId, new: Correction) -> Response {
+  database.write(request, caller, (state, _) => {
+    person = cards.find_person(state, id)
+    state.people.put(id, Person { ..person, name: new.name, age: new.age })
+    http.json_of(200, views.person(state, id))
+  })
+}

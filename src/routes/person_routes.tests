@@ -1,0 +1,32 @@
+import server/scenarios
+import /src/scenes { Camp, texts_at, with_camp }
+
+with scenarios
+
+fn cards_found(camp: Camp, query: Str) -> List<Text> {
+  texts_at(camp.volunteer.get("/people?{query}"), "people", "card")
+}
+
+test "a lost card is found by a name and a rough age, with the closest first" {
+  with_camp(camp => {
+    misspelled = camp.register(camp.park, [("Şükrü Dogam", 60)]).card
+    older = camp.register(camp.park, [("Şükrü Doğan", 65), ("Gül Doğan", 61)]).card
+    child = camp.register(camp.school, [("Şükrü Doğan", 8)]).card
+
+    expect cards_found(camp, "name=sukru+dogan&age=60") == [older, misspelled]
+    expect cards_found(camp, "name=sukru+dogan") == [child, older, misspelled]
+    expect cards_found(camp, "name=sukru+kaya").is_empty()
+    found = camp.volunteer.get("/people?name=GUL+DOGAN")
+    expect found.text_at("people.0.companions.0.name") == "Şükrü Doğan"
+  })
+}
+
+test "someone is found by their corrected name" {
+  with_camp(camp => {
+    baby = camp.register(camp.park, [("Bebek", 0)])
+    corrected = camp.volunteer.put("/people/{baby.people[0]}", `{"name":"Umut Öz","age":1}`)
+    expect corrected.int_at("age") == 1
+    expect cards_found(camp, "name=umut+oz") == [baby.card]
+    expect cards_found(camp, "name=bebek").is_empty()
+  })
+}
