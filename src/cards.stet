@@ -7,13 +7,13 @@ import ./state { Age, CardNumber, Household, HouseholdId, KitchenId, Person, Per
 // A larger group takes several cards.
 pub const max_people = 50
 
-pub type Status = live | replaced
+pub type Status = live | replaced | empty
 pub data Card { household: HouseholdId, status: Status }
 
 pub fn find(state: State, number: CardNumber) -> Card {
   household = state.cards.get(number) else fail error.not_found("There's no such card.")
   if state.household(household).card != number { return Card { household, status: :replaced } }
-  Card { household, status: :live }
+  Card { household, status: if state.size_of(household) > 0 { :live } else { :empty } }
 }
 
 // Returns the household that a live card feeds, and refuses any other card.
@@ -22,6 +22,10 @@ pub fn holder(state: State, number: CardNumber) -> HouseholdId {
   match card.status {
     :live => card.household
     :replaced => fail error.conflict("This card has been replaced.", code: "card_replaced")
+    :empty => fail error.conflict(
+      "This card's people are on another now. Look it up to see which.",
+      code: "card_empty",
+    )
   }
 }
 
@@ -34,6 +38,10 @@ pub fn reissue(edit state: State, household: HouseholdId) {
 
 pub fn find_person(state: State, id: PersonId) -> Person {
   state.people.get(id) else fail error.not_found("There's no such person.")
+}
+
+pub fn not_on_card() -> error.Error {
+  error.conflict("That person isn't on this card.", code: "not_on_card")
 }
 
 pub fn check_kitchen(state: State, kitchen: KitchenId) {
@@ -67,4 +75,9 @@ fn unused_number(state: State) -> CardNumber {
 pub fn add_person(edit state: State, edit tx: Tx, household: HouseholdId, name: Name, age: Age) {
   state.people.insert(PersonId(tx.new_id()), Person { name, age, household })
   check_size(state, household)
+}
+
+// Leaves a trail for whoever turns up with the card of a household that has emptied.
+pub fn note_departure(edit state: State, from: HouseholdId, to: HouseholdId) {
+  state.households.put(from, Household { ..state.household(from), left_for: to })
 }

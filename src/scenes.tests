@@ -1,6 +1,6 @@
 // Helpers for the tests that run the real server on a simulated network, disk and clock.
 import json { Json }
-import server/scenarios { TestClient, anonymous, as_user }
+import server/scenarios { Reply, TestClient, anonymous, as_user }
 import ./main
 
 pub fn with_server(scene: fn()) {
@@ -58,9 +58,19 @@ pub fn Camp.register(self, kitchen: Str, people: [(Str, Int)]) -> Family {
 }
 
 // Returns one field of each item in a reply's list.
-pub fn texts_at(reply: scenarios.Reply, list: Str, name: Str) -> List<Text> {
+pub fn texts_at(reply: Reply, list: Str, name: Str) -> List<Text> {
   List.filled_by(reply.int_at("{list}.size"), at => reply.text_at("{list}.{at}.{name}"))
 }
 
-pub fn Camp.card(self, number: Str) -> scenarios.Reply { @volunteer.get("/cards/{number}") }
+pub fn Camp.card(self, number: Str) -> Reply { @volunteer.get("/cards/{number}") }
 pub fn Camp.people_on(self, number: Str) -> List<Text> { texts_at(@card(number), "people", "id") }
+
+pub fn Camp.move(self, people: List<Text>, from: Str, to: Str) -> Reply {
+  body = json.object().put("people", people).put("from", from).put("to", to)
+  @volunteer.post("/moves", body.finish())
+}
+
+pub fn Camp.split(self, people: List<Text>, from: Str, kitchen: Str) -> Reply {
+  body = json.object().put("people", people).put("from", from).put("kitchen", kitchen)
+  @volunteer.post("/splits", body.finish())
+}

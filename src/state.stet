@@ -16,7 +16,11 @@ pub type KitchenName = Text
 pub data Kitchen { name: KitchenName }
 
 // The people who share a card. A household outlasts its cards, and is kept when it's empty.
-pub data Household { card: CardNumber, kitchen: KitchenId }
+pub data Household {
+  card: CardNumber,
+  kitchen: KitchenId,
+  left_for: HouseholdId? = none,  // where the last person to leave went
+}
 
 // A rough age in years, as it was given.
 pub type Age = Int where 0 <= it <= 120

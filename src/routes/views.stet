@@ -50,6 +50,7 @@ pub fn card(state: State, number: CardNumber) -> CardView {
   match found.status {
     :live => view.people = state.members_of(found.household).map(id => summary(state, id))
     :replaced => view.see_card = household.card
+    :empty => view.see_card = household.left_for.map(other => state.household(other).card)
   }
 
   view

@@ -1,0 +1,34 @@
+// Splitting and joining households. Each route replies with the card that the people are now on.
+import json { Json }
+import server/http { Created, Reply, Request, Response, SignedIn }
+import server/verbs { Verbs }
+import /src/cards
+import /src/moves
+import /src/state { CardNumber, database, KitchenId, PersonId }
+import ./views
+
+pub fn add_routes(edit router: http.Router<Text>) {
+  router.write("POST /moves", move)
+  router.write("POST /splits", split)
+}
+
+type Movers = List<PersonId> where 1 <= it.size <= cards.max_people
+data Move is Json { people: Movers, from: CardNumber, to: CardNumber }
+
+fn move(caller: SignedIn<Text>, request: Request, wanted: Move) -> Response {
+  database.write(request, caller, (state, _) => {
+    (from, to) = (cards.holder(state, wanted.from), cards.holder(state, wanted.to))
+    moves.move(edit state, wanted.people, from, to)
+    http.json_of(200, views.current_card(state, to))
+  })
+}
+
+data Split is Json { people: Movers, from: CardNumber, kitchen: KitchenId }
+
+fn split(caller: SignedIn<Text>, request: Request, wanted: Split) -> Response {
+  database.write(request, caller, (state, tx) => {
+    from = cards.holder(state, wanted.from)
+    to = moves.split(edit state, edit tx, wanted.people, from, wanted.kitchen)
+    Created(views.current_card(state, to)).respond()
+  })
+}

@@ -1,0 +1,44 @@
+import tasks
+import server/scenarios
+import /src/scenes { with_camp }
+
+with scenarios
+
+test "someone splits off to another kitchen, and comes back" {
+  with_camp(camp => {
+    family = camp.register(camp.park, [("Ayşe Yılmaz", 35), ("Can Yılmaz", 16)])
+    (mother, son) = (family.people[0], family.people[1])
+    own = camp.split([son], family.card, camp.school).text_at("number")
+    expect camp.people_on(family.card) == [mother] and camp.people_on(own) == [son]
+    expect camp.card(own).text_at("kitchen") == camp.school
+
+    expect camp.move([son], own, family.card).status() == 200
+    expect camp.people_on(family.card) == [mother, son]
+    expect camp.card(own).text_at("status") == "empty"
+    expect camp.card(own).text_at("see_card") == family.card
+    expect camp.move([son], family.card, own).text_at("error") == "card_empty"
+  })
+}
+
+test "a move that's refused moves nobody" {
+  with_camp(camp => {
+    one = camp.register(camp.park, [("Ayşe Yılmaz", 35)])
+    full = camp.register(camp.park, List.filled(50, ("Ali", 20)))
+    both = [one.people[0], full.people[0]]
+    expect camp.move(both, one.card, full.card).text_at("error") == "not_on_card"
+    expect camp.move(one.people, one.card, one.card).text_at("error") == "same_card"
+    expect camp.move(one.people, one.card, full.card).text_at("error") == "card_full"
+    expect camp.people_on(one.card) == one.people
+  })
+}
+
+test "someone whom two kitchens split off at once ends up on one card" {
+  with_camp(camp => {
+    family = camp.register(camp.park, [("Ayşe Yılmaz", 35), ("Can Yılmaz", 16)])
+    statuses = simulate(only: [], () => {
+      tasks.map_index(2, _ => camp.split([family.people[1]], family.card, camp.school).status())
+    })
+
+    expect statuses.sorted() == [201, 409]
+  })
+}
