@@ -74,3 +74,7 @@ pub fn Camp.split(self, people: List<Text>, from: Str, kitchen: Str) -> Reply {
   body = json.object().put("people", people).put("from", from).put("kitchen", kitchen)
   @volunteer.post("/splits", body.finish())
 }
+
+pub fn Camp.join(self, from: Str, to: Str) -> Reply {
+  @volunteer.post("/joins", json.object().put("from", from).put("to", to).finish())
+}

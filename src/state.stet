@@ -6,6 +6,7 @@ import ./names { Name }
 pub type KitchenId = distinct Text
 pub type HouseholdId = distinct Text
 pub type PersonId = distinct Text
+pub type JoinId = distinct Text
 
 // What's written on a card.
 pub type CardNumber = distinct Text
@@ -25,15 +26,29 @@ pub data Household {
 // A rough age in years, as it was given.
 pub type Age = Int where 0 <= it <= 120
 
-// One registration. Someone who registered twice has two.
-pub data Person { name: Name, age: Age, household: HouseholdId }
+// The move of a whole household onto another's card.
+pub data Join { id: JoinId, from: HouseholdId }
 
-pub data PersonIndexes { household: store.Index<HouseholdId>, name: store.Index<(Text, Int)> }
+// One registration. Someone who registered twice has two.
+pub data Person {
+  name: Name,
+  age: Age,
+  household: HouseholdId,
+  // those that carried them since they were last moved by name, oldest first
+  joins: List<Join> = [],
+}
+
+pub data PersonIndexes {
+  household: store.Index<HouseholdId>,
+  name: store.Index<(Text, Int)>,
+  join: store.Index<JoinId>,
+}
 
 pub PersonIndexes is store.Indexes<PersonId, Person> {
   fn add_keys(edit self, _id: PersonId, person: Person) {
     @household.add(person.household)
     for key in person.name.search_keys() { @name.add((key, person.age)) }
+    for join in person.joins { @join.add(join.id) }
   }
 }
 

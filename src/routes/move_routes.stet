@@ -4,12 +4,14 @@ import server/http { Created, Reply, Request, Response, SignedIn }
 import server/verbs { Verbs }
 import /src/cards
 import /src/moves
-import /src/state { CardNumber, database, KitchenId, PersonId }
-import ./views
+import /src/state { CardNumber, database, JoinId, KitchenId, PersonId }
+import ./views { CardView }
 
 pub fn add_routes(edit router: http.Router<Text>) {
   router.write("POST /moves", move)
   router.write("POST /splits", split)
+  router.write("POST /joins", join)
+  router.write("DELETE /joins/:id", undo_join)
 }
 
 type Movers = List<PersonId> where 1 <= it.size <= cards.max_people
@@ -30,5 +32,24 @@ fn split(caller: SignedIn<Text>, request: Request, wanted: Split) -> Response {
     from = cards.holder(state, wanted.from)
     to = moves.split(edit state, edit tx, wanted.people, from, wanted.kitchen)
     Created(views.current_card(state, to)).respond()
+  })
+}
+
+data NewJoin is Json { from: CardNumber, to: CardNumber }
+data Joined is Json { id: JoinId, card: CardView }
+
+fn join(caller: SignedIn<Text>, request: Request, wanted: NewJoin) -> Response {
+  database.write(request, caller, (state, tx) => {
+    (from, to) = (cards.holder(state, wanted.from), cards.holder(state, wanted.to))
+    id = JoinId(tx.new_id())
+    moves.join(edit state, id, from, to)
+    Created(Joined { id, card: views.current_card(state, to) }).respond()
+  })
+}
+
+fn undo_join(caller: SignedIn<Text>, request: Request, id: JoinId) -> Response {
+  database.write(request, caller, (state, _) => {
+    home = moves.undo_join(edit state, id)
+    http.json_of(200, views.current_card(state, home))
   })
 }

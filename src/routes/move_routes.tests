@@ -42,3 +42,35 @@ test "someone whom two kitchens split off at once ends up on one card" {
     expect statuses.sorted() == [201, 409]
   })
 }
+
+test "a mistaken join is undone, and the old card works again" {
+  with_camp(camp => {
+    kaya = camp.register(camp.park, [("Ali Kaya", 40), ("Su Kaya", 9)])
+    demir = camp.register(camp.school, [("Gül Demir", 70)])
+    id = camp.join(kaya.card, demir.card).text_at("id")
+    expect camp.people_on(demir.card) == kaya.people + demir.people
+    expect camp.card(kaya.card).text_at("see_card") == demir.card
+    expect camp.volunteer.get("/people/{kaya.people[0]}").text_at("joins.0.id") == id
+
+    expect camp.volunteer.delete("/joins/{id}").text_at("number") == kaya.card
+    expect camp.people_on(kaya.card) == kaya.people and camp.people_on(demir.card) == demir.people
+    expect camp.volunteer.delete("/joins/{id}").status() == 404
+  })
+}
+
+test "two joins are undone in either order, leaving alone someone who has split off since" {
+  with_camp(camp => {
+    kaya = camp.register(camp.park, [("Ali Kaya", 40), ("Can Kaya", 19)])
+    demir = camp.register(camp.park, [("Gül Demir", 70)])
+    aydin = camp.register(camp.park, [("Nur Aydın", 30)])
+    joins = [camp.join(kaya.card, demir.card), camp.join(demir.card, aydin.card)]
+    own = camp.split([kaya.people[1]], aydin.card, camp.park).text_at("number")
+
+    for at in each([0, 1], [1, 0]) {
+      expect camp.volunteer.delete("/joins/{joins[at].text_at("id")}").status() == 200
+    }
+
+    expect camp.people_on(kaya.card) == [kaya.people[0]] and camp.people_on(own) == [kaya.people[1]]
+    expect camp.people_on(demir.card) == demir.people and camp.people_on(aydin.card) == aydin.people
+  })
+}

@@ -2,7 +2,7 @@
 import json { Json }
 import /src/cards
 import /src/names { Name }
-import /src/state { CardNumber, HouseholdId, KitchenId, PersonId, State }
+import /src/state { CardNumber, HouseholdId, JoinId, KitchenId, PersonId, State }
 
 pub data PersonSummary is Json { id: PersonId, name: Name, age: Int }
 
@@ -11,6 +11,8 @@ pub fn summary(state: State, id: PersonId) -> PersonSummary {
   PersonSummary { id, name: found.name, age: found.age }
 }
 
+pub data JoinView is Json { id: JoinId, from: CardNumber }
+
 pub data PersonView is Json {
   id: PersonId,
   name: Name,
@@ -18,6 +20,7 @@ pub data PersonView is Json {
   card: CardNumber,
   kitchen: KitchenId,
   companions: List<PersonSummary>,
+  joins: List<JoinView>,
 }
 
 pub fn person(state: State, id: PersonId) -> PersonView {
@@ -31,6 +34,7 @@ pub fn person(state: State, id: PersonId) -> PersonView {
     card: household.card,
     kitchen: household.kitchen,
     companions: companions.map(other => summary(state, other)),
+    joins: found.joins.map(join => JoinView { id: join.id, from: state.household(join.from).card }),
   }
 }
 
