@@ -11,6 +11,7 @@ import server/saved_state
 import ./routes/account_routes
 import ./routes/card_routes
 import ./routes/kitchen_routes
+import ./routes/meal_routes
 import ./routes/move_routes
 import ./routes/person_routes
 import ./state { database, Role }
@@ -21,6 +22,7 @@ fn add_routes(edit router: http.Router<Text>) {
   card_routes.add_routes(edit router)
   person_routes.add_routes(edit router)
   move_routes.add_routes(edit router)
+  meal_routes.add_routes(edit router)
   router.health("/healthz", () => true)
 }
 

@@ -78,3 +78,12 @@ pub fn Camp.split(self, people: List<Text>, from: Str, kitchen: Str) -> Reply {
 pub fn Camp.join(self, from: Str, to: Str) -> Reply {
   @volunteer.post("/joins", json.object().put("from", from).put("to", to).finish())
 }
+
+pub fn Camp.due(self, card: Str) -> Reply { @volunteer.get("/cards/{card}/due?meal=lunch") }
+
+// Serves lunch at the park, to the people who are listed or else to everyone on the card.
+pub fn Camp.serve(self, card: Str, people: List<Text> = []) -> Reply {
+  var body = json.object().put("card", card).put("kitchen", @park).put("meal", "lunch")
+  if not people.is_empty() { body = body.put("people", people) }
+  @volunteer.post("/servings", body.finish())
+}

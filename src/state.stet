@@ -1,4 +1,5 @@
 // The stored data, and the rules that every change to it has to follow.
+import time { Date }
 import server/saved_state { Tx }
 import server/store
 import ./names { Name }
@@ -52,6 +53,9 @@ pub PersonIndexes is store.Indexes<PersonId, Person> {
   }
 }
 
+// A portion that was handed out, and the card that it was collected with.
+pub data Serving { date: Date, kitchen: KitchenId, card: CardNumber }
+
 // A higher rank may do all that a lower one may.
 pub table Role | rank: Int {
   volunteer    | 0
@@ -64,6 +68,9 @@ pub type State {
   pub households: store.Table<HouseholdId, Household> = store.Table(),
   pub cards: store.Table<CardNumber, HouseholdId> = store.Table(),  // every card ever issued
   pub people: store.Table<PersonId, Person, store.InMemory, PersonIndexes> = store.Table(),
+
+  // Each person's latest serving of each meal, so this doesn't grow as the days pass.
+  pub servings: store.Table<(PersonId, Text), Serving> = store.Table(),
 }
 
 pub State is store.Tables
@@ -74,7 +81,7 @@ pub State is saved_state.Stored {
   keeps_members = true
 
   fn rules(before: State, after: State, edit tx: Tx) {
-    State { kitchens, households, cards, people } = after
+    State { kitchens, households, cards, people, servings } = after
 
     kitchens_stay = kitchens.all_changes(before.kitchens, (_, _, kitchen) => kitchen is not none)
     tx.guard_rule("a kitchen is never removed", kitchens_stay)
@@ -100,6 +107,12 @@ pub State is saved_state.Stored {
       card => not before.cards.has(card),
     )
     tx.guard_rule("a replaced card never works again", only_new_cards)
+
+    served_once = servings.all_changes(before.servings, (_, earlier, later) => {
+      later is some(serving) and earlier?.date != serving.date
+    })
+
+    tx.guard_rule("a serving is only replaced by another day's", served_once)
   }
 }
 

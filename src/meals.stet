@@ -1,0 +1,53 @@
+// Which portions are due, and handing them out. A serving is recorded for the person and not for
+// the card, so changing cards during a meal neither gains nor loses a portion.
+import time { Date }
+import ./cards
+import ./state { CardNumber, HouseholdId, KitchenId, PersonId, Serving, State }
+
+pub type Meal = breakfast | lunch | dinner
+
+// One meal on one day.
+pub data Sitting { date: Date, meal: Meal }
+
+// Turkey keeps this time all year.
+const utc_offset = 3h
+
+pub fn local_date(now: Moment) -> Date { time.date(now + utc_offset) }
+
+// Returns none if the person hasn't had this meal yet.
+pub fn serving_of(state: State, id: PersonId, sitting: Sitting) -> Serving? {
+  serving = try state.servings.get((id, sitting.meal.name))
+  if serving.date == sitting.date { serving } else { none }
+}
+
+// Returns those in a household who are still due a portion.
+pub fn due(state: State, household: HouseholdId, sitting: Sitting) -> List<PersonId> {
+  state.members_of(household).filter(id => serving_of(state, id, sitting) is none)
+}
+
+// A card that's shown at a kitchen.
+pub data Visit { card: CardNumber, kitchen: KitchenId, sitting: Sitting }
+
+// Hands out a portion for each of the people who is still due one, and returns those. With no list,
+// it serves everyone on the card.
+pub fn serve(edit state: State, visit: Visit, people: List<PersonId>?) -> List<PersonId> {
+  household = cards.holder(state, visit.card)
+  cards.check_kitchen(state, visit.kitchen)
+  wanted = people else due(state, household, visit.sitting)
+
+  var served = List<PersonId>()
+  for id in wanted {
+    if cards.find_person(state, id).household != household { fail cards.not_on_card() }
+    if hand_out(edit state, visit, id) { served.push(id) }
+  }
+
+  served
+}
+
+// Returns false if the person has already had this meal.
+fn hand_out(edit state: State, visit: Visit, id: PersonId) -> Bool {
+  Visit { card, kitchen, sitting } = visit
+  if serving_of(state, id, sitting) is not none { return false }
+  state.servings.put((id, sitting.meal.name), Serving { date: sitting.date, kitchen, card })
+  true
+}

@@ -1,0 +1,60 @@
+// What a kitchen asks and records as it serves a meal.
+import json { Json }
+import time { Date }
+import server/http { Request, Response, SignedIn }
+import server/verbs { Verbs }
+import /src/cards
+import /src/meals { Meal, Sitting, Visit }
+import /src/names { Name }
+import /src/state { CardNumber, database, KitchenId, PersonId, State }
+import ./views { PersonSummary }
+
+pub fn add_routes(edit router: http.Router<Text>) {
+  router.read("GET /cards/:number/due", show_due)
+  router.write("POST /servings", serve)
+}
+
+data ServingView is Json { kitchen: KitchenId, card: CardNumber }
+data Eater is Json { id: PersonId, name: Name, age: Int, served: ServingView? }
+
+fn eater(state: State, id: PersonId, sitting: Sitting) -> Eater {
+  person = state.person(id)
+  served = meals.serving_of(state, id, sitting)
+    .map(serving => ServingView { kitchen: serving.kitchen, card: serving.card })
+  Eater { id, name: person.name, age: person.age, served }
+}
+
+data WhichMeal is http.Query { meal: Meal }
+data Due is Json { date: Date, meal: Meal, portions: Int, people: List<Eater> }
+
+fn show_due(_: SignedIn<Text>, request: Request, number: CardNumber, which: WhichMeal) -> Due {
+  sitting = Sitting { date: meals.local_date(Clock.now()), meal: which.meal }
+  database.read(request, state => {
+    household = cards.holder(state, number)
+    Due {
+      date: sitting.date,
+      meal: sitting.meal,
+      portions: meals.due(state, household, sitting).size,
+      people: state.members_of(household).map(id => eater(state, id, sitting)),
+    }
+  })
+}
+
+data NewServing is Json {
+  card: CardNumber,
+  kitchen: KitchenId,
+  meal: Meal,
+  people: List<PersonId>? = none,
+}
+
+data Served is Json { date: Date, meal: Meal, portions: Int, people: List<PersonSummary> }
+
+fn serve(caller: SignedIn<Text>, request: Request, new: NewServing) -> Response {
+  database.write(request, caller, (state, tx) => {
+    sitting = Sitting { date: meals.local_date(tx.now), meal: new.meal }
+    visit = Visit { card: new.card, kitchen: new.kitchen, sitting }
+    served = meals.serve(edit state, visit, new.people)
+    people = served.map(id => views.summary(state, id))
+    http.json_of(200, Served { date: sitting.date, meal: new.meal, portions: served.size, people })
+  })
+}
