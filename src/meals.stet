@@ -51,3 +51,10 @@ fn hand_out(edit state: State, visit: Visit, id: PersonId) -> Bool {
   state.servings.put((id, sitting.meal.name), Serving { date: sitting.date, kitchen, card })
   true
 }
+
+// Returns how many people a kitchen should cook each meal for.
+pub fn head_count(state: State, kitchen: KitchenId) -> Int {
+  cards.check_kitchen(state, kitchen)
+  households = state.households.all_with_key(it => it.kitchen, kitchen).keys()
+  households.sum(household => state.size_of(household))
+}

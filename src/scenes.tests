@@ -87,3 +87,8 @@ pub fn Camp.serve(self, card: Str, people: List<Text> = []) -> Reply {
   if not people.is_empty() { body = body.put("people", people) }
   @volunteer.post("/servings", body.finish())
 }
+
+// Returns the park's head count and the school's.
+pub fn Camp.head_counts(self) -> List<Int> {
+  [@park, @school].map(id => @volunteer.get("/kitchens/{id}/head-count").int_at("people"))
+}

@@ -24,6 +24,12 @@ pub data Household {
   left_for: HouseholdId? = none,  // where the last person to leave went
 }
 
+pub data HouseholdIndexes { kitchen: store.Index<KitchenId> }
+
+pub HouseholdIndexes is store.Indexes<HouseholdId, Household> {
+  fn add_keys(edit self, _id: HouseholdId, household: Household) { @kitchen.add(household.kitchen) }
+}
+
 // A rough age in years, as it was given.
 pub type Age = Int where 0 <= it <= 120
 
@@ -65,7 +71,8 @@ pub table Role | rank: Int {
 
 pub type State {
   pub kitchens: store.Table<KitchenId, Kitchen> = store.Table(),
-  pub households: store.Table<HouseholdId, Household> = store.Table(),
+  pub households: store.Table<HouseholdId, Household, store.InMemory, HouseholdIndexes> =
+    store.Table(),
   pub cards: store.Table<CardNumber, HouseholdId> = store.Table(),  // every card ever issued
   pub people: store.Table<PersonId, Person, store.InMemory, PersonIndexes> = store.Table(),
 

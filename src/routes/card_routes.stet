@@ -4,7 +4,7 @@ import server/http { Created, Reply, Request, Response, SignedIn }
 import server/verbs { Verbs }
 import /src/cards
 import /src/names { Name }
-import /src/state { Age, CardNumber, database, KitchenId }
+import /src/state { Age, CardNumber, database, Household, KitchenId }
 import ./views { CardView }
 
 pub fn add_routes(edit router: http.Router<Text>) {
@@ -12,6 +12,7 @@ pub fn add_routes(edit router: http.Router<Text>) {
   router.read("GET /cards/:number", show)
   router.write("POST /cards/:number/people", add_person)
   router.write("POST /cards/:number/replacement", replace_lost)
+  router.write("PUT /cards/:number/kitchen", set_kitchen)
 }
 
 data NewPerson is Json { name: Name, age: Age }
@@ -51,5 +52,21 @@ fn replace_lost(caller: SignedIn<Text>, request: Request, number: CardNumber) ->
     household = cards.holder(state, number)
     cards.reissue(edit state, household)
     Created(views.current_card(state, household)).respond()
+  })
+}
+
+data KitchenChoice is Json { kitchen: KitchenId }
+
+fn set_kitchen(
+  caller: SignedIn<Text>,
+  request: Request,
+  number: CardNumber,
+  new: KitchenChoice,
+) -> Response {
+  database.write(request, caller, (state, _) => {
+    id = cards.holder(state, number)
+    cards.check_kitchen(state, new.kitchen)
+    state.households.put(id, Household { ..state.household(id), kitchen: new.kitchen })
+    http.json_of(200, views.card(state, number))
   })
 }

@@ -1,12 +1,15 @@
-// The kitchens.
+// The kitchens, and how many people each should cook for.
 import json { Json }
+import time { Date }
 import server/http { Created, Reply, Request, Response, SignedIn, Staff }
 import server/verbs { Verbs }
+import /src/meals
 import /src/state { database, Kitchen, KitchenId, KitchenName }
 
 pub fn add_routes(edit router: http.Router<Text>) {
   router.write("POST /kitchens", open)
   router.read("GET /kitchens", list)
+  router.read("GET /kitchens/:id/head-count", head_count)
 }
 
 data NewKitchen is Json { name: KitchenName }
@@ -27,4 +30,11 @@ fn list(_: SignedIn<Text>, request: Request) -> KitchenList {
     rows = state.kitchens.all().to_list()
     KitchenList { kitchens: rows.map(((id, kitchen)) => KitchenView { id, name: kitchen.name }) }
   })
+}
+
+data HeadCount is Json { date: Date, people: Int }
+
+fn head_count(_: SignedIn<Text>, request: Request, id: KitchenId) -> HeadCount {
+  tomorrow = meals.local_date(Clock.now() + 24h)
+  database.read(request, state => HeadCount { date: tomorrow, people: meals.head_count(state, id) })
 }

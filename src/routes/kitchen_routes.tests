@@ -1,5 +1,5 @@
 import server/scenarios { anonymous, kill, start }
-import /src/scenes { signed_in, open_kitchen, with_server }
+import /src/scenes { field, open_kitchen, signed_in, with_camp, with_server }
 
 with scenarios
 
@@ -14,5 +14,22 @@ test "a kitchen is listed after a crash, but not to a stranger" {
     expect admin.get("/kitchens").json_at("kitchens")
       == `[{"id":"` + id + `","name":"Antakya Parkı"}]`
     expect anonymous().get("/kitchens").status() == 401
+  })
+}
+
+test "tomorrow's head count follows people from one kitchen to another" {
+  with_camp(camp => {
+    kaya = camp.register(camp.park, [("Ali Kaya", 40), ("Can Kaya", 19), ("Su Kaya", 9)])
+    expect camp.serve(kaya.card).status() == 200
+    expect camp.head_counts() == [3, 0]
+    expect camp.volunteer.get("/kitchens/{camp.park}/head-count").text_at("date") == "2027-03-02"
+
+    expect camp.split([kaya.people[1]], kaya.card, camp.school).status() == 201
+    expect camp.head_counts() == [2, 1]
+
+    path = "/cards/{kaya.card}/kitchen"
+    expect camp.volunteer.put(path, field("kitchen", camp.school)).status() == 200
+    expect camp.volunteer.put(path, field("kitchen", "nowhere")).status() == 404
+    expect camp.head_counts() == [0, 3]
   })
 }
