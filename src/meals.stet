@@ -2,6 +2,7 @@
 // the card, so changing cards during a meal neither gains nor loses a portion.
 import time { Date }
 import ./cards
+import ./neighbors
 import ./state { CardNumber, HouseholdId, KitchenId, PersonId, Serving, State }
 
 pub type Meal = breakfast | lunch | dinner
@@ -29,15 +30,18 @@ pub fn due(state: State, household: HouseholdId, sitting: Sitting) -> List<Perso
 pub data Visit { card: CardNumber, kitchen: KitchenId, sitting: Sitting }
 
 // Hands out a portion for each of the people who is still due one, and returns those. With no list,
-// it serves everyone on the card.
+// it serves everyone on the card. A housebound neighbor has to be listed, since a portion that's
+// taken for them by accident may never reach them.
 pub fn serve(edit state: State, visit: Visit, people: List<PersonId>?) -> List<PersonId> {
   household = cards.holder(state, visit.card)
   cards.check_kitchen(state, visit.kitchen)
   wanted = people else due(state, household, visit.sitting)
+  housebound = neighbors.collected_by(state, household)
 
   var served = List<PersonId>()
   for id in wanted {
-    if cards.find_person(state, id).household != household { fail cards.not_on_card() }
+    is_member = cards.find_person(state, id).household == household
+    if not is_member and not housebound.has(id) { fail cards.not_on_card() }
     if hand_out(edit state, visit, id) { served.push(id) }
   }
 

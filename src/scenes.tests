@@ -92,3 +92,7 @@ pub fn Camp.serve(self, card: Str, people: List<Text> = []) -> Reply {
 pub fn Camp.head_counts(self) -> List<Int> {
   [@park, @school].map(id => @volunteer.get("/kitchens/{id}/head-count").int_at("people"))
 }
+
+pub fn Camp.name_collector(self, housebound: Str, neighbor: Str) -> Reply {
+  @volunteer.put("/people/{housebound}/collector", field("neighbor", neighbor))
+}

@@ -41,6 +41,7 @@ pub data Person {
   name: Name,
   age: Age,
   household: HouseholdId,
+  collector: PersonId? = none,  // a neighbor who may fetch their portions
   // those that carried them since they were last moved by name, oldest first
   joins: List<Join> = [],
 }
@@ -49,6 +50,7 @@ pub data PersonIndexes {
   household: store.Index<HouseholdId>,
   name: store.Index<(Text, Int)>,
   join: store.Index<JoinId>,
+  collector: store.Index<PersonId>,
 }
 
 pub PersonIndexes is store.Indexes<PersonId, Person> {
@@ -56,6 +58,7 @@ pub PersonIndexes is store.Indexes<PersonId, Person> {
     @household.add(person.household)
     for key in person.name.search_keys() { @name.add((key, person.age)) }
     for join in person.joins { @join.add(join.id) }
+    if person.collector is some(collector) { @collector.add(collector) }
   }
 }
 

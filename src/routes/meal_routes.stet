@@ -6,6 +6,7 @@ import server/verbs { Verbs }
 import /src/cards
 import /src/meals { Meal, Sitting, Visit }
 import /src/names { Name }
+import /src/neighbors
 import /src/state { CardNumber, database, KitchenId, PersonId, State }
 import ./views { PersonSummary }
 
@@ -25,7 +26,15 @@ fn eater(state: State, id: PersonId, sitting: Sitting) -> Eater {
 }
 
 data WhichMeal is http.Query { meal: Meal }
-data Due is Json { date: Date, meal: Meal, portions: Int, people: List<Eater> }
+
+// `portions` leaves out the neighbors, who count on their own cards.
+data Due is Json {
+  date: Date,
+  meal: Meal,
+  portions: Int,
+  people: List<Eater>,
+  neighbors: List<Eater>,
+}
 
 fn show_due(_: SignedIn<Text>, request: Request, number: CardNumber, which: WhichMeal) -> Due {
   sitting = Sitting { date: meals.local_date(Clock.now()), meal: which.meal }
@@ -36,6 +45,7 @@ fn show_due(_: SignedIn<Text>, request: Request, number: CardNumber, which: Whic
       meal: sitting.meal,
       portions: meals.due(state, household, sitting).size,
       people: state.members_of(household).map(id => eater(state, id, sitting)),
+      neighbors: neighbors.collected_by(state, household).map(id => eater(state, id, sitting)),
     }
   })
 }

@@ -1,6 +1,6 @@
 import tasks
 import server/scenarios { move_clock }
-import /src/scenes { with_camp }
+import /src/scenes { texts_at, with_camp }
 
 with scenarios
 
@@ -54,5 +54,37 @@ test "a meal that was served while the clock ran ahead doesn't keep anyone from 
     expect camp.serve(card).int_at("portions") == 1
     move_clock(-216h)
     expect camp.serve(card).int_at("portions") == 1
+  })
+}
+
+test "a neighbor collects for someone housebound, who is counted and served once" {
+  with_camp(camp => {
+    elder = camp.register(camp.park, [("Gül Demir", 84)])
+    neighbor = camp.register(camp.park, [("Ali Kaya", 40)])
+    expect camp.serve(neighbor.card, elder.people).text_at("error") == "not_on_card"
+    expect camp.name_collector(elder.people[0], elder.people[0]).status() == 409
+    expect camp.name_collector(elder.people[0], neighbor.people[0]).status() == 200
+    expect texts_at(camp.due(neighbor.card), "neighbors", "id") == elder.people
+    expect camp.head_counts() == [2, 0]
+
+    expect texts_at(camp.serve(neighbor.card), "people", "id") == neighbor.people
+    expect texts_at(camp.serve(neighbor.card, elder.people), "people", "id") == elder.people
+    expect camp.serve(elder.card).int_at("portions") == 0
+    expect camp.due(elder.card).text_at("people.0.served.card") == neighbor.card
+  })
+}
+
+test "the right to collect follows the neighbor to a new card, until it's withdrawn" {
+  with_camp(camp => {
+    elder = camp.register(camp.park, [("Gül Demir", 84)])
+    kaya = camp.register(camp.park, [("Ali Kaya", 40), ("Can Kaya", 19)])
+    expect camp.name_collector(elder.people[0], kaya.people[1]).status() == 200
+    own = camp.split([kaya.people[1]], kaya.card, camp.park).text_at("number")
+    expect camp.serve(kaya.card, elder.people).status() == 409
+    expect texts_at(camp.due(own), "neighbors", "id") == elder.people
+
+    expect camp.volunteer.delete("/people/{elder.people[0]}/collector").status() == 200
+    expect camp.serve(own, elder.people).status() == 409
+    expect camp.serve(elder.card).int_at("portions") == 1
   })
 }

@@ -1,10 +1,11 @@
-// Finding people, as when they've lost their card, and correcting what was entered.
+// Finding people, as when they've lost their card, and changing their details.
 import json { Json }
 import server/http { Request, Response, SignedIn }
 import server/verbs { Verbs }
 import /src/cards
 import /src/lookalikes
 import /src/names { Name }
+import /src/neighbors
 import /src/state { Age, database, Person, PersonId }
 import ./views { PersonView }
 
@@ -12,6 +13,8 @@ pub fn add_routes(edit router: http.Router<Text>) {
   router.read("GET /people", search)
   router.read("GET /people/:id", show)
   router.write("PUT /people/:id", correct)
+  router.write("PUT /people/:id/collector", name_collector)
+  router.write("DELETE /people/:id/collector", drop_collector)
 }
 
 const max_results = 50
@@ -37,6 +40,27 @@ fn correct(caller: SignedIn<Text>, request: Request, id: PersonId, new: Correcti
   database.write(request, caller, (state, _) => {
     person = cards.find_person(state, id)
     state.people.put(id, Person { ..person, name: new.name, age: new.age })
+    http.json_of(200, views.person(state, id))
+  })
+}
+
+data Collector is Json { neighbor: PersonId }
+
+fn name_collector(
+  caller: SignedIn<Text>,
+  request: Request,
+  id: PersonId,
+  new: Collector,
+) -> Response {
+  database.write(request, caller, (state, _) => {
+    neighbors.set_collector(edit state, id, new.neighbor)
+    http.json_of(200, views.person(state, id))
+  })
+}
+
+fn drop_collector(caller: SignedIn<Text>, request: Request, id: PersonId) -> Response {
+  database.write(request, caller, (state, _) => {
+    neighbors.set_collector(edit state, id, none)
     http.json_of(200, views.person(state, id))
   })
 }

@@ -20,6 +20,7 @@ pub data PersonView is Json {
   card: CardNumber,
   kitchen: KitchenId,
   companions: List<PersonSummary>,
+  collector: PersonSummary?,
   joins: List<JoinView>,
 }
 
@@ -34,6 +35,7 @@ pub fn person(state: State, id: PersonId) -> PersonView {
     card: household.card,
     kitchen: household.kitchen,
     companions: companions.map(other => summary(state, other)),
+    collector: found.collector.map(neighbor => summary(state, neighbor)),
     joins: found.joins.map(join => JoinView { id: join.id, from: state.household(join.from).card }),
   }
 }
