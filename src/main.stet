@@ -10,6 +10,7 @@ import server/members
 import server/saved_state
 import ./routes/account_routes
 import ./routes/card_routes
+import ./routes/duplicate_routes
 import ./routes/kitchen_routes
 import ./routes/meal_routes
 import ./routes/move_routes
@@ -23,6 +24,7 @@ fn add_routes(edit router: http.Router<Text>) {
   person_routes.add_routes(edit router)
   move_routes.add_routes(edit router)
   meal_routes.add_routes(edit router)
+  duplicate_routes.add_routes(edit router)
   router.health("/healthz", () => true)
 }
 

@@ -8,6 +8,7 @@ pub type KitchenId = distinct Text
 pub type HouseholdId = distinct Text
 pub type PersonId = distinct Text
 pub type JoinId = distinct Text
+pub type SuspicionId = distinct Text
 
 // What's written on a card.
 pub type CardNumber = distinct Text
@@ -65,6 +66,32 @@ pub PersonIndexes is store.Indexes<PersonId, Person> {
 // A portion that was handed out, and the card that it was collected with.
 pub data Serving { date: Date, kitchen: KitchenId, card: CardNumber }
 
+// Coordinators see the lowest rank first.
+pub table Strength | rank: Int {
+  likely           | 0
+  possible         | 1
+}
+
+// Two registrations that may be of one person.
+pub data Suspicion {
+  earlier: PersonId,
+  later: PersonId,
+  strength: Strength,
+  dismissed_by: Text? = none,  // the coordinator who found that they're two people
+}
+
+pub fn Suspicion.is_open(self) -> Bool { @dismissed_by is none }
+
+pub data SuspicionIndexes { pair: store.Index<(PersonId, PersonId)>, queue: store.Index<Int> }
+
+pub SuspicionIndexes is store.Indexes<SuspicionId, Suspicion> {
+  fn add_keys(edit self, _id: SuspicionId, suspicion: Suspicion) {
+    @pair.add_unique((suspicion.earlier, suspicion.later))
+    if not suspicion.is_open() { return }
+    @queue.add(suspicion.strength.rank)
+  }
+}
+
 // A higher rank may do all that a lower one may.
 pub table Role | rank: Int {
   volunteer    | 0
@@ -78,6 +105,8 @@ pub type State {
     store.Table(),
   pub cards: store.Table<CardNumber, HouseholdId> = store.Table(),  // every card ever issued
   pub people: store.Table<PersonId, Person, store.InMemory, PersonIndexes> = store.Table(),
+  pub suspicions: store.Table<SuspicionId, Suspicion, store.InMemory, SuspicionIndexes> =
+    store.Table(),
 
   // Each person's latest serving of each meal, so this doesn't grow as the days pass.
   pub servings: store.Table<(PersonId, Text), Serving> = store.Table(),
@@ -91,7 +120,7 @@ pub State is saved_state.Stored {
   keeps_members = true
 
   fn rules(before: State, after: State, edit tx: Tx) {
-    State { kitchens, households, cards, people, servings } = after
+    State { kitchens, households, cards, people, servings, suspicions: _ } = after
 
     kitchens_stay = kitchens.all_changes(before.kitchens, (_, _, kitchen) => kitchen is not none)
     tx.guard_rule("a kitchen is never removed", kitchens_stay)

@@ -5,6 +5,7 @@ import server/verbs { Verbs }
 import /src/cards
 import /src/names { Name }
 import /src/state { Age, CardNumber, database, Household, KitchenId }
+import /src/suspicions
 import ./views { CardView }
 
 pub fn add_routes(edit router: http.Router<Text>) {
@@ -26,6 +27,7 @@ fn register(caller: SignedIn<Text>, request: Request, new: Registration) -> Resp
       cards.add_person(edit state, edit tx, household, person.name, person.age)
     }
 
+    suspicions.examine(edit state, edit tx, household)
     Created(views.current_card(state, household)).respond()
   })
 }
@@ -43,6 +45,7 @@ fn add_person(
   database.write(request, caller, (state, tx) => {
     household = cards.holder(state, number)
     cards.add_person(edit state, edit tx, household, new.name, new.age)
+    suspicions.examine(edit state, edit tx, household)
     Created(views.current_card(state, household)).respond()
   })
 }

@@ -7,6 +7,7 @@ import /src/lookalikes
 import /src/names { Name }
 import /src/neighbors
 import /src/state { Age, database, Person, PersonId }
+import /src/suspicions
 import ./views { PersonView }
 
 pub fn add_routes(edit router: http.Router<Text>) {
@@ -37,9 +38,10 @@ fn show(_: SignedIn<Text>, request: Request, id: PersonId) -> PersonView {
 data Correction is Json { name: Name, age: Age }
 
 fn correct(caller: SignedIn<Text>, request: Request, id: PersonId, new: Correction) -> Response {
-  database.write(request, caller, (state, _) => {
+  database.write(request, caller, (state, tx) => {
     person = cards.find_person(state, id)
     state.people.put(id, Person { ..person, name: new.name, age: new.age })
+    suspicions.examine(edit state, edit tx, person.household)
     http.json_of(200, views.person(state, id))
   })
 }

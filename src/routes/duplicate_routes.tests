@@ -1,0 +1,72 @@
+import server/scenarios
+import /src/scenes { Camp, with_camp }
+
+with scenarios
+
+// Returns a line for each open suspicion.
+fn queue_of(camp: Camp) -> List<Text> {
+  reply = camp.coordinator.get("/suspicions?limit=100")
+  List.filled_by(reply.int_at("suspicions.size"), at => {
+    parts = ["strength", "earlier.name", "later.name"]
+    parts.map(part => reply.text_at("suspicions.{at}.{part}")).join(", ")
+  })
+}
+
+test "a family that registers again is suspected, and is fed on both cards meanwhile" {
+  with_camp(camp => {
+    first = camp.register(camp.park, [("Ayşe Yılmaz", 35), ("Çağrı Yılmaz", 6)])
+    second = camp.register(camp.school, [("AYSE YILMAZ", 40), ("Cagri Yilmaz", 5)])
+    expect queue_of(camp)
+      == ["likely, Ayşe Yılmaz, AYSE YILMAZ", "likely, Çağrı Yılmaz, Cagri Yilmaz"]
+    for family in [first, second] { expect camp.serve(family.card).int_at("portions") == 2 }
+    expect camp.head_counts() == [2, 2]
+  })
+}
+
+test "a shared companion puts a suspicion at the front of the queue" {
+  with_camp(camp => {
+    for name in ["Ali Kaya", "ALİ KAYA"] { _ = camp.register(camp.park, [(name, 40)]) }
+    _ = camp.register(camp.park, [("Gül Öz", 30), ("Su Öz", 3)])
+    again = camp.register(camp.school, [("Gul Oz", 30)])
+    expect queue_of(camp) == ["possible, Ali Kaya, ALİ KAYA", "possible, Gül Öz, Gul Oz"]
+
+    _ = camp.volunteer.post("/cards/{again.card}/people", `{"name":"Su Oz","age":3}`)
+    expect queue_of(camp)
+      == ["likely, Gül Öz, Gul Oz", "likely, Su Öz, Su Oz", "possible, Ali Kaya, ALİ KAYA"]
+    next = camp.coordinator.get("/suspicions?limit=2").text_at("next")
+    expect camp.coordinator.get("/suspicions?from={next}").int_at("suspicions.size") == 1
+  })
+}
+
+test "twins and a grandfather's namesake aren't suspected, but someone entered twice is" {
+  with_camp(camp => {
+    family = camp.register(camp.park, [("Ercan Öz", 7), ("Erkan Öz", 7), ("Ercan Öz", 70)])
+    expect queue_of(camp).is_empty()
+    _ = camp.volunteer.put("/people/{family.people[1]}", `{"name":"Ercan Oz","age":7}`)
+    expect queue_of(camp) == ["possible, Ercan Öz, Ercan Oz"]
+  })
+}
+
+test "among many namesakes, the one with the same companion is found" {
+  with_camp(camp => {
+    for _ in 0..7 { _ = camp.register(camp.park, [("Mehmet Kaya", 40)]) }
+    _ = camp.register(camp.park, [("Mehmed Kaya", 45), ("Şule Kaya", 41)])
+    before = queue_of(camp).size
+    _ = camp.register(camp.park, [("MEHMET KAYA", 40), ("Sule Kaya", 40)])
+    expect queue_of(camp)[0] == "likely, Mehmed Kaya, MEHMET KAYA"
+    expect queue_of(camp).size == before + 5 + 1
+  })
+}
+
+test "only a coordinator dismisses a suspicion, and it doesn't come back" {
+  with_camp(camp => {
+    _ = camp.register(camp.park, [("Ali Kaya", 40)])
+    other = camp.register(camp.park, [("Ali Kaya", 42)])
+    id = camp.coordinator.get("/suspicions").text_at("suspicions.0.id")
+    expect camp.volunteer.post("/suspicions/{id}/dismissal", "").status() == 403
+    expect camp.coordinator.post("/suspicions/{id}/dismissal", "").status() == 204
+
+    _ = camp.volunteer.post("/cards/{other.card}/people", `{"name":"Su Kaya","age":3}`)
+    expect queue_of(camp).is_empty() and camp.head_counts() == [3, 0]
+  })
+}

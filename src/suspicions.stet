@@ -1,0 +1,74 @@
+// Spotting people who may have registered twice. A suspicion is only a question for a coordinator:
+// nothing that decides a portion reads one.
+import error
+import server/saved_state { Tx }
+import ./lookalikes { Lookalike }
+import ./state { HouseholdId, PersonId, State, Strength, Suspicion, SuspicionId }
+
+// A common name has many namesakes, and asking about every pair would bury the coordinators.
+const max_per_person = 5
+
+// A member of the household that's being examined, and someone who looks like them.
+data Match { member: PersonId, other: Lookalike }
+
+// Call this when someone is registered, or their details change. It looks at every member,
+// since a new companion can strengthen an old suspicion.
+pub fn examine(edit state: State, edit tx: Tx, household: HouseholdId) {
+  for (member, other, strength) in suspects(state, household) {
+    raise(edit state, edit tx, member, other, strength)
+  }
+}
+
+fn suspects(state: State, household: HouseholdId) -> List<(PersonId, PersonId, Strength)> {
+  by_member = state.members_of(household).map(member => matches_of(state, member))
+  var by_household = Map<HouseholdId, List<Match>>()
+  for matches in by_member {
+    for found in matches {
+      if found.other.household == household { continue }
+      by_household.get_or_insert(found.other.household, []).push(found)
+    }
+  }
+
+  by_member.flat_map(matches => {
+    rated = matches.map(found => (found.member, found.other.id, strength_of(found, by_household)))
+    copy rated.sorted_by(((_, _, strength)) => strength.rank).first_items(max_per_person)
+  })
+}
+
+// Siblings often have names one letter apart, so on one card only the same name is suspect.
+fn matches_of(state: State, member: PersonId) -> List<Match> {
+  person = state.person(member)
+  lookalikes.find(state, person.name, person.age)
+    .filter(
+      other => other.id != member and (other.has_same_name or other.household != person.household)
+    )
+    .map(other => Match { member, other })
+}
+
+// A match is likely if a companion of one also looks like a companion of the other.
+fn strength_of(found: Match, by_household: Map<HouseholdId, List<Match>>) -> Strength {
+  nearby = by_household.get(found.other.household) else return :possible
+  shares_companion =
+    nearby.any(second => second.member != found.member and second.other.id != found.other.id)
+  if shares_companion { :likely } else { :possible }
+}
+
+// A pair is only ever asked about once, so one that was dismissed stays dismissed.
+fn raise(edit state: State, edit tx: Tx, one: PersonId, other: PersonId, strength: Strength) {
+  (earlier, later) = if one < other { (one, other) } else { (other, one) }
+  match state.suspicions.find(it => it.pair, (earlier, later)) {
+    none =>
+      state.suspicions.insert(SuspicionId(tx.new_id()), Suspicion { earlier, later, strength })
+    some((id, known)) => if strength.rank < known.strength.rank {
+      state.suspicions.put(id, Suspicion { ..known, strength })
+    }
+  }
+}
+
+// Records a coordinator's decision that the two are different people.
+pub fn dismiss(edit state: State, tx: Tx, id: SuspicionId) {
+  suspicion = state.suspicions.get(id) else fail error.not_found("There's no such suspicion.")
+  if suspicion.is_open() {
+    state.suspicions.put(id, Suspicion { ..suspicion, dismissed_by: tx.user_id })
+  }
+}
