@@ -40,6 +40,20 @@ pub fn find_person(state: State, id: PersonId) -> Person {
   state.people.get(id) else fail error.not_found("There's no such person.")
 }
 
+// Like `find_person`, but refuses a duplicate that has been merged.
+pub fn find_counted(state: State, id: PersonId) -> Person {
+  person = find_person(state, id)
+  if not person.is_counted() {
+    fail error.conflict("That registration has been merged into another.", code: "merged")
+  }
+
+  person
+}
+
+pub fn same_person() -> error.Error {
+  error.conflict("Those are the same person.", code: "same_person")
+}
+
 pub fn not_on_card() -> error.Error {
   error.conflict("That person isn't on this card.", code: "not_on_card")
 }

@@ -12,7 +12,8 @@ const max_rows_read = 2_000
 
 pub data Lookalike { id: PersonId, household: HouseholdId, has_same_name: Bool, age_gap: Int }
 
-// Returns those who have the same or a similar name and a close age, the closest first.
+// Returns those who have the same or a similar name and a close age, the closest first. A merged
+// duplicate is listed as the person that it was merged into.
 pub fn find(state: State, name: Name, age: Age?) -> List<Lookalike> {
   ages = all_ages.filter(other => are_close(age else other, other))
   (youngest, oldest) = (Int(ages[0]), Int(ages[ages.size - 1]))
@@ -28,17 +29,16 @@ pub fn find(state: State, name: Name, age: Age?) -> List<Lookalike> {
       likeness = name.likeness(person.name)
       if likeness == :different { continue }
       age_gap = (person.age - (age else person.age)).abs()
-      found.push(Lookalike {
-        id,
-        household: person.household,
-        has_same_name: likeness == :same,
-        age_gap,
-      })
+      counted = state.counted_as(id)
+      household = state.person(counted).household
+      found.push(Lookalike { id: counted, household, has_same_name: likeness == :same, age_gap })
     }
   }
 
   found.sort_by(lookalike => (not lookalike.has_same_name, lookalike.age_gap))
-  found
+  var closest = Map<PersonId, Lookalike>()
+  for lookalike in found { _ = closest.get_or_insert(lookalike.id, lookalike) }
+  closest.values()
 }
 
 expect are_close(4, 6) and not are_close(4, 7) and are_close(70, 60) and not are_close(70, 59)

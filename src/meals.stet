@@ -15,8 +15,16 @@ const utc_offset = 3h
 
 pub fn local_date(now: Moment) -> Date { time.date(now + utc_offset) }
 
-// Returns none if the person hasn't had this meal yet.
+// Returns none if the person hasn't had this meal yet, under any of their registrations.
 pub fn serving_of(state: State, id: PersonId, sitting: Sitting) -> Serving? {
+  for record in state.records_of(id) {
+    if recorded(state, record, sitting) is some(serving) { return serving }
+  }
+
+  none
+}
+
+fn recorded(state: State, id: PersonId, sitting: Sitting) -> Serving? {
   serving = try state.servings.get((id, sitting.meal.name))
   if serving.date == sitting.date { serving } else { none }
 }
@@ -40,7 +48,7 @@ pub fn serve(edit state: State, visit: Visit, people: List<PersonId>?) -> List<P
 
   var served = List<PersonId>()
   for id in wanted {
-    is_member = cards.find_person(state, id).household == household
+    is_member = cards.find_counted(state, id).household == household
     if not is_member and not housebound.has(id) { fail cards.not_on_card() }
     if hand_out(edit state, visit, id) { served.push(id) }
   }

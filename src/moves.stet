@@ -8,7 +8,7 @@ import ./state { Household, HouseholdId, Join, JoinId, KitchenId, Person, Person
 pub fn move(edit state: State, people: [PersonId], from: HouseholdId, to: HouseholdId) {
   check_apart(from, to)
   for id in people {
-    person = cards.find_person(state, id)
+    person = cards.find_counted(state, id)
     if person.household != from { fail cards.not_on_card() }
     state.people.put(id, Person { ..person, household: to, joins: [] })
   }
@@ -30,7 +30,8 @@ pub fn split(
   to
 }
 
-// Moves a whole household onto another's card.
+// Moves a whole household onto another's card. Its merged duplicates go too, so that one who turns
+// out to be a separate person is still with their family.
 pub fn join(edit state: State, join_id: JoinId, from: HouseholdId, to: HouseholdId) {
   check_apart(from, to)
   for id in state.people.all_with_key(it => it.household, from).keys() {
@@ -53,7 +54,7 @@ pub fn undo_join(edit state: State, join_id: JoinId) -> HouseholdId {
       else panic("the index lists their joins")
     from = person.joins[at].from
     state.people.put(id, Person { ..person, household: from, joins: person.joins[..at] })
-    cards.note_departure(edit state, person.household, from)
+    if person.is_counted() { cards.note_departure(edit state, person.household, from) }
     home = from
   }
 

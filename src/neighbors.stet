@@ -1,29 +1,35 @@
 // Collecting for someone who's housebound. They stay on their own card, and name a neighbor whose
 // card may also fetch their portion. It's between the two people, so it follows them to new cards.
-import error
 import ./cards
 import ./state { HouseholdId, Person, PersonId, State }
 
+// This also replaces any collector that they named under another of their registrations.
 pub fn set_collector(edit state: State, id: PersonId, collector: PersonId?) {
-  person = cards.find_person(state, id)
-  if collector is some(neighbor) {
-    _ = cards.find_person(state, neighbor)
-    if neighbor == id {
-      fail error.conflict("Those are the same person.", code: "same_person")
-    }
-  }
+  person = cards.find_counted(state, id)
+  if collector is some(neighbor) { _ = cards.find_counted(state, neighbor) }
+  if collector == id { fail cards.same_person() }
 
   state.people.put(id, Person { ..person, collector })
+  for duplicate in state.duplicates_of(id) {
+    state.people.put(duplicate, Person { ..state.person(duplicate), collector: none })
+  }
+}
+
+// There may be several after a merge.
+pub fn collectors_of(state: State, id: PersonId) -> List<PersonId> {
+  named = state.records_of(id).filter_map(record => state.person(record).collector)
+  Set.of(named.map(collector => state.counted_as(collector))).keys()
 }
 
 // Returns the people on other cards whom someone in this household collects for.
 pub fn collected_by(state: State, household: HouseholdId) -> List<PersonId> {
-  var housebound = List<PersonId>()
-  for member in state.members_of(household) {
-    for id in state.people.all_with_key(it => it.collector, member).keys() {
-      if state.person(id).household != household { housebound.push(id) }
+  var housebound = Set<PersonId>()
+  for collector in state.members_of(household).flat_map(member => state.records_of(member)) {
+    for record in state.people.all_with_key(it => it.collector, collector).keys() {
+      id = state.counted_as(record)
+      if state.person(id).household != household { housebound.add(id) }
     }
   }
 
-  housebound
+  housebound.keys()
 }

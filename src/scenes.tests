@@ -96,3 +96,11 @@ pub fn Camp.head_counts(self) -> List<Int> {
 pub fn Camp.name_collector(self, housebound: Str, neighbor: Str) -> Reply {
   @volunteer.put("/people/{housebound}/collector", field("neighbor", neighbor))
 }
+
+pub fn new_merge(duplicate: Str, into: Str) -> Text {
+  json.object().put("duplicate", duplicate).put("into", into).finish()
+}
+
+pub fn Camp.merge(self, duplicate: Str, into: Str) -> Reply {
+  @coordinator.post("/merges", new_merge(duplicate, into))
+}

@@ -37,18 +37,27 @@ pub type Age = Int where 0 <= it <= 120
 // The move of a whole household onto another's card.
 pub data Join { id: JoinId, from: HouseholdId }
 
+// A coordinator's decision that a registration is a duplicate of another.
+pub data Merge { into: PersonId, by: Text, at: Moment }
+
 // One registration. Someone who registered twice has two.
 pub data Person {
   name: Name,
   age: Age,
   household: HouseholdId,
+  merge: Merge? = none,
   collector: PersonId? = none,  // a neighbor who may fetch their portions
   // those that carried them since they were last moved by name, oldest first
   joins: List<Join> = [],
 }
 
+// Whether this registration draws a portion.
+pub fn Person.is_counted(self) -> Bool { @merge is none }
+
 pub data PersonIndexes {
   household: store.Index<HouseholdId>,
+  counted_in: store.Index<HouseholdId>,
+  merged_into: store.Index<PersonId>,
   name: store.Index<(Text, Int)>,
   join: store.Index<JoinId>,
   collector: store.Index<PersonId>,
@@ -57,6 +66,12 @@ pub data PersonIndexes {
 pub PersonIndexes is store.Indexes<PersonId, Person> {
   fn add_keys(edit self, _id: PersonId, person: Person) {
     @household.add(person.household)
+    if person.merge is some(merge) {
+      @merged_into.add(merge.into)
+    } else {
+      @counted_in.add(person.household)
+    }
+
     for key in person.name.search_keys() { @name.add((key, person.age)) }
     for join in person.joins { @join.add(join.id) }
     if person.collector is some(collector) { @collector.add(collector) }
@@ -82,13 +97,19 @@ pub data Suspicion {
 
 pub fn Suspicion.is_open(self) -> Bool { @dismissed_by is none }
 
-pub data SuspicionIndexes { pair: store.Index<(PersonId, PersonId)>, queue: store.Index<Int> }
+pub data SuspicionIndexes {
+  pair: store.Index<(PersonId, PersonId)>,
+  queue: store.Index<Int>,
+  open_about: store.Index<PersonId>,
+}
 
 pub SuspicionIndexes is store.Indexes<SuspicionId, Suspicion> {
   fn add_keys(edit self, _id: SuspicionId, suspicion: Suspicion) {
     @pair.add_unique((suspicion.earlier, suspicion.later))
     if not suspicion.is_open() { return }
     @queue.add(suspicion.strength.rank)
+    @open_about.add(suspicion.earlier)
+    @open_about.add(suspicion.later)
   }
 }
 
@@ -152,6 +173,21 @@ pub State is saved_state.Stored {
     })
 
     tx.guard_rule("a serving is only replaced by another day's", served_once)
+
+    no_merge_changed =
+      people.all_changes(before.people, (_, earlier, later) => earlier?.merge == later?.merge)
+    may_merge = tx.role >= Role.coordinator.rank
+    tx.guard_rule("only a coordinator decides who's a duplicate", may_merge or no_merge_changed)
+
+    still_fed = people.all_new_values(
+      before.people,
+      person => person.merge?.into,
+      into => {
+        id = into else return true
+        people.get(id) is some(kept) and kept.is_counted()
+      },
+    )
+    tx.guard_rule("a duplicate is merged into someone who's still fed", still_fed)
   }
 }
 
@@ -166,9 +202,29 @@ pub fn State.household(self, id: HouseholdId) -> Household {
 
 // Returns the people who draw a portion on a household's card, in the order that they registered.
 pub fn State.members_of(self, household: HouseholdId) -> List<PersonId> {
-  @people.all_with_key(it => it.household, household).keys()
+  @people.all_with_key(it => it.counted_in, household).keys()
 }
 
 pub fn State.size_of(self, household: HouseholdId) -> Int {
-  @people.count_by(it => it.household, household)
+  @people.count_by(it => it.counted_in, household)
 }
+
+// Returns the registration that draws the portion for this one, which is itself unless it's merged.
+pub fn State.counted_as(self, id: PersonId) -> PersonId {
+  var current = id
+  while @person(current).merge is some(merge) { current = merge.into }
+  current
+}
+
+// Returns the registrations that have been merged into this one, directly or through others.
+pub fn State.duplicates_of(self, id: PersonId) -> List<PersonId> {
+  var found = @people.all_with_key(it => it.merged_into, id).keys(), at = 0
+  while at < found.size {
+    found.append(@people.all_with_key(it => it.merged_into, found[at]).keys())
+    at += 1
+  }
+
+  found
+}
+
+pub fn State.records_of(self, id: PersonId) -> List<PersonId> { [id] + @duplicates_of(id) }

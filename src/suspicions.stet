@@ -72,3 +72,13 @@ pub fn dismiss(edit state: State, tx: Tx, id: SuspicionId) {
     state.suspicions.put(id, Suspicion { ..suspicion, dismissed_by: tx.user_id })
   }
 }
+
+// After a merge, this settles the suspicion between the two, and puts the duplicate's other
+// suspicions on the record that's kept.
+pub fn pass_on(edit state: State, edit tx: Tx, duplicate: PersonId, kept: PersonId) {
+  for (id, suspicion) in state.suspicions.all_with_key(it => it.open_about, duplicate).to_list() {
+    state.suspicions.remove(id)
+    other = if suspicion.earlier == duplicate { suspicion.later } else { suspicion.earlier }
+    if other != kept { raise(edit state, edit tx, kept, other, suspicion.strength) }
+  }
+}

@@ -1,5 +1,6 @@
+import tasks
 import server/scenarios
-import /src/scenes { Camp, with_camp }
+import /src/scenes { Camp, new_merge, texts_at, with_camp }
 
 with scenarios
 
@@ -68,5 +69,52 @@ test "only a coordinator dismisses a suspicion, and it doesn't come back" {
 
     _ = camp.volunteer.post("/cards/{other.card}/people", `{"name":"Su Kaya","age":3}`)
     expect queue_of(camp).is_empty() and camp.head_counts() == [3, 0]
+  })
+}
+
+test "a coordinator's merge leaves a person on one card" {
+  with_camp(camp => {
+    first = camp.register(camp.park, [("Ayşe Yılmaz", 35), ("Elif Yılmaz", 4)])
+    second = camp.register(camp.school, [("Ayse Yilmaz", 35)])
+    (kept, duplicate) = (first.people[0], second.people[0])
+    expect camp.volunteer.post("/merges", new_merge(duplicate, kept)).status() == 403
+    expect camp.merge(kept, kept).text_at("error") == "same_person"
+    expect camp.merge(duplicate, kept).text_at("duplicates.0.id") == duplicate
+
+    expect queue_of(camp).is_empty() and camp.head_counts() == [2, 0]
+    expect camp.card(second.card).text_at("see_card") == first.card
+    expect camp.volunteer.get("/people/{duplicate}").text_at("card") == first.card
+    expect texts_at(camp.volunteer.get("/people?name=ayse+yilmaz"), "people", "id") == [kept]
+  })
+}
+
+test "two opposite merges at once don't leave the person without a card" {
+  with_camp(camp => {
+    ids = camp.register(camp.park, [("Ali Kaya", 40), ("Ali Kaya", 40)]).people
+    statuses =
+      simulate(only: [], () => tasks.map_index(2, at => camp.merge(ids[at], ids[1 - at]).status()))
+    expect statuses.sorted() == [201, 409] and camp.head_counts() == [1, 0]
+  })
+}
+
+test "someone who registered three times keeps their suspicions, their meal and their neighbor" {
+  with_camp(camp => {
+    [a, b, c] = [70, 78, 86].map(age => camp.register(camp.park, [("Gül Demir", age)]))
+      else panic("there are three")
+    neighbor = camp.register(camp.park, [("Ali Kaya", 40)])
+    expect camp.name_collector(b.people[0], neighbor.people[0]).status() == 200
+    expect camp.serve(b.card).int_at("portions") == 1
+
+    expect camp.merge(b.people[0], c.people[0]).status() == 201
+    left = camp.coordinator.get("/suspicions")
+    expect texts_at(left, "suspicions", "earlier.id") == a.people
+    expect texts_at(left, "suspicions", "later.id") == c.people
+
+    expect camp.merge(c.people[0], a.people[0]).status() == 201
+    expect camp.serve(a.card).int_at("portions") == 0
+
+    neighbor_again = camp.register(camp.park, [("Ali Kaya", 40)])
+    expect camp.merge(neighbor.people[0], neighbor_again.people[0]).status() == 201
+    expect texts_at(camp.due(neighbor_again.card), "neighbors", "id") == a.people
   })
 }

@@ -2,6 +2,7 @@
 import json { Json }
 import /src/cards
 import /src/names { Name }
+import /src/neighbors
 import /src/state { CardNumber, HouseholdId, JoinId, KitchenId, PersonId, State }
 
 pub data PersonSummary is Json { id: PersonId, name: Name, age: Int }
@@ -13,6 +14,7 @@ pub fn summary(state: State, id: PersonId) -> PersonSummary {
 
 pub data JoinView is Json { id: JoinId, from: CardNumber }
 
+// A merged duplicate shows the card of the record that it's counted as.
 pub data PersonView is Json {
   id: PersonId,
   name: Name,
@@ -20,14 +22,18 @@ pub data PersonView is Json {
   card: CardNumber,
   kitchen: KitchenId,
   companions: List<PersonSummary>,
-  collector: PersonSummary?,
+  collectors: List<PersonSummary>,
+  merged_into: PersonId?,
+  duplicates: List<PersonSummary>,
   joins: List<JoinView>,
 }
 
 pub fn person(state: State, id: PersonId) -> PersonView {
   found = cards.find_person(state, id)
-  household = state.household(found.household)
-  companions = state.members_of(found.household).filter(other => other != id)
+  counted = state.counted_as(id)
+  home = state.person(counted).household
+  household = state.household(home)
+  companions = state.members_of(home).filter(other => other != counted)
   PersonView {
     id,
     name: found.name,
@@ -35,7 +41,9 @@ pub fn person(state: State, id: PersonId) -> PersonView {
     card: household.card,
     kitchen: household.kitchen,
     companions: companions.map(other => summary(state, other)),
-    collector: found.collector.map(neighbor => summary(state, neighbor)),
+    collectors: neighbors.collectors_of(state, id).map(neighbor => summary(state, neighbor)),
+    merged_into: found.merge?.into,
+    duplicates: state.duplicates_of(id).map(duplicate => summary(state, duplicate)),
     joins: found.joins.map(join => JoinView { id: join.id, from: state.household(join.from).card }),
   }
 }
