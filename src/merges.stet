@@ -1,5 +1,6 @@
 // Merging two registrations of one person. The duplicate only gains a link to the record that's
 // kept. It keeps its household, its servings and its collector, which are read through that link.
+import error
 import ./cards
 import ./state { Merge, Person, PersonId, State }
 
@@ -11,4 +12,12 @@ pub fn merge(edit state: State, duplicate: PersonId, decision: Merge) {
   if kept.household != person.household {
     cards.note_departure(edit state, person.household, kept.household)
   }
+}
+
+// Counts a duplicate again, in its own household. It works even if that card is now full, since the
+// person would otherwise go unfed.
+pub fn undo(edit state: State, duplicate: PersonId) {
+  person = cards.find_person(state, duplicate)
+  if person.is_counted() { fail error.not_found("That registration isn't merged.") }
+  state.people.put(duplicate, Person { ..person, merge: none })
 }

@@ -58,6 +58,7 @@ pub data PersonIndexes {
   household: store.Index<HouseholdId>,
   counted_in: store.Index<HouseholdId>,
   merged_into: store.Index<PersonId>,
+  merged_at: store.Index<Moment>,
   name: store.Index<(Text, Int)>,
   join: store.Index<JoinId>,
   collector: store.Index<PersonId>,
@@ -68,6 +69,7 @@ pub PersonIndexes is store.Indexes<PersonId, Person> {
     @household.add(person.household)
     if person.merge is some(merge) {
       @merged_into.add(merge.into)
+      @merged_at.add(merge.at)
     } else {
       @counted_in.add(person.household)
     }

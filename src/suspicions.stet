@@ -11,8 +11,8 @@ const max_per_person = 5
 // A member of the household that's being examined, and someone who looks like them.
 data Match { member: PersonId, other: Lookalike }
 
-// Call this when someone is registered, or their details change. It looks at every member,
-// since a new companion can strengthen an old suspicion.
+// Call this when someone is registered or counted again, or their details change. It looks at every
+// member, since a new companion can strengthen an old suspicion.
 pub fn examine(edit state: State, edit tx: Tx, household: HouseholdId) {
   for (member, other, strength) in suspects(state, household) {
     raise(edit state, edit tx, member, other, strength)

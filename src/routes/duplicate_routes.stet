@@ -5,12 +5,14 @@ import server/verbs { Verbs }
 import /src/merges
 import /src/state { database, Merge, PersonId, Strength, SuspicionId }
 import /src/suspicions
-import ./views { PersonView }
+import ./views { PersonSummary, PersonView }
 
 pub fn add_routes(edit router: http.Router<Text>) {
   router.read("GET /suspicions", list_suspicions)
   router.write("POST /suspicions/:id/dismissal", dismiss)
   router.write("POST /merges", merge)
+  router.read("GET /merges", list_merges)
+  router.write("DELETE /merges/:id", undo_merge)
 }
 
 type PageSize = Int where 1 <= it <= 100
@@ -53,5 +55,29 @@ fn merge(caller: Staff<Text>, request: Request, new: NewMerge) -> Response {
     merges.merge(edit state, new.duplicate, Merge { into: new.into, by: tx.user_id, at: tx.now })
     suspicions.pass_on(edit state, edit tx, new.duplicate, new.into)
     Created(views.person(state, new.into)).respond()
+  })
+}
+
+data MergeView is Json { duplicate: PersonSummary, into: PersonSummary, by: Text, at: Moment }
+data MergePage is Json { merges: List<MergeView>, next: Text? }
+
+fn list_merges(_: Staff<Text>, request: Request, which: WhichPage) -> MergePage {
+  database.read(request, state => {
+    newest_first = state.people.all_by(it => it.merged_at).reversed()
+    page = newest_first.page(which.from, which.limit, (id, person) => {
+      Merge { into, by, at } = person.merge else panic("the index has only merged records")
+      MergeView { duplicate: views.summary(state, id), into: views.summary(state, into), by, at }
+    })
+
+    MergePage { merges: page.items, next: page.next }
+  })
+}
+
+// `id` is the duplicate's.
+fn undo_merge(caller: Staff<Text>, request: Request, id: PersonId) -> Response {
+  database.write(request, caller, (state, tx) => {
+    merges.undo(edit state, id)
+    suspicions.examine(edit state, edit tx, state.person(id).household)
+    http.json_of(200, views.person(state, id))
   })
 }

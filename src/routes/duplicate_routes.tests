@@ -118,3 +118,33 @@ test "someone who registered three times keeps their suspicions, their meal and 
     expect texts_at(camp.due(neighbor_again.card), "neighbors", "id") == a.people
   })
 }
+
+test "after a mistaken merge is undone, the other person eats on their own card" {
+  with_camp(camp => {
+    ali = camp.register(camp.park, [("Ali Kaya", 40)])
+    cousin = camp.register(camp.school, [("ALİ KAYA", 42)])
+    expect camp.merge(cousin.people[0], ali.people[0]).status() == 201
+    expect camp.serve(ali.card).int_at("portions") == 1
+    expect texts_at(camp.coordinator.get("/merges"), "merges", "duplicate.id") == cousin.people
+
+    path = "/merges/{cousin.people[0]}"
+    expect camp.volunteer.delete(path).status() == 403
+    expect camp.coordinator.delete(path).text_at("card") == cousin.card
+    expect camp.coordinator.delete(path).status() == 404
+    expect camp.serve(cousin.card).int_at("portions") == 1 and camp.head_counts() == [1, 1]
+    expect queue_of(camp) == ["possible, Ali Kaya, ALİ KAYA"]
+  })
+}
+
+test "an undone merge returns someone to their family, even on a card that's now full" {
+  with_camp(camp => {
+    ali = camp.register(camp.school, [("Ali Kaya", 40)])
+    cousins = camp.register(camp.park, [("Ali Kaya", 42), ("Su Kaya", 9)])
+    dormitory = camp.register(camp.park, List.filled(49, ("Can", 20)))
+    expect camp.merge(cousins.people[0], ali.people[0]).status() == 201
+    expect camp.join(cousins.card, dormitory.card).status() == 201
+
+    expect camp.coordinator.delete("/merges/{cousins.people[0]}").text_at("card") == dormitory.card
+    expect camp.serve(dormitory.card).int_at("portions") == 51
+  })
+}
