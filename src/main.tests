@@ -1,0 +1,87 @@
+// Tests of the whole server: under faults, and under requests that the tests make up themselves.
+import tasks
+import server/access_test { Customer }
+import server/request_search
+import server/scenarios { Reply, power_loss, start }
+import ./scenes {
+  Camp, enlist, field, open_kitchen, registration, signed_in, with_camp, with_server,
+}
+
+fn register_with_key(camp: Camp, key: Int) -> Reply {
+  body = registration(camp.park, [("Ali Kaya", 40), ("Su Kaya", 9)])
+  camp.volunteer.with_header("idempotency-key", "key-{key}").post("/cards", body)
+}
+
+test "whatever fails, a card that was handed out works, and a retry doesn't make another"
+    with scenarios {
+  with_camp(camp => {
+    replies = simulate(() => tasks.map_index(2, key => register_with_key(camp, key)))
+    for reply in replies {
+      if reply.end is :status(201) { expect camp.people_on(reply.text_at("number")).size == 2 }
+    }
+
+    for key in 0..2 { expect register_with_key(camp, key).status() == 201 }
+    expect camp.head_counts() == [4, 0]
+  })
+}
+
+test "a kitchen that never got its reply is told the same portions again" with scenarios {
+  with_camp(camp => {
+    card = camp.register(camp.park, [("Ali Kaya", 40), ("Su Kaya", 9)]).card
+    retrying = Camp { ..camp, volunteer: camp.volunteer.with_header("idempotency-key", "lunch") }
+    expect retrying.serve(card).int_at("portions") == 2
+
+    power_loss()
+    start([])
+    expect retrying.serve(card).int_at("portions") == 2
+    expect camp.serve(card).int_at("portions") == 0
+  })
+}
+
+// Uses each route once, so that the next two tests have working requests to vary.
+fn set_up_team(name: Str) -> Customer {
+  admin = enlist(signed_in("root"), "{name}-admin", "admin")
+  coordinator = enlist(admin, name, "coordinator")
+  volunteer = enlist(coordinator, "{name}-helper", "volunteer")
+  (park, school) =
+    (open_kitchen(coordinator, "{name} park"), open_kitchen(coordinator, "{name} school"))
+  camp = Camp { coordinator, volunteer, park, school }
+
+  people: List<(Text, Int)> = [("Ali {name}", 40), ("Can {name}", 19), ("Su {name}", 4)]
+  entered = people.map(((typed, age)) => (typed[..], age))
+  (first, second) = (camp.register(park, entered), camp.register(school, entered))
+  _ = camp.name_collector(first.people[2], second.people[2])
+  _ = camp.due(second.card)
+  _ = camp.serve(second.card, [first.people[2]])
+  _ = volunteer.get("/people?name=Ali+{name}")
+  _ = volunteer.put("/cards/{second.card}/kitchen", field("kitchen", park))
+
+  _ = camp.merge(second.people[0], first.people[0])
+  _ = coordinator.delete("/merges/{second.people[0]}")
+  _ = camp.merge(second.people[0], first.people[0])
+
+  own = camp.split([first.people[0]], first.card, school).text_at("number")
+  _ = camp.move([first.people[1]], first.card, own)
+  _ = volunteer.delete("/joins/{camp.join(own, second.card).text_at("id")}")
+  _ = camp.join(own, first.card)
+
+  Customer {
+    people: [admin, coordinator, volunteer],
+    refused: [
+      (volunteer, "/accounts/*"),
+      (volunteer, "/merges/*"),
+      (volunteer, "/suspicions/*"),
+      (volunteer, "POST /kitchens"),
+    ],
+  }
+}
+
+// All kitchens share one register, since families move between them.
+test "strangers see nothing, and volunteers can't act as coordinators" with scenarios {
+  set_time_limit(5m)
+  access_test.run(with_server, set_up_team, [:shared("/*")])
+}
+
+test "no sequence of requests breaks a rule" (seed: request_search.Seed) with scenarios {
+  request_search.run(with_server, seed, set_up_team)
+}
