@@ -7,8 +7,9 @@ pub fn are_close(age: Age, other: Age) -> Bool { (age - other).abs() <= 2 + max(
 
 const all_ages: List<Age> = List.filled_by(121, age => Age(age))
 
-// This keeps a registration quick even if thousands have one name, as they would a placeholder.
+// These keep a registration quick even if thousands have one name, as they would a placeholder.
 const max_rows_read = 2_000
+const max_rows_per_key = 400
 
 pub data Lookalike { id: PersonId, household: HouseholdId, has_same_name: Bool, age_gap: Int }
 
@@ -22,7 +23,7 @@ pub fn find(state: State, name: Name, age: Age?) -> List<Lookalike> {
   var seen = Set<PersonId>(), found = List<Lookalike>()
   for key in keys {
     rows = state.people.all_by(it => it.name).from((key, youngest)).through((key, oldest))
-    for id in rows.limit(max_rows_read / keys.size).keys() {
+    for id in rows.limit(min(max_rows_per_key, max_rows_read / keys.size)).keys() {
       if seen.has(id) { continue }
       seen.add(id)
       person = state.person(id)

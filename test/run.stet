@@ -1,0 +1,80 @@
+// Runs the built server with real sockets and files. It sends the registrations that cost the most:
+// full cards, on which everyone looks like everyone who has registered so far.
+import exec
+import json { Json }
+import settings
+import web
+
+data Session is Json { token: Text }
+data Kitchen is Json { id: Text }
+data Entry is Json { name: Text, age: Int }
+data Registration is Json { kitchen: Text, people: List<Entry> }
+data Card is Json { number: Text }
+data Serving is Json { card: Text, kitchen: Text, meal: Text }
+data Served is Json { portions: Int }
+data HeadCount is Json { people: Int }
+data Found is Json { people: List<Entry>, has_more: Bool }
+data Suspicion is Json { strength: Text }
+data Page is Json { suspicions: List<Suspicion>, next: Text? }
+
+const full_card = 50
+const cards_per_name = 12
+
+// Starts the server, and waits until it says that it's ready.
+fn start() -> exec.Child {
+  program = settings.program("PROGRAM") else panic("PROGRAM isn't set")
+  options = exec.Start {
+    settings: [
+      exec.EnvVar { name: "ADMIN_NAME", value: "root" },
+      exec.EnvVar { name: "ADMIN_PASSWORD", value: "a long password" },
+    ],
+    output: :pipe,
+    error: :inherit,
+    overrides: exec.any_environment(),
+  }
+
+  :started(server) = exec.start(program, options) else panic("the server didn't start")
+  if Exec.stream(server, :output)?.next() is none { panic("the server didn't start") }
+  server
+}
+
+fn main() {
+  url = settings.url("URL") else panic("URL isn't set")
+  var api = web.Client { site: web.site(url) }, server = start()
+  session = api.post_json<Session>("/login", `{"name":"root","password":"a long password"}`)
+  api.auth = web.bearer_from_secret(copy session.token, url)
+  kitchen = api.post_json<Kitchen>("/kitchens", `{"name":"Park"}`).id
+
+  most_words = List.filled_by(12, at => "Çağrı{at}").join(" ")
+  var card = ""
+  for name in ["Bebek", most_words, "şü".repeat(50)] {
+    people = List.filled(full_card, Entry { name, age: 30 })
+    for _ in 0..cards_per_name {
+      card = api.post_json<Card>("/cards", json.encode(Registration { kitchen, people })).number
+    }
+  }
+
+  found = api.get_json<Found>("/people?name=bebek")
+  if found.people.size != 50 or not found.has_more { panic("the search isn't full") }
+
+  // A page of rows this large ends before its limit.
+  var queue = List<Suspicion>(), cursor = ""
+  while queue.size < 100 {
+    page = api.get_json<Page>("/suspicions?limit=100&from={cursor}")
+    queue.append(page.suspicions)
+    cursor = page.next else panic("the queue is too short")
+  }
+
+  if queue.any(pair => pair.strength != "likely") { panic("a companion was overlooked") }
+
+  lunch = json.encode(Serving { card, kitchen, meal: "lunch" })
+  if api.post_json<Served>("/servings", lunch).portions != full_card {
+    panic("a suspect went unfed")
+  }
+
+  _ = exec.stop(server, :kill, 0s)
+  server = start()
+  head_count = api.get_json<HeadCount>("/kitchens/{kitchen}/head-count")
+  if head_count.people != 3 * cards_per_name * full_card { panic("someone was lost in the crash") }
+  if exec.stop(server, :term, 10s) is not :exited(0) { panic("the server didn't stop cleanly") }
+}
