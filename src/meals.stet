@@ -17,8 +17,9 @@ pub fn local_date(now: Moment) -> Date { time.date(now + utc_offset) }
 
 // Returns none if the person hasn't had this meal yet, under any of their registrations.
 pub fn serving_of(state: State, id: PersonId, sitting: Sitting) -> Serving? {
-  for record in state.records_of(id) {
-    if recorded(state, record, sitting) is some(serving) { return serving }
+  if recorded(state, id, sitting) is some(serving) { return serving }
+  for duplicate in state.duplicates_of(id) {
+    if recorded(state, duplicate, sitting) is some(serving) { return serving }
   }
 
   none

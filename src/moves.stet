@@ -53,6 +53,7 @@ pub fn undo_join(edit state: State, join_id: JoinId) -> HouseholdId {
     at = person.joins.find_where(step => step.id == join_id)
       else panic("the index lists their joins")
     from = person.joins[at].from
+    if not state.households.has(from) { panic("a household is never removed") }
     state.people.put(id, Person { ..person, household: from, joins: person.joins[..at] })
     if person.is_counted() { cards.note_departure(edit state, person.household, from) }
     home = from

@@ -142,44 +142,51 @@ pub const database = saved_state.Database<State>.new()
 pub State is saved_state.Stored {
   keeps_members = true
 
+  // Each rule is proved for every route, and is also checked as each change is saved.
   fn rules(before: State, after: State, edit tx: Tx) {
     State { kitchens, households, cards, people, servings, suspicions: _ } = after
 
-    kitchens_stay = kitchens.all_changes(before.kitchens, (_, _, kitchen) => kitchen is not none)
-    tx.guard_rule("a kitchen is never removed", kitchens_stay)
+    rows_stay = kitchens.all_changes(before.kitchens, (_, _, row) => row is not none)
+      and households.all_changes(before.households, (_, _, row) => row is not none)
+      and people.all_changes(before.people, (_, _, row) => row is not none)
+    kept_rows_stay = tx.keeps_rule("no person, household or kitchen is removed", rows_stay)
+    proved require kept_rows_stay
 
-    has_household = people.all_changes(before.people, (_, _, row) => {
-      row is some(person) and households.has(person.household)
-    })
+    has_household =
+      people.all_new_values(before.people, row => row.household, id => households.has(id))
+    kept_has_household = tx.keeps_rule("everyone is in a household", has_household)
+    proved require kept_has_household
 
-    tx.guard_rule("everyone stays registered, in a household", has_household)
-
-    has_card = households.all_changes(before.households, (id, _, row) => {
-      row is some(household) and cards.get(household.card) == id and kitchens.has(household.kitchen)
-    })
-
-    tx.guard_rule("every household keeps a card of its own and a kitchen", has_card)
+    has_kitchen =
+      households.all_new_values(before.households, row => row.kitchen, id => kitchens.has(id))
+    kept_has_kitchen = tx.keeps_rule("every household has a kitchen", has_kitchen)
+    proved require kept_has_kitchen
 
     numbers_stay = cards.all_old_rows(before.cards, _ => false)
-    tx.guard_rule("a card's number is never used again", numbers_stay)
+    kept_numbers_stay = tx.keeps_rule("a card's number is never used again", numbers_stay)
+    proved require kept_numbers_stay
 
-    only_new_cards = households.all_new_values(
-      before.households,
-      household => household.card,
-      card => not before.cards.has(card),
-    )
-    tx.guard_rule("a replaced card never works again", only_new_cards)
+    only_new_cards = households.all_changes(before.households, (id, earlier, later) => {
+      card = later?.card else return true
+      earlier?.card == card or (cards.get(card) == id and not before.cards.has(card))
+    })
+
+    kept_only_new_cards =
+      tx.keeps_rule("a household's next card is new, and its own", only_new_cards)
+    proved require kept_only_new_cards
 
     served_once = servings.all_changes(before.servings, (_, earlier, later) => {
       later is some(serving) and earlier?.date != serving.date
     })
 
-    tx.guard_rule("a serving is only replaced by another day's", served_once)
+    kept_served_once = tx.keeps_rule("a serving is only replaced by another day's", served_once)
+    proved require kept_served_once
 
     no_merge_changed =
       people.all_changes(before.people, (_, earlier, later) => earlier?.merge == later?.merge)
-    may_merge = tx.role >= Role.coordinator.rank
-    tx.guard_rule("only a coordinator decides who's a duplicate", may_merge or no_merge_changed)
+    may_merge = no_merge_changed or tx.role >= Role.coordinator.rank
+    kept_may_merge = tx.keeps_rule("only a coordinator decides who's a duplicate", may_merge)
+    proved require kept_may_merge
 
     still_fed = people.all_new_values(
       before.people,
@@ -189,7 +196,8 @@ pub State is saved_state.Stored {
         people.get(id) is some(kept) and kept.is_counted()
       },
     )
-    tx.guard_rule("a duplicate is merged into someone who's still fed", still_fed)
+    kept_still_fed = tx.keeps_rule("a duplicate is merged into someone who's still fed", still_fed)
+    proved require kept_still_fed
   }
 }
 

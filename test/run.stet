@@ -49,9 +49,8 @@ fn main() {
   var card = ""
   for name in ["Bebek", most_words, "şü".repeat(50)] {
     people = List.filled(full_card, Entry { name, age: 30 })
-    for _ in 0..cards_per_name {
-      card = api.post_json<Card>("/cards", json.encode(Registration { kitchen, people })).number
-    }
+    registration = json.encode(Registration { kitchen, people })
+    for _ in 0..cards_per_name { card = api.post_json<Card>("/cards", registration).number }
   }
 
   found = api.get_json<Found>("/people?name=bebek")

@@ -1,0 +1,74 @@
+// These tests break each rule in `State.rules` on purpose. The routes never do, so nothing else
+// would notice if a rule were weakened.
+
+const park = KitchenId("park")
+const home = HouseholdId("home")
+const lost = CardNumber("lost")
+const live = CardNumber("live")
+const ali = PersonId("ali")
+const twin = PersonId("twin")
+
+fn serving_on(day: u8) -> Serving {
+  Serving { date: Date.from_day_number(day), kitchen: park, card: live }
+}
+
+// Returns whether the rules allow an edit to a State in which two people share a replacement card,
+// and one has had lunch.
+fn is_allowed(role: Role, make_edit: fn(edit State)) -> Bool {
+  var before = State {}
+  before.kitchens.put(park, Kitchen { name: "Park" })
+  before.households.put(home, Household { card: live, kitchen: park })
+  for card in [lost, live] { before.cards.put(card, home) }
+  name = Name.read("Ali") else panic("that's a name")
+  for id in [ali, twin] {
+    before.people.put(id, Person { name, age: 9, household: home })
+  }
+
+  before.servings.put((ali, "lunch"), serving_on(1))
+
+  var after = copy before, tx = saved_state.fake_tx("deniz", Moment.epoch(), role.rank)
+  make_edit(edit after)
+  saved_state.run_rules(before, after, edit tx)
+  tx.broken_rule is none
+}
+
+fn link(edit state: State, duplicate: PersonId, into: PersonId) {
+  merge = Merge { into, by: "deniz", at: Moment.epoch() }
+  state.people.put(duplicate, Person { ..state.person(duplicate), merge })
+}
+
+test "nobody is left without a household or a kitchen" {
+  expect not is_allowed(:admin, state => state.people.remove(ali))
+  expect not is_allowed(:admin, state => state.households.remove(home))
+  expect not is_allowed(:admin, state => state.kitchens.remove(park))
+  expect not is_allowed(:admin, state => {
+    state.people.put(ali, Person { ..state.person(ali), household: HouseholdId("nowhere") })
+  })
+
+  expect not is_allowed(:admin, state => {
+    state.households.put(home, Household { card: live, kitchen: KitchenId("nowhere") })
+  })
+}
+
+test "a lost card isn't forgotten or brought back, and a new one has to be issued" {
+  expect not is_allowed(:admin, state => state.cards.remove(lost))
+  for card in [lost, CardNumber("never issued")] {
+    expect not is_allowed(:admin, state => state.households.put(home, Household {
+      card,
+      kitchen: park,
+    }))
+  }
+}
+
+test "a serving is only replaced by another day's" {
+  again = Serving { ..serving_on(1), card: lost }
+  expect is_allowed(:volunteer, state => state.servings.put((ali, "lunch"), serving_on(2)))
+  expect not is_allowed(:admin, state => state.servings.put((ali, "lunch"), again))
+  expect not is_allowed(:admin, state => state.servings.remove((ali, "lunch")))
+}
+
+test "only a coordinator merges, and only into someone who's still fed" {
+  expect is_allowed(:coordinator, state => link(edit state, twin, ali))
+  expect not is_allowed(:volunteer, state => link(edit state, twin, ali))
+  expect not is_allowed(:coordinator, state => link(edit state, ali, ali))
+}
