@@ -18,6 +18,13 @@ pub fn find(state: State, number: CardNumber) -> Card {
 
 // Returns the household that a live card feeds, and refuses any other card.
 pub fn holder(state: State, number: CardNumber) -> HouseholdId {
+  claim if succeeds { is_card_of(state, number, result) }
+
+  // A card that anyone is on is never turned away.
+  claim every id: PersonId, home: HouseholdId {
+    if state.is_member(id, home) and is_card_of(state, number, home) { succeeds }
+  }
+
   card = find(state, number)
   match card.status {
     :live => card.household
@@ -26,6 +33,18 @@ pub fn holder(state: State, number: CardNumber) -> HouseholdId {
       "This card's people are on another now. Look it up to see which.",
       code: "card_empty",
     )
+  }
+}
+
+pub spec fn is_card_of(state: State, number: CardNumber, home: HouseholdId) -> Bool {
+  state.cards.row(number) == home and state.households.row(home)?.card == number
+}
+
+// With the claims on `holder`, this puts each person on exactly one live card.
+pub proof fn has_one_card(state: State, id: PersonId, home: HouseholdId) {
+  require state.is_valid() and state.is_member(id, home)
+  claim state.households.row(home) is some(household) and every number: CardNumber {
+    is_card_of(state, number, home) == (number == household.card)
   }
 }
 

@@ -66,6 +66,15 @@ pub data PersonIndexes {
 
 pub PersonIndexes is store.Indexes<PersonId, Person> {
   fn add_keys(edit self, _id: PersonId, person: Person) {
+    claim every key: HouseholdId {
+      @household.has(key) == ((old @household).has(key) or key == person.household)
+    }
+
+    claim every key: HouseholdId {
+      @counted_in.has(key)
+        == ((old @counted_in).has(key) or (key == person.household and person.merge is none))
+    }
+
     @household.add(person.household)
     if person.merge is some(merge) {
       @merged_into.add(merge.into)
@@ -198,7 +207,27 @@ pub State is saved_state.Stored {
     )
     kept_still_fed = tx.keeps_rule("a duplicate is merged into someone who's still fed", still_fed)
     proved require kept_still_fed
+
+    if not tx.skips_proof {
+      proved require if before.is_valid() { after.is_valid() }
+    }
   }
+}
+
+// Everyone has a household, and every household has a card that leads back to it.
+pub spec fn State.is_valid(self) -> Bool {
+  (every id: PersonId {
+    if @people.row(id) is some(person) { @households.row(person.household) is not none }
+  })
+    and (every id: HouseholdId {
+      if @households.row(id) is some(household) { @cards.row(household.card) == id }
+    })
+}
+
+pub proof fn new_state_is_valid() { claim State {}.is_valid() }
+
+pub spec fn State.is_member(self, id: PersonId, household: HouseholdId) -> Bool {
+  @people.row(id) is some(person) and person.merge is none and person.household == household
 }
 
 // These two are for ids that were read from the State. Look up one from a request with `get`.
@@ -212,6 +241,8 @@ pub fn State.household(self, id: HouseholdId) -> Household {
 
 // Returns the people who draw a portion on a household's card, in the order that they registered.
 pub fn State.members_of(self, household: HouseholdId) -> List<PersonId> {
+  claim every id: PersonId { result.has(id) == @is_member(id, household) }
+
   @people.all_with_key(it => it.counted_in, household).keys()
 }
 

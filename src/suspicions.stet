@@ -14,6 +14,9 @@ data Match { member: PersonId, other: Lookalike }
 // Call this when someone is registered or counted again, or their details change. It looks at every
 // member, since a new companion can strengthen an old suspicion.
 pub fn examine(edit state: State, edit tx: Tx, household: HouseholdId) {
+  // Nobody is refused or loses anything by being suspected.
+  claim succeeds and identical(state, State { ..old state, suspicions: state.suspicions })
+
   for (member, other, strength) in suspects(state, household) {
     raise(edit state, edit tx, member, other, strength)
   }
