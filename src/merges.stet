@@ -4,7 +4,17 @@ import error
 import ./cards
 import ./state { Merge, Person, PersonId, State }
 
+spec fn only_sets_merge(before: State, after: State, id: PersonId, decision: Merge?) -> Bool {
+  before.people.row(id) is some(person)
+    and after.people.row(id) == Person { ..person, merge: decision }
+    and after.people.differs_only_at(before.people, id)
+    and identical(after.servings, before.servings)
+    and identical(after.cards, before.cards)
+}
+
 pub fn merge(edit state: State, duplicate: PersonId, decision: Merge) {
+  claim if succeeds { only_sets_merge(old state, state, duplicate, decision) }
+
   person = cards.find_counted(state, duplicate)
   kept = cards.find_counted(state, decision.into)
   if duplicate == decision.into { fail cards.same_person() }
@@ -17,6 +27,9 @@ pub fn merge(edit state: State, duplicate: PersonId, decision: Merge) {
 // Counts a duplicate again, in its own household. It works even if that card is now full, since the
 // person would otherwise go unfed.
 pub fn undo(edit state: State, duplicate: PersonId) {
+  claim succeeds == ((old state).people.row(duplicate)?.merge is not none)
+  claim if succeeds { only_sets_merge(old state, state, duplicate, none) }
+
   person = cards.find_person(state, duplicate)
   if person.is_counted() { fail error.not_found("That registration isn't merged.") }
   state.people.put(duplicate, Person { ..person, merge: none })

@@ -4,8 +4,24 @@ import server/saved_state { Tx }
 import ./cards
 import ./state { Household, HouseholdId, Join, JoinId, KitchenId, Person, PersonId, State }
 
+// The total of portions is the same, so are the people who draw them, and so is who has eaten.
+spec fn keeps_portions(before: State, after: State) -> Bool {
+  after.people.sum_change(before.people, person => if person.merge is none { 1 } else { 0 }) == 0
+    and identical(after.servings, before.servings)
+    and every id: PersonId { is_fed(after, id) == is_fed(before, id) }
+}
+
+spec fn is_fed(state: State, id: PersonId) -> Bool {
+  state.people.row(id) is some(person) and person.merge is none
+}
+
 // The caller says which household they're leaving, so that a request which is out of date fails.
 pub fn move(edit state: State, people: [PersonId], from: HouseholdId, to: HouseholdId) {
+  claim keeps_portions(old state, state)
+  claim if succeeds {
+    every id in people { state.is_member(id, to) }
+  }
+
   check_apart(from, to)
   for id in people {
     person = cards.find_counted(state, id)
@@ -25,6 +41,11 @@ pub fn split(
   from: HouseholdId,
   kitchen: KitchenId,
 ) -> HouseholdId {
+  claim keeps_portions(old state, state)
+  claim if succeeds {
+    every id in people { state.is_member(id, result) }
+  }
+
   to = cards.open_household(edit state, edit tx, kitchen)
   move(edit state, people, from, to)
   to
@@ -33,11 +54,28 @@ pub fn split(
 // Moves a whole household onto another's card. Its merged duplicates go too, so that one who turns
 // out to be a separate person is still with their family.
 pub fn join(edit state: State, join_id: JoinId, from: HouseholdId, to: HouseholdId) {
+  claim keeps_portions(old state, state)
+  claim if succeeds {
+    every id: PersonId {
+      state.people.row(id)
+        == (old state).people.row(id).map(person => joined(person, join_id, from, to))
+    }
+  }
+
   check_apart(from, to)
-  for id in state.people.all_with_key(it => it.household, from).keys() {
-    person = state.person(id)
-    joins = person.joins + [Join { id: join_id, from }]
-    state.people.put(id, Person { ..person, household: to, joins })
+  movers = state.people.all_with_key(it => it.household, from).keys()
+  for done, id in movers {
+    invariant every other: PersonId {
+      row = (old state).people.row(other)
+      state.people.row(other)
+        == if movers[..done].has(other) {
+          row.map(person => joined(person, join_id, from, to))
+        } else {
+          row
+        }
+    }
+
+    state.people.put(id, joined(state.person(id), join_id, from, to))
   }
 
   cards.note_departure(edit state, from, to)
@@ -47,19 +85,56 @@ pub fn join(edit state: State, join_id: JoinId, from: HouseholdId, to: Household
 // Sends a join's people back, even if later joins have carried them on, and returns their
 // household. Anyone who has since been moved by name stays where they were put.
 pub fn undo_join(edit state: State, join_id: JoinId) -> HouseholdId {
+  claim keeps_portions(old state, state)
+  claim every id: PersonId {
+    state.people.row(id) == (old state).people.row(id).map(person => unjoined(person, join_id))
+  }
+
   var home: HouseholdId? = none
-  for id in state.people.all_with_key(it => it.join, join_id).keys() {
+  movers = state.people.all_with_key(it => it.join, join_id).keys()
+  for done, id in movers {
+    invariant every other: PersonId {
+      row = (old state).people.row(other)
+      state.people.row(other)
+        == if movers[..done].has(other) {
+          row.map(person => unjoined(person, join_id))
+        } else {
+          row
+        }
+    }
+
     person = state.person(id)
-    at = person.joins.find_where(step => step.id == join_id)
-      else panic("the index lists their joins")
-    from = person.joins[at].from
-    if not state.households.has(from) { panic("a household is never removed") }
-    state.people.put(id, Person { ..person, household: from, joins: person.joins[..at] })
-    if person.is_counted() { cards.note_departure(edit state, person.household, from) }
-    home = from
+    back = unjoined(person, join_id)
+    if not state.households.has(back.household) { panic("a household is never removed") }
+    state.people.put(id, back)
+    if person.is_counted() {
+      cards.note_departure(edit state, person.household, back.household)
+    }
+
+    home = back.household
   }
 
   home else fail error.not_found("There's no such join, or nothing of it is left to undo.")
+}
+
+fn joined(person: Person, join_id: JoinId, from: HouseholdId, to: HouseholdId) -> Person {
+  if person.household != from { return person }
+  Person { ..person, household: to, joins: person.joins + [Join { id: join_id, from }] }
+}
+
+fn unjoined(person: Person, join_id: JoinId) -> Person {
+  at = person.joins.find_where(step => step.id == join_id) else return person
+  Person { ..person, household: person.joins[at].from, joins: person.joins[..at] }
+}
+
+pub proof fn undoing_a_join_restores(
+  person: Person,
+  join_id: JoinId,
+  from: HouseholdId,
+  to: HouseholdId,
+) {
+  require every step in person.joins { step.id != join_id }
+  claim unjoined(joined(person, join_id, from, to), join_id) == person
 }
 
 fn check_apart(from: HouseholdId, to: HouseholdId) {

@@ -75,6 +75,10 @@ pub PersonIndexes is store.Indexes<PersonId, Person> {
         == ((old @counted_in).has(key) or (key == person.household and person.merge is none))
     }
 
+    claim every key: JoinId {
+      @join.has(key) == ((old @join).has(key) or person.joins.any(join => join.id == key))
+    }
+
     @household.add(person.household)
     if person.merge is some(merge) {
       @merged_into.add(merge.into)
