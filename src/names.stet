@@ -111,6 +111,11 @@ fn likeness_of_words(shorter: [Word], longer: [Word]) -> Likeness {
   }
 }
 
+// Returns whether this is a single word of a longer name, as Elif is of Elif Yılmaz.
+pub fn Name.is_short_for(self, full: Name) -> Bool {
+  @words.size == 1 and full.words.size > 1 and full.words.any(word => word.short == @unspaced)
+}
+
 // In shorter words, one letter usually makes another name, as with Ali and Ala.
 const shortest_word_with_typo = 4
 

@@ -3,10 +3,13 @@
 import error
 import server/saved_state { Tx }
 import ./lookalikes { Lookalike }
-import ./state { HouseholdId, PersonId, State, Strength, Suspicion, SuspicionId }
+import ./state { HouseholdId, Person, PersonId, State, Strength, Suspicion, SuspicionId }
 
 // A common name has many namesakes, and asking about every pair would bury the coordinators.
 const max_per_person = 5
+
+// How many households are searched for companions who were entered without a surname.
+const max_related = 40
 
 // A member of the household that's being examined, and someone who looks like them.
 data Match { member: PersonId, other: Lookalike }
@@ -23,7 +26,7 @@ pub fn examine(edit state: State, edit tx: Tx, household: HouseholdId) {
 }
 
 fn suspects(state: State, household: HouseholdId) -> List<(PersonId, PersonId, Strength)> {
-  by_member = state.members_of(household).map(member => matches_of(state, member))
+  by_member = matches_by_member(state, household)
   var by_household = Map<HouseholdId, List<Match>>()
   for matches in by_member {
     for found in matches {
@@ -35,6 +38,35 @@ fn suspects(state: State, household: HouseholdId) -> List<(PersonId, PersonId, S
   by_member.flat_map(matches => {
     rated = matches.map(found => (found.member, found.other.id, strength_of(found, by_household)))
     copy rated.sorted_by(((_, _, strength)) => strength.rank).first_items(max_per_person)
+  })
+}
+
+// A given name alone is too common to look up, so it's only compared within the households that
+// already have a match.
+fn matches_by_member(state: State, household: HouseholdId) -> List<List<Match>> {
+  members = state.members_of(household)
+  var by_member = members.map(member => matches_of(state, member))
+  homes = by_member.flat_map(matches => matches.map(found => found.other.household))
+  related = Set.of(homes.filter(home => home != household)).keys()
+  ids = related.first_items(max_related).flat_map(home => state.members_of(home))
+  others = state.people.get_all(ids)
+  for at, member in members {
+    by_member[at].append(given_name_matches(state, member, others))
+  }
+
+  by_member
+}
+
+fn given_name_matches(state: State, member: PersonId, others: [(PersonId, Person)]) -> List<Match> {
+  person = state.person(member)
+  others.filter_map(((id, other)) => {
+    shares_name = person.name.is_short_for(other.name) or other.name.is_short_for(person.name)
+    if not shares_name or not lookalikes.are_close(person.age, other.age) { return none }
+    age_gap = (person.age - other.age).abs()
+    Match {
+      member,
+      other: Lookalike { id, household: other.household, has_same_name: false, age_gap },
+    }
   })
 }
 

@@ -39,6 +39,15 @@ test "a shared companion puts a suspicion at the front of the queue" {
   })
 }
 
+test "a child who's entered without a surname is recognized by who they're with" {
+  with_camp(camp => {
+    _ = camp.register(camp.park, [("Ayşe Yılmaz", 35), ("Işıl Yılmaz", 4), ("Can", 9)])
+    _ = camp.register(camp.park, [("Işıl Demir", 4)])
+    _ = camp.register(camp.school, [("Ayse Yilmaz", 35), ("Isil", 5), ("Can Yilmaz", 60)])
+    expect queue_of(camp) == ["likely, Ayşe Yılmaz, Ayse Yilmaz", "likely, Işıl Yılmaz, Isil"]
+  })
+}
+
 test "twins and a grandfather's namesake aren't suspected, but someone entered twice is" {
   with_camp(camp => {
     family = camp.register(camp.park, [("Ercan Öz", 7), ("Erkan Öz", 7), ("Ercan Öz", 70)])
