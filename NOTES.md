@@ -4,11 +4,28 @@
 - **Does "a mistaken merge" mean two records of a person, or two households?** Both can be undone. Here records are *merged*, and households are *joined*.
 - **Which meals are there?** Breakfast, lunch and dinner, with one portion each for a person of any age. The volunteer says which is being served.
 - **Which kitchen counts a family that moves around?** The one named on its card, until a volunteer changes that. Any kitchen serves any live card.
+- **What about someone who dies or leaves the region?** The spec doesn't say, so nobody is ever taken off the register, and they stay in a head count.
+- **Must a neighbor who collects be registered?** Yes, since they show their own card. Anyone else can carry the housebound person's card.
 
 ## Rules that must always hold
-1. Each registered person is on exactly one live card, and a lost card never works again.
+1. Each registered person is on exactly one live card, and a card that was replaced never works again.
 2. A suspected duplicate keeps receiving food. Only a coordinator's merge stops a record's portions.
 3. Splitting or joining households never changes the total number of portions.
 4. A mistaken merge or join can be undone.
 5. A person gets one portion of each meal, even if they change cards during it or a neighbor collects for them.
 6. A name is the same name however its Turkish letters were typed.
+
+## Other rules
+- A day runs from midnight to midnight in Turkey (UTC+3). Only each person's latest breakfast, lunch and dinner are remembered.
+- A head count includes both records of a suspected duplicate. Someone housebound counts at their own card's kitchen.
+- A card holds 50 people, but an undo is never refused for that. A name has up to 12 words and 100 characters, and an age is 0 to 120.
+- A card with nobody left on it is refused, and works again if an undo brings someone back.
+- Names match whatever their case, accents, spacing, doubled letters or word order, and with ch, gh, sh, oe and ue for ç, ğ, ş, ö and ü. Between cards, full names also match with extra words and one typo in a word of four letters or more. Arabic script isn't matched with Latin.
+- Ages match within 2 years plus an eighth of the older one.
+- A suspicion is `likely` if the two also have a companion who matches. A lone given name matches a full name only between households that have another match.
+- Each time a household is examined, each member is suspected against their five best matches at most. A search shows the best 50. Among many hundreds of namesakes of one age, some aren't compared.
+- A dismissed pair isn't suspected again, but a coordinator may merge any two records.
+- A merge passes the duplicate's meals, collector, housebound neighbors and open suspicions to the record that's kept. Undoing it takes back all but the suspicions, and queues the pair again if they look alike.
+- Naming or dropping a collector also replaces any that the person had under a merged duplicate.
+- Undoing a join sends its people back even after later joins. Anyone who has since been moved or split off by name stays put.
+- Every account can see every family, and nobody can sign themselves up. A disabled account stays disabled, and someone who forgets their password needs a new one.

@@ -1,4 +1,5 @@
 // Meal cards for relief kitchens. state.stet has the data and its rules, and routes/ has the API.
+// NOTES.md lists what must always hold.
 
 import cores
 import settings

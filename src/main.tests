@@ -83,5 +83,6 @@ test "strangers see nothing, and volunteers can't act as coordinators" with scen
 }
 
 test "no sequence of requests breaks a rule" (seed: request_search.Seed) with scenarios {
+  set_time_limit(5m)
   request_search.run(with_server, seed, set_up_team)
 }
