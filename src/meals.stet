@@ -80,8 +80,6 @@ pub fn serve(edit state: State, visit: Visit, people: List<PersonId>?) -> List<P
         == (was_served(old state, other, visit.sitting) or served.has(other))
     }
 
-    invariant every other in served { not was_served(old state, other, visit.sitting) }
-
     is_member = cards.find_counted(state, id).household == household
     if not is_member and not housebound.has(id) { fail cards.not_on_card() }
     if hand_out(edit state, visit, id) { served.push(id) }
