@@ -69,4 +69,4 @@ The proofs trust the server library's store and sign-in. The rules in src/state.
 
 Matching names and ages, spotting duplicates, following a chain of merges (and so remembering a meal eaten under a duplicate), who may collect for whom, head counts, Turkey's date, the other permissions, and how the routes read requests and write replies. The tests include a plain model, simultaneous requests, crashes and disk faults.
 
-With 200,000 people, on four cores, registering a family of five took about 2 ms, a restart 2 s, and the server about 200 MB.
+With 200,000 people, on four cores, registering a family of five took about 6 ms, a restart 3 s, and the server about 200 MB.

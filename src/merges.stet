@@ -14,6 +14,7 @@ spec fn only_sets_merge(before: State, after: State, id: PersonId, decision: Mer
 
 pub fn merge(edit state: State, duplicate: PersonId, decision: Merge) {
   claim if succeeds { only_sets_merge(old state, state, duplicate, decision) }
+  claim if succeeds { (old state).people.row(duplicate)?.merge is none }
 
   person = cards.find_counted(state, duplicate)
   kept = cards.find_counted(state, decision.into)

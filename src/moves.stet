@@ -90,9 +90,16 @@ pub fn undo_join(edit state: State, join_id: JoinId) -> HouseholdId {
     state.people.row(id) == (old state).people.row(id).map(person => unjoined(person, join_id))
   }
 
+  claim every id: PersonId {
+    if (old state).people.row(id) is some(person) and person.joins.any(step => step.id == join_id) {
+      succeeds
+    }
+  }
+
   var home: HouseholdId? = none
   movers = state.people.all_with_key(it => it.join, join_id).keys()
   for done, id in movers {
+    invariant done == 0 or home is not none
     invariant every other: PersonId {
       row = (old state).people.row(other)
       state.people.row(other)
