@@ -79,6 +79,12 @@ pub fn Camp.join(self, from: Str, to: Str) -> Reply {
   @volunteer.post("/joins", json.object().put("from", from).put("to", to).finish())
 }
 
+pub fn Camp.undo_join(self, id: Str) -> Reply { @volunteer.delete("/joins/{id}") }
+
+pub fn Camp.correct(self, id: Str, name: Str, age: Int) -> Reply {
+  @volunteer.put("/people/{id}", json.encode(Entry { name, age }))
+}
+
 pub fn Camp.due(self, card: Str) -> Reply { @volunteer.get("/cards/{card}/due?meal=lunch") }
 
 // Serves lunch at the park, to the people who are listed or else to everyone on the card.
@@ -97,6 +103,10 @@ pub fn Camp.name_collector(self, housebound: Str, neighbor: Str) -> Reply {
   @volunteer.put("/people/{housebound}/collector", field("neighbor", neighbor))
 }
 
+pub fn Camp.drop_collector(self, housebound: Str) -> Reply {
+  @volunteer.delete("/people/{housebound}/collector")
+}
+
 pub fn new_merge(duplicate: Str, into: Str) -> Text {
   json.object().put("duplicate", duplicate).put("into", into).finish()
 }
@@ -104,3 +114,5 @@ pub fn new_merge(duplicate: Str, into: Str) -> Text {
 pub fn Camp.merge(self, duplicate: Str, into: Str) -> Reply {
   @coordinator.post("/merges", new_merge(duplicate, into))
 }
+
+pub fn Camp.undo_merge(self, duplicate: Str) -> Reply { @coordinator.delete("/merges/{duplicate}") }

@@ -1,5 +1,5 @@
 import tasks
-import server/scenarios
+import server/scenarios { move_clock }
 import /src/scenes { Camp, new_merge, texts_at, with_camp }
 
 with scenarios
@@ -155,5 +155,24 @@ test "an undone merge returns someone to their family, even on a card that's now
 
     expect camp.coordinator.delete("/merges/{cousins.people[0]}").text_at("card") == dormitory.card
     expect camp.serve(dormitory.card).int_at("portions") == 51
+  })
+}
+
+test "the merges in force are listed newest first, across pages" {
+  with_camp(camp => {
+    ids = camp.register(camp.park, List.filled(5, ("Ali Kaya", 40))).people
+    for at in [2, 4, 1, 3] {
+      expect camp.merge(ids[at], ids[0]).status() == 201
+      move_clock(1m)
+    }
+
+    expect camp.undo_merge(ids[4]).status() == 200
+    first = camp.coordinator.get("/merges?limit=2")
+    expect texts_at(first, "merges", "duplicate.id") == [ids[3], ids[1]]
+    second = camp.coordinator.get("/merges?limit=2&from={first.text_at("next")}")
+    expect texts_at(second, "merges", "duplicate.id") == [ids[2]]
+    expect second.text_at("merges.0.into.id") == ids[0]
+    expect second.text_at("merges.0.by")
+      == camp.coordinator.get("/accounts").text_at("accounts.1.id")
   })
 }

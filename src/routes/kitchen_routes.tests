@@ -1,4 +1,4 @@
-import server/scenarios { anonymous, kill, start }
+import server/scenarios { anonymous, kill, move_clock, start }
 import /src/scenes { field, open_kitchen, signed_in, with_camp, with_server }
 
 with scenarios
@@ -31,5 +31,18 @@ test "tomorrow's head count follows people from one kitchen to another" {
     expect camp.volunteer.put(path, field("kitchen", camp.school)).status() == 200
     expect camp.volunteer.put(path, field("kitchen", "nowhere")).status() == 404
     expect camp.head_counts() == [0, 3]
+  })
+}
+
+test "the head count is for Turkey's tomorrow at both ends of every hour" {
+  with_camp(camp => {
+    path = "/kitchens/{camp.park}/head-count"
+    for hour in 12..36 {  // A scene starts just after noon in Turkey, on March 1.
+      for step in [59m, 1m] {
+        expect camp.volunteer.get(path).text_at("date")
+          == if hour < 24 { "2027-03-02" } else { "2027-03-03" }
+        move_clock(step)
+      }
+    }
   })
 }

@@ -88,3 +88,26 @@ test "the right to collect follows the neighbor to a new card, until it's withdr
     expect camp.serve(elder.card).int_at("portions") == 1
   })
 }
+
+test "a neighbor who's dropped or replaced can't collect through a merged duplicate" {
+  with_camp(camp => {
+    [first, second, kept] = camp.register(camp.park, List.filled(3, ("Gül Demir", 84))).people
+      else panic("there are three")
+    dropped = camp.register(camp.park, [("Ali Kaya", 40)])
+    trusted = camp.register(camp.park, [("Nur Aydın", 30)])
+    expect camp.name_collector(first, dropped.people[0]).status() == 200
+    expect camp.merge(first, second).status() == 201 and camp.merge(second, kept).status() == 201
+    expect texts_at(camp.due(dropped.card), "neighbors", "id") == [kept]
+
+    is_replaced = each(false, true)
+    reply = if is_replaced {
+      camp.name_collector(kept, trusted.people[0])
+    } else {
+      camp.drop_collector(kept)
+    }
+
+    expect texts_at(reply, "collectors", "id") == if is_replaced { trusted.people } else { [] }
+    expect camp.serve(dropped.card, [kept]).text_at("error") == "not_on_card"
+    expect camp.serve(trusted.card, [kept]).status() == if is_replaced { 200 } else { 409 }
+  })
+}

@@ -74,3 +74,15 @@ test "two joins are undone in either order, leaving alone someone who has split 
     expect camp.people_on(demir.card) == demir.people and camp.people_on(aydin.card) == aydin.people
   })
 }
+
+test "undoing a join sends back someone whose details were corrected meanwhile" {
+  with_camp(camp => {
+    kaya = camp.register(camp.park, [("Ali Kaya", 40), ("Bebek", 0)])
+    demir = camp.register(camp.school, [("Gül Demir", 70)])
+    id = camp.join(kaya.card, demir.card).text_at("id")
+    expect camp.correct(kaya.people[1], "Su Kaya", 1).status() == 200
+
+    expect camp.undo_join(id).status() == 200
+    expect camp.people_on(kaya.card) == kaya.people and camp.people_on(demir.card) == demir.people
+  })
+}
