@@ -1,28 +1,50 @@
 // Runs generated steps on the server and on a plain list of registrations, and compares them after
 // each. The model calls none of the server's code.
+import random
 import server/scenarios { kill, move_clock, start }
-import ./scenes { Camp, texts_at, with_camp }
+import ./scenes { Camp, field, texts_at, with_camp }
 
 // There are six registrations, so that steps often involve the same ones.
 type Who = Int where 0 <= it < 6
+
+type Meal = breakfast | lunch | dinner
 
 type Step =
   | move(Who, Who)
   | split(Who)
   | join(Who, Who)
-  | join_and_undo(Who, Who)
+  | undo_join(u8)
   | lose_card(Who)
+  | change_kitchen(Who)
+  | correct(Who)
   | merge(Who, Who)
   | undo_merge(Who)
-  | serve(Who)
-  | collect(Who, Who)
+  | name_collector(Who, Who)
+  | drop_collector(Who)
+  | serve(Who, Meal)
+  | collect(Who, Who, Meal)
   | next_day
   | crash
 
 type Steps = List<Step> where it.size <= 20
 
-data Record { id: Text, card: Text, merged_into: Who? = none, has_eaten: Bool = false }
-data Model { records: List<Record> = [], kitchen_by_card: Map<Text, Text> = Map() }
+data Record {
+  id: Text,
+  card: Text,
+  merged_into: Who? = none,
+  collector: Who? = none,
+  eaten: List<Meal> = [],
+}
+
+// `carried` is those whom undoing it would send back to `from`.
+data Join { id: Text, from: Text, carried: List<Who> }
+
+data Model {
+  records: List<Record> = [],
+  kitchen_by_card: Map<Text, Text> = Map(),
+  joins: List<Join> = [],
+  merged: List<Who> = [],  // newest first
+}
 
 fn Model.is_counted(self, who: Who) -> Bool { @records[who].merged_into is none }
 
@@ -32,8 +54,14 @@ fn Model.person_behind(self, who: Who) -> Who {
 
 const everyone: List<Who> = [0, 1, 2, 3, 4, 5]
 
-fn Model.is_hungry(self, who: Who) -> Bool {
-  not everyone.any(other => @person_behind(other) == who and @records[other].has_eaten)
+fn Model.ids(self, people: [Who]) -> List<Text> { people.map(who => @records[who].id) }
+
+fn Model.records_of(self, who: Who) -> List<Who> {
+  everyone.filter(other => @person_behind(other) == who)
+}
+
+fn Model.is_hungry(self, who: Who, meal: Meal) -> Bool {
+  not @records_of(who).any(other => @records[other].eaten.has(meal))
 }
 
 fn Model.on_card(self, card: Str) -> List<Who> {
@@ -42,10 +70,37 @@ fn Model.on_card(self, card: Str) -> List<Who> {
 
 fn Model.is_live(self, card: Str) -> Bool { not @on_card(card).is_empty() }
 
+fn Model.collectors_of(self, who: Who) -> List<Who> {
+  named = @records_of(who).filter_map(other => @records[other].collector)
+  everyone.filter(neighbor => named.any(record => @person_behind(record) == neighbor))
+}
+
+fn Model.neighbors_of(self, card: Str) -> List<Who> {
+  everyone.filter(who => {
+    @records[who].card != card and @collectors_of(who).any(other => @records[other].card == card)
+  })
+}
+
 fn Model.change_card(edit self, from: Str, to: Str) {
   for edit record in @records {
     if record.card == from { record.card = to }
   }
+}
+
+fn Model.move_by_name(edit self, who: Who, to: Str) {
+  @records[who].card = to
+  for edit join in @joins { join.carried.retain(other => other != who) }
+}
+
+fn Model.undo_join(edit self, at: Int) {
+  undone = @joins[at]
+  for who in undone.carried { @records[who].card = undone.from }
+  for edit join in @joins[at..] { join.carried.retain(who => not undone.carried.has(who)) }
+}
+
+fn Model.set_collector(edit self, who: Who, neighbor: Who?) {
+  for other in @records_of(who) { @records[other].collector = none }
+  @records[who].collector = neighbor
 }
 
 fn Model.take_step(edit self, camp: Camp, step: Step) {
@@ -54,67 +109,100 @@ fn Model.take_step(edit self, camp: Camp, step: Step) {
       (from, to) = (@records[who].card, @records[host].card)
       works = @is_counted(who) and @is_live(to) and from != to
       expect camp.move([@records[who].id], from, to).status() == if works { 200 } else { 409 }
-      if works { @records[who].card = to }
+      if works { @move_by_name(who, to) }
     }
     :split(who) => {
       reply = camp.split([@records[who].id], @records[who].card, camp.school)
       expect reply.status() == if @is_counted(who) { 201 } else { 409 }
       if not @is_counted(who) { return }
-      @records[who].card = reply.text_at("number")
+      @move_by_name(who, reply.text_at("number"))
       @kitchen_by_card[reply.text_at("number")] = camp.school
     }
-    :join(who, host) | :join_and_undo(who, host) => {
+    :join(who, host) => {
       (from, to) = (@records[who].card, @records[host].card)
       works = @is_live(from) and @is_live(to) and from != to
       reply = camp.join(from, to)
       expect reply.status() == if works { 201 } else { 409 }
       if not works { return }
-      if step is :join(_, _) { return @change_card(from, to) }
-      expect camp.volunteer.delete("/joins/{reply.text_at("id")}").status() == 200
+      carried = everyone.filter(other => @records[other].card == from)
+      @joins.push(Join { id: reply.text_at("id"), from, carried })
+      @change_card(from, to)
+    }
+    :undo_join(choice) => {
+      if @joins.is_empty() { return }
+      at = Int(choice) % @joins.size
+      expect camp.undo_join(@joins[at].id).status()
+        == if @joins[at].carried.is_empty() { 404 } else { 200 }
+      @undo_join(at)
     }
     :lose_card(who) => {
       lost = @records[who].card
       reply = camp.volunteer.post("/cards/{lost}/replacement", "")
       expect reply.status() == if @is_live(lost) { 201 } else { 409 }
       if not @is_live(lost) { return }
-      @change_card(lost, reply.text_at("number"))
-      @kitchen_by_card[reply.text_at("number")] =
-        @kitchen_by_card.get(lost) else panic("it was issued")
+      new = reply.text_at("number")
+      @change_card(lost, new)
+      @kitchen_by_card[new] = @kitchen_by_card.get(lost) else panic("it was issued")
+      for edit join in @joins {
+        if join.from == lost { join.from = new }
+      }
+    }
+    :change_kitchen(who) => {
+      card = @records[who].card
+      kitchen = if @kitchen_by_card.get(card) == camp.park { camp.school } else { camp.park }
+      reply = camp.volunteer.put("/cards/{card}/kitchen", field("kitchen", kitchen))
+      expect reply.status() == if @is_live(card) { 200 } else { 409 }
+      if @is_live(card) { @kitchen_by_card[card] = kitchen }
+    }
+    :correct(who) => {
+      expect camp.correct(@records[who].id, "Can Kaya", 19).status() == 200
     }
     :merge(who, into) => {
       works = @is_counted(who) and @is_counted(into) and who != into
       reply = camp.merge(@records[who].id, @records[into].id)
       expect reply.status() == if works { 201 } else { 409 }
-      if works { @records[who].merged_into = into }
+      if not works { return }
+      @records[who].merged_into = into
+      @merged.insert(0, who)
+      move_clock(1s)  // A scene's requests take no time, and the next merge has to be newer.
     }
     :undo_merge(who) => {
-      reply = camp.coordinator.delete("/merges/{@records[who].id}")
-      expect reply.status() == if @is_counted(who) { 404 } else { 200 }
+      expect camp.undo_merge(@records[who].id).status() == if @is_counted(who) { 404 } else { 200 }
       @records[who].merged_into = none
+      @merged.retain(other => other != who)
     }
-    :serve(who) => {
-      card = @records[who].card
-      if not @is_live(card) {
-        expect camp.serve(card).status() == 409
-        return
-      }
-
-      hungry = @on_card(card).filter(member => @is_hungry(member))
-      expect texts_at(camp.serve(card), "people", "id") == hungry.map(member => @records[member].id)
-      for member in hungry { @records[member].has_eaten = true }
-    }
-    :collect(who, neighbor) => {
+    :name_collector(who, neighbor) => {
       works = @is_counted(who) and @is_counted(neighbor) and who != neighbor
       reply = camp.name_collector(@records[who].id, @records[neighbor].id)
       expect reply.status() == if works { 200 } else { 409 }
+      if works { @set_collector(who, neighbor) }
+    }
+    :drop_collector(who) => {
+      reply = camp.drop_collector(@records[who].id)
+      expect reply.status() == if @is_counted(who) { 200 } else { 409 }
+      if @is_counted(who) { @set_collector(who, none) }
+    }
+    :serve(who, meal) => {
+      card = @records[who].card
+      reply = camp.serve(card, meal: meal.name)
+      expect reply.status() == if @is_live(card) { 200 } else { 409 }
+      if not @is_live(card) { return }
+      hungry = @on_card(card).filter(member => @is_hungry(member, meal))
+      expect texts_at(reply, "people", "id") == @ids(hungry)
+      for member in hungry { @records[member].eaten.push(meal) }
+    }
+    :collect(who, bearer, meal) => {
+      card = @records[bearer].card
+      works = @on_card(card).has(who) or @neighbors_of(card).has(who)
+      reply = camp.serve(card, [@records[who].id], meal.name)
+      expect reply.status() == if works { 200 } else { 409 }
       if not works { return }
-      served = camp.serve(@records[neighbor].card, [@records[who].id])
-      expect served.int_at("portions") == if @is_hungry(who) { 1 } else { 0 }
-      if @is_hungry(who) { @records[who].has_eaten = true }
+      expect reply.int_at("portions") == if @is_hungry(who, meal) { 1 } else { 0 }
+      if @is_hungry(who, meal) { @records[who].eaten.push(meal) }
     }
     :next_day => {
       move_clock(24h)
-      for edit record in @records { record.has_eaten = false }
+      for edit record in @records { record.eaten.clear() }
     }
     :crash => {
       kill()
@@ -123,29 +211,52 @@ fn Model.take_step(edit self, camp: Camp, step: Step) {
   }
 }
 
-fn Model.check(self, camp: Camp) {
-  for card, _ in @kitchen_by_card {
-    members = @on_card(card)
-    expect camp.people_on(card) == members.map(who => @records[who].id)
-    if @is_live(card) {
-      expect camp.due(card).int_at("portions") == members.count(who => @is_hungry(who))
+fn Model.check_card(self, camp: Camp, card: Str) {
+  members = @on_card(card)
+  expect camp.people_on(card) == @ids(members)
+  if @is_live(card) {
+    for meal in Meal.all {
+      due = camp.due(card, meal.name)
+      expect due.int_at("portions") == members.count(who => @is_hungry(who, meal))
+      expect texts_at(due, "neighbors", "id").sorted() == @ids(@neighbors_of(card))
     }
-
-    // A card that no longer works leads to one that does.
-    var next = card
-    for _ in 0..@kitchen_by_card.size {
-      if not @is_live(next) { next = camp.card(next).text_at("see_card") }
-    }
-
-    expect @is_live(next)
+  } else {
+    expect camp.serve(card).status() == 409
   }
 
+  // A card that no longer works leads to one that does.
+  var next: Text = card
+  for _ in 0..@kitchen_by_card.size {
+    if not @is_live(next) { next = camp.card(next).text_at("see_card") }
+  }
+
+  expect @is_live(next)
+}
+
+fn Model.check_person(self, camp: Camp, who: Who) {
+  shown = camp.volunteer.get("/people/{@records[who].id}")
+  expect shown.text_at("card") == @records[@person_behind(who)].card
+  expect texts_at(shown, "joins", "id")
+    == @joins.filter(join => join.carried.has(who)).map(join => join.id)
+  if @records[who].merged_into is some(into) {
+    expect shown.text_at("merged_into") == @records[into].id
+  } else {
+    duplicates = @records_of(who).filter(other => other != who)
+    expect texts_at(shown, "duplicates", "id").sorted() == @ids(duplicates)
+    expect texts_at(shown, "collectors", "id").sorted() == @ids(@collectors_of(who))
+  }
+}
+
+fn Model.check(self, camp: Camp) {
+  for card, _ in @kitchen_by_card { @check_card(camp, card) }
+  for who in everyone { @check_person(camp, who) }
+  expect texts_at(camp.coordinator.get("/merges"), "merges", "duplicate.id") == @ids(@merged)
   expect camp.head_counts() == [camp.park, camp.school].map(kitchen => {
     everyone.count(who => @is_counted(who) and @kitchen_by_card.get(@records[who].card) == kitchen)
   })
 }
 
-test "the server agrees with a plain list of registrations" (steps: Steps) with scenarios {
+fn compare(steps: [Step]) {
   with_camp(camp => {
     // They're all suspected duplicates, which mustn't make a difference.
     var model = Model {}
@@ -160,4 +271,41 @@ test "the server agrees with a plain list of registrations" (steps: Steps) with 
       model.check(camp)
     }
   })
+}
+
+test "the server agrees with a plain list of registrations" (steps: Steps) with scenarios {
+  compare(steps)
+}
+
+// Generated lists are mostly too short to undo a join, or use a collector, after much has changed.
+// So each round here has every kind of step, in a new order.
+test "the server agrees with that list through a long history" (seed: u64) with scenarios {
+  set_time_limit(120s)
+  var rng = random.new(seed), steps = List<Step>()
+  for _ in 0..4 {
+    who = List.filled_by(19, _ => Who(rng.below(6)))
+    meal = Meal.all[rng.below(3)]
+    var round: List<Step> = [
+      :move(who[0], who[1]),
+      :split(who[2]),
+      :join(who[3], who[4]),
+      :join(who[5], who[6]),
+      :undo_join(u8(rng.below(256))),
+      :lose_card(who[7]),
+      :change_kitchen(who[8]),
+      :correct(who[9]),
+      :merge(who[10], who[11]),
+      :undo_merge(who[12]),
+      :name_collector(who[13], who[14]),
+      :drop_collector(who[15]),
+      :serve(who[16], meal),
+      :collect(who[17], who[18], meal),
+      :next_day,
+      :crash,
+    ]
+    rng.shuffle(edit round)
+    steps.append(round)
+  }
+
+  compare(steps)
 }

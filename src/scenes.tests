@@ -85,11 +85,13 @@ pub fn Camp.correct(self, id: Str, name: Str, age: Int) -> Reply {
   @volunteer.put("/people/{id}", json.encode(Entry { name, age }))
 }
 
-pub fn Camp.due(self, card: Str) -> Reply { @volunteer.get("/cards/{card}/due?meal=lunch") }
+pub fn Camp.due(self, card: Str, meal: Str = "lunch") -> Reply {
+  @volunteer.get("/cards/{card}/due?meal={meal}")
+}
 
-// Serves lunch at the park, to the people who are listed or else to everyone on the card.
-pub fn Camp.serve(self, card: Str, people: List<Text> = []) -> Reply {
-  var body = json.object().put("card", card).put("kitchen", @park).put("meal", "lunch")
+// Serves a meal at the park, to the people who are listed or else to everyone on the card.
+pub fn Camp.serve(self, card: Str, people: List<Text> = [], meal: Str = "lunch") -> Reply {
+  var body = json.object().put("card", card).put("kitchen", @park).put("meal", meal)
   if not people.is_empty() { body = body.put("people", people) }
   @volunteer.post("/servings", body.finish())
 }
