@@ -1,0 +1,274 @@
+// Compares the server's queue with a plain comparison of every pair, on drawn families. The model
+// calls none of the server's code, and knows from a table which names are alike.
+import json
+import random
+import server/scenarios
+import ./scenes { Camp, texts_at, with_camp }
+
+// Ercan and Erkan are one typo apart.
+table Given | spellings: [Str; 2] {
+  ayse      | ["Ayşe", "AYSHE"]
+  isil      | ["Işıl", "İsil"]
+  ercan     | ["Ercan", "ERCAN"]
+  erkan     | ["Erkan", "Erkkan"]
+}
+
+// So are Doğan and Doan.
+table Surname | spellings: [Str; 2] {
+  dogan       | ["Doğan", "Doghan"]
+  doan        | ["Doan", "DOAN"]
+  ozturk      | ["Öztürk", "Oeztuerk"]
+  left_out    | ["", ""]
+}
+
+data Entry { given: Given, surname: Surname, typed: Text, age: Int }
+
+fn Entry.is_close_in_age(self, other: Entry) -> Bool {
+  (younger, older) = (min(@age, other.age), max(@age, other.age))
+  8 * (older - younger - 2) <= older
+}
+
+fn Entry.has_same_name(self, other: Entry) -> Bool {
+  @given == other.given and @surname == other.surname
+}
+
+fn Entry.has_one_typo(self, other: Entry) -> Bool {
+  if @given == other.given {
+    return (@surname, other.surname) is (:dogan, :doan) | (:doan, :dogan)
+  }
+
+  @surname == other.surname
+    and @surname != :left_out
+    and (@given, other.given) is (:ercan, :erkan) | (:erkan, :ercan)
+}
+
+fn Entry.lacks_only_surname(self, other: Entry) -> Bool {
+  @given == other.given and (@surname == :left_out) != (other.surname == :left_out)
+}
+
+data Record { id: Text, card: Text, entry: Entry, merged_into: Int? = none }
+
+// People are positions in `records`, and a pair has the earlier first.
+data Model {
+  records: List<Record> = [],
+  is_likely: Map<(Int, Int), Bool> = Map(),  // for each pair in the queue
+  dismissed: Set<(Int, Int)> = Set(),
+}
+
+fn Model.everyone(self) -> List<Int> { List.filled_by(@records.size, who => Int(who)) }
+fn Model.counted(self) -> List<Int> { @everyone().filter(who => @records[who].merged_into is none) }
+
+fn Model.on_card(self, card: Str) -> List<Int> {
+  @counted().filter(who => @records[who].card == card)
+}
+
+fn Model.family_of(self, who: Int) -> List<Int> { @on_card(@records[who].card) }
+
+fn Model.share_card(self, one: Int, other: Int) -> Bool {
+  @records[one].card == @records[other].card
+}
+
+fn Model.person_behind(self, who: Int) -> Int {
+  if @records[who].merged_into is some(other) { @person_behind(other) } else { who }
+}
+
+// Whether a member's details fit any of another person's registrations.
+fn Model.looks_like(self, member: Int, other: Int) -> Bool {
+  entry = @records[member].entry
+  member != other and @everyone().any(record => {
+    known = @records[record].entry
+    @person_behind(record) == other
+      and entry.is_close_in_age(known)
+      and (entry.has_same_name(known)
+        or (entry.has_one_typo(known) and not @share_card(member, other)))
+  })
+}
+
+fn Model.matches(self, member: Int, other: Int) -> Bool {
+  if @looks_like(member, other) { return true }
+  (entry, known) = (@records[member].entry, @records[other].entry)
+  entry.lacks_only_surname(known)
+    and entry.is_close_in_age(known)
+    and not @share_card(member, other)
+    and @family_of(member).any(ours => @family_of(other).any(theirs => @looks_like(ours, theirs)))
+}
+
+fn Model.share_companion(self, member: Int, other: Int) -> Bool {
+  not @share_card(member, other) and @family_of(member).any(ours => {
+    @family_of(other).any(theirs => ours != member and theirs != other and @matches(ours, theirs))
+  })
+}
+
+fn Model.suspect(edit self, one: Int, other: Int, is_likely: Bool) {
+  pair = (min(one, other), max(one, other))
+  if not @dismissed.has(pair) { @is_likely[pair] = is_likely or @is_likely.get(pair) == true }
+}
+
+fn Model.examine(edit self, card: Str) {
+  for member in @on_card(card) {
+    for other in @counted() {
+      if @matches(member, other) { @suspect(member, other, @share_companion(member, other)) }
+    }
+  }
+}
+
+fn Model.merge(edit self, duplicate: Int, kept: Int) {
+  @records[duplicate].merged_into = kept
+  for (earlier, later), is_likely in replace(edit @is_likely, Map()) {
+    (one, other) = (@person_behind(earlier), @person_behind(later))
+    if one != other { @suspect(one, other, is_likely) }
+  }
+}
+
+data Row { id: Text, earlier: Text, later: Text, strength: Text }
+
+fn whole_queue(camp: Camp) -> List<Row> {
+  var rows = List<Row>(), cursor = ""
+  loop {
+    page = json.parse(camp.coordinator.get("/suspicions?limit=10&from={cursor}").body)
+    for row in page.at("suspicions").items() {
+      (earlier, later) = (row.at("earlier").at("id").text(), row.at("later").at("id").text())
+      rows.push(Row {
+        id: row.at("id").text(),
+        earlier,
+        later,
+        strength: row.at("strength").text(),
+      })
+    }
+
+    cursor = page.at("next").opt_text() else return rows
+  }
+}
+
+fn Model.pair_in(self, row: Row) -> (Int, Int) {
+  [earlier, later] = [row.earlier, row.later].filter_map(
+    id => @records.find_where(record => record.id == id)
+  ) else panic("both are registered")
+  (earlier, later)
+}
+
+fn Model.check(self, camp: Camp) {
+  rows = whole_queue(camp)
+  expect rows.map(row => row.strength != "likely").is_sorted()
+  expect rows.map(row => (@pair_in(row), row.strength == "likely")).sorted()
+    == @is_likely.map((pair, is_likely) => (pair, is_likely)).sorted()
+}
+
+// Returns people who have yet to register. At most six are alike, so that all of a member's matches
+// are among their best five. Choosing those has its own test.
+fn drawn_entries(edit rng: random.Rng) -> List<Entry> {
+  surnames: List<Surname> = [:dogan, :dogan, :dogan, :doan, :ozturk, :left_out, :left_out]
+  var entries = List<Entry>()
+  for choices in [[Given.ayse, :ayse], [Given.isil, :isil], [Given.ercan, :erkan]] {
+    youngest = rng.below(100)
+    for _ in 0..6 {
+      (given, surname) = (choices[rng.below(2)], surnames[rng.below(surnames.size)])
+      var words: List<Str> = [given.spellings[rng.below(2)], surname.spellings[rng.below(2)]]
+      rng.shuffle(edit words)
+      age = youngest + rng.below(5 + youngest / 6)
+      entries.push(Entry { given, surname, typed: words.join(" "), age })
+    }
+  }
+
+  rng.shuffle(edit entries)
+  entries
+}
+
+type Step = register | add_person | correct | dismiss | merge | undo_merge
+
+fn Model.take_step(
+  edit self,
+  camp: Camp,
+  step: Step,
+  edit waiting: List<Entry>,
+  edit rng: random.Rng,
+) {
+  match step {
+    :register => {
+      family = waiting.split_off(max(waiting.size - 1 - rng.below(3), 0))
+      if family.is_empty() { return }
+      new = camp.register(camp.park, family.map(entry => (entry.typed[..], entry.age)))
+      for at, entry in family {
+        @records.push(Record { id: new.people[at], card: new.card, entry })
+      }
+
+      @examine(new.card)
+    }
+    :add_person => {
+      card = @records[rng.choice(@counted()) else return].card
+      entry = waiting.pop() else return
+      body = json.object().put("name", entry.typed).put("age", entry.age).finish()
+      ids = texts_at(camp.volunteer.post("/cards/{card}/people", body), "people", "id")
+      @records.push(Record { id: ids[ids.size - 1], card, entry })
+      @examine(card)
+    }
+    :correct => {
+      who = rng.choice(@everyone()) else return
+      entry = waiting.pop() else return
+      expect camp.correct(@records[who].id, entry.typed, entry.age).status() == 200
+      @records[who].entry = entry
+      @examine(@records[who].card)
+    }
+    :dismiss => {
+      rows = whole_queue(camp)
+      row = rng.choice(rows) else return
+      expect camp.coordinator.post("/suspicions/{row.id}/dismissal", "").status() == 204
+      @dismissed.add(@pair_in(row))
+      _ = @is_likely.swap_remove(@pair_in(row))
+    }
+    :merge => {
+      rows = whole_queue(camp)
+      (earlier, later) = @pair_in(rng.choice(rows) else return)
+      (duplicate, kept) = if rng.below(2) == 0 { (earlier, later) } else { (later, earlier) }
+      expect camp.merge(@records[duplicate].id, @records[kept].id).status() == 201
+      @merge(duplicate, kept)
+    }
+    :undo_merge => {
+      who = rng.choice(@everyone().filter(other => @records[other].merged_into is not none))
+        else return
+      expect camp.undo_merge(@records[who].id).status() == 200
+      @records[who].merged_into = none
+      @examine(@records[who].card)
+    }
+  }
+}
+
+test "the queue agrees with a plain comparison of every pair" (seed: u64) with scenarios {
+  set_time_limit(120s)
+  with_camp(camp => {
+    var rng = random.new(seed), model = Model {}
+    var waiting = drawn_entries(edit rng)
+    for _ in 0..4 {
+      var round: List<Step> = [:register]
+      round.extend(Step.all)
+      rng.shuffle(edit round)
+      for step in round {
+        model.take_step(camp, step, edit waiting, edit rng)
+        model.check(camp)
+      }
+    }
+  })
+}
+
+type Gap = Int where 0 <= it <= 9
+data Namesake { is_alone: Bool, is_misspelled: Bool, age_gap: Gap }
+Namesake is Ordered
+type Namesakes = List<Namesake> where it.size <= 9
+
+test "a companion, then the same name, then the age decides the five best matches" (
+  namesakes: Namesakes,
+) with scenarios {
+  with_camp(camp => {
+    by_id = Map.of(namesakes, namesake => {
+      name = if namesake.is_misspelled { "Mehmed Kaya" } else { "Mehmet Kaya" }
+      var people: List<(Str, Int)> = [(name, 70 - namesake.age_gap)]
+      if not namesake.is_alone { people.push(("Şule Kaya", 41)) }
+      (camp.register(camp.park, people).people[0], namesake)
+    })
+
+    newcomer = camp.register(camp.park, [("MEHMET KAYA", 70), ("Sule Kaya", 41)]).people[0]
+    rows = whole_queue(camp).filter(row => row.later == newcomer)
+    expect rows.filter_map(row => by_id.get(row.earlier)).sorted()
+      == namesakes.sorted().first_items(5)
+  })
+}
