@@ -14,8 +14,8 @@ const max_related = 40
 // A member of the household that's being examined, and someone who looks like them.
 data Match { member: PersonId, other: Lookalike }
 
-// Call this when someone is registered or counted again, or their details change. It looks at every
-// member, since a new companion can strengthen an old suspicion.
+// Call this when someone is registered, moved onto a card or counted again, or their details
+// change. It looks at every member, since a new companion can strengthen an old suspicion.
 pub fn examine(edit state: State, edit tx: Tx, household: HouseholdId) {
   // Nobody is refused or loses anything by being suspected.
   claim succeeds and identical(state, State { ..old state, suspicions: state.suspicions })

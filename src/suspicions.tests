@@ -147,7 +147,19 @@ fn Model.pair_in(self, row: Row) -> (Int, Int) {
   (earlier, later)
 }
 
+// Whatever the history, two people who look alike today have been put to a coordinator.
+fn Model.check_nobody_is_overlooked(self) {
+  counted = @counted()
+  var fresh = Model { records: counted.map(who => @records[who]) }
+  for who in counted { fresh.examine(@records[who].card) }
+  for (earlier, later), is_likely in fresh.is_likely {
+    pair = (counted[earlier], counted[later])
+    expect @dismissed.has(pair) or (@is_likely.get(pair) is some(queued) and queued >= is_likely)
+  }
+}
+
 fn Model.check(self, camp: Camp) {
+  @check_nobody_is_overlooked()
   rows = whole_queue(camp)
   expect rows.map(row => row.strength != "likely").is_sorted()
   expect rows.map(row => (@pair_in(row), row.strength == "likely")).sorted()
@@ -174,7 +186,19 @@ fn drawn_entries(edit rng: random.Rng) -> List<Entry> {
   entries
 }
 
-type Step = register | add_person | correct | dismiss | merge | undo_merge
+// Returns someone, and a live card that they aren't on.
+fn Model.draw_move(self, edit rng: random.Rng) -> (Int, Text)? {
+  who = try rng.choice(@counted())
+  host = try rng.choice(@counted().filter(other => not @share_card(who, other)))
+  (who, @records[host].card)
+}
+
+fn Model.arrive(edit self, people: [Int], card: Str) {
+  for who in people { @records[who].card = card }
+  @examine(card)
+}
+
+type Step = register | add_person | correct | dismiss | merge | undo_merge | move | split | join
 
 fn Model.take_step(
   edit self,
@@ -229,6 +253,29 @@ fn Model.take_step(
       expect camp.undo_merge(@records[who].id).status() == 200
       @records[who].merged_into = none
       @examine(@records[who].card)
+    }
+    :move => {
+      (who, to) = @draw_move(edit rng) else return
+      expect camp.move([@records[who].id], @records[who].card, to).status() == 200
+      @arrive([who], to)
+    }
+    :split => {
+      who = rng.choice(@counted()) else return
+      @arrive(
+        [who],
+        camp.split([@records[who].id], @records[who].card, camp.park).text_at("number"),
+      )
+    }
+    :join => {
+      (who, to) = @draw_move(edit rng) else return
+      from = @records[who].card
+      carried = @everyone().filter(other => @share_card(who, other))
+      id = camp.join(from, to).text_at("id")
+      @arrive(carried, to)
+      if rng.below(2) == 0 { return }
+      @take_step(camp, :add_person, edit waiting, edit rng)
+      expect camp.undo_join(id).status() == 200
+      @arrive(carried, from)
     }
   }
 }

@@ -48,6 +48,23 @@ test "a child who's entered without a surname is recognized by who they're with"
   })
 }
 
+test "a child who was found alone is recognized once she's back with her mother" {
+  with_camp(camp => {
+    _ = camp.register(camp.park, [("Ayşe Yılmaz", 35), ("Işıl Yılmaz", 4)])
+    mother = camp.register(camp.school, [("Ayse Yilmaz", 35)])
+    child = camp.register(camp.school, [("Isil", 5)])
+    expect queue_of(camp) == ["possible, Ayşe Yılmaz, Ayse Yilmaz"]
+
+    _ = if each(false, true) {
+      camp.join(child.card, mother.card)
+    } else {
+      camp.move(child.people, child.card, mother.card)
+    }
+
+    expect queue_of(camp) == ["likely, Ayşe Yılmaz, Ayse Yilmaz", "likely, Işıl Yılmaz, Isil"]
+  })
+}
+
 test "twins and a grandfather's namesake aren't suspected, but someone entered twice is" {
   with_camp(camp => {
     family = camp.register(camp.park, [("Ercan Öz", 7), ("Erkan Öz", 7), ("Ercan Öz", 70)])

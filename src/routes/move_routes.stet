@@ -5,6 +5,7 @@ import server/verbs { Verbs }
 import /src/cards
 import /src/moves
 import /src/state { CardNumber, database, JoinId, KitchenId, PersonId }
+import /src/suspicions
 import ./views { CardView }
 
 pub fn add_routes(edit router: http.Router<Text>) {
@@ -18,9 +19,10 @@ type Movers = List<PersonId> where 1 <= it.size <= cards.max_people
 data Move is Json { people: Movers, from: CardNumber, to: CardNumber }
 
 fn move(caller: SignedIn<Text>, request: Request, wanted: Move) -> Response {
-  database.write(request, caller, (state, _) => {
+  database.write(request, caller, (state, tx) => {
     (from, to) = (cards.holder(state, wanted.from), cards.holder(state, wanted.to))
     moves.move(edit state, wanted.people, from, to)
+    suspicions.examine(edit state, edit tx, to)
     http.json_of(200, views.current_card(state, to))
   })
 }
@@ -31,6 +33,7 @@ fn split(caller: SignedIn<Text>, request: Request, wanted: Split) -> Response {
   database.write(request, caller, (state, tx) => {
     from = cards.holder(state, wanted.from)
     to = moves.split(edit state, edit tx, wanted.people, from, wanted.kitchen)
+    suspicions.examine(edit state, edit tx, to)
     Created(views.current_card(state, to)).respond()
   })
 }
@@ -43,13 +46,15 @@ fn join(caller: SignedIn<Text>, request: Request, wanted: NewJoin) -> Response {
     (from, to) = (cards.holder(state, wanted.from), cards.holder(state, wanted.to))
     id = JoinId(tx.new_id())
     moves.join(edit state, id, from, to)
+    suspicions.examine(edit state, edit tx, to)
     Created(Joined { id, card: views.current_card(state, to) }).respond()
   })
 }
 
 fn undo_join(caller: SignedIn<Text>, request: Request, id: JoinId) -> Response {
-  database.write(request, caller, (state, _) => {
+  database.write(request, caller, (state, tx) => {
     home = moves.undo_join(edit state, id)
+    suspicions.examine(edit state, edit tx, home)
     http.json_of(200, views.current_card(state, home))
   })
 }
