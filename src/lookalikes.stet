@@ -21,9 +21,17 @@ pub fn find(state: State, name: Name, age: Age?) -> List<Lookalike> {
   keys = name.search_keys()
 
   var seen = Set<PersonId>(), found = List<Lookalike>()
-  for key in keys {
+  for at, key in keys {
+    // The first key is the whole name, whose rows mustn't be crowded out by a long name's many
+    // keys.
+    limit = if at == 0 {
+      max_rows_per_key
+    } else {
+      min(max_rows_per_key, max_rows_read / keys.size)
+    }
+
     rows = state.people.all_by(it => it.name).from((key, youngest)).through((key, oldest))
-    for id in rows.limit(min(max_rows_per_key, max_rows_read / keys.size)).keys() {
+    for id in rows.limit(limit).keys() {
       if seen.has(id) { continue }
       seen.add(id)
       person = state.person(id)

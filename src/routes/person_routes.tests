@@ -33,11 +33,12 @@ test "someone is found by their corrected name" {
 
 test "a search shows the best 50, and says whether there are more" {
   with_camp(camp => {
-    closest = camp.register(camp.park, List.filled(50, ("Ali Kaya", 40))).people
-    path = "/people?name=ali+kaya&age=40"
+    name = each("Ali Kaya", "Muhammed Nur Hasan Abdullah el Halebi")
+    closest = camp.register(camp.park, List.filled(50, (name, 40))).people
+    path = "/people?name={name.percent_encode()}&age=40"
     expect camp.volunteer.get(path).json_at("has_more") == "false"
 
-    _ = camp.register(camp.park, [("Ali Kaya", 39)])
+    _ = camp.register(camp.park, [(name, 39)])
     found = camp.volunteer.get(path)
     expect texts_at(found, "people", "id") == closest and found.json_at("has_more") == "true"
   })
