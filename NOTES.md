@@ -20,7 +20,7 @@
 - A head count includes both records of a suspected duplicate. Someone housebound counts at their own card's kitchen.
 - A card holds 50 people, but an undo is never refused for that. A name has up to 12 words and 100 characters, and an age is 0 to 120.
 - A card with nobody left on it is refused, and works again if an undo brings someone back.
-- Names match whatever their case, accents, spacing, doubled letters or word order, and with ch, gh, sh, oe and ue for ç, ğ, ş, ö and ü. Between cards, full names also match with extra words and one typo in a word of four letters or more. Arabic script isn't matched with Latin.
+- Names match whatever their case, accents, spacing, doubled letters or word order, and with ch, gh, sh, oe and ue for ç, ğ, ş, ö and ü. If both the spacing and the order differ, the first words may only have moved to the end, as in "Yılmaz, Ayşenur" and "Ayşe Nur Yılmaz". Between cards, full names that are spaced alike also match with extra words and one typo in a word of four letters or more. Arabic script isn't matched with Latin.
 - Ages match within 2 years plus an eighth of the older one.
 - A suspicion is `likely` if the two also have a companion who matches. A lone given name matches a full name only between households that have another match.
 - A household is examined for duplicates when someone on it is registered, corrected or counted again, or arrives by a move, a split, a join or its undo. A suspicion never weakens or lapses, even if a name is corrected.

@@ -18,7 +18,7 @@ pub data Lookalike { id: PersonId, household: HouseholdId, has_same_name: Bool, 
 pub fn find(state: State, name: Name, age: Age?) -> List<Lookalike> {
   ages = all_ages.filter(other => are_close(age else other, other))
   (youngest, oldest) = (Int(ages[0]), Int(ages[ages.size - 1]))
-  keys = name.search_keys()
+  keys = name.keys_to_look_up()
 
   var seen = Set<PersonId>(), found = List<Lookalike>()
   for at, key in keys {

@@ -33,7 +33,11 @@ pub Name is FromText {
 fn folded(typed: Str) -> Name {
   words =
     plain_letters(typed).words().map(plain => Word { plain, short: without_extra_letters(plain) })
-  Name { typed, words, unspaced: without_extra_letters(words.map(word => word.plain).join("")) }
+  Name { typed, unspaced: without_spaces(words), words }
+}
+
+fn without_spaces(words: [Word]) -> Text {
+  without_extra_letters(words.map(word => word.plain).join(""))
 }
 
 // Returns the text in lower case and without accents, with only spaces between its words.
@@ -83,13 +87,23 @@ pub type Likeness = same | similar | different
 // Names are the same if only their spaces or the order of their words differ. They're similar if
 // the shorter has at least two words, and all of them are in the other, with at most one typo.
 pub fn Name.likeness(self, other: Name) -> Likeness {
-  if @unspaced == other.unspaced { return :same }
+  if @unspaced == other.unspaced or (@rotates_to(other) and other.rotates_to(self)) { return :same }
   if @words.size <= other.words.size {
     likeness_of_words(@words, other.words)
   } else {
     likeness_of_words(other.words, @words)
   }
 }
+
+// Returns whether this spells the other once its first words are moved to the end, as
+// "Yılmaz, Ayşenur" spells "Ayşe Nur Yılmaz".
+fn Name.rotates_to(self, other: Name) -> Bool {
+  any at in 1..@words.size {
+    other.unspaced.starts_with(@words[at].short) and @rotated(at) == other.unspaced
+  }
+}
+
+fn Name.rotated(self, at: Int) -> Text { without_spaces(@words[at..] + @words[..at]) }
 
 fn likeness_of_words(shorter: [Word], longer: [Word]) -> Likeness {
   if shorter.size < 2 { return :different }
@@ -138,8 +152,8 @@ fn is_typo(word: Str, other: Str) -> Bool {
   }
 }
 
-// Returns keys for an index, such that names which are the same or similar share one. After the
-// first, each has a whole word and one end of another, since a typo can't spoil both ends.
+// Returns the keys that an index keeps this name under. The first is the whole name. Each of the
+// others has a whole word and one end of another, since a typo can't spoil both ends.
 pub fn Name.search_keys(self) -> List<Text> {
   var keys: List<Text> = [@unspaced]
   for at, word in @words {
@@ -150,6 +164,13 @@ pub fn Name.search_keys(self) -> List<Text> {
     }
   }
 
+  keys
+}
+
+// Any name that's the same as this one or similar has one of these among its `search_keys`.
+pub fn Name.keys_to_look_up(self) -> List<Text> {
+  var keys = @search_keys()
+  for at in 1..@words.size { keys.push_unique(@rotated(at)) }
   keys
 }
 

@@ -5,8 +5,12 @@ fn compare(first: Str, second: Str) -> Likeness {
   (a, b) = (named(first), named(second))
   likeness = a.likeness(b)
   expect b.likeness(a) == likeness
-  if likeness != :different { expect a.search_keys().any(key => b.search_keys().has(key)) }
+  if likeness != :different { expect finds(a, b) and finds(b, a) }
   likeness
+}
+
+fn finds(wanted: Name, stored: Name) -> Bool {
+  Set.of(wanted.keys_to_look_up()).has_any(Set.of(stored.search_keys()))
 }
 
 test "a name is the same however its Turkish letters are typed" {
@@ -25,6 +29,8 @@ test "a name is the same however its Turkish letters are typed" {
 }
 
 expect compare("Ayşe Nur Yılmaz", "Aysenur Yilmaz") == :same
+expect compare("Ayşe Nur Yılmaz", "YILMAZ, Aysenur") == :same
+expect compare("Ayşe Nur Karadağ", "Kara Dag Aysenur") == :same
 expect compare("Enes Han Kaya", "Eneshan Kaya") == :same
 expect compare("YILMAZ, Ayşe", " ayse\u{a0} yil\u{200b}maz") == :same
 expect compare("Muhammed Sa'id", "Muhamed Said") == :same
@@ -83,4 +89,58 @@ test "every single typo in a name is recognized" {
     if not after.is_empty() { typos.push("{before}{after[..1]}{letter}{after[1..]}") }
     for typo in typos { expect compare("Can {word}", "{typo} Can") == :similar }
   }
+}
+
+// Returns each word that's at most one typo from this one, using only the letters a, b and c.
+fn typos_of(word: Str) -> Set<Text> {
+  var typos = Set<Text>()
+  for at in 0..=word.size {
+    (before, rest) = (word[..at], word[at..])
+    for letter in ["", "a", "b", "c"] {
+      typos.add("{before}{letter}{rest}")
+      if rest.size >= 1 { typos.add("{before}{letter}{rest[1..]}") }
+    }
+
+    if rest.size >= 2 { typos.add("{before}{rest[1..2]}{rest[..1]}{rest[2..]}") }
+  }
+
+  typos
+}
+
+test "nothing else counts as a typo, among all words of up to five letters from a to c" {
+  var words: List<Text> = [""], at = 0
+  while words[at].size < 5 {
+    for letter in ["a", "b", "c"] { words.push(words[at] + letter) }
+    at += 1
+  }
+
+  for word in words {
+    typos = typos_of(word)
+    for other in words {
+      expect is_typo(word, other) == (typos.has(other) and max(word.size, other.size) >= 4)
+    }
+  }
+}
+
+// These are near each other in several ways: by a doubled letter, a pair, a typo or a space.
+const near_words = ["Yiğit", "Yighit", "Yiit", "Yit", "Ayşe", "Nur", "Ayşenur", "Enes", "Han"]
+
+type NearWord = Int where 0 <= it < 9
+type NearName = List<NearWord> where 1 <= it.size <= 4
+
+fn spelled(name: NearName) -> Text { name.map(word => near_words[word]).join(" ") }
+
+test "an index finds any name that's alike, whichever was typed first" (
+  first: NearName,
+  second: NearName,
+) {
+  _ = compare(spelled(first), spelled(second))
+}
+
+test "a name is the same with its surname first and its given names run together" (
+  given: NearName,
+  surname: NearName,
+) {
+  usual = "{spelled(given)} {spelled(surname)}"
+  expect compare(usual, "{spelled(surname)}, {spelled(given).replace(" ", "")}") == :same
 }
