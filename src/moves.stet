@@ -8,11 +8,7 @@ import ./state { Household, HouseholdId, Join, JoinId, KitchenId, Person, Person
 spec fn keeps_portions(before: State, after: State) -> Bool {
   after.people.sum_change(before.people, person => if person.merge is none { 1 } else { 0 }) == 0
     and identical(after.servings, before.servings)
-    and every id: PersonId { is_fed(after, id) == is_fed(before, id) }
-}
-
-spec fn is_fed(state: State, id: PersonId) -> Bool {
-  state.people.row(id) is some(person) and person.merge is none
+    and every id: PersonId { after.is_fed(id) == before.is_fed(id) }
 }
 
 // The caller says which household they're leaving, so that a request which is out of date fails.

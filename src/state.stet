@@ -4,6 +4,8 @@ import server/saved_state { Tx }
 import server/store
 import ./names { Name }
 
+part chain_lemmas
+
 pub type KitchenId = distinct Text
 pub type HouseholdId = distinct Text
 pub type PersonId = distinct Text
@@ -73,6 +75,10 @@ pub PersonIndexes is store.Indexes<PersonId, Person> {
     claim every key: HouseholdId {
       @counted_in.has(key)
         == ((old @counted_in).has(key) or (key == person.household and person.merge is none))
+    }
+
+    claim every key: PersonId {
+      @merged_into.has(key) == ((old @merged_into).has(key) or person.merge?.into == key)
     }
 
     claim every key: JoinId {
@@ -230,6 +236,11 @@ pub spec fn State.is_valid(self) -> Bool {
 
 pub proof fn new_state_is_valid() { claim State {}.is_valid() }
 
+// Whether a registration draws a portion.
+pub spec fn State.is_fed(self, id: PersonId) -> Bool {
+  @people.row(id) is some(person) and person.merge is none
+}
+
 pub spec fn State.is_member(self, id: PersonId, household: HouseholdId) -> Bool {
   @people.row(id) is some(person) and person.merge is none and person.household == household
 }
@@ -254,22 +265,83 @@ pub fn State.size_of(self, household: HouseholdId) -> Int {
   @people.count_by(it => it.counted_in, household)
 }
 
+// Whether a registration has been merged into another, directly or through others.
+pub spec fn State.is_duplicate_of(self, id: PersonId, kept: PersonId) -> Bool {
+  opaque
+  any chain: Chain { @leads_to(id, kept, chain.links) }
+}
+
+spec data Chain { links: Int }
+
+spec fn State.leads_to(self, id: PersonId, kept: PersonId, links: Int) -> Bool {
+  if links <= 0 { return false }
+  merge = @people.row(id)?.merge else return false
+  merge.into == kept or @leads_to(merge.into, kept, links - 1)
+}
+
+pub spec fn State.is_record_of(self, id: PersonId, kept: PersonId) -> Bool {
+  id == kept or @is_duplicate_of(id, kept)
+}
+
 // Returns the registration that draws the portion for this one, which is itself unless it's merged.
 pub fn State.counted_as(self, id: PersonId) -> PersonId {
+  claim every kept: PersonId {
+    (kept == result) == (@is_fed(kept) and @is_record_of(id, kept))
+  }
+
   var current = id
-  while @person(current).merge is some(merge) { current = merge.into }
+  while @person(current).merge is some(merge) {
+    invariant every kept: PersonId {
+      if @is_fed(kept) { @is_record_of(current, kept) == @is_record_of(id, kept) }
+    }
+
+    proof follow_one_link(self, current)
+    current = merge.into
+  }
+
+  proof follow_one_link(self, current)
   current
 }
 
 // Returns the registrations that have been merged into this one, directly or through others.
 pub fn State.duplicates_of(self, id: PersonId) -> List<PersonId> {
-  var found = @people.all_with_key(it => it.merged_into, id).keys(), at = 0
+  claim every other: PersonId { result.has(other) == @is_duplicate_of(other, id) }
+
+  var found = @merged_straight_into(id), at = 0
+  prove every other in found { @is_duplicate_of(other, id) } by { follow_one_link(self, other) }
   while at < found.size {
-    found.append(@people.all_with_key(it => it.merged_into, found[at]).keys())
+    invariant 0 <= at <= found.size
+    invariant every other in found { @is_duplicate_of(other, id) }
+    invariant every other: PersonId {
+      if @people.row(other)?.merge is some(merge)
+          and (merge.into == id or found[..at].has(merge.into)) {
+        found.has(other)
+      }
+    }
+
+    next = @merged_straight_into(found[at])
+    prove every other in next { @is_duplicate_of(other, id) } by { follow_one_link(self, other) }
+    found.append(next)
     at += 1
+  }
+
+  prove every other: PersonId, chain: Chain {
+    if @leads_to(other, id, chain.links) { found.has(other) }
+  } by {
+    closed_list_has(self, found, other, id, chain.links)
   }
 
   found
 }
 
-pub fn State.records_of(self, id: PersonId) -> List<PersonId> { [id] + @duplicates_of(id) }
+fn State.merged_straight_into(self, id: PersonId) -> List<PersonId> {
+  claim every other: PersonId { result.has(other) == (@people.row(other)?.merge?.into == id) }
+
+  @people.all_with_key(it => it.merged_into, id).keys()
+}
+
+pub fn State.records_of(self, id: PersonId) -> List<PersonId> {
+  claim every other: PersonId { result.has(other) == @is_record_of(other, id) }
+
+  [id] + @duplicates_of(id)
+}

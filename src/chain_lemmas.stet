@@ -1,0 +1,50 @@
+// Lemmas about chains of merges, for the claims on `counted_as` and `duplicates_of`.
+part of state
+
+pub proof fn follow_one_link(state: State, id: PersonId) {
+  claim every kept: PersonId {
+    state.is_duplicate_of(id, kept)
+      == (state.people.row(id)?.merge is some(merge) and state.is_record_of(merge.into, kept))
+  }
+
+  if state.people.row(id)?.merge is some(merge) {
+    chain_makes_duplicate(state, id, merge.into, Chain { links: 1 })
+    prove every kept: PersonId, chain: Chain {
+      if state.leads_to(merge.into, kept, chain.links) { state.is_duplicate_of(id, kept) }
+    } by {
+      chain_makes_duplicate(state, id, kept, Chain { links: chain.links + 1 })
+    }
+
+    prove every kept: PersonId, chain: Chain {
+      if state.leads_to(id, kept, chain.links) { state.is_record_of(merge.into, kept) }
+    } by {
+      chain_makes_duplicate(state, merge.into, kept, Chain { links: chain.links - 1 })
+    }
+  }
+}
+
+proof fn chain_makes_duplicate(state: State, id: PersonId, kept: PersonId, chain: Chain) {
+  claim if state.leads_to(id, kept, chain.links) { state.is_duplicate_of(id, kept) }
+}
+
+// A list that has everything merged straight into `kept` or into its own items has whole chains.
+proof fn closed_list_has(
+  state: State,
+  found: [PersonId],
+  id: PersonId,
+  kept: PersonId,
+  links: Int,
+) {
+  require every other: PersonId {
+    if state.people.row(other)?.merge is some(merge)
+        and (merge.into == kept or found.has(merge.into)) {
+      found.has(other)
+    }
+  }
+
+  claim if state.leads_to(id, kept, links) { found.has(id) }
+
+  if links > 0 and state.people.row(id)?.merge is some(merge) {
+    closed_list_has(state, found, merge.into, kept, links - 1)
+  }
+}
