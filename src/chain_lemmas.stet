@@ -48,3 +48,34 @@ proof fn closed_list_has(
     closed_list_has(state, found, merge.into, kept, links - 1)
   }
 }
+
+pub proof fn same_merges_give_same_duplicates(one: State, other: State) {
+  require every id: PersonId { one.people.row(id)?.merge == other.people.row(id)?.merge }
+  claim every id: PersonId, kept: PersonId {
+    one.is_duplicate_of(id, kept) == other.is_duplicate_of(id, kept)
+  }
+
+  prove every id: PersonId, kept: PersonId, chain: Chain {
+    one.leads_to(id, kept, chain.links) == other.leads_to(id, kept, chain.links)
+  } by {
+    same_merges_give_same_chain(one, other, id, kept, chain.links)
+  }
+}
+
+proof fn same_merges_give_same_chain(
+  one: State,
+  other: State,
+  id: PersonId,
+  kept: PersonId,
+  links: Int,
+) {
+  require every record: PersonId {
+    one.people.row(record)?.merge == other.people.row(record)?.merge
+  }
+
+  claim one.leads_to(id, kept, links) == other.leads_to(id, kept, links)
+
+  if links > 0 and one.people.row(id)?.merge is some(merge) {
+    same_merges_give_same_chain(one, other, merge.into, kept, links - 1)
+  }
+}

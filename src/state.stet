@@ -81,6 +81,10 @@ pub PersonIndexes is store.Indexes<PersonId, Person> {
       @merged_into.has(key) == ((old @merged_into).has(key) or person.merge?.into == key)
     }
 
+    claim every key: PersonId {
+      @collector.has(key) == ((old @collector).has(key) or person.collector == key)
+    }
+
     claim every key: JoinId {
       @join.has(key) == ((old @join).has(key) or person.joins.any(join => join.id == key))
     }
