@@ -18,7 +18,9 @@ pub fn find(state: State, number: CardNumber) -> Card {
 
 // Returns the household that a live card feeds, and refuses any other card.
 pub fn holder(state: State, number: CardNumber) -> HouseholdId {
-  claim if succeeds { is_card_of(state, number, result) }
+  claim if succeeds {
+    is_card_of(state, number, result) and has_members(state, result)
+  }
 
   // A card that anyone is on is never turned away.
   claim every id: PersonId, home: HouseholdId {
@@ -38,6 +40,10 @@ pub fn holder(state: State, number: CardNumber) -> HouseholdId {
 
 pub spec fn is_card_of(state: State, number: CardNumber, home: HouseholdId) -> Bool {
   state.cards.row(number) == home and state.households.row(home)?.card == number
+}
+
+pub spec fn has_members(state: State, home: HouseholdId) -> Bool {
+  any id: PersonId { state.is_member(id, home) }
 }
 
 // With the claims on `holder`, this puts each person on exactly one live card.

@@ -3,7 +3,10 @@
 import time { Date }
 import ./cards
 import ./neighbors
-import ./state { CardNumber, HouseholdId, KitchenId, PersonId, Serving, State }
+import ./state {
+  CardNumber, HouseholdId, KitchenId, PersonId, Serving, State, follow_one_link,
+  same_merges_give_same_duplicates,
+}
 
 pub type Meal = breakfast | lunch | dinner
 
@@ -16,8 +19,9 @@ const utc_offset = 3h
 pub fn local_date(now: Moment) -> Date { time.date(now + utc_offset) }
 
 spec fn has_eaten(state: State, id: PersonId, sitting: Sitting) -> Bool {
-  was_served(state, id, sitting)
-    or any duplicate in state.duplicates_of(id) { was_served(state, duplicate, sitting) }
+  any record: PersonId {
+    state.is_record_of(record, id) and was_served(state, record, sitting)
+  }
 }
 
 spec fn was_served(state: State, id: PersonId, sitting: Sitting) -> Bool {
@@ -54,6 +58,11 @@ pub fn due(state: State, household: HouseholdId, sitting: Sitting) -> List<Perso
 // A card that's shown at a kitchen.
 pub data Visit { card: CardNumber, kitchen: KitchenId, sitting: Sitting }
 
+spec fn may_fetch(state: State, household: HouseholdId, id: PersonId) -> Bool {
+  state.is_member(id, household)
+    or (state.is_fed(id) and neighbors.collects_for(state, household, id))
+}
+
 // Hands out a portion for each of the people who is still due one, and returns those. With no list,
 // it serves everyone on the card. A housebound neighbor has to be listed, since a portion that's
 // taken for them by accident may never reach them.
@@ -68,29 +77,95 @@ pub fn serve(edit state: State, visit: Visit, people: List<PersonId>?) -> List<P
     }
   }
 
+  // A live card is only refused at an unknown kitchen, or for listing someone that it may not
+  // fetch.
+  claim succeeds == any home: HouseholdId {
+    cards.is_card_of(old state, visit.card, home)
+      and cards.has_members(old state, home)
+      and (old state).kitchens.row(visit.kitchen) is not none
+      and if people is some(listed) {
+        every id in listed { may_fetch(old state, home, id) }
+      }
+  }
+
+  // Nothing but having eaten holds a portion back, so a suspected duplicate is fed.
+  claim every home: HouseholdId, id: PersonId {
+    if succeeds and cards.is_card_of(old state, visit.card, home) {
+      is_wanted = if people is some(listed) {
+        listed.has(id)
+      } else {
+        (old state).is_member(id, home)
+      }
+
+      result.has(id) == (is_wanted and not has_eaten(old state, id, visit.sitting))
+    }
+  }
+
+  // Nobody's food goes to a stranger.
+  claim every home: HouseholdId {
+    if succeeds and cards.is_card_of(old state, visit.card, home) {
+      every id in result { may_fetch(old state, home, id) }
+    }
+  }
+
+  // Nobody is marked as having had a meal that wasn't handed out.
+  claim identical(state, State { ..old state, servings: state.servings })
+  claim if succeeds { only_records(old state, state, result, visit.sitting.meal) }
+
   household = cards.holder(state, visit.card)
   cards.check_kitchen(state, visit.kitchen)
-  wanted = people else due(state, household, visit.sitting)
-  housebound = neighbors.collected_by(state, household)
+  wanted = people else state.members_of(household)
+  check_may_fetch(state, household, wanted)
 
   var served = List<PersonId>()
-  for id in wanted {
+  for done, id in wanted {
+    invariant identical(state, State { ..old state, servings: state.servings })
+    invariant only_records(old state, state, served, visit.sitting.meal)
     invariant every other: PersonId {
       was_served(state, other, visit.sitting)
         == (was_served(old state, other, visit.sitting) or served.has(other))
     }
 
-    is_member = cards.find_counted(state, id).household == household
-    if not is_member and not housebound.has(id) { fail cards.not_on_card() }
+    invariant every other: PersonId {
+      served.has(other)
+        == (wanted[..done].has(other) and not has_eaten(old state, other, visit.sitting))
+    }
+
+    // Those served so far aren't anyone's duplicates, so their meals count for nobody else.
+    proof same_merges_give_same_duplicates(old state, state)
+    prove every other in served { not state.is_duplicate_of(other, id) } by {
+      follow_one_link(state, other)
+    }
+
+    prove has_eaten(state, id, visit.sitting)
+      == (has_eaten(old state, id, visit.sitting) or served.has(id))
     if hand_out(edit state, visit, id) { served.push(id) }
   }
 
   served
 }
 
+fn check_may_fetch(state: State, household: HouseholdId, people: [PersonId]) {
+  claim succeeds == every id in people { may_fetch(state, household, id) }
+
+  housebound = neighbors.collected_by(state, household)
+  for id in people {
+    is_member = cards.find_counted(state, id).household == household
+    if not is_member and not housebound.has(id) { fail cards.not_on_card() }
+  }
+}
+
+spec fn only_records(before: State, after: State, served: [PersonId], meal: Meal) -> Bool {
+  every key: (PersonId, Text) {
+    (served.has(key.0) and key.1 == meal.name)
+      or after.servings.row(key) == before.servings.row(key)
+  }
+}
+
 // Returns false if the person has already had this meal.
 fn hand_out(edit state: State, visit: Visit, id: PersonId) -> Bool {
   claim result == not has_eaten(old state, id, visit.sitting)
+  claim state.servings.differs_only_at((old state).servings, (id, visit.sitting.meal.name))
   claim every other: PersonId {
     was_served(state, other, visit.sitting)
       == (was_served(old state, other, visit.sitting) or (result and other == id))
