@@ -46,6 +46,17 @@ pub spec fn has_members(state: State, home: HouseholdId) -> Bool {
   any id: PersonId { state.is_member(id, home) }
 }
 
+// Every household has the card and the kitchen that it had.
+pub spec fn are_kept(before: State, after: State) -> Bool {
+  every id: HouseholdId {
+    if before.households.row(id) is some(household) {
+      after.households.row(id) is some(now)
+        and now.card == household.card
+        and now.kitchen == household.kitchen
+    }
+  }
+}
+
 // With the claims on `holder`, this puts each person on exactly one live card.
 pub proof fn has_one_card(state: State, id: PersonId, home: HouseholdId) {
   require state.is_valid() and state.is_member(id, home)
@@ -87,8 +98,8 @@ pub fn check_kitchen(state: State, kitchen: KitchenId) {
   if not state.kitchens.has(kitchen) { fail error.not_found("There's no such kitchen.") }
 }
 
-pub fn check_size(state: State, household: HouseholdId) {
-  if state.size_of(household) > max_people {
+pub fn check_size(people: Int) {
+  if people > max_people {
     fail error.conflict("A card holds at most 50 people.", code: "card_full")
   }
 }
@@ -113,7 +124,7 @@ fn unused_number(state: State) -> CardNumber {
 
 pub fn add_person(edit state: State, edit tx: Tx, household: HouseholdId, name: Name, age: Age) {
   state.people.insert(PersonId(tx.new_id()), Person { name, age, household })
-  check_size(state, household)
+  check_size(state.size_of(household))
 }
 
 // Leaves a trail for whoever turns up with the card of a household that has emptied.

@@ -52,6 +52,8 @@ pub fn due(state: State, household: HouseholdId, sitting: Sitting) -> List<Perso
     result.has(id) == (state.is_member(id, household) and not has_eaten(state, id, sitting))
   }
 
+  claim every id in result { result.count_of(id) == 1 }
+
   state.members_of(household).filter(id => serving_of(state, id, sitting) is none)
 }
 

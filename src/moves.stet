@@ -11,6 +11,24 @@ spec fn keeps_portions(before: State, after: State) -> Bool {
     and every id: PersonId { after.is_fed(id) == before.is_fed(id) }
 }
 
+// Those who are named change household and leave their joins behind. No other record changes.
+spec fn moves_only(before: State, after: State, people: [PersonId], to: HouseholdId) -> Bool {
+  every id: PersonId {
+    if people.has(id) and before.people.row(id) is some(person) {
+      after.people.row(id) == Person { ..person, household: to, joins: [] }
+    } else {
+      after.people.row(id) == before.people.row(id)
+    }
+  }
+}
+
+// Each of them is in the household, and is named once.
+spec fn can_leave(state: State, people: [PersonId], from: HouseholdId) -> Bool {
+  every at in 0..people.size {
+    state.is_member(people[at], from) and not people[..at].has(people[at])
+  }
+}
+
 // The caller says which household they're leaving, so that a request which is out of date fails.
 pub fn move(edit state: State, people: [PersonId], from: HouseholdId, to: HouseholdId) {
   claim keeps_portions(old state, state)
@@ -18,15 +36,26 @@ pub fn move(edit state: State, people: [PersonId], from: HouseholdId, to: Househ
     every id in people { state.is_member(id, to) }
   }
 
+  claim if succeeds { moves_only(old state, state, people, to) }
+  claim cards.are_kept(old state, state)
+  claim succeeds
+    == (from != to
+      and can_leave(old state, people, from)
+      and (old state).size_of(to) + people.size <= 50)
+
   check_apart(from, to)
-  for id in people {
+  new_size = state.size_of(to) + people.size
+  for done, id in people {
+    invariant moves_only(old state, state, people[..done], to)
+    invariant can_leave(old state, people[..done], from)
+
     person = cards.find_counted(state, id)
     if person.household != from { fail cards.not_on_card() }
     state.people.put(id, Person { ..person, household: to, joins: [] })
   }
 
   cards.note_departure(edit state, from, to)
-  cards.check_size(state, to)
+  cards.check_size(new_size)
 }
 
 // Moves people to a new household, and returns it.
@@ -40,6 +69,19 @@ pub fn split(
   claim keeps_portions(old state, state)
   claim if succeeds {
     every id in people { state.is_member(id, result) }
+  }
+
+  claim if succeeds { moves_only(old state, state, people, result) }
+  claim if succeeds {
+    (old state).households.row(result) is none and state.households.row(result)?.kitchen == kitchen
+  }
+
+  claim cards.are_kept(old state, state)
+  claim if (old state).is_valid() and (old state).households.row(from) is not none {
+    succeeds
+      == ((old state).kitchens.row(kitchen) is not none
+        and can_leave(old state, people, from)
+        and people.size <= 50)
   }
 
   to = cards.open_household(edit state, edit tx, kitchen)
@@ -58,7 +100,11 @@ pub fn join(edit state: State, join_id: JoinId, from: HouseholdId, to: Household
     }
   }
 
+  claim cards.are_kept(old state, state)
+  claim succeeds == (from != to and (old state).size_of(from) + (old state).size_of(to) <= 50)
+
   check_apart(from, to)
+  cards.check_size(state.size_of(from) + state.size_of(to))
   movers = state.people.all_with_key(it => it.household, from).keys()
   for done, id in movers {
     invariant every other: PersonId {
@@ -75,13 +121,13 @@ pub fn join(edit state: State, join_id: JoinId, from: HouseholdId, to: Household
   }
 
   cards.note_departure(edit state, from, to)
-  cards.check_size(state, to)
 }
 
 // Sends a join's people back, even if later joins have carried them on, and returns their
 // household. Anyone who has since been moved by name stays where they were put.
 pub fn undo_join(edit state: State, join_id: JoinId) -> HouseholdId {
   claim keeps_portions(old state, state)
+  claim cards.are_kept(old state, state)
   claim every id: PersonId {
     state.people.row(id) == (old state).people.row(id).map(person => unjoined(person, join_id))
   }

@@ -261,11 +261,15 @@ pub fn State.household(self, id: HouseholdId) -> Household {
 // Returns the people who draw a portion on a household's card, in the order that they registered.
 pub fn State.members_of(self, household: HouseholdId) -> List<PersonId> {
   claim every id: PersonId { result.has(id) == @is_member(id, household) }
+  claim every id in result { result.count_of(id) == 1 }
 
   @people.all_with_key(it => it.counted_in, household).keys()
 }
 
 pub fn State.size_of(self, household: HouseholdId) -> Int {
+  claim result >= 0 and (result > 0) == any id: PersonId { @is_member(id, household) }
+  claim result == @members_of(household).size
+
   @people.count_by(it => it.counted_in, household)
 }
 

@@ -32,6 +32,24 @@ test "a move that's refused moves nobody" {
   })
 }
 
+test "a move or a join may fill a card, but not overfill it" {
+  with_camp(camp => {
+    dormitory = camp.register(camp.park, List.filled(49, ("Ali", 20))).card
+    is_join = each(false, true)
+    for is_last_place in [true, false] {
+      one = camp.register(camp.park, [("Ayşe Yılmaz", 35)])
+      reply = if is_join {
+        camp.join(one.card, dormitory)
+      } else {
+        camp.move(one.people, one.card, dormitory)
+      }
+
+      expect reply.contains("card_full") == not is_last_place
+      expect camp.people_on(dormitory).size == 50
+    }
+  })
+}
+
 test "someone whom two kitchens split off at once ends up on one card" {
   with_camp(camp => {
     family = camp.register(camp.park, [("Ayşe Yılmaz", 35), ("Can Yılmaz", 16)])
