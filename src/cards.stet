@@ -67,6 +67,29 @@ pub proof fn has_one_card(state: State, id: PersonId, home: HouseholdId) {
 
 // Gives a household a new card in place of the one that it has.
 pub fn reissue(edit state: State, household: HouseholdId) {
+  claim succeeds
+
+  // The lost card stops working, and the household has one that was never issued before.
+  claim every lost: CardNumber, home: HouseholdId {
+    if is_card_of(old state, lost, household) { not is_card_of(state, lost, home) }
+  }
+
+  claim state.households.row(household) is some(now)
+    and is_card_of(state, now.card, household)
+    and (old state).cards.row(now.card) is none
+
+  // Its people keep their portions and their kitchen, and other households keep their cards.
+  claim identical(state, State { ..old state, cards: state.cards, households: state.households })
+  claim every home: HouseholdId {
+    state.households.row(home)?.kitchen == (old state).households.row(home)?.kitchen
+  }
+
+  claim every number: CardNumber, home: HouseholdId {
+    if home != household {
+      is_card_of(state, number, home) == is_card_of(old state, number, home)
+    }
+  }
+
   card = unused_number(state)
   state.cards.insert(card, household)
   state.households.put(household, Household { ..state.household(household), card })
@@ -125,6 +148,18 @@ fn unused_number(state: State) -> CardNumber {
 pub fn add_person(edit state: State, edit tx: Tx, household: HouseholdId, name: Name, age: Age) {
   state.people.insert(PersonId(tx.new_id()), Person { name, age, household })
   check_size(state.size_of(household))
+}
+
+// Corrects a name and an age, even a merged duplicate's.
+pub fn correct(edit state: State, id: PersonId, name: Name, age: Age) {
+  claim succeeds == ((old state).people.row(id) is not none)
+  claim identical(state, State { ..old state, people: state.people })
+  claim state.people.differs_only_at((old state).people, id)
+  claim if (old state).people.row(id) is some(before) {
+    state.people.row(id) == Person { ..before, name, age }
+  }
+
+  state.people.put(id, Person { ..find_person(state, id), name, age })
 }
 
 // Leaves a trail for whoever turns up with the card of a household that has emptied.

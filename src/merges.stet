@@ -10,11 +10,16 @@ spec fn only_sets_merge(before: State, after: State, id: PersonId, decision: Mer
     and after.people.differs_only_at(before.people, id)
     and identical(after.servings, before.servings)
     and identical(after.cards, before.cards)
+    and cards.are_kept(before, after)
 }
 
 pub fn merge(edit state: State, duplicate: PersonId, decision: Merge) {
   claim if succeeds { only_sets_merge(old state, state, duplicate, decision) }
   claim if succeeds { (old state).people.row(duplicate)?.merge is none }
+  claim succeeds
+    == ((old state).is_fed(duplicate)
+      and (old state).is_fed(decision.into)
+      and duplicate != decision.into)
 
   person = cards.find_counted(state, duplicate)
   kept = cards.find_counted(state, decision.into)

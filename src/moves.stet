@@ -176,6 +176,23 @@ fn unjoined(person: Person, join_id: JoinId) -> Person {
   Person { ..person, household: person.joins[at].from, joins: person.joins[..at] }
 }
 
+// The code and its claims share `joined` and `unjoined`, so these lemmas say what those do.
+pub proof fn a_join_carries_just_its_household(
+  person: Person,
+  join_id: JoinId,
+  from: HouseholdId,
+  to: HouseholdId,
+) {
+  claim if joined(person, join_id, from, to) returns after {
+    if person.household == from { after.household == to } else { after == person }
+  }
+}
+
+pub proof fn an_undo_leaves_others_alone(person: Person, join_id: JoinId) {
+  require every step in person.joins { step.id != join_id }
+  claim unjoined(person, join_id) == person
+}
+
 pub proof fn undoing_a_join_restores(
   person: Person,
   join_id: JoinId,
@@ -184,6 +201,18 @@ pub proof fn undoing_a_join_restores(
 ) {
   require every step in person.joins { step.id != join_id }
   claim unjoined(joined(person, join_id, from, to), join_id) == person
+}
+
+// However many joins have carried someone on, undoing an earlier one gives the same record.
+pub proof fn an_undo_ignores_a_later_join(
+  person: Person,
+  undone: JoinId,
+  later: JoinId,
+  from: HouseholdId,
+  to: HouseholdId,
+) {
+  require any step in person.joins { step.id == undone }
+  claim unjoined(joined(person, later, from, to), undone) == unjoined(person, undone)
 }
 
 fn check_apart(from: HouseholdId, to: HouseholdId) {

@@ -102,6 +102,8 @@ fn raise(edit state: State, edit tx: Tx, one: PersonId, other: PersonId, strengt
 
 // Records a coordinator's decision that the two are different people.
 pub fn dismiss(edit state: State, tx: Tx, id: SuspicionId) {
+  claim identical(state, State { ..old state, suspicions: state.suspicions })
+
   suspicion = state.suspicions.get(id) else fail error.not_found("There's no such suspicion.")
   if suspicion.is_open() {
     state.suspicions.put(id, Suspicion { ..suspicion, dismissed_by: tx.user_id })
@@ -111,6 +113,8 @@ pub fn dismiss(edit state: State, tx: Tx, id: SuspicionId) {
 // After a merge, this settles the suspicion between the two, and puts the duplicate's other
 // suspicions on the record that's kept.
 pub fn pass_on(edit state: State, edit tx: Tx, duplicate: PersonId, kept: PersonId) {
+  claim succeeds and identical(state, State { ..old state, suspicions: state.suspicions })
+
   for (id, suspicion) in state.suspicions.all_with_key(it => it.open_about, duplicate).to_list() {
     state.suspicions.remove(id)
     other = if suspicion.earlier == duplicate { suspicion.later } else { suspicion.earlier }

@@ -6,7 +6,7 @@ import /src/cards
 import /src/lookalikes
 import /src/names { Name }
 import /src/neighbors
-import /src/state { Age, database, Person, PersonId }
+import /src/state { Age, database, PersonId }
 import /src/suspicions
 import ./views { PersonView }
 
@@ -39,9 +39,8 @@ data Correction is Json { name: Name, age: Age }
 
 fn correct(caller: SignedIn<Text>, request: Request, id: PersonId, new: Correction) -> Response {
   database.write(request, caller, (state, tx) => {
-    person = cards.find_person(state, id)
-    state.people.put(id, Person { ..person, name: new.name, age: new.age })
-    suspicions.examine(edit state, edit tx, person.household)
+    cards.correct(edit state, id, new.name, new.age)
+    suspicions.examine(edit state, edit tx, state.person(id).household)
     http.json_of(200, views.person(state, id))
   })
 }
