@@ -4,7 +4,7 @@ import server/saved_state { Tx }
 import server/store
 import ./names { Name }
 
-part chain_lemmas
+part state_lemmas
 
 pub type KitchenId = distinct Text
 pub type HouseholdId = distinct Text
@@ -240,6 +240,8 @@ pub spec fn State.is_valid(self) -> Bool {
 
 pub proof fn new_state_is_valid() { claim State {}.is_valid() }
 
+pub spec fn State.everyone(self) -> [PersonId] { @people.contents().keys() }
+
 // Whether a registration draws a portion.
 pub spec fn State.is_fed(self, id: PersonId) -> Bool {
   @people.row(id) is some(person) and person.merge is none
@@ -268,9 +270,12 @@ pub fn State.members_of(self, household: HouseholdId) -> List<PersonId> {
 
 pub fn State.size_of(self, household: HouseholdId) -> Int {
   claim result >= 0 and (result > 0) == any id: PersonId { @is_member(id, household) }
-  claim result == @members_of(household).size
+  claim result == min(@everyone().count(id => @is_member(id, household)), 1 << 50)
 
-  @people.count_by(it => it.counted_in, household)
+  size = @people.count_by(it => it.counted_in, household)
+  spec members = @people.rows_with(it => it.counted_in, household).keys()
+  proof members_are_counted(self, household, members)
+  size
 }
 
 // Whether a registration has been merged into another, directly or through others.

@@ -1,4 +1,4 @@
-// Lemmas about chains of merges, for the claims on `counted_as` and `duplicates_of`.
+// Lemmas about following a chain of merges, and about counting a household.
 part of state
 
 pub proof fn follow_one_link(state: State, id: PersonId) {
@@ -78,4 +78,21 @@ proof fn same_merges_give_same_chain(
   if links > 0 and one.people.row(id)?.merge is some(merge) {
     same_merges_give_same_chain(one, other, merge.into, kept, links - 1)
   }
+}
+
+proof fn members_are_counted(state: State, household: HouseholdId, members: [PersonId]) {
+  require members.all_distinct(id => id)
+  require every id: PersonId { members.has(id) == state.is_member(id, household) }
+  claim members.size == state.everyone().count(id => state.is_member(id, household))
+
+  same_items(members, state.everyone().filter(id => state.is_member(id, household)))
+}
+
+proof fn same_items(one: [PersonId], other: [PersonId]) {
+  require one.all_distinct(id => id), other.all_distinct(id => id)
+  require every id: PersonId { one.has(id) == other.has(id) }
+  claim one.size == other.size
+
+  pigeonhole(one, id => id, other)
+  pigeonhole(other, id => id, one)
 }
