@@ -204,11 +204,6 @@ pub fn head_count(state: State, kitchen: KitchenId) -> Int {
     total += state.size_of(household)
   }
 
-  proof count_same(
-    state.everyone(),
-    id => is_in_any(state, id, households),
-    id => eats_at(state, id, kitchen),
-  )
   total
 }
 

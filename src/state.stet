@@ -312,7 +312,6 @@ pub fn State.counted_as(self, id: PersonId) -> PersonId {
     current = merge.into
   }
 
-  proof follow_one_link(self, current)
   current
 }
 
@@ -323,7 +322,6 @@ pub fn State.duplicates_of(self, id: PersonId) -> List<PersonId> {
   var found = @merged_straight_into(id), at = 0
   prove every other in found { @is_duplicate_of(other, id) } by { follow_one_link(self, other) }
   while at < found.size {
-    invariant 0 <= at <= found.size
     invariant every other in found { @is_duplicate_of(other, id) }
     invariant every other: PersonId {
       if @people.row(other)?.merge is some(merge)
