@@ -10,6 +10,8 @@ data Kitchen is Json { id: Text }
 data Entry is Json { name: Text, age: Int }
 data Registration is Json { kitchen: Text, people: List<Entry> }
 data Card is Json { number: Text }
+data NewJoin is Json { from: Text, to: Text }
+data Join is Json { id: Text }
 data Serving is Json { card: Text, kitchen: Text, meal: Text }
 data Served is Json { portions: Int }
 data HeadCount is Json { people: Int }
@@ -51,6 +53,13 @@ fn main() {
     people = List.filled(full_card, Entry { name, age: 30 })
     registration = json.encode(Registration { kitchen, people })
     for _ in 0..cards_per_name { card = api.post_json<Card>("/cards", registration).number }
+
+    // These look for duplicates too, and mustn't be refused for what that costs.
+    half = json.encode(Registration { kitchen, people: people[..full_card / 2] })
+    (from, to) =
+      (api.post_json<Card>("/cards", half).number, api.post_json<Card>("/cards", half).number)
+    join = api.post_json<Join>("/joins", json.encode(NewJoin { from, to }))
+    _ = api.request("/joins/{join.id}", web.Request { method: "DELETE" })
   }
 
   found = api.get_json<Found>("/people?name=bebek")
@@ -74,6 +83,9 @@ fn main() {
   _ = exec.stop(server, :kill, 0s)
   server = start()
   head_count = api.get_json<HeadCount>("/kitchens/{kitchen}/head-count")
-  if head_count.people != 3 * cards_per_name * full_card { panic("someone was lost in the crash") }
+  if head_count.people != 3 * (cards_per_name + 1) * full_card {
+    panic("someone was lost in the crash")
+  }
+
   if exec.stop(server, :term, 10s) is not :exited(0) { panic("the server didn't stop cleanly") }
 }
