@@ -17,6 +17,7 @@
 
 ## Other rules
 - A day runs from midnight to midnight in Turkey (UTC+3). Only each person's latest breakfast, lunch and dinner are remembered.
+- A collection that lists anyone whom the card may not fetch is refused whole, and an empty list serves nobody. A move or a split that names someone twice is refused.
 - A head count includes both records of a suspected duplicate. Someone housebound counts at their own card's kitchen.
 - A card holds 50 people, but an undo is never refused for that. A name has up to 12 words and 100 characters, and an age is 0 to 120.
 - A card with nobody left on it is refused, and works again if an undo brings someone back.

@@ -235,9 +235,15 @@ fn Model.check_card(self, camp: Camp, card: Str) {
 
 fn Model.check_person(self, camp: Camp, who: Who) {
   shown = camp.volunteer.get("/people/{@records[who].id}")
-  expect shown.text_at("card") == @records[@person_behind(who)].card
-  expect texts_at(shown, "joins", "id")
-    == @joins.filter(join => join.carried.has(who)).map(join => join.id)
+  person = @person_behind(who)
+  card = @records[person].card
+  expect shown.text_at("card") == card and shown.text_at("kitchen") == @kitchen_by_card.get(card)
+  expect texts_at(shown, "companions", "id")
+    == @ids(@on_card(card).filter(other => other != person))
+
+  joins = @joins.filter(join => join.carried.has(who))
+  expect texts_at(shown, "joins", "id") == joins.map(join => join.id)
+  expect texts_at(shown, "joins", "from") == joins.map(join => join.from)
   if @records[who].merged_into is some(into) {
     expect shown.text_at("merged_into") == @records[into].id
   } else {

@@ -23,6 +23,7 @@ test "a disabled volunteer is shut out, and a coordinator can't disable the admi
     expect coordinator.delete("/accounts/{accounts.text_at("accounts.0.id")}").status() == 403
     expect coordinator.delete("/accounts/{accounts.text_at("accounts.2.id")}").status() == 204
     expect volunteer.get("/kitchens").status() == 401
+    expect coordinator.get("/accounts").json_at("accounts.2.disabled") == "true"
   })
 }
 
@@ -35,5 +36,13 @@ test "a volunteer replaces the password that they were given" {
       == 401
     expect anonymous().post("/login", `{"name":"umut","password":"only I know this"}`).status()
       == 200
+  })
+}
+
+test "logging out ends the session" {
+  with_server(() => {
+    admin = signed_in("root")
+    expect admin.post("/logout", "").status() == 204
+    expect admin.get("/kitchens").status() == 401
   })
 }

@@ -1,6 +1,6 @@
 import tasks
 import server/scenarios { kill, start }
-import /src/scenes { registration, texts_at, with_camp }
+import /src/scenes { field, registration, texts_at, with_camp }
 
 with scenarios
 
@@ -47,6 +47,33 @@ test "a replacement has the same people, and the lost card stops working" {
     expect lost.int_at("people.size") == 0
     refusal = camp.volunteer.post("/cards/{family.card}/people", `{"name":"Can","age":9}`)
     expect refusal.text_at("error") == "card_replaced"
+  })
+}
+
+test "a replaced or emptied card can only be looked up" {
+  with_camp(camp => {
+    ali = camp.register(camp.park, [("Ali Kaya", 40)])
+    other = camp.register(camp.park, [("Gül Demir", 70)])
+    (path, code) = ("/cards/{ali.card}", each("card_replaced", "card_empty"))
+    _ = if code == "card_empty" {
+      camp.join(ali.card, other.card)
+    } else {
+      camp.volunteer.post("{path}/replacement", "")
+    }
+
+    replies = [
+      camp.due(ali.card),
+      camp.serve(ali.card),
+      camp.volunteer.post("{path}/people", `{"name":"Can","age":9}`),
+      camp.volunteer.post("{path}/replacement", ""),
+      camp.volunteer.put("{path}/kitchen", field("kitchen", camp.school)),
+      camp.move(ali.people, ali.card, other.card),
+      camp.move(other.people, other.card, ali.card),
+      camp.split(ali.people, ali.card, camp.park),
+      camp.join(ali.card, other.card),
+      camp.join(other.card, ali.card),
+    ]
+    for reply in replies { expect reply.text_at("error") == code }
   })
 }
 

@@ -14,7 +14,7 @@ test "a card gets each meal once a day, at any kitchen, and the day is Turkey's"
     expect camp.volunteer.get("/cards/{card}/due?meal=dinner").int_at("portions") == 2
 
     move_clock(12h - 1m)  // A scene starts just after noon in Turkey.
-    expect camp.due(card).int_at("portions") == 0
+    expect camp.due(card).int_at("portions") == 0 and camp.serve(card).int_at("portions") == 0
     move_clock(1m)
     expect camp.due(card).text_at("date") == "2027-03-02"
     expect camp.serve(card).int_at("portions") == 2
@@ -44,6 +44,32 @@ test "a card that's served twice at once gets its portions once" {
     portions =
       simulate(only: [], () => tasks.map_index(2, _ => camp.serve(card).int_at("portions")))
     expect portions.sorted() == [0, 2]
+  })
+}
+
+test "a portion that a neighbor and its owner's card ask for at once is handed out once" {
+  with_camp(camp => {
+    elder = camp.register(camp.park, [("Gül Demir", 84)])
+    neighbor = camp.register(camp.park, [("Ali Kaya", 40)])
+    expect camp.name_collector(elder.people[0], neighbor.people[0]).status() == 200
+    shown = [elder.card, neighbor.card]
+    portions = simulate(only: [], () => {
+      tasks.map_index(2, at => camp.serve(shown[at], elder.people).int_at("portions"))
+    })
+
+    expect portions.sorted() == [0, 1]
+  })
+}
+
+test "a list that's empty or refused uses up nobody's meal" {
+  with_camp(camp => {
+    ali = camp.register(camp.park, [("Ali Kaya", 40)])
+    stranger = camp.register(camp.park, [("Gül Demir", 84)])
+    body = json.object().put("card", ali.card).put("kitchen", camp.park).put("meal", "lunch")
+    for_nobody = body.put("people", List<Text>()).finish()
+    expect camp.volunteer.post("/servings", for_nobody).int_at("portions") == 0
+    expect camp.serve(ali.card, ali.people + stranger.people).text_at("error") == "not_on_card"
+    expect camp.serve(ali.card).int_at("portions") == 1
   })
 }
 

@@ -43,3 +43,24 @@ test "a search shows the best 50, and says whether there are more" {
     expect texts_at(found, "people", "id") == closest and found.json_at("has_more") == "true"
   })
 }
+
+test "the youngest and the oldest are found, with or without an age" {
+  with_camp(camp => {
+    age = each(0, 120)
+    card = camp.register(camp.park, [("Gül Demir", age)]).card
+    expect cards_found(camp, "name=gul+demir") == [card]
+    expect cards_found(camp, "name=gul+demir&age={age}") == [card]
+  })
+}
+
+test "a misspelled name finds the closest age, even behind 200 younger namesakes" {
+  set_time_limit(120s)
+  with_camp(camp => {
+    for _ in 0..4 {
+      _ = camp.register(camp.park, List.filled(50, ("Mehmet Kaya", 69)))
+    }
+
+    card = camp.register(camp.park, [("Mehmet Kaya", 70)]).card
+    expect cards_found(camp, "name=mehmed+kaya&age=70")[0] == card
+  })
+}
