@@ -56,17 +56,30 @@ Suspicions and merges come in pages. Pass a reply's `next` as `?from=` until the
 
 ## What's proved
 
-- Each person who isn't a merged duplicate is on exactly one live card, and that card isn't refused. A replaced number never comes back.
-- A card's portions are due to exactly those on it who haven't had that meal. Looking for duplicates changes nothing but the list of suspicions.
-- A collection never serves a registration that's already recorded for that meal and day, whichever card it's made with.
-- Moving, splitting, joining and undoing a join keep the total of portions, who draws them and who has eaten.
-- Only a coordinator or an admin can make or undo a merge, and a record is only merged into someone who's still fed.
-- Any merge can be undone. Doing so straight away puts every person's record back as it was, and the same holds for a join.
+For every route, including any that's added later:
 
-The proofs trust the server library's store and sign-in. The rules in src/state.stet are also checked at every write.
+- Each person who isn't a merged duplicate is on exactly one live card. Nobody is removed, and a replaced number never comes back.
+- Only a coordinator or an admin can make or undo a merge, and a record is only merged into someone who's still fed.
+- The record of a meal is never erased, and is only replaced by another day's.
+
+For the functions that the routes call:
+
+- **Serving.** A collection serves exactly those on the card, or those listed, who haven't had that meal, once each, whatever is suspected. A meal eaten under a merged duplicate counts, through any chain of merges. Nobody else is marked as fed. The portions due on a card follow the same rule.
+- **Refusing.** A live card is only refused at an unknown kitchen, or for listing someone who is neither on it nor a neighbor that it collects for. Such a list is always refused, and so is any other card.
+- **Neighbors.** A card collects for exactly those who named someone on it, under any registration of either. Once a collector is dropped or replaced, that neighbor's card no longer collects for the person, unless the new collector is on it.
+- **Lost cards.** A replacement stops the lost card, and has a number that was never issued. Its people keep their portions and their kitchen, and other cards aren't touched.
+- **Moving.** Moving, splitting, joining and undoing a join keep the total of portions, who draws them and who has eaten. A move or a split takes just those named, and a join just that household. Between live cards and at a known kitchen, they're only refused if the two cards are the same, a card would have over 50 people, or someone is named twice or isn't on the card.
+- **Undoing.** Any two records that are still fed can be merged, and any merge can be undone. So can any join that someone still lists. Doing so straight away puts every person's record back as it was, and later joins don't change where an undone join sends anyone.
+- **Corrections and suspicions.** A correction changes only that name and age. Raising, dismissing or passing on a suspicion changes nothing but the suspicions.
+- **Head counts.** A kitchen's count has each person who's fed on one of its cards, once.
+
+The proofs trust the server library's store and sign-in, and say nothing about a request that panics or is stopped by a limit. That a chain of merges has an end isn't proved, though the rule on merging rules out a loop. The second list stops at those functions: that a route calls the right one with what was sent, changes nothing else and reports its answer is only tested. The rules in `State.rules` are also checked at every write, apart from `is_valid`, which is only proved.
 
 ## What's only tested
 
-Matching names and ages, spotting duplicates, following a chain of merges (and so remembering a meal eaten under a duplicate), who may collect for whom, head counts, Turkey's date, the other permissions, and how the routes read requests and write replies. The tests include a plain model, simultaneous requests, crashes and disk faults.
+- Matching names and ages, searching, and spotting duplicates. src/suspicions.tests compares the queue with a plain comparison of every pair, as drawn families register, move and are merged.
+- Long histories, such as undoing a join or collecting for a neighbor after later moves and merges. src/model.tests compares the server with a plain list after each step.
+- Turkey's date and tomorrow's, the trail of `see_card`, the order of lists, what's shown of a person, accounts and the other permissions.
+- Simultaneous requests, retries, crashes and disk faults.
 
 With 200,000 people, on four cores, registering a family of five took about 6 ms, a restart 3 s, and the server about 200 MB.
