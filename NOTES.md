@@ -26,7 +26,7 @@
 - A suspicion is `likely` if the two also have a companion who matches. A lone given name matches a full name only between households that have another match.
 - A household is examined for duplicates when someone on it is registered, corrected or counted again, or arrives by a move, a split, a join or its undo. A suspicion never weakens or lapses, even if a name is corrected.
 - A merged duplicate's name and age still lead to the record that's kept, in a search and when someone else is examined.
-- Each time a household is examined, each member is suspected against their five best matches at most. A search shows the best 50. Among many hundreds of namesakes of one age, some aren't compared. For a name of four words or more, that can happen among dozens who have it with a typo or in another order, and among fewer for the longest names.
+- Each time a household is examined, each member is suspected against their five best matches at most. A search shows the best 50. Beyond 400 namesakes of about one age, some aren't compared. For those who have the name with a typo or in another order, that limit falls as the name grows, to dozens at four words.
 - A dismissed pair isn't suspected again, but a coordinator may merge any two records.
 - A merge passes the duplicate's meals, collector, housebound neighbors and open suspicions to the record that's kept. Undoing it takes back all but the suspicions, and queues the pair again if they look alike.
 - Naming or dropping a collector also replaces any that the person had under a merged duplicate.
