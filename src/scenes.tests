@@ -118,3 +118,23 @@ pub fn Camp.merge(self, duplicate: Str, into: Str) -> Reply {
 }
 
 pub fn Camp.undo_merge(self, duplicate: Str) -> Reply { @coordinator.delete("/merges/{duplicate}") }
+
+pub data QueueRow { id: Text, earlier: Text, later: Text, strength: Text }
+
+pub fn whole_queue(camp: Camp) -> List<QueueRow> {
+  var rows = List<QueueRow>(), cursor = ""
+  loop {
+    page = json.parse(camp.coordinator.get("/suspicions?limit=10&from={cursor}").body)
+    for row in page.at("suspicions").items() {
+      (earlier, later) = (row.at("earlier").at("id").text(), row.at("later").at("id").text())
+      rows.push(QueueRow {
+        id: row.at("id").text(),
+        earlier,
+        later,
+        strength: row.at("strength").text(),
+      })
+    }
+
+    cursor = page.at("next").opt_text() else return rows
+  }
+}

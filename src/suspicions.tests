@@ -3,7 +3,7 @@
 import json
 import random
 import server/scenarios
-import ./scenes { Camp, texts_at, with_camp }
+import ./scenes { Camp, QueueRow, texts_at, whole_queue, with_camp }
 
 // Ercan and Erkan are one typo apart.
 table Given | spellings: [Str; 2] {
@@ -120,27 +120,7 @@ fn Model.merge(edit self, duplicate: Int, kept: Int) {
   }
 }
 
-data Row { id: Text, earlier: Text, later: Text, strength: Text }
-
-fn whole_queue(camp: Camp) -> List<Row> {
-  var rows = List<Row>(), cursor = ""
-  loop {
-    page = json.parse(camp.coordinator.get("/suspicions?limit=10&from={cursor}").body)
-    for row in page.at("suspicions").items() {
-      (earlier, later) = (row.at("earlier").at("id").text(), row.at("later").at("id").text())
-      rows.push(Row {
-        id: row.at("id").text(),
-        earlier,
-        later,
-        strength: row.at("strength").text(),
-      })
-    }
-
-    cursor = page.at("next").opt_text() else return rows
-  }
-}
-
-fn Model.pair_in(self, row: Row) -> (Int, Int) {
+fn Model.pair_in(self, row: QueueRow) -> (Int, Int) {
   [earlier, later] = [row.earlier, row.later].filter_map(
     id => @records.find_where(record => record.id == id)
   ) else panic("both are registered")

@@ -1,6 +1,6 @@
 import tasks
 import server/scenarios { move_clock }
-import /src/scenes { Camp, new_merge, texts_at, with_camp }
+import /src/scenes { Camp, new_merge, texts_at, whole_queue, with_camp }
 
 with scenarios
 
@@ -11,6 +11,10 @@ fn queue_of(camp: Camp) -> List<Text> {
     parts = ["strength", "earlier.name", "later.name"]
     parts.map(part => reply.text_at("suspicions.{at}.{part}")).join(", ")
   })
+}
+
+fn is_suspected(camp: Camp, earlier: Str, later: Str) -> Bool {
+  whole_queue(camp).any(row => row.earlier == earlier and row.later == later)
 }
 
 test "a family that registers again is suspected, and is fed on both cards meanwhile" {
@@ -82,6 +86,19 @@ test "among many namesakes, the one with the same companion is found" {
     _ = camp.register(camp.park, [("MEHMET KAYA", 40), ("Sule Kaya", 40)])
     expect queue_of(camp)[0] == "likely, Mehmed Kaya, MEHMET KAYA"
     expect queue_of(camp).size == before + 5 + 1
+  })
+}
+
+test "a misspelled name is suspected behind 100 people who only share part of it" {
+  set_time_limit(120s)
+  with_camp(camp => {
+    first = camp.register(camp.park, [("Hanan Muhammed el Ali", 35)])
+    for name in ["Hatice Hasan Muhammed el Ali", "Halid Hüseyin Muhammed el Ali"] {
+      _ = camp.register(camp.park, List.filled(50, (name, 33)))
+    }
+
+    again = camp.register(camp.school, [("Hanna Muhammed el Ali", 35)])
+    expect is_suspected(camp, first.people[0], again.people[0])
   })
 }
 

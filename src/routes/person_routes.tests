@@ -64,3 +64,15 @@ test "a misspelled name finds the closest age, even behind 200 younger namesakes
     expect cards_found(camp, "name=mehmed+kaya&age=70")[0] == card
   })
 }
+
+test "a misspelled name is found behind 350 people who only share its surname and initial" {
+  set_time_limit(120s)
+  with_camp(camp => {
+    card = camp.register(camp.park, [("Mehmet Yılmaz", 70)]).card
+    for given in ["Mustafa", "Murat", "Merve", "Melek", "Meryem", "Musa", "Metin"] {
+      _ = camp.register(camp.park, List.filled(50, ("{given} Yılmaz"[..], 30)))
+    }
+
+    expect cards_found(camp, "name=mehmed+yilmaz") == [card]
+  })
+}
