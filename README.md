@@ -77,7 +77,7 @@ The proofs trust the server library's store and sign-in, and say nothing about a
 
 ## What's only tested
 
-- Matching names and ages, searching, and spotting duplicates. src/suspicions.tests compares the queue with a plain comparison of every pair, as drawn families register, move and are merged.
+- Matching names and ages, searching, and spotting duplicates. src/lookalikes.tests compares a search with a scan of a crowded register. src/suspicions.tests compares the queue with a plain comparison of every pair, as drawn families register, move and are merged.
 - Long histories, such as undoing a join or collecting for a neighbor after later moves and merges. src/model.tests compares the server with a plain list after each step.
 - Turkey's date and tomorrow's, the trail of `see_card`, the order of lists, what's shown of a person, accounts and the other permissions.
 - Simultaneous requests, retries, crashes and disk faults.

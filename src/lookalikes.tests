@@ -5,9 +5,10 @@ import ./state { Person }
 // These share initials and endings, so most who share a key with a name aren't like it.
 const words = ["Mehmet", "Mehmed", "Murat", "Muhammed", "Ahmed", "Ali", "el", "Yılmaz", "Yılmas"]
 
+fn named(typed: Str) -> Name { Name.read(typed) else panic("that's a name") }
+
 fn drawn_name(edit rng: random.Rng) -> Name {
-  typed = List.filled_by(1 + rng.below(5), _ => words[rng.below(words.size)]).join(" ")
-  Name.read(typed) else panic("that's a name")
+  named(List.filled_by(1 + rng.below(5), _ => words[rng.below(words.size)]).join(" "))
 }
 
 fn drawn_register(edit rng: random.Rng, size: Size) -> State {
@@ -38,4 +39,16 @@ test "everyone who's alike is found, closest first, however crowded the register
     expect found.sorted() == scanned.sorted()
     expect found.map(((is_similar, age_gap, _)) => (is_similar, age_gap)).is_sorted()
   }
+}
+
+test "a limit on the people compared is spent on the same name first" {
+  var state = State {}
+  for at, typed in ["Mehmed Kaya", "Murat Kaya", "Kaya Mehmet", "Mehmet Kaya"] {
+    person = Person { name: named(typed), age: 40, household: HouseholdId("home") }
+    state.people.insert(PersonId("{at}"), person)
+  }
+
+  limit = each(0..=2)
+  expect find(state, named("Mehmet Kaya"), 40, limit).map(other => other.id)
+    == [PersonId("3"), PersonId("2")][..limit]
 }

@@ -152,27 +152,43 @@ fn is_typo(word: Str, other: Str) -> Bool {
   }
 }
 
-// Returns the keys that an index keeps this name under. The first is the whole name. Each of the
-// others has a whole word and one end of another, since a typo can't spoil both ends.
+// Returns the keys that an index keeps this name under. A pair that isn't the main one is marked,
+// so that it's only found by a name whose main pair it is.
 pub fn Name.search_keys(self) -> List<Text> {
+  main = @main_pair_keys()
+  [@unspaced] + pair_keys(@words).map(key => if main.has(key) { key } else { marked(key) })
+}
+
+// Any name that's the same as this one or similar has one of these among its `search_keys`, since
+// the shorter name's main pair is in the longer. Those that are the same tend to come first.
+pub fn Name.keys_to_look_up(self) -> List<Text> {
   var keys: List<Text> = [@unspaced]
-  for at, word in @words {
+  for at in 1..@words.size { keys.push_unique(@rotated(at)) }
+  for key in @main_pair_keys() { keys.extend([key, marked(key)]) }
+  for key in pair_keys(@words) { keys.push_unique(key) }
+  keys
+}
+
+// The main pair is the two longest words, since a short one, such as el, is in too many names.
+fn Name.main_pair_keys(self) -> List<Text> {
+  pair_keys(@words.sorted_by(word => -word.short.char_count()).first_items(2))
+}
+
+// Each key has a whole word and one end of another, since a typo can't spoil both ends.
+fn pair_keys(words: [Word]) -> List<Text> {
+  var keys = Set<Text>()
+  for at, word in words {
     ends = [first_letter(word.plain), last_two_letters(word.plain), last_two_letters(word.short)]
-    for whole_at, whole in @words {
+    for whole_at, whole in words {
       if whole_at == at { continue }
-      for end in ends { keys.push_unique("{whole.short} {end}") }
+      for end in ends { keys.add("{whole.short} {end}") }
     }
   }
 
-  keys
+  keys.keys()
 }
 
-// Any name that's the same as this one or similar has one of these among its `search_keys`.
-pub fn Name.keys_to_look_up(self) -> List<Text> {
-  var keys = @search_keys()
-  for at in 1..@words.size { keys.push_unique(@rotated(at)) }
-  keys
-}
+fn marked(key: Str) -> Text { "+{key}" }
 
 fn first_letter(word: Str) -> Text { "{word.char_list()[0]}" }
 

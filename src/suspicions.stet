@@ -8,6 +8,10 @@ import ./state { HouseholdId, Person, PersonId, State, Strength, Suspicion, Susp
 // A common name has many namesakes, and asking about every pair would bury the coordinators.
 const max_per_person = 5
 
+// How many people one examination compares, in equal shares for the household's members. Other
+// writes wait for it, and one that took too long would turn the family away.
+const max_compared = 50_000
+
 // How many households are searched for companions who were entered without a surname.
 const max_related = 40
 
@@ -45,7 +49,7 @@ fn suspects(state: State, household: HouseholdId) -> List<(PersonId, PersonId, S
 // already have a match.
 fn matches_by_member(state: State, household: HouseholdId) -> List<List<Match>> {
   members = state.members_of(household)
-  var by_member = members.map(member => matches_of(state, member))
+  var by_member = members.map(member => matches_of(state, member, max_compared / members.size))
   homes = by_member.flat_map(matches => matches.map(found => found.other.household))
   related = Set.of(homes.filter(home => home != household)).keys()
   ids = related.first_items(max_related).flat_map(home => state.members_of(home))
@@ -71,9 +75,9 @@ fn given_name_matches(state: State, member: PersonId, others: [(PersonId, Person
 }
 
 // Siblings often have names one letter apart, so on one card only the same name is suspect.
-fn matches_of(state: State, member: PersonId) -> List<Match> {
+fn matches_of(state: State, member: PersonId, share: Int) -> List<Match> {
   person = state.person(member)
-  lookalikes.find(state, person.name, person.age)
+  lookalikes.find(state, person.name, person.age, share)
     .filter(
       other => other.id != member and (other.has_same_name or other.household != person.household)
     )
