@@ -52,6 +52,15 @@ test "a child who's entered without a surname is recognized by who they're with"
   })
 }
 
+test "a child without a surname is recognized even if her father has 40 namesakes" {
+  with_camp(camp => {
+    for _ in 0..40 { _ = camp.register(camp.park, [("Mehmet Yılmaz", 40)]) }
+    first = camp.register(camp.park, [("Şükran Yılmaz", 38), ("Elif Yılmaz", 4)])
+    again = camp.register(camp.school, [("Mehmet Yılmaz", 40), ("Sukran Yilmaz", 38), ("Elif", 4)])
+    expect is_suspected(camp, first.people[1], again.people[2])
+  })
+}
+
 test "a child who was found alone is recognized once she's back with her mother" {
   with_camp(camp => {
     _ = camp.register(camp.park, [("Ayşe Yılmaz", 35), ("Işıl Yılmaz", 4)])
