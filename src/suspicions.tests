@@ -3,6 +3,7 @@
 import json
 import random
 import server/scenarios
+import ./names { Name }
 import ./scenes { Camp, QueueRow, texts_at, whole_queue, with_camp }
 
 // Ercan and Erkan are one typo apart.
@@ -298,4 +299,39 @@ test "a companion, then the same name, then the age decides the five best matche
     expect rows.filter_map(row => by_id.get(row.earlier)).sorted()
       == namesakes.sorted().first_items(5)
   })
+}
+
+fn add_household(edit state: State, home: Str, people: [(Str, Int)]) {
+  for at, (typed, age) in people {
+    name = Name.read(typed) else panic("that's a name")
+    state.people.insert(PersonId("{home} {at}"), Person { name, age, household: HouseholdId(home) })
+  }
+}
+
+fn suspects_of(state: State, member: Str, home: Str) -> List<(PersonId, Strength)> {
+  suspects(state, HouseholdId(home))
+    .filter(((id, _, _)) => id == PersonId(member))
+    .map(((_, other, strength)) => (other, strength))
+}
+
+type Crowd = Int where 0 <= it <= 300
+type Parent = Int where 0 <= it < 2
+
+test "no crowd of a parent's namesakes hides a child who lacks a surname" (
+  crowds: [Crowd; 2],
+  parent: Parent,
+  is_short_first: Bool,
+) {
+  parents: [(Str, Int); 2] = [("Mehmet Yılmaz", 40), ("Fatma Yılmaz", 38)]
+  var state = State {}
+  for at, crowd in crowds {
+    for count in 0..crowd {
+      add_household(edit state, "crowd {at} {count}", [parents[at]])
+    }
+  }
+
+  (first, second) = if is_short_first { ("Elif", "Elif Yılmaz") } else { ("Elif Yılmaz", "Elif") }
+  add_household(edit state, "first", [(first, 4), parents[parent]])
+  add_household(edit state, "second", [(second, 4), parents[0], parents[1]])
+  expect suspects_of(state, "second 0", "second") == [(PersonId("first 0"), Strength.likely)]
 }
