@@ -26,7 +26,7 @@
 - A suspicion is `likely` if the two also have a companion who matches. A lone given name matches a full name only between households that have another match.
 - A household is examined for duplicates when someone on it is registered, corrected or counted again, or arrives by a move, a split, a join or its undo. A suspicion never weakens or lapses, even if a name is corrected.
 - A merged duplicate's name and age still lead to the record that's kept, in a search and when someone else is examined.
-- Each time a household is examined, each member is suspected against their five best matches at most. An examination compares 50,000 people at most, in equal shares for its members, and only those who have a close age and part of the name use up a share.
+- Each time a household is examined, each member is suspected against their five best matches at most. An examination compares 50,000 people at most, in equal shares for its members, and only those who have a close age and part of the name use up a share. It compares about as many again by given name, starting with the households that match the rarest name.
 - A search compares everyone who could match, and shows the best 50.
 - A dismissed pair isn't suspected again, but a coordinator may merge any two records.
 - A merge passes the duplicate's meals, collector, housebound neighbors and open suspicions to the record that's kept. Undoing it takes back all but the suspicions, and queues the pair again if they look alike.

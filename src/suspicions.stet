@@ -8,12 +8,9 @@ import ./state { HouseholdId, Person, PersonId, State, Strength, Suspicion, Susp
 // A common name has many namesakes, and asking about every pair would bury the coordinators.
 const max_per_person = 5
 
-// How many people one examination compares, in equal shares for the household's members. Other
-// writes wait for it, and one that took too long would turn the family away.
+// How many people one examination compares by full name, and again by given name, in equal shares
+// for the household's members. One that took too long would turn the family away.
 const max_compared = 50_000
-
-// How many households are searched for companions who were entered without a surname.
-const max_related = 40
 
 // A member of the household that's being examined, and someone who looks like them.
 data Match { member: PersonId, other: Lookalike }
@@ -24,13 +21,17 @@ pub fn examine(edit state: State, edit tx: Tx, household: HouseholdId) {
   // Nobody is refused or loses anything by being suspected.
   claim succeeds and identical(state, State { ..old state, suspicions: state.suspicions })
 
-  for (member, other, strength) in suspects(state, household) {
+  for (member, other, strength) in suspects(state, household, max_compared) {
     raise(edit state, edit tx, member, other, strength)
   }
 }
 
-fn suspects(state: State, household: HouseholdId) -> List<(PersonId, PersonId, Strength)> {
-  by_member = matches_by_member(state, household)
+fn suspects(
+  state: State,
+  household: HouseholdId,
+  limit: Int,
+) -> List<(PersonId, PersonId, Strength)> {
+  by_member = matches_by_member(state, household, limit)
   var by_household = Map<HouseholdId, List<Match>>()
   for matches in by_member {
     for found in matches {
@@ -47,18 +48,36 @@ fn suspects(state: State, household: HouseholdId) -> List<(PersonId, PersonId, S
 
 // A given name alone is too common to look up, so it's only compared within the households that
 // already have a match.
-fn matches_by_member(state: State, household: HouseholdId) -> List<List<Match>> {
+fn matches_by_member(state: State, household: HouseholdId, limit: Int) -> List<List<Match>> {
   members = state.members_of(household)
-  var by_member = members.map(member => matches_of(state, member, max_compared / members.size))
-  homes = by_member.flat_map(matches => matches.map(found => found.other.household))
-  related = Set.of(homes.filter(home => home != household)).keys()
-  ids = related.first_items(max_related).flat_map(home => state.members_of(home))
-  others = state.people.get_all(ids)
+  if members.is_empty() { return [] }
+  share = limit / members.size
+  var by_member = members.map(member => matches_of(state, member, share))
+  others = state.people.get_all(in_related_households(state, household, by_member, share))
   for at, member in members {
     by_member[at].append(given_name_matches(state, member, others))
   }
 
   by_member
+}
+
+// A rare name says more than a common one, so its households come first.
+fn in_related_households(
+  state: State,
+  household: HouseholdId,
+  by_member: [List<Match>],
+  limit: Int,
+) -> List<PersonId> {
+  homes = by_member.map(matches => matches.map(found => found.other.household))
+  var ids = List<PersonId>()
+  for home in Set.of(
+    homes.sorted_by(of_member => of_member.size).flat_map(of_member => of_member)
+  ) {
+    if ids.size >= limit { break }
+    if home != household { ids.append(state.members_of(home)) }
+  }
+
+  ids
 }
 
 fn given_name_matches(state: State, member: PersonId, others: [(PersonId, Person)]) -> List<Match> {

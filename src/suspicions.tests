@@ -308,8 +308,13 @@ fn add_household(edit state: State, home: Str, people: [(Str, Int)]) {
   }
 }
 
-fn suspects_of(state: State, member: Str, home: Str) -> List<(PersonId, Strength)> {
-  suspects(state, HouseholdId(home))
+fn suspects_of(
+  state: State,
+  member: Str,
+  home: Str,
+  limit: Int = max_compared,
+) -> List<(PersonId, Strength)> {
+  suspects(state, HouseholdId(home), limit)
     .filter(((id, _, _)) => id == PersonId(member))
     .map(((_, other, strength)) => (other, strength))
 }
@@ -334,4 +339,13 @@ test "no crowd of a parent's namesakes hides a child who lacks a surname" (
   add_household(edit state, "first", [(first, 4), parents[parent]])
   add_household(edit state, "second", [(second, 4), parents[0], parents[1]])
   expect suspects_of(state, "second 0", "second") == [(PersonId("first 0"), Strength.likely)]
+}
+
+test "when a placeholder uses up the limit, a rare name's households are still searched" {
+  var state = State {}
+  for count in 0..20 { add_household(edit state, "crowd {count}", [("Bebek", 0)]) }
+  add_household(edit state, "first", [("Elif Yılmaz", 4), ("Şükran Yılmaz", 38)])
+  add_household(edit state, "second", [("Bebek", 0), ("Sukran Yilmaz", 38), ("Elif", 4)])
+  expect suspects_of(state, "second 2", "second", limit: 30)
+    == [(PersonId("first 0"), Strength.likely)]
 }
