@@ -61,6 +61,15 @@ test "a child without a surname is recognized even if her father has 40 namesake
   })
 }
 
+test "a child without a surname is recognized whether she's Ayşe Nur or Ayşenur" {
+  with_camp(camp => {
+    (full, given) = each(("Ayşe Nur Yılmaz", "Aysenur"), ("Ayşenur Yılmaz", "Ayse Nur"))
+    _ = camp.register(camp.park, [("Gül Yılmaz", 35), (full, 4)])
+    _ = camp.register(camp.school, [("Gul Yilmaz", 35), (given, 4)])
+    expect queue_of(camp) == ["likely, Gül Yılmaz, Gul Yilmaz", "likely, {full}, {given}"]
+  })
+}
+
 test "a child who was found alone is recognized once she's back with her mother" {
   with_camp(camp => {
     _ = camp.register(camp.park, [("Ayşe Yılmaz", 35), ("Işıl Yılmaz", 4)])
