@@ -144,3 +144,28 @@ test "a name is the same with its surname first and its given names run together
   usual = "{spelled(given)} {spelled(surname)}"
   expect compare(usual, "{spelled(surname)}, {spelled(given).replace(" ", "")}") == :same
 }
+
+type GivenName = List<NearWord> where 1 <= it.size <= 3
+
+// Each gap is a space if its bit is set.
+fn respaced(name: GivenName, gaps: u8) -> Text {
+  var typed = ""
+  for at, word in name {
+    typed.add(near_words[word] + if (gaps >> at) & 1 == 1 { " " } else { "" })
+  }
+
+  typed
+}
+
+test "a given name is short for the full name, however either is spaced" (
+  given: GivenName,
+  gaps: [u8; 2],
+  is_surname_first: Bool,
+) {
+  (alone, within) = (respaced(given, gaps[0]), respaced(given, gaps[1]))
+  full = named(if is_surname_first { "Kaya, {within}" } else { "{within} Kaya" })
+  expect named(alone).is_short_for(full) and not full.is_short_for(named(alone))
+  expect not named(alone).is_short_for(named(within))
+  expect not named("{alone}x").is_short_for(full)
+    and not named(alone).is_short_for(named("x{within} Kaya"))
+}
