@@ -125,9 +125,17 @@ fn likeness_of_words(shorter: [Word], longer: [Word]) -> Likeness {
   }
 }
 
-// Returns whether this is a single word of a longer name, as Elif is of Elif Yılmaz.
+const max_given_words = 3
+
+// Returns whether this is a given name within a longer name, as Elif is in Elif Yılmaz, and Ayşenur
+// in Ayşe Nur Yılmaz.
 pub fn Name.is_short_for(self, full: Name) -> Bool {
-  @words.size == 1 and full.words.size > 1 and full.words.any(word => word.short == @unspaced)
+  if @words.size > max_given_words or @unspaced == full.unspaced { return false }
+  any at in 0..full.words.size {
+    @unspaced.starts_with(full.words[at].short) and any size in 1..=max_given_words {
+      without_spaces(full.words[at..].first_items(size)) == @unspaced
+    }
+  }
 }
 
 // In shorter words, one letter usually makes another name, as with Ali and Ala.

@@ -58,7 +58,14 @@ fn matches_by_member(state: State, household: HouseholdId, limit: Int) -> List<L
     by_member[at].append(given_name_matches(state, member, others))
   }
 
-  by_member
+  by_member.map(matches => first_for_each_person(matches))
+}
+
+// Someone who matches in two ways mustn't take two of the places in `max_per_person`.
+fn first_for_each_person(matches: [Match]) -> List<Match> {
+  var first = Map<PersonId, Match>()
+  for found in matches { _ = first.get_or_insert(found.other.id, found) }
+  first.values()
 }
 
 // A rare name says more than a common one, so its households come first.
@@ -83,8 +90,9 @@ fn in_related_households(
 fn given_name_matches(state: State, member: PersonId, others: [(PersonId, Person)]) -> List<Match> {
   person = state.person(member)
   others.filter_map(((id, other)) => {
+    if not lookalikes.are_close(person.age, other.age) { return none }
     shares_name = person.name.is_short_for(other.name) or other.name.is_short_for(person.name)
-    if not shares_name or not lookalikes.are_close(person.age, other.age) { return none }
+    if not shares_name { return none }
     age_gap = (person.age - other.age).abs()
     Match {
       member,

@@ -349,3 +349,10 @@ test "when a placeholder uses up the limit, a rare name's households are still s
   expect suspects_of(state, "second 2", "second", limit: 30)
     == [(PersonId("first 0"), Strength.likely)]
 }
+
+test "someone who matches by full name and by given name is suspected once" {
+  var state = State {}
+  add_household(edit state, "first", [("Ayşe Nur Yılmaz", 4)])
+  add_household(edit state, "second", [("Ayşe Nur", 4)])
+  expect suspects_of(state, "second 0", "second") == [(PersonId("first 0"), Strength.possible)]
+}
