@@ -133,6 +133,20 @@ test "only a coordinator dismisses a suspicion, and it doesn't come back" {
   })
 }
 
+test "a dismissed pair doesn't come back when one of them is merged into another record" {
+  with_camp(camp => {
+    ali = camp.register(camp.park, [("Ali Kaya", 40)])
+    cousin = camp.register(camp.park, [("Ali Kaya", 42)])
+    id = camp.coordinator.get("/suspicions").text_at("suspicions.0.id")
+    expect camp.coordinator.post("/suspicions/{id}/dismissal", "").status() == 204
+
+    unnamed = camp.register(camp.school, [("Bilinmiyor", 42)])
+    expect camp.merge(cousin.people[0], unnamed.people[0]).status() == 201
+    _ = camp.volunteer.post("/cards/{ali.card}/people", `{"name":"Su Kaya","age":3}`)
+    expect queue_of(camp).is_empty()
+  })
+}
+
 test "a coordinator's merge leaves a person on one card" {
   with_camp(camp => {
     first = camp.register(camp.park, [("Ayşe Yılmaz", 35), ("Elif Yılmaz", 4)])
