@@ -100,9 +100,18 @@ fn Model.share_companion(self, member: Int, other: Int) -> Bool {
   })
 }
 
+// A dismissal is about two people, whichever records they're kept under now.
+fn Model.are_told_apart(self, one: Int, other: Int) -> Bool {
+  @dismissed.any(((earlier, later)) => {
+    [@person_behind(earlier), @person_behind(later)].sorted() == [one, other].sorted()
+  })
+}
+
 fn Model.suspect(edit self, one: Int, other: Int, is_likely: Bool) {
   pair = (min(one, other), max(one, other))
-  if not @dismissed.has(pair) { @is_likely[pair] = is_likely or @is_likely.get(pair) == true }
+  if @is_likely.has(pair) or not @are_told_apart(one, other) {
+    @is_likely[pair] = is_likely or @is_likely.get(pair) == true
+  }
 }
 
 fn Model.examine(edit self, card: Str) {
@@ -115,7 +124,9 @@ fn Model.examine(edit self, card: Str) {
 
 fn Model.merge(edit self, duplicate: Int, kept: Int) {
   @records[duplicate].merged_into = kept
-  for (earlier, later), is_likely in replace(edit @is_likely, Map()) {
+  inherited = @is_likely.filter((pair, _) => duplicate == pair.0 or duplicate == pair.1)
+  @is_likely.retain((pair, _) => not inherited.has(pair))
+  for (earlier, later), is_likely in inherited {
     (one, other) = (@person_behind(earlier), @person_behind(later))
     if one != other { @suspect(one, other, is_likely) }
   }
@@ -135,7 +146,8 @@ fn Model.check_nobody_is_overlooked(self) {
   for who in counted { fresh.examine(@records[who].card) }
   for (earlier, later), is_likely in fresh.is_likely {
     pair = (counted[earlier], counted[later])
-    expect @dismissed.has(pair) or (@is_likely.get(pair) is some(queued) and queued >= is_likely)
+    expect @are_told_apart(pair.0, pair.1)
+      or (@is_likely.get(pair) is some(queued) and queued >= is_likely)
   }
 }
 
@@ -179,7 +191,17 @@ fn Model.arrive(edit self, people: [Int], card: Str) {
   @examine(card)
 }
 
-type Step = register | add_person | correct | dismiss | merge | undo_merge | move | split | join
+type Step =
+  | register
+  | add_person
+  | correct
+  | dismiss
+  | merge
+  | merge_dismissed
+  | undo_merge
+  | move
+  | split
+  | join
 
 fn Model.take_step(
   edit self,
@@ -228,12 +250,20 @@ fn Model.take_step(
       expect camp.merge(@records[duplicate].id, @records[kept].id).status() == 201
       @merge(duplicate, kept)
     }
+    :merge_dismissed => {
+      dismissed = rng.choice(@dismissed.keys()) else return
+      duplicate = @person_behind(if rng.below(2) == 0 { dismissed.0 } else { dismissed.1 })
+      kept = rng.choice(@counted().filter(other => other != duplicate)) else return
+      expect camp.merge(@records[duplicate].id, @records[kept].id).status() == 201
+      @merge(duplicate, kept)
+    }
     :undo_merge => {
       who = rng.choice(@everyone().filter(other => @records[other].merged_into is not none))
         else return
       expect camp.undo_merge(@records[who].id).status() == 200
+      kept = @person_behind(who)
       @records[who].merged_into = none
-      @examine(@records[who].card)
+      for person in [who, kept] { @examine(@records[person].card) }
     }
     :move => {
       (who, to) = @draw_move(edit rng) else return
