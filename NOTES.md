@@ -28,7 +28,7 @@
 - A merged duplicate's name and age still lead to the record that's kept, in a search and when someone else is examined.
 - Each time a household is examined, each member is suspected against their five best matches at most. An examination compares 50,000 people at most, in equal shares for its members, and only those who have a close age and part of the name use up a share. It compares about as many again by given name, starting with the households that match the rarest name.
 - A search compares everyone who could match, and shows the best 50.
-- A dismissed pair isn't suspected again, but a coordinator may merge any two records.
+- A dismissed pair isn't suspected again, even under a record that one of them is merged into. A suspicion that's already open stays so, and a coordinator may merge any two records.
 - A merge passes the duplicate's meals, collector, housebound neighbors and open suspicions to the record that's kept. Undoing it takes back all but the suspicions, and queues the pair again if they look alike.
 - Naming or dropping a collector also replaces any that the person had under a merged duplicate.
 - Undoing a join sends its people back even after later joins. Anyone who has since been moved or split off by name stays put.

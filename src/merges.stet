@@ -31,12 +31,13 @@ pub fn merge(edit state: State, duplicate: PersonId, decision: Merge) {
 }
 
 // Counts a duplicate again, in its own household. It works even if that card is now full, since the
-// person would otherwise go unfed.
-pub fn undo(edit state: State, duplicate: PersonId) {
+// person would otherwise go unfed. Returns the record that it had been merged into.
+pub fn undo(edit state: State, duplicate: PersonId) -> PersonId {
   claim succeeds == ((old state).people.row(duplicate)?.merge is not none)
   claim if succeeds { only_sets_merge(old state, state, duplicate, none) }
 
   person = cards.find_person(state, duplicate)
-  if person.is_counted() { fail error.not_found("That registration isn't merged.") }
+  decision = person.merge else fail error.not_found("That registration isn't merged.")
   state.people.put(duplicate, Person { ..person, merge: none })
+  decision.into
 }

@@ -26,6 +26,13 @@ pub fn examine(edit state: State, edit tx: Tx, household: HouseholdId) {
   }
 }
 
+// Examines the household that a registration is counted in.
+pub fn examine_around(edit state: State, edit tx: Tx, id: PersonId) {
+  claim succeeds and identical(state, State { ..old state, suspicions: state.suspicions })
+
+  examine(edit state, edit tx, state.person(state.counted_as(id)).household)
+}
+
 fn suspects(
   state: State,
   household: HouseholdId,
@@ -121,14 +128,28 @@ fn strength_of(found: Match, by_household: Map<HouseholdId, List<Match>>) -> Str
 
 // A pair is only ever asked about once, so one that was dismissed stays dismissed.
 fn raise(edit state: State, edit tx: Tx, one: PersonId, other: PersonId, strength: Strength) {
-  (earlier, later) = if one < other { (one, other) } else { (other, one) }
+  (earlier, later) = in_order(one, other)
   match state.suspicions.find(it => it.pair, (earlier, later)) {
-    none =>
+    none => if not are_told_apart(state, one, other) {
       state.suspicions.insert(SuspicionId(tx.new_id()), Suspicion { earlier, later, strength })
+    }
     some((id, known)) => if strength.rank < known.strength.rank {
       state.suspicions.put(id, Suspicion { ..known, strength })
     }
   }
+}
+
+// Whether a suspicion between two people has been dismissed, under any registration of either.
+fn are_told_apart(state: State, one: PersonId, other: PersonId) -> Bool {
+  other_records = state.records_of(other)
+  state.records_of(one).any(record => other_records.any(other_record => {
+    state.suspicions.find(it => it.pair, in_order(record, other_record)) is some((_, known))
+      and not known.is_open()
+  }))
+}
+
+fn in_order(one: PersonId, other: PersonId) -> (PersonId, PersonId) {
+  if one < other { (one, other) } else { (other, one) }
 }
 
 // Records a coordinator's decision that the two are different people.

@@ -76,8 +76,10 @@ fn list_merges(_: Staff<Text>, request: Request, which: WhichPage) -> MergePage 
 // `id` is the duplicate's.
 fn undo_merge(caller: Staff<Text>, request: Request, id: PersonId) -> Response {
   database.write(request, caller, (state, tx) => {
-    merges.undo(edit state, id)
-    suspicions.examine(edit state, edit tx, state.person(id).household)
+    kept = merges.undo(edit state, id)
+
+    // The duplicate's dismissals no longer speak for the record that was kept.
+    for person in [id, kept] { suspicions.examine_around(edit state, edit tx, person) }
     http.json_of(200, views.person(state, id))
   })
 }

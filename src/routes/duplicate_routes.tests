@@ -144,6 +144,12 @@ test "a dismissed pair doesn't come back when one of them is merged into another
     expect camp.merge(cousin.people[0], unnamed.people[0]).status() == 201
     _ = camp.volunteer.post("/cards/{ali.card}/people", `{"name":"Su Kaya","age":3}`)
     expect queue_of(camp).is_empty()
+
+    // The dismissal covers the other record only while the merge stands.
+    expect camp.correct(unnamed.people[0], "ALİ KAYA", 34).status() == 200
+    expect queue_of(camp).is_empty()
+    expect camp.undo_merge(cousin.people[0]).status() == 200
+    expect queue_of(camp) == ["possible, Ali Kaya, ALİ KAYA"]
   })
 }
 
