@@ -169,6 +169,41 @@ test "a coordinator's merge leaves a person on one card" {
   })
 }
 
+test "correcting a merged duplicate finds a third registration" {
+  with_camp(camp => {
+    [kept, duplicate, _] = ["Ayşe Kaya", "Bilinmiyor", "Ayşe Demir"].map(
+      name => camp.register(camp.park, [(name, 30)]).people[0]
+    ) else panic("there are three")
+    expect camp.merge(duplicate, kept).status() == 201
+    expect camp.correct(duplicate, "Ayse Demir", 30).status() == 200
+    expect queue_of(camp) == ["possible, Ayşe Kaya, Ayşe Demir"]
+  })
+}
+
+test "a mistaken merge doesn't cost someone a suspicion under their earlier name" {
+  with_camp(camp => {
+    [ayse, maiden, stranger] = ["Ayşe Kaya", "Ayşe Demir", "Zeynep Öz"].map(
+      name => camp.register(camp.park, [(name, 30)]).people[0]
+    ) else panic("there are three")
+    expect camp.merge(maiden, ayse).status() == 201
+    again = camp.register(camp.school, [("Ayse Demir", 30)]).people[0]
+    expect is_suspected(camp, ayse, again)
+
+    expect camp.merge(ayse, stranger).status() == 201 and camp.undo_merge(ayse).status() == 200
+    expect is_suspected(camp, ayse, again)
+  })
+}
+
+test "a child's given name is recognized in a duplicate that was merged into her" {
+  with_camp(camp => {
+    family = camp.register(camp.park, [("Gül Kaya", 30), ("Bebek", 2)])
+    named = camp.register(camp.park, [("Elif Kaya", 2)])
+    expect camp.merge(named.people[0], family.people[1]).status() == 201
+    _ = camp.register(camp.school, [("Gul Kaya", 30), ("Elif", 2)])
+    expect queue_of(camp) == ["likely, Gül Kaya, Gul Kaya", "likely, Bebek, Elif"]
+  })
+}
+
 test "two opposite merges at once don't leave the person without a card" {
   with_camp(camp => {
     ids = camp.register(camp.park, [("Ali Kaya", 40), ("Ali Kaya", 40)]).people
