@@ -73,23 +73,27 @@ fn Model.person_behind(self, who: Int) -> Int {
   if @records[who].merged_into is some(other) { @person_behind(other) } else { who }
 }
 
-// Whether a member's details fit any of another person's registrations.
+// Whether some registration of one person and some of another are close in age, and fit.
+fn Model.have_entries(self, one: Int, other: Int, fit: fn(Entry, Entry) -> Bool) -> Bool {
+  [ours, theirs] = [one, other].map(who => {
+    @everyone()
+      .filter(record => @person_behind(record) == who)
+      .map(record => @records[record].entry)
+  }) else panic("there are two")
+
+  one != other
+    and ours.any(entry => theirs.any(known => entry.is_close_in_age(known) and fit(entry, known)))
+}
+
 fn Model.looks_like(self, member: Int, other: Int) -> Bool {
-  entry = @records[member].entry
-  member != other and @everyone().any(record => {
-    known = @records[record].entry
-    @person_behind(record) == other
-      and entry.is_close_in_age(known)
-      and (entry.has_same_name(known)
-        or (entry.has_one_typo(known) and not @share_card(member, other)))
+  @have_entries(member, other, (entry, known) => {
+    entry.has_same_name(known) or (entry.has_one_typo(known) and not @share_card(member, other))
   })
 }
 
 fn Model.matches(self, member: Int, other: Int) -> Bool {
   if @looks_like(member, other) { return true }
-  (entry, known) = (@records[member].entry, @records[other].entry)
-  entry.lacks_only_surname(known)
-    and entry.is_close_in_age(known)
+  @have_entries(member, other, (entry, known) => entry.lacks_only_surname(known))
     and not @share_card(member, other)
     and @family_of(member).any(ours => @family_of(other).any(theirs => @looks_like(ours, theirs)))
 }
@@ -130,6 +134,8 @@ fn Model.merge(edit self, duplicate: Int, kept: Int) {
     (one, other) = (@person_behind(earlier), @person_behind(later))
     if one != other { @suspect(one, other, is_likely) }
   }
+
+  @examine(@records[kept].card)
 }
 
 fn Model.pair_in(self, row: QueueRow) -> (Int, Int) {
@@ -139,13 +145,12 @@ fn Model.pair_in(self, row: QueueRow) -> (Int, Int) {
   (earlier, later)
 }
 
-// Whatever the history, two people who look alike today have been put to a coordinator.
+// Whatever the history, two people who look alike today, under any of their registrations, have
+// been put to a coordinator.
 fn Model.check_nobody_is_overlooked(self) {
-  counted = @counted()
-  var fresh = Model { records: counted.map(who => @records[who]) }
-  for who in counted { fresh.examine(@records[who].card) }
-  for (earlier, later), is_likely in fresh.is_likely {
-    pair = (counted[earlier], counted[later])
+  var fresh = Model { records: @records }
+  for who in @counted() { fresh.examine(@records[who].card) }
+  for pair, is_likely in fresh.is_likely {
     expect @are_told_apart(pair.0, pair.1)
       or (@is_likely.get(pair) is some(queued) and queued >= is_likely)
   }
@@ -234,7 +239,7 @@ fn Model.take_step(
       entry = waiting.pop() else return
       expect camp.correct(@records[who].id, entry.typed, entry.age).status() == 200
       @records[who].entry = entry
-      @examine(@records[who].card)
+      @examine(@records[@person_behind(who)].card)
     }
     :dismiss => {
       rows = whole_queue(camp)
