@@ -24,9 +24,9 @@
 - Names match whatever their case, accents, spacing, doubled letters or word order, and with ch, gh, sh, oe and ue for ç, ğ, ş, ö and ü. If both the spacing and the order differ, the first words may only have moved to the end, as in "Yılmaz, Ayşenur" and "Ayşe Nur Yılmaz". Between cards, full names that are spaced alike also match with extra words and one typo in a word of four letters or more. Arabic script isn't matched with Latin.
 - Ages match within 2 years plus an eighth of the older one.
 - A suspicion is `likely` if the two also have a companion who matches. A lone given name, of up to three words and however it's spaced, matches a full name only between households that have another match.
-- A household is examined for duplicates when someone on it is registered, corrected or counted again, or arrives by a move, a split, a join or its undo. A suspicion never weakens or lapses, even if a name is corrected.
-- A merged duplicate's name and age still lead to the record that's kept, in a search and when someone else is examined.
-- Each time a household is examined, each member is suspected against their five best matches at most. An examination compares 50,000 people at most, in equal shares for its members, and only those who have a close age and part of the name use up a share. It compares about as many again by given name, starting with the households that match the rarest name.
+- A household is examined for duplicates when someone on it is registered or corrected, gains or loses a merged duplicate, or is counted again, or arrives by a move, a split, a join or its undo. A suspicion never weakens or lapses, even if a name is corrected.
+- A merged duplicate's name and age count as another of the kept record's, in a search and whenever anyone is examined.
+- Each time a household is examined, each member is suspected against their five best matches at most, and five more for each merged duplicate. Matches that were dismissed count among the five. An examination compares 50,000 people at most, in equal shares for those records, and only those who have a close age and part of the name use up a share. It compares about as many again by given name, starting with the households that match the rarest name.
 - A search compares everyone who could match, and shows the best 50.
 - A dismissed pair isn't suspected again, even under a record that one of them is merged into. A suspicion that's already open stays so, and a coordinator may merge any two records.
 - A merge passes the duplicate's meals, collector, housebound neighbors and open suspicions to the record that's kept. Undoing it takes back all but the suspicions, and queues the pair again if they look alike.

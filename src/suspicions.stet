@@ -3,20 +3,25 @@
 import error
 import server/saved_state { Tx }
 import ./lookalikes { Lookalike }
-import ./state { HouseholdId, Person, PersonId, State, Strength, Suspicion, SuspicionId }
+import ./names { Name }
+import ./state { Age, HouseholdId, Person, PersonId, State, Strength, Suspicion, SuspicionId }
 
 // A common name has many namesakes, and asking about every pair would bury the coordinators.
-const max_per_person = 5
+const max_per_alias = 5
 
 // How many people one examination compares by full name, and again by given name, in equal shares
-// for the household's members. One that took too long would turn the family away.
+// for the household's aliases. One that took too long would turn the family away.
 const max_compared = 50_000
+
+// A name and an age that someone was registered under. They have one more for each merged
+// duplicate.
+data Alias { member: PersonId, household: HouseholdId, name: Name, age: Age }
 
 // A member of the household that's being examined, and someone who looks like them.
 data Match { member: PersonId, other: Lookalike }
 
-// Call this when someone is registered, moved onto a card or counted again, or their details
-// change. It looks at every member, since a new companion can strengthen an old suspicion.
+// Call this when someone is registered, moved onto a card, merged or counted again, or their
+// details change. It looks at every member, since a new companion can strengthen an old suspicion.
 pub fn examine(edit state: State, edit tx: Tx, household: HouseholdId) {
   // Nobody is refused or loses anything by being suspected.
   claim succeeds and identical(state, State { ..old state, suspicions: state.suspicions })
@@ -38,84 +43,84 @@ fn suspects(
   household: HouseholdId,
   limit: Int,
 ) -> List<(PersonId, PersonId, Strength)> {
-  by_member = matches_by_member(state, household, limit)
+  by_alias = matches_by_alias(state, household, limit)
   var by_household = Map<HouseholdId, List<Match>>()
-  for matches in by_member {
+  for matches in by_alias {
     for found in matches {
       if found.other.household == household { continue }
       by_household.get_or_insert(found.other.household, []).push(found)
     }
   }
 
-  by_member.flat_map(matches => {
+  by_alias.flat_map(matches => {
     rated = matches.map(found => (found.member, found.other.id, strength_of(found, by_household)))
-    copy rated.sorted_by(((_, _, strength)) => strength.rank).first_items(max_per_person)
+    copy rated.sorted_by(((_, _, strength)) => strength.rank).first_items(max_per_alias)
   })
+}
+
+fn aliases_in(state: State, household: HouseholdId) -> List<Alias> {
+  state.members_of(household).flat_map(member => state.records_of(member).map(id => {
+    Person { name, age, .. } = state.person(id)
+    Alias { member, household, name, age }
+  }))
 }
 
 // A given name alone is too common to look up, so it's only compared within the households that
 // already have a match.
-fn matches_by_member(state: State, household: HouseholdId, limit: Int) -> List<List<Match>> {
-  members = state.members_of(household)
-  if members.is_empty() { return [] }
-  share = limit / members.size
-  var by_member = members.map(member => matches_of(state, member, share))
-  others = state.people.get_all(in_related_households(state, household, by_member, share))
-  for at, member in members {
-    by_member[at].append(given_name_matches(state, member, others))
-  }
-
-  by_member.map(matches => first_for_each_person(matches))
+fn matches_by_alias(state: State, household: HouseholdId, limit: Int) -> List<List<Match>> {
+  aliases = aliases_in(state, household)
+  if aliases.is_empty() { return [] }
+  share = limit.ceil_div(aliases.size)
+  var by_alias = aliases.map(alias => matches_of(state, alias, share))
+  others = in_related_households(state, household, by_alias, share)
+  for at, alias in aliases { by_alias[at].append(given_name_matches(alias, others)) }
+  by_alias.map(matches => first_for_each_person(matches))
 }
 
-// Someone who matches in two ways mustn't take two of the places in `max_per_person`.
-fn first_for_each_person(matches: [Match]) -> List<Match> {
-  var first = Map<PersonId, Match>()
-  for found in matches { _ = first.get_or_insert(found.other.id, found) }
-  first.values()
+// Siblings often have names one letter apart, so on one card only the same name is suspect.
+fn matches_of(state: State, alias: Alias, limit: Int) -> List<Match> {
+  Alias { member, household, name, age } = alias
+  lookalikes.find(state, name, age, limit)
+    .filter(other => other.id != member and (other.has_same_name or other.household != household))
+    .map(other => Match { member, other })
 }
 
 // A rare name says more than a common one, so its households come first.
 fn in_related_households(
   state: State,
   household: HouseholdId,
-  by_member: [List<Match>],
+  by_alias: [List<Match>],
   limit: Int,
-) -> List<PersonId> {
-  homes = by_member.map(matches => matches.map(found => found.other.household))
-  var ids = List<PersonId>()
-  for home in Set.of(
-    homes.sorted_by(of_member => of_member.size).flat_map(of_member => of_member)
-  ) {
-    if ids.size >= limit { break }
-    if home != household { ids.append(state.members_of(home)) }
+) -> List<Alias> {
+  homes = by_alias.map(matches => matches.map(found => found.other.household))
+  rarest_first = homes.sorted_by(of_alias => of_alias.size).flat_map(of_alias => of_alias)
+  var others = List<Alias>()
+  for home in Set.of(rarest_first) {
+    if others.size >= limit { break }
+    if home != household { others.append(aliases_in(state, home)) }
   }
 
-  ids
+  others
 }
 
-fn given_name_matches(state: State, member: PersonId, others: [(PersonId, Person)]) -> List<Match> {
-  person = state.person(member)
-  others.filter_map(((id, other)) => {
-    if not lookalikes.are_close(person.age, other.age) { return none }
-    shares_name = person.name.is_short_for(other.name) or other.name.is_short_for(person.name)
+fn given_name_matches(alias: Alias, others: [Alias]) -> List<Match> {
+  others.filter_map(other => {
+    if not lookalikes.are_close(alias.age, other.age) { return none }
+    shares_name = alias.name.is_short_for(other.name) or other.name.is_short_for(alias.name)
     if not shares_name { return none }
-    age_gap = (person.age - other.age).abs()
+    (id, household, age_gap) = (other.member, other.household, (alias.age - other.age).abs())
     Match {
-      member,
-      other: Lookalike { id, household: other.household, has_same_name: false, age_gap },
+      member: alias.member,
+      other: Lookalike { id, household, has_same_name: false, age_gap },
     }
   })
 }
 
-// Siblings often have names one letter apart, so on one card only the same name is suspect.
-fn matches_of(state: State, member: PersonId, share: Int) -> List<Match> {
-  person = state.person(member)
-  lookalikes.find(state, person.name, person.age, share)
-    .filter(
-      other => other.id != member and (other.has_same_name or other.household != person.household)
-    )
-    .map(other => Match { member, other })
+// Someone who matches in two ways mustn't take two of the places in `max_per_alias`.
+fn first_for_each_person(matches: [Match]) -> List<Match> {
+  var first = Map<PersonId, Match>()
+  for found in matches { _ = first.get_or_insert(found.other.id, found) }
+  first.values()
 }
 
 // A match is likely if a companion of one also looks like a companion of the other.

@@ -3,7 +3,6 @@
 import json
 import random
 import server/scenarios
-import ./names { Name }
 import ./scenes { Camp, QueueRow, texts_at, whole_queue, with_camp }
 
 // Ercan and Erkan are one typo apart.

@@ -54,6 +54,7 @@ fn merge(caller: Staff<Text>, request: Request, new: NewMerge) -> Response {
   database.write(request, caller, (state, tx) => {
     merges.merge(edit state, new.duplicate, Merge { into: new.into, by: tx.user_id, at: tx.now })
     suspicions.pass_on(edit state, edit tx, new.duplicate, new.into)
+    suspicions.examine_around(edit state, edit tx, new.into)
     Created(views.person(state, new.into)).respond()
   })
 }
