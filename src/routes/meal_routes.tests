@@ -137,3 +137,16 @@ test "a neighbor who's dropped or replaced can't collect through a merged duplic
     expect camp.serve(trusted.card, [kept]).status() == if is_replaced { 200 } else { 409 }
   })
 }
+
+test "someone whose collector was merged into them isn't shown as having one" {
+  with_camp(camp => {
+    [housebound, neighbor] = [84, 60].map(
+      age => camp.register(camp.park, [("Gül Demir", age)]).people[0]
+    ) else panic("there are two")
+    expect camp.name_collector(housebound, neighbor).status() == 200
+    expect texts_at(camp.merge(neighbor, housebound), "collectors", "id").is_empty()
+
+    expect camp.undo_merge(neighbor).status() == 200
+    expect texts_at(camp.volunteer.get("/people/{housebound}"), "collectors", "id") == [neighbor]
+  })
+}
