@@ -72,7 +72,9 @@ fn Model.is_live(self, card: Str) -> Bool { not @on_card(card).is_empty() }
 
 fn Model.collectors_of(self, who: Who) -> List<Who> {
   named = @records_of(who).filter_map(other => @records[other].collector)
-  everyone.filter(neighbor => named.any(record => @person_behind(record) == neighbor))
+  everyone.filter(
+    neighbor => neighbor != who and named.any(record => @person_behind(record) == neighbor)
+  )
 }
 
 fn Model.neighbors_of(self, card: Str) -> List<Who> {

@@ -79,6 +79,14 @@ spec fn with_collector(row: Person?, collector: PersonId?) -> Person? {
 
 // There may be several after a merge.
 pub fn collectors_of(state: State, id: PersonId) -> List<PersonId> {
+  // Those who are shown are the other people whom they've named, and so never themselves.
+  claim every neighbor: PersonId {
+    result.has(neighbor)
+      == (state.is_fed(neighbor) and not state.is_record_of(id, neighbor) and any record: PersonId {
+        state.is_record_of(record, id) and names(state, record, neighbor)
+      })
+  }
+
   named = state.records_of(id).filter_map(record => state.person(record).collector)
   Set.of(named.map(collector => state.counted_as(collector))).keys()
 }
