@@ -30,6 +30,6 @@
 - A search compares everyone who could match, and shows the best 50.
 - A dismissed pair isn't suspected again, even under a record that one of them is merged into. A suspicion that's already open stays so, and a coordinator may merge any two records.
 - A merge passes the duplicate's meals, collector, housebound neighbors and open suspicions to the record that's kept. Undoing it takes back all but the suspicions, and queues the pair again if they look alike.
-- Naming or dropping a collector also replaces any that the person had under a merged duplicate.
+- Naming or dropping a collector also replaces any that the person had under a merged duplicate. A collector who's merged with the person no longer counts as one, until that's undone.
 - Undoing a join sends its people back even after later joins. Anyone who has since been moved or split off by name stays put.
 - Every account can see every family, and nobody can sign themselves up. A disabled account stays disabled, and someone who forgets their password needs a new one.

@@ -66,7 +66,7 @@ For the functions that the routes call:
 
 - **Serving.** A collection serves exactly those on the card, or those listed, who haven't had that meal, once each, whatever is suspected. A meal eaten under a merged duplicate counts, through any chain of merges. Nobody else is marked as fed. The portions due on a card follow the same rule.
 - **Refusing.** A live card is only refused at an unknown kitchen, or for listing someone who is neither on it nor a neighbor that it collects for. Such a list is always refused, and so is any other card.
-- **Neighbors.** A card collects for exactly those who named someone on it, under any registration of either. Once a collector is dropped or replaced, that neighbor's card no longer collects for the person, unless the new collector is on it.
+- **Neighbors.** A card collects for exactly those who named someone on it, under any registration of either. Once a collector is dropped or replaced, that neighbor's card no longer collects for the person, unless the new collector is on it. A person's collectors are exactly the other people whom they've named.
 - **Lost cards.** A replacement stops the lost card, and has a number that was never issued. Its people keep their portions and their kitchen, and other households keep their cards.
 - **Moving.** Moving, splitting, joining and undoing a join keep the total of portions, who draws them and who has eaten. A move or a split takes just those named, and a join just that household. Between live cards and at a known kitchen, they're only refused if the two cards are the same, a card would have over 50 people, or someone is named twice or isn't on the card.
 - **Undoing.** Any two records that are still fed can be merged, and any merge can be undone. So can any join that someone still lists. Doing so straight away puts every person's record back as it was, and later joins don't change where an undone join sends anyone.

@@ -87,8 +87,21 @@ pub fn collectors_of(state: State, id: PersonId) -> List<PersonId> {
       })
   }
 
-  named = state.records_of(id).filter_map(record => state.person(record).collector)
-  Set.of(named.map(collector => state.counted_as(collector))).keys()
+  var collectors = Set<PersonId>()
+  (records, themselves) = (state.records_of(id), state.counted_as(id))
+  for done, record in records {
+    invariant every neighbor: PersonId {
+      collectors.has(neighbor)
+        == (state.is_fed(neighbor)
+          and neighbor != themselves
+          and any earlier in records[..done] { names(state, earlier, neighbor) })
+    }
+
+    neighbor = state.counted_as(state.person(record).collector else continue)
+    if neighbor != themselves { collectors.add(neighbor) }
+  }
+
+  collectors.keys()
 }
 
 // Returns the people on other cards whom someone in this household collects for.
