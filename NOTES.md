@@ -6,6 +6,13 @@
 - **Which kitchen counts a family that moves around?** The one named on its card, until a volunteer changes that. Any kitchen serves any live card.
 - **What about someone who dies or leaves the region?** The spec doesn't say, so nobody is ever taken off the register, and they stay in a head count.
 - **Must a neighbor who collects be registered?** Yes, since they show their own card. Anyone else can carry the housebound person's card.
+- **When does a day's dinner end?** At midnight, so a dinner that's handed out at 00:05 uses up the next evening's. The day could turn at 04:00 instead.
+- **May a serving be taken back?** No, so a family that's recorded for the wrong meal, or by someone who found their card, is due none of it that day. A coordinator could be allowed to cancel one.
+- **How loosely should names match?** These aren't suspected or found: other spacing with a typo or an extra word ("Aysenur Yilmas" and "Ayşe Nur Yılmaz"), two typos ("Cari Doan" and "Çağrı Doğan"), garbled UTF-8 ("AyÅŸe"), and Arabic script with Latin. Nor does a search for "Elif" find "Elif Yılmaz", or the reverse. Looser rules would lengthen the coordinators' queue.
+- **Are five suspicions a person enough?** A true duplicate behind five better namesakes is never asked about, even once those are dismissed. Each dismissal could bring up the next.
+- **Should a merge link the two households?** It doesn't, so once a mother's records are merged, her child as "Elif" on one card and "Elif Kaya" on the other isn't newly suspected.
+- **Should undoing a merge restore more?** It doesn't bring back a collector who was replaced meanwhile. It does bring back the person's old card, even one that was lost, which a volunteer then has to replace.
+- **Who can disable an admin?** Nobody, since that takes a higher role. Admins could be allowed to disable each other.
 
 ## Rules that must always hold
 1. Each registered person is on exactly one live card, and a card that was replaced never works again.
@@ -21,10 +28,10 @@
 - A head count includes both records of a suspected duplicate. Someone housebound counts at their own card's kitchen.
 - A card holds 50 people, but an undo is never refused for that. A name has up to 12 words and 100 characters, and an age is 0 to 120.
 - A card with nobody left on it is refused, and works again if an undo brings someone back.
-- Names match whatever their case, accents, spacing, doubled letters or word order, and with ch, gh, sh, oe and ue for ç, ğ, ş, ö and ü. If both the spacing and the order differ, the first words may only have moved to the end, as in "Yılmaz, Ayşenur" and "Ayşe Nur Yılmaz". Between cards, full names that are spaced alike also match with extra words and one typo in a word of four letters or more. Arabic script isn't matched with Latin.
+- Names match whatever their case, accents, spacing, doubled letters or word order, and with ch, gh, sh, oe and ue for ç, ğ, ş, ö and ü. If both the spacing and the order differ, the first words may only have moved to the end, as in "Yılmaz, Ayşenur" and "Ayşe Nur Yılmaz". Between cards, full names that are spaced alike also match with extra words and one typo in a word of four letters or more.
 - Ages match within 2 years plus an eighth of the older one.
 - A suspicion is `likely` if the two also have a companion who matches. A lone given name, of up to three words and however it's spaced, matches a full name only between households that have another match.
-- A household is examined for duplicates when someone on it is registered or corrected, gains or loses a merged duplicate, or is counted again, or arrives by a move, a split, a join or its undo. A suspicion never weakens or lapses, even if a name is corrected.
+- A household is examined for duplicates when someone on it is registered, corrected or counted again, gains or loses a merged duplicate, or arrives by a move, a split, a join or its undo. A suspicion never weakens or lapses, even if a name is corrected.
 - A merged duplicate's name and age count as another of the kept record's, in a search and whenever anyone is examined.
 - Each time a household is examined, each member is suspected against their five best matches at most, and five more for each merged duplicate. Matches that were dismissed count among the five. An examination compares 50,000 people at most, in equal shares for those records, and only those who have a close age and part of the name use up a share. It compares about as many again by given name, starting with the households that match the rarest name.
 - A search compares everyone who could match, and shows the best 50.

@@ -73,7 +73,7 @@ For the functions that the routes call:
 - **Corrections and suspicions.** A correction changes only that name and age. Raising, dismissing or passing on a suspicion changes nothing but the suspicions.
 - **Head counts.** A kitchen's count has each person who's fed on one of its cards, once.
 
-The proofs trust the server library's store and sign-in, and say nothing about a request that panics or is stopped by a limit. That a chain of merges has an end isn't proved, though the rule on merging rules out a loop. The second list stops at those functions: that a route calls the right one with what was sent, changes nothing else and reports its answer is only tested. The rules in `State.rules` are also checked at every write, apart from `is_valid`, which is only proved.
+The proofs trust the server library's store and sign-in, and say nothing about a request that panics or is stopped by a limit. That a chain of merges has an end isn't proved, though the rule on merging rules out a loop. Of suspicions, only their harmlessness is proved, and not that a duplicate is spotted. The second list stops at those functions: that a route calls the right one with what was sent, changes nothing else and reports its answer is only tested. The rules in `State.rules` are also checked at every write, apart from `is_valid`, which is only proved.
 
 ## What's only tested
 
@@ -82,4 +82,4 @@ The proofs trust the server library's store and sign-in, and say nothing about a
 - Turkey's date and tomorrow's, the trail of `see_card`, the order of lists, what's shown of a person, accounts and the other permissions.
 - Simultaneous requests, retries, crashes and disk faults.
 
-With 200,000 people, on four cores, registering a family of five took about 6 ms, a restart 3 s, and the server about 200 MB.
+With 200,000 people, on four cores, registering a family took 2 to 10 ms, the costliest full card about 0.2 s, a search up to 60 ms, a restart 3 s, and the server about 300 MB.
