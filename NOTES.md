@@ -1,42 +1,42 @@
 # Notes
 
 ## Open questions
-- **Does "a mistaken merge" mean two records of a person, or two households?** Both can be undone. Here records are *merged*, and households are *joined*.
-- **Which meals are there?** Breakfast, lunch and dinner, with one portion each for a person of any age. The volunteer says which is being served.
-- **Which kitchen counts a family that moves around?** The one named on its card, until a volunteer changes that. Any kitchen serves any live card.
-- **What about someone who dies or leaves the region?** The spec doesn't say, so nobody is ever taken off the register, and they stay in a head count.
-- **Must a neighbor who collects be registered?** Yes, since they show their own card. Anyone else can carry the housebound person's card.
-- **When does a day's dinner end?** At midnight, so a dinner that's handed out at 00:05 uses up the next evening's. The day could turn at 04:00 instead.
-- **May a serving be taken back?** No, so a family that's recorded for the wrong meal, or by someone who found their card, is due none of it that day. A coordinator could be allowed to cancel one.
-- **How loosely should names match?** These aren't suspected or found: other spacing with a typo or an extra word ("Aysenur Yilmas" and "Ayşe Nur Yılmaz"), two typos ("Cari Doan" and "Çağrı Doğan"), garbled UTF-8 ("AyÅŸe"), and Arabic script with Latin. Nor does a search for "Elif" find "Elif Yılmaz", or the reverse. Looser rules would lengthen the coordinators' queue.
-- **Are five suspicions a person enough?** A true duplicate behind five better namesakes is never asked about, even once those are dismissed. Each dismissal could bring up the next.
-- **Should a merge link the two households?** It doesn't, so once a mother's records are merged, her child as "Elif" on one card and "Elif Kaya" on the other isn't newly suspected.
-- **Should undoing a merge restore more?** It doesn't bring back a collector who was replaced meanwhile. It does bring back the person's old card, even one that was lost, which a volunteer then has to replace.
-- **Who can disable an admin?** Nobody, since that takes a higher role. Admins could be allowed to disable each other.
+None.
 
 ## Rules that must always hold
 1. Each registered person is on exactly one live card, and a card that was replaced never works again.
 2. A suspected duplicate keeps receiving food. Only a coordinator's merge stops a record's portions.
 3. Splitting or joining households never changes the total number of portions.
 4. A mistaken merge or join can be undone.
-5. A person gets one portion of each meal, even if they change cards during it or a neighbor collects for them.
+5. A person gets one portion of each meal, even if they change cards during it or a neighbor collects for them. They get another only after a coordinator or an admin has cancelled the one before.
 6. A name is the same name however its Turkish letters were typed.
+7. A cancellation changes nothing but that one meal of the people it covers. Nothing else erases the record of a meal.
+8. There is always an admin who isn't disabled, even if two try to disable each other at once.
 
 ## Other rules
+- Two records of a person are *merged*, and two households are *joined*.
+- The meals are breakfast, lunch and dinner, with one portion each for a person of any age. The volunteer says which is being served.
 - A day runs from midnight to midnight in Turkey (UTC+3). Only each person's latest breakfast, lunch and dinner are remembered.
 - A collection that lists anyone whom the card may not fetch is refused whole, and an empty list serves nobody. A move or a split that names someone twice is refused.
+- A cancellation makes that day's meal due again, whichever kitchen, card or merged registration it was recorded under, and skips anyone who hadn't had it. It accepts or refuses a card and a list as a collection does, so it covers a neighbor only if they're listed. Undoing a merge doesn't bring a cancelled serving back.
+- A neighbor who collects has to be registered, since they show their own card. Anyone else can carry the housebound person's card.
+- A family counts at the kitchen named on its card, until a volunteer changes that. Any kitchen serves any live card.
 - A head count includes both records of a suspected duplicate. Someone housebound counts at their own card's kitchen.
+- Nobody is taken off the register, so someone who dies or leaves the region stays in a head count.
 - A card holds 50 people, but an undo is never refused for that. A name has up to 12 words and 100 characters, and an age is 0 to 120.
 - A card with nobody left on it is refused, and works again if an undo brings someone back.
 - Names match whatever their case, accents, spacing, doubled letters or word order, and with ch, gh, sh, oe and ue for ç, ğ, ş, ö and ü. If both the spacing and the order differ, the first words may only have moved to the end, as in "Yılmaz, Ayşenur" and "Ayşe Nur Yılmaz". Between cards, full names that are spaced alike also match with extra words and one typo in a word of four letters or more.
+- These aren't suspected or found: other spacing with a typo or an extra word ("Aysenur Yilmas" and "Ayşe Nur Yılmaz"), two typos ("Mehmed Yilmas" and "Mehmet Yılmaz"), garbled UTF-8 ("AyÅŸe"), and Arabic script against Latin. Nor does a search for "Elif" find "Elif Yılmaz", or the reverse.
 - Ages match within 2 years plus an eighth of the older one.
 - A suspicion is `likely` if the two also have a companion who matches. A lone given name, of up to three words and however it's spaced, matches a full name only between households that have another match.
 - A household is examined for duplicates when someone on it is registered, corrected or counted again, gains or loses a merged duplicate, or arrives by a move, a split, a join or its undo. A suspicion never weakens or lapses, even if a name is corrected.
 - A merged duplicate's name and age count as another of the kept record's, in a search and whenever anyone is examined.
-- Each time a household is examined, each member is suspected against their five best matches at most, and five more for each merged duplicate. Matches that were dismissed count among the five. An examination compares 50,000 people at most, in equal shares for those records, and only those who have a close age and part of the name use up a share. It compares about as many again by given name, starting with the households that match the rarest name.
+- Each time a household is examined, each member is suspected against their five best matches at most, and five more for each merged duplicate. Matches that were dismissed count among the five, so a true duplicate behind five better namesakes is never asked about. An examination compares 50,000 people at most, in equal shares for those records, and only those who have a close age and part of the name use up a share. It compares about as many again by given name, starting with the households that match the rarest name.
 - A search compares everyone who could match, and shows the best 50.
 - A dismissed pair isn't suspected again, even under a record that one of them is merged into. A suspicion that's already open stays so, and a coordinator may merge any two records.
-- A merge passes the duplicate's meals, collector, housebound neighbors and open suspicions to the record that's kept. Undoing it takes back all but the suspicions, and queues the pair again if they look alike.
+- A merge passes the duplicate's meals, collector, housebound neighbors and open suspicions to the record that's kept. Undoing it takes back all but the suspicions, and queues the pair again if they look alike. It doesn't bring back a collector who was replaced meanwhile. It does bring back the person's old card, even one that was lost, which a volunteer then has to replace.
+- A merge doesn't link the two households. Once a mother's records are merged, her child as "Elif" on one card and "Elif Kaya" on the other isn't newly suspected.
 - Naming or dropping a collector also replaces any that the person had under a merged duplicate. A collector who's merged with the person no longer counts as one, until that's undone.
 - Undoing a join sends its people back even after later joins. Anyone who has since been moved or split off by name stays put.
 - Every account can see every family, and nobody can sign themselves up. A disabled account stays disabled, and someone who forgets their password needs a new one.
+- An admin may disable any account but their own, and a coordinator only a volunteer's. A disabled first admin stays disabled after a restart with the same settings.
