@@ -96,6 +96,10 @@ pub fn Camp.serve(self, card: Str, people: List<Text> = [], meal: Str = "lunch")
   @volunteer.post("/servings", body.finish())
 }
 
+pub fn dated_portions(reply: Reply) -> (Text, Int) {
+  (reply.text_at("date"), reply.int_at("portions"))
+}
+
 // Returns the park's head count and the school's.
 pub fn Camp.head_counts(self) -> List<Int> {
   [@park, @school].map(id => @volunteer.get("/kitchens/{id}/head-count").int_at("people"))

@@ -1,6 +1,6 @@
 import tasks
 import server/scenarios { move_clock }
-import /src/scenes { texts_at, with_camp }
+import /src/scenes { dated_portions, texts_at, with_camp }
 
 with scenarios
 
@@ -18,6 +18,34 @@ test "a card gets each meal once a day, at any kitchen, and the day is Turkey's"
     move_clock(1m)
     expect camp.due(card).text_at("date") == "2027-03-02"
     expect camp.serve(card).int_at("portions") == 2
+  })
+}
+
+test "a dinner that's collected after midnight doesn't use up the next evening's" {
+  with_camp(camp => {
+    card = camp.register(camp.park, [("Ayşe Yılmaz", 35), ("Elif Yılmaz", 4)]).card
+    move_clock(12h + 5m)  // to 00:05 on 2 March
+    expect dated_portions(camp.serve(card, meal: "dinner")) == ("2027-03-01", 2)
+    move_clock(3h + 54m)
+    expect dated_portions(camp.due(card, "dinner")) == ("2027-03-01", 0)
+    move_clock(1m)
+    expect dated_portions(camp.due(card, "dinner")) == ("2027-03-02", 2)
+    move_clock(15h)
+    expect dated_portions(camp.serve(card, meal: "dinner")) == ("2027-03-02", 2)
+  })
+}
+
+test "midnight brings no second dinner, but a meal before dawn is the new day's breakfast" {
+  with_camp(camp => {
+    card = camp.register(camp.park, [("Ali Kaya", 40)]).card
+    move_clock(7h)  // to 19:00 on 1 March
+    expect dated_portions(camp.serve(card, meal: "dinner")) == ("2027-03-01", 1)
+    move_clock(5h + 5m)
+    expect dated_portions(camp.serve(card, meal: "dinner")) == ("2027-03-01", 0)
+
+    move_clock(3h + 25m)
+    expect dated_portions(camp.serve(card, meal: "breakfast")) == ("2027-03-02", 1)
+    expect camp.volunteer.get("/kitchens/{camp.park}/head-count").text_at("date") == "2027-03-03"
   })
 }
 
