@@ -10,13 +10,26 @@ import ./state {
 
 pub type Meal = breakfast | lunch | dinner
 
-// One meal on one day.
-pub data Sitting { date: Date, meal: Meal }
+// One meal on one day. Only `Sitting.at` makes one, so that all routes agree on the day.
+pub type Sitting { pub readonly date: Date, pub readonly meal: Meal }
 
 // Turkey keeps this time all year.
 const utc_offset = 3h
 
 pub fn local_date(now: Moment) -> Date { time.date(now + utc_offset) }
+
+pub fn Sitting.at(now: Moment, meal: Meal) -> Sitting {
+  claim result.meal == meal
+
+  // A day's dinner runs from 04:00 to 04:00 in Turkey, and its other meals from midnight to
+  // midnight. A Date has only four digits for its year, so this stops in the 84th century.
+  claim if 0 <= now.seconds() < 200_000_000_000 {
+    hour_of_its_day = now.seconds() / 3600 + 3 - 24 * result.date.day_number()
+    if meal == :dinner { 4 <= hour_of_its_day < 28 } else { 0 <= hour_of_its_day < 24 }
+  }
+
+  Sitting { date: local_date(now), meal }
+}
 
 spec fn has_eaten(state: State, id: PersonId, sitting: Sitting) -> Bool {
   any record: PersonId {

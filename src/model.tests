@@ -9,6 +9,8 @@ type Who = Int where 0 <= it < 6
 
 type Meal = breakfast | lunch | dinner
 
+type Hours = Int where 1 <= it <= 24
+
 type Step =
   | move(Who, Who)
   | split(Who)
@@ -23,6 +25,7 @@ type Step =
   | drop_collector(Who)
   | serve(Who, Meal)
   | collect(Who, Who, Meal)
+  | wait(Hours)
   | next_day
   | crash
 
@@ -44,7 +47,24 @@ data Model {
   kitchen_by_card: Map<Text, Text> = Map(),
   joins: List<Join> = [],
   merged: List<Who> = [],  // newest first
+  hour: Int = 12,          // in Turkey, where a scene starts just after noon on 1 March
+  day_by_meal: [Int; 3] = [1, 1, 1],
 }
+
+// Dinner turns to the next day at 04:00, and the other meals at midnight.
+fn Model.wait(edit self, hours: Hours) {
+  move_clock(1h * hours)
+  for _ in 0..hours {
+    @hour = (@hour + 1) % 24
+    for meal in Meal.all {
+      if @hour != (if meal == :dinner { 4 } else { 0 }) { continue }
+      @day_by_meal[Int(meal)] += 1
+      for edit record in @records { record.eaten.retain(eaten => eaten != meal) }
+    }
+  }
+}
+
+fn Model.date_of(self, meal: Meal) -> Text { "2027-03-{@day_by_meal[Int(meal)].zero_pad(2)}" }
 
 fn Model.is_counted(self, who: Who) -> Bool { @records[who].merged_into is none }
 
@@ -191,6 +211,7 @@ fn Model.take_step(edit self, camp: Camp, step: Step) {
       if not @is_live(card) { return }
       hungry = @on_card(card).filter(member => @is_hungry(member, meal))
       expect texts_at(reply, "people", "id") == @ids(hungry)
+      expect reply.text_at("date") == @date_of(meal)
       for member in hungry { @records[member].eaten.push(meal) }
     }
     :collect(who, bearer, meal) => {
@@ -202,10 +223,8 @@ fn Model.take_step(edit self, camp: Camp, step: Step) {
       expect reply.int_at("portions") == if @is_hungry(who, meal) { 1 } else { 0 }
       if @is_hungry(who, meal) { @records[who].eaten.push(meal) }
     }
-    :next_day => {
-      move_clock(24h)
-      for edit record in @records { record.eaten.clear() }
-    }
+    :wait(hours) => @wait(hours)
+    :next_day => @wait(24)
     :crash => {
       kill()
       start([])
@@ -219,6 +238,7 @@ fn Model.check_card(self, camp: Camp, card: Str) {
   if @is_live(card) {
     for meal in Meal.all {
       due = camp.due(card, meal.name)
+      expect due.text_at("date") == @date_of(meal)
       expect due.int_at("portions") == members.count(who => @is_hungry(who, meal))
       expect texts_at(due, "neighbors", "id").sorted() == @ids(@neighbors_of(card))
     }
@@ -308,6 +328,7 @@ test "the server agrees with that list through a long history" (seed: u64) with 
       :drop_collector(who[15]),
       :serve(who[16], meal),
       :collect(who[17], who[18], meal),
+      :wait(Hours(1 + rng.below(24))),
       :next_day,
       :crash,
     ]

@@ -37,7 +37,7 @@ data Due is Json {
 }
 
 fn show_due(_: SignedIn<Text>, request: Request, number: CardNumber, which: WhichMeal) -> Due {
-  sitting = Sitting { date: meals.local_date(Clock.now()), meal: which.meal }
+  sitting = Sitting.at(Clock.now(), which.meal)
   database.read(request, state => {
     household = cards.holder(state, number)
     Due {
@@ -61,7 +61,7 @@ data Served is Json { date: Date, meal: Meal, portions: Int, people: List<Person
 
 fn serve(caller: SignedIn<Text>, request: Request, new: NewServing) -> Response {
   database.write(request, caller, (state, tx) => {
-    sitting = Sitting { date: meals.local_date(tx.now), meal: new.meal }
+    sitting = Sitting.at(tx.now, new.meal)
     visit = Visit { card: new.card, kitchen: new.kitchen, sitting }
     served = meals.serve(edit state, visit, new.people)
     people = served.map(id => views.summary(state, id))
