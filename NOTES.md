@@ -16,7 +16,8 @@ None.
 ## Other rules
 - Two records of a person are *merged*, and two households are *joined*.
 - The meals are breakfast, lunch and dinner, with one portion each for a person of any age. The volunteer says which is being served.
-- A day runs from midnight to midnight in Turkey (UTC+3). Only each person's latest breakfast, lunch and dinner are remembered.
+- A day runs from midnight to midnight in Turkey (UTC+3), but from midnight until just before 04:00, dinner is the previous evening's. That goes for serving, portions due, cancelling and the `date` in their replies. A meal before dawn is the new day's breakfast.
+- Only each person's latest breakfast, lunch and dinner are remembered.
 - A collection that lists anyone whom the card may not fetch is refused whole, and an empty list serves nobody. A move or a split that names someone twice is refused.
 - A cancellation makes that day's meal due again, whichever kitchen, card or merged registration it was recorded under, and skips anyone who hadn't had it. It accepts or refuses a card and a list as a collection does, so it covers a neighbor only if they're listed. Undoing a merge doesn't bring a cancelled serving back.
 - A neighbor who collects has to be registered, since they show their own card. Anyone else can carry the housebound person's card.

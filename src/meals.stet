@@ -18,6 +18,8 @@ const utc_offset = 3h
 
 pub fn local_date(now: Moment) -> Date { time.date(now + utc_offset) }
 
+const dinner_after_midnight = 4h
+
 pub fn Sitting.at(now: Moment, meal: Meal) -> Sitting {
   claim result.meal == meal
 
@@ -28,7 +30,8 @@ pub fn Sitting.at(now: Moment, meal: Meal) -> Sitting {
     if meal == :dinner { 4 <= hour_of_its_day < 28 } else { 0 <= hour_of_its_day < 24 }
   }
 
-  Sitting { date: local_date(now), meal }
+  date = local_date(if meal == :dinner { now - dinner_after_midnight } else { now })
+  Sitting { date, meal }
 }
 
 spec fn has_eaten(state: State, id: PersonId, sitting: Sitting) -> Bool {
