@@ -43,6 +43,7 @@ Send an `Idempotency-Key` header with each write, and a retry gets the first rep
 
 | Coordinators | Body | What it does |
 |-|-|-|
+| `POST /cancellations` | `card`, `meal`, optional `people` | Takes back a serving that was recorded by mistake, and says which `people` and how many `portions` are due again |
 | `GET /suspicions` | | Suspected duplicates, `likely` before `possible` |
 | `POST /suspicions/:id/dismissal` | | Decides that they're two people |
 | `POST /merges` | `duplicate`, `into` | Decides that two registrations are one person, who stays on `into`'s card |
@@ -51,6 +52,8 @@ Send an `Idempotency-Key` header with each write, and a retry gets the first rep
 | `POST /kitchens` | `name` | Opens a kitchen |
 | `GET`, `POST /accounts` | `name`, `password`, `role` | Lists accounts, or adds a `volunteer`, `coordinator` or `admin`, up to the caller's own role |
 | `DELETE /accounts/:id` | | Disables an account of a lower role |
+
+Until 04:00 in Turkey, `dinner` is the previous evening's.
 
 Suspicions and merges come in pages. Pass a reply's `next` as `?from=` until there is none.
 

@@ -38,6 +38,21 @@ test "a kitchen that never got its reply is told the same portions again" with s
   })
 }
 
+test "a cancellation that's sent again doesn't cancel the serving that followed it" with scenarios {
+  with_camp(camp => {
+    card = camp.register(camp.park, [("Ali Kaya", 40), ("Su Kaya", 9)]).card
+    coordinator = camp.coordinator.with_header("idempotency-key", "mistake")
+    retrying = Camp { ..camp, coordinator }
+    expect camp.serve(card).int_at("portions") == 2
+
+    _ = simulate(() => retrying.cancel(card))
+    expect retrying.cancel(card).int_at("portions") == 2
+    expect camp.serve(card).int_at("portions") == 2
+    expect retrying.cancel(card).int_at("portions") == 2
+    expect camp.due(card).int_at("portions") == 0
+  })
+}
+
 // Uses each route once, so that the next two tests have working requests to vary.
 fn set_up_team(name: Str) -> Customer {
   admin = enlist(signed_in("root"), "{name}-admin", "admin")
@@ -53,6 +68,8 @@ fn set_up_team(name: Str) -> Customer {
   _ = camp.name_collector(first.people[2], second.people[2])
   _ = camp.due(second.card)
   _ = camp.serve(second.card, [first.people[2]])
+  _ = camp.serve(first.card)
+  _ = camp.cancel(first.card, [first.people[1]])
   _ = volunteer.get("/people?name=Ali+{name}")
   _ = volunteer.put("/cards/{second.card}/kitchen", field("kitchen", park))
 
@@ -69,6 +86,7 @@ fn set_up_team(name: Str) -> Customer {
     people: [admin, coordinator, volunteer],
     refused: [
       (volunteer, "/accounts/*"),
+      (volunteer, "/cancellations"),
       (volunteer, "/merges/*"),
       (volunteer, "/suspicions/*"),
       (volunteer, "POST /kitchens"),

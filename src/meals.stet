@@ -1,5 +1,5 @@
-// Which portions are due, and handing them out. A serving is recorded for the person and not for
-// the card, so changing cards during a meal neither gains nor loses a portion.
+// Which portions are due, handing them out and cancelling them. A serving is recorded for the
+// person and not for the card, so changing cards during a meal neither gains nor loses a portion.
 import time { Date }
 import ./cards
 import ./neighbors
@@ -193,6 +193,86 @@ fn hand_out(edit state: State, visit: Visit, id: PersonId) -> Bool {
   if serving_of(state, id, sitting) is not none { return false }
   state.servings.put((id, sitting.meal.name), Serving { date: sitting.date, kitchen, card })
   true
+}
+
+// Makes a meal due again for each of the people who has had it, and returns those. With no list, it
+// covers everyone on the card.
+pub fn cancel(
+  edit state: State,
+  card: CardNumber,
+  sitting: Sitting,
+  people: List<PersonId>?,
+) -> List<PersonId> {
+  // A live card is only refused for listing someone that it may not fetch.
+  claim succeeds == any home: HouseholdId {
+    cards.is_card_of(old state, card, home)
+      and cards.has_members(old state, home)
+      and if people is some(listed) {
+        every id in listed { may_fetch(old state, home, id) }
+      }
+  }
+
+  claim every home: HouseholdId, id: PersonId {
+    if succeeds and cards.is_card_of(old state, card, home) {
+      is_covered = if people is some(listed) {
+        listed.has(id)
+      } else {
+        (old state).is_member(id, home)
+      }
+
+      result.has(id) == (is_covered and has_eaten(old state, id, sitting))
+    }
+  }
+
+  claim if succeeds { result.all_distinct(id => id) }
+
+  // Those who are told that they may eat again can.
+  claim if succeeds {
+    every id in result { not has_eaten(state, id, sitting) }
+  }
+
+  // No record is left for an undone merge to bring back, and nobody else gets a second portion.
+  claim if succeeds { only_erases(old state, state, result, sitting) }
+  claim identical(state, State { ..old state, servings: state.servings })
+
+  household = cards.holder(state, card)
+  covered = people else state.members_of(household)
+  check_may_fetch(state, household, covered)
+
+  cancelled = Set.of(covered).keys().filter(id => serving_of(state, id, sitting) is not none)
+  for done, id in cancelled {
+    invariant identical(state, State { ..old state, servings: state.servings })
+    invariant only_erases(old state, state, cancelled[..done], sitting)
+
+    proof same_merges_give_same_duplicates(old state, state)
+    erase(edit state, state.records_of(id), sitting)
+  }
+
+  proof same_merges_give_same_duplicates(old state, state)
+  cancelled
+}
+
+// This meal is gone from each of these people's registrations, and every other record is as it was.
+spec fn only_erases(before: State, after: State, people: [PersonId], sitting: Sitting) -> Bool {
+  every key: (PersonId, Text) {
+    is_erased = key.1 == sitting.meal.name
+      and was_served(before, key.0, sitting)
+      and any id in people { before.is_record_of(key.0, id) }
+    after.servings.row(key) == if is_erased { none } else { before.servings.row(key) }
+  }
+}
+
+fn erase(edit state: State, records: [PersonId], sitting: Sitting) {
+  claim every key: (PersonId, Text) {
+    is_erased =
+      key.1 == sitting.meal.name and was_served(old state, key.0, sitting) and records.has(key.0)
+    state.servings.row(key) == if is_erased { none } else { (old state).servings.row(key) }
+  }
+
+  for record in records {
+    if recorded(state, record, sitting) is none { continue }
+    state.servings.remove((record, sitting.meal.name))
+  }
 }
 
 spec fn eats_at(state: State, id: PersonId, kitchen: KitchenId) -> Bool {

@@ -1,8 +1,8 @@
 // Runs generated steps on the server and on a plain list of registrations, and compares them after
 // each. The model calls none of the server's code.
 import random
-import server/scenarios { kill, move_clock, start }
-import ./scenes { Camp, field, texts_at, with_camp }
+import server/scenarios { Reply, kill, move_clock, start }
+import ./scenes { Camp, dated_portions, field, texts_at, with_camp }
 
 // There are six registrations, so that steps often involve the same ones.
 type Who = Int where 0 <= it < 6
@@ -25,6 +25,8 @@ type Step =
   | drop_collector(Who)
   | serve(Who, Meal)
   | collect(Who, Who, Meal)
+  | cancel(Who, Meal)
+  | cancel_listed(Who, Who, Meal)
   | wait(Hours)
   | next_day
   | crash
@@ -125,6 +127,15 @@ fn Model.set_collector(edit self, who: Who, neighbor: Who?) {
   @records[who].collector = neighbor
 }
 
+fn Model.cancel(edit self, reply: Reply, covered: [Who], meal: Meal) {
+  due_again = covered.filter(who => not @is_hungry(who, meal))
+  expect texts_at(reply, "people", "id") == @ids(due_again)
+  expect dated_portions(reply) == (@date_of(meal), due_again.size)
+  for record in due_again.flat_map(who => @records_of(who)) {
+    @records[record].eaten.retain(eaten => eaten != meal)
+  }
+}
+
 fn Model.take_step(edit self, camp: Camp, step: Step) {
   match step {
     :move(who, host) => {
@@ -223,6 +234,19 @@ fn Model.take_step(edit self, camp: Camp, step: Step) {
       expect reply.int_at("portions") == if @is_hungry(who, meal) { 1 } else { 0 }
       if @is_hungry(who, meal) { @records[who].eaten.push(meal) }
     }
+    :cancel(who, meal) => {
+      card = @records[who].card
+      reply = camp.cancel(card, meal: meal.name)
+      expect reply.status() == if @is_live(card) { 200 } else { 409 }
+      if @is_live(card) { @cancel(reply, @on_card(card), meal) }
+    }
+    :cancel_listed(who, bearer, meal) => {
+      card = @records[bearer].card
+      works = @on_card(card).has(who) or @neighbors_of(card).has(who)
+      reply = camp.cancel(card, [@records[who].id], meal.name)
+      expect reply.status() == if works { 200 } else { 409 }
+      if works { @cancel(reply, [who], meal) }
+    }
     :wait(hours) => @wait(hours)
     :next_day => @wait(24)
     :crash => {
@@ -311,7 +335,7 @@ test "the server agrees with that list through a long history" (seed: u64) with 
   set_time_limit(120s)
   var rng = random.new(seed), steps = List<Step>()
   for _ in 0..4 {
-    who = List.filled_by(19, _ => Who(rng.below(6)))
+    who = List.filled_by(20, _ => Who(rng.below(6)))
     meal = Meal.all[rng.below(3)]
     var round: List<Step> = [
       :move(who[0], who[1]),
@@ -328,6 +352,8 @@ test "the server agrees with that list through a long history" (seed: u64) with 
       :drop_collector(who[15]),
       :serve(who[16], meal),
       :collect(who[17], who[18], meal),
+      :cancel(who[19], meal),
+      :cancel_listed(who[17], who[18], meal),
       :wait(Hours(1 + rng.below(24))),
       :next_day,
       :crash,

@@ -96,6 +96,13 @@ pub fn Camp.serve(self, card: Str, people: List<Text> = [], meal: Str = "lunch")
   @volunteer.post("/servings", body.finish())
 }
 
+// Cancels a meal, for the people who are listed or else for everyone on the card.
+pub fn Camp.cancel(self, card: Str, people: List<Text> = [], meal: Str = "lunch") -> Reply {
+  var body = json.object().put("card", card).put("meal", meal)
+  if not people.is_empty() { body = body.put("people", people) }
+  @coordinator.post("/cancellations", body.finish())
+}
+
 pub fn dated_portions(reply: Reply) -> (Text, Int) {
   (reply.text_at("date"), reply.int_at("portions"))
 }

@@ -167,7 +167,7 @@ pub State is saved_state.Stored {
 
   // Each rule is proved for every route, and is also checked as each change is saved.
   fn rules(before: State, after: State, edit tx: Tx) {
-    State { kitchens, households, cards, people, servings, suspicions: _ } = after
+    State { kitchens, households, cards, people, servings, suspicions } = after
 
     rows_stay = kitchens.all_changes(before.kitchens, (_, _, row) => row is not none)
       and households.all_changes(before.households, (_, _, row) => row is not none)
@@ -198,12 +198,23 @@ pub State is saved_state.Stored {
       tx.keeps_rule("a household's next card is new, and its own", only_new_cards)
     proved require kept_only_new_cards
 
-    served_once = servings.all_changes(before.servings, (_, earlier, later) => {
-      later is some(serving) and earlier?.date != serving.date
-    })
+    served_once =
+      servings.all_changes(before.servings, (_, earlier, later) => { earlier?.date != later?.date })
 
     kept_served_once = tx.keeps_rule("a serving is only replaced by another day's", served_once)
     proved require kept_served_once
+
+    // Only a cancellation erases a serving, and it does nothing else.
+    none_erased = servings.all_changes(before.servings, (_, _, row) => row is not none)
+    only_erases = servings.all_changes(before.servings, (_, _, row) => row is none)
+      and kitchens.all_changes(before.kitchens, (_, _, _) => false)
+      and households.all_changes(before.households, (_, _, _) => false)
+      and cards.all_changes(before.cards, (_, _, _) => false)
+      and people.all_changes(before.people, (_, _, _) => false)
+      and suspicions.all_changes(before.suspicions, (_, _, _) => false)
+    may_erase = none_erased or (only_erases and tx.role >= Role.coordinator.rank)
+    kept_may_erase = tx.keeps_rule("only a coordinator's cancellation erases a serving", may_erase)
+    proved require kept_may_erase
 
     no_merge_changed =
       people.all_changes(before.people, (_, earlier, later) => earlier?.merge == later?.merge)

@@ -64,7 +64,26 @@ test "a serving is only replaced by another day's" {
   again = Serving { ..serving_on(1), card: lost }
   expect is_allowed(:volunteer, state => state.servings.put((ali, "lunch"), serving_on(2)))
   expect not is_allowed(:admin, state => state.servings.put((ali, "lunch"), again))
-  expect not is_allowed(:admin, state => state.servings.remove((ali, "lunch")))
+}
+
+test "only a coordinator erases a serving, and not as part of another change" {
+  expect is_allowed(:coordinator, state => state.servings.remove((ali, "lunch")))
+  expect not is_allowed(:volunteer, state => state.servings.remove((ali, "lunch")))
+
+  suspicion = Suspicion { earlier: ali, later: twin, strength: :likely }
+  for other_edit in 0..6 {
+    expect not is_allowed(:admin, state => {
+      state.servings.remove((ali, "lunch"))
+      match other_edit {
+        0 => state.servings.put((twin, "lunch"), serving_on(1))
+        1 => state.kitchens.put(park, Kitchen { name: "Okul" })
+        2 => state.households.put(home, Household { card: live, kitchen: park, left_for: home })
+        3 => state.cards.put(CardNumber("new"), home)
+        4 => link(edit state, twin, ali)
+        else => state.suspicions.put(SuspicionId("new"), suspicion)
+      }
+    })
+  }
 }
 
 test "only a coordinator merges, and only into someone who's still fed" {

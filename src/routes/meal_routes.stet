@@ -1,7 +1,7 @@
-// What a kitchen asks and records as it serves a meal.
+// What a kitchen asks and records as it serves a meal, and how a coordinator puts that right.
 import json { Json }
 import time { Date }
-import server/http { Request, Response, SignedIn }
+import server/http { Request, Response, SignedIn, Staff }
 import server/verbs { Verbs }
 import /src/cards
 import /src/meals { Meal, Sitting, Visit }
@@ -13,6 +13,7 @@ import ./views { PersonSummary }
 pub fn add_routes(edit router: http.Router<Text>) {
   router.read("GET /cards/:number/due", show_due)
   router.write("POST /servings", serve)
+  router.write("POST /cancellations", cancel)
 }
 
 data ServingView is Json { kitchen: KitchenId, card: CardNumber }
@@ -57,14 +58,28 @@ data NewServing is Json {
   people: List<PersonId>? = none,
 }
 
-data Served is Json { date: Date, meal: Meal, portions: Int, people: List<PersonSummary> }
+data Portions is Json { date: Date, meal: Meal, portions: Int, people: List<PersonSummary> }
+
+fn portions_for(state: State, ids: [PersonId], sitting: Sitting) -> Portions {
+  people = ids.map(id => views.summary(state, id))
+  Portions { date: sitting.date, meal: sitting.meal, portions: ids.size, people }
+}
 
 fn serve(caller: SignedIn<Text>, request: Request, new: NewServing) -> Response {
   database.write(request, caller, (state, tx) => {
     sitting = Sitting.at(tx.now, new.meal)
     visit = Visit { card: new.card, kitchen: new.kitchen, sitting }
     served = meals.serve(edit state, visit, new.people)
-    people = served.map(id => views.summary(state, id))
-    http.json_of(200, Served { date: sitting.date, meal: new.meal, portions: served.size, people })
+    http.json_of(200, portions_for(state, served, sitting))
+  })
+}
+
+data Cancellation is Json { card: CardNumber, meal: Meal, people: List<PersonId>? = none }
+
+fn cancel(caller: Staff<Text>, request: Request, wanted: Cancellation) -> Response {
+  database.write(request, caller, (state, tx) => {
+    sitting = Sitting.at(tx.now, wanted.meal)
+    due_again = meals.cancel(edit state, wanted.card, sitting, wanted.people)
+    http.json_of(200, portions_for(state, due_again, sitting))
   })
 }

@@ -1,6 +1,6 @@
 import tasks
-import server/scenarios { move_clock }
-import /src/scenes { dated_portions, texts_at, with_camp }
+import server/scenarios { kill, move_clock, start }
+import /src/scenes { Camp, dated_portions, signed_in, texts_at, with_camp }
 
 with scenarios
 
@@ -43,7 +43,13 @@ test "midnight brings no second dinner, but a meal before dawn is the new day's 
     move_clock(5h + 5m)
     expect dated_portions(camp.serve(card, meal: "dinner")) == ("2027-03-01", 0)
 
-    move_clock(3h + 25m)
+    move_clock(5m)
+    expect dated_portions(camp.cancel(card, meal: "dinner")) == ("2027-03-01", 1)
+    for portions in [1, 0] {
+      expect dated_portions(camp.serve(card, meal: "dinner")) == ("2027-03-01", portions)
+    }
+
+    move_clock(3h + 20m)
     expect dated_portions(camp.serve(card, meal: "breakfast")) == ("2027-03-02", 1)
     expect camp.volunteer.get("/kitchens/{camp.park}/head-count").text_at("date") == "2027-03-03"
   })
@@ -176,5 +182,78 @@ test "someone whose collector was merged into them isn't shown as having one" {
 
     expect camp.undo_merge(neighbor).status() == 200
     expect texts_at(camp.volunteer.get("/people/{housebound}"), "collectors", "id") == [neighbor]
+  })
+}
+
+test "a coordinator or an admin cancels a meal that was picked by mistake, and only that meal" {
+  with_camp(camp => {
+    family = camp.register(camp.park, [("Ali Kaya", 40), ("Su Kaya", 9)])
+    card = family.card
+    for meal in ["lunch", "dinner"] { expect camp.serve(card, meal: meal).int_at("portions") == 2 }
+    expect Camp { ..camp, coordinator: camp.volunteer }.cancel(card, meal: "dinner").status() == 403
+
+    staff = Camp { ..camp, coordinator: signed_in(each("deniz", "root")) }
+    reply = staff.cancel(card, meal: "dinner")
+    expect reply.status() == 200 and dated_portions(reply) == ("2027-03-01", 2)
+    expect reply.text_at("meal") == "dinner" and texts_at(reply, "people", "id") == family.people
+    expect staff.cancel(card, meal: "dinner").int_at("portions") == 0
+
+    kill()
+    start([])
+    expect camp.due(card, "dinner").int_at("portions") == 2
+    expect camp.due(card, "lunch").int_at("portions") == 0
+    for portions in [2, 0] {
+      expect camp.serve(card, meal: "dinner").int_at("portions") == portions
+    }
+  })
+}
+
+test "a lunch that a stranger took with a lost card is cancelled with the new one" {
+  with_camp(camp => {
+    lost = camp.register(camp.school, [("Emine Bulut", 38), ("Ömer Bulut", 11)])
+    other = camp.register(camp.park, [("Gül Demir", 84)])
+    omer = lost.people[1]
+    for card in [lost.card, other.card] { expect camp.serve(card).status() == 200 }
+    new = camp.volunteer.post("/cards/{lost.card}/replacement", "").text_at("number")
+
+    refusals = [camp.cancel(lost.card), camp.cancel(new, [omer, other.people[0]])]
+    expect refusals.all(reply => reply.status() == 409)
+    expect refusals.map(reply => reply.text_at("error")) == ["card_replaced", "not_on_card"]
+    expect camp.cancel("unknown").status() == 404 and camp.cancel(new, ["unknown"]).status() == 404
+    for_nobody = json.object().put("card", new).put("meal", "lunch").put("people", List<Text>())
+    expect camp.coordinator.post("/cancellations", for_nobody.finish()).int_at("portions") == 0
+    for card in [new, other.card] { expect camp.due(card).int_at("portions") == 0 }
+
+    expect camp.cancel(new, [omer, omer]).int_at("portions") == 1
+    expect texts_at(camp.serve(new), "people", "id") == [omer]
+  })
+}
+
+test "a cancellation covers every merged registration, and outlasts the merge" {
+  with_camp(camp => {
+    families = List.filled_by(each(2, 3), _ => camp.register(camp.park, [("Hasan Polat", 50)]))
+    for family in families { expect camp.serve(family.card).int_at("portions") == 1 }
+    for at in reverse 1..families.size {
+      expect camp.merge(families[at].people[0], families[at - 1].people[0]).status() == 201
+    }
+
+    kept = families[0].card
+    expect camp.cancel(kept).int_at("portions") == 1 and camp.due(kept).int_at("portions") == 1
+    for family in families[1..] { expect camp.undo_merge(family.people[0]).status() == 200 }
+    for family in families { expect camp.due(family.card).int_at("portions") == 1 }
+  })
+}
+
+test "two cancellations and two servings at once hand out no more than was cancelled" {
+  with_camp(camp => {
+    card = camp.register(camp.park, [("Ali Kaya", 40)]).card
+    expect camp.serve(card).int_at("portions") == 1
+    portions = simulate(only: [], () => tasks.map_index(4, at => {
+      reply = if at < 2 { camp.cancel(card) } else { camp.serve(card) }
+      reply.int_at("portions")
+    }))
+
+    (cancelled, served) = (portions[..2].sum(), portions[2..].sum())
+    expect cancelled >= 1 and cancelled - served == camp.due(card).int_at("portions")
   })
 }
