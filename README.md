@@ -51,7 +51,7 @@ Send an `Idempotency-Key` header with each write, and a retry gets the first rep
 | `DELETE /merges/:id` | | Undoes a merge, by the duplicate's id |
 | `POST /kitchens` | `name` | Opens a kitchen |
 | `GET`, `POST /accounts` | `name`, `password`, `role` | Lists accounts, or adds a `volunteer`, `coordinator` or `admin`, up to the caller's own role |
-| `DELETE /accounts/:id` | | Disables an account of a lower role |
+| `DELETE /accounts/:id` | | Disables an account of a lower role. An admin may also disable another admin |
 
 Until 04:00 in Turkey, `dinner` is the previous evening's.
 

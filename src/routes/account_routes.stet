@@ -4,6 +4,7 @@ import json { Json }
 import server/account { Password }
 import server/http { Anyone, Created, NoLimit, Reply, Request, Response, SignedIn, Staff }
 import server/members
+import server/saved_state { Tx }
 import server/verbs { Verbs }
 import /src/state { database, Role }
 
@@ -70,7 +71,19 @@ fn list(_: Staff<Text>) -> AccountList {
 // The account is kept, so that its past decisions still have a name.
 fn disable(caller: Staff<Text>, request: Request, id: Str) -> Response {
   database.write(request, caller, (_, tx) => {
-    members.disable(edit tx, id, members.as_staff(caller), database)
+    permission = if is_fellow_admin(tx, id) {
+      members.allowed_by_app()
+    } else {
+      members.as_staff(caller)
+    }
+
+    members.disable(edit tx, id, permission, database)
     http.empty(204)
   })
+}
+
+// `as_staff` only covers lower roles. One admin always remains, since the caller is another, and
+// the store refuses the change of a caller who has been disabled meanwhile.
+fn is_fellow_admin(tx: Tx, id: Str) -> Bool {
+  tx.role == Role.admin.rank and id != tx.user_id and tx.members.get(id)?.role == tx.role
 }

@@ -1,5 +1,6 @@
-import server/scenarios { anonymous }
-import /src/scenes { enlist, signed_in, new_account, with_server }
+import tasks
+import server/scenarios { TestClient, anonymous, kill, start }
+import /src/scenes { enlist, signed_in, new_account, texts_at, with_server }
 
 with scenarios
 
@@ -24,6 +25,64 @@ test "a disabled volunteer is shut out, and a coordinator can't disable the admi
     expect coordinator.delete("/accounts/{accounts.text_at("accounts.2.id")}").status() == 204
     expect volunteer.get("/kitchens").status() == 401
     expect coordinator.get("/accounts").json_at("accounts.2.disabled") == "true"
+  })
+}
+
+// Returns the path of each account, in the order that they were added.
+fn account_paths(staff: TestClient) -> List<Text> {
+  texts_at(staff.get("/accounts"), "accounts", "id").map(id => "/accounts/{id}")
+}
+
+test "an admin disables anyone else, and a coordinator only a volunteer" {
+  with_server(() => {
+    (root, roles) = (signed_in("root"), ["volunteer", "coordinator", "admin"])
+    (caller_role, other_role) = (roles[each(0..3)], roles[each(0..3)])
+    (caller, other) = (enlist(root, "eda", caller_role), enlist(root, "mert", other_role))
+    paths = account_paths(root)
+    expect caller.delete(paths[1]).status() == 403
+
+    works = caller_role == "admin" or (caller_role == "coordinator" and other_role == "volunteer")
+    expect caller.delete(paths[2]).status() == if works { 204 } else { 403 }
+    expect other.get("/kitchens").status() == if works { 401 } else { 200 }
+    expect caller.get("/kitchens").status() == 200
+  })
+}
+
+test "the first admin is shut out for good, even after a restart with the same settings" {
+  with_server(() => {
+    root = signed_in("root")
+    eda = enlist(root, "eda", "admin")
+    expect eda.delete(account_paths(eda)[0]).status() == 204
+    for _ in 0..2 {
+      expect root.get("/kitchens").status() == 401
+      login = anonymous().post("/login", `{"name":"root","password":"root's password"}`)
+      expect login.text_at("error") == "shut_out"
+      kill()
+      start([])
+    }
+  })
+}
+
+test "when the last admins each disable the next at once, one of them remains" {
+  with_server(() => {
+    root = signed_in("root")
+    admins = ["eda", "mert", "naz"][..each(2, 3)].map(name => enlist(root, name, "admin"))
+    coordinator = enlist(root, "deniz", "coordinator")
+    paths = account_paths(root)
+    expect admins[0].delete(paths[0]).status() == 204
+
+    statuses = simulate(only: [], () => {
+      tasks.map_index(
+        admins.size,
+        at => admins[at].delete(paths[1 + (at + 1) % admins.size]).status(),
+      )
+    })
+
+    accounts = coordinator.get("/accounts")
+    disabled = List
+      .filled_by(admins.size, at => accounts.json_at("accounts.{at + 1}.disabled"))
+      .count(shown => shown == "true")
+    expect 1 <= disabled < admins.size and disabled == statuses.count(status => status == 204)
   })
 }
 
