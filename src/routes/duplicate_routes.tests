@@ -28,6 +28,25 @@ test "a family that registers again is suspected, and is fed on both cards meanw
   })
 }
 
+test "a name that's written by ear, without its ğ, is suspected and found" {
+  with_camp(camp => {
+    (first, second) = each(
+      ("Çağrı Doğan", "Cari Doan"),
+      ("Tuba Akda", "Tuğba Akdağ"),
+      ("Tuba Akda", "Tugba Akdag"),
+      ("Uğur Dağ", "Uur Da"),
+      ("Ayşe Gül Er", "Aysegul Er"),
+    )
+
+    ids = [first, second].map(name => camp.register(camp.park, [(name, 30)]).people[0])
+    expect queue_of(camp) == ["possible, {first}, {second}"]
+    for name in [first, second] {
+      found = camp.volunteer.get("/people?name={name.percent_encode()}")
+      expect texts_at(found, "people", "id").sorted() == ids
+    }
+  })
+}
+
 test "a shared companion puts a suspicion at the front of the queue" {
   with_camp(camp => {
     for name in ["Ali Kaya", "ALİ KAYA"] { _ = camp.register(camp.park, [(name, 40)]) }
