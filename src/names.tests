@@ -36,10 +36,14 @@ expect compare("YILMAZ, Ayşe", " ayse\u{a0} yil\u{200b}maz") == :same
 expect compare("Muhammed Sa'id", "Muhamed Said") == :same
 expect compare("أحمد الحلبي", "احمد الحلبي") == :same
 expect compare("Elif", "ELİF") == :same
+expect compare("Fatma Erdoğan", "Fatma Erdoan") == :same
+expect compare("Yiğit Aydın", "Yiit Aydin") == :same
+expect compare("Ayşe Gül Doan", "Aysegul Dogan") == :same
+expect compare("Daghan Doghan", "Dahan Doan") == :same
+expect compare("Abdülğani Dağ", "Abdulani Da") == :same
+expect compare("Ali Ğ", "Ali") == :same
 
 expect compare("Mehmet Ali Yılmaz", "Mehmed Yilmaz") == :similar
-expect compare("Fatma Erdoğan", "Fatma Erdoan") == :similar
-expect compare("Yiğit Aydın", "Yiit Aydin") == :similar
 expect compare("Ayşe Demir", "Asye Demir") == :similar
 expect compare("Zeynep Kaya Demir", "Zeynep Demir") == :similar
 
@@ -47,6 +51,15 @@ expect compare("Mehmet Ali Yılmaz", "Mehmet Ali Kaya") == :different
 expect compare("Ayşe Yılmaz", "Ayla Yılmaz") == :different
 expect compare("Ali Yılmaz", "Ala Yılmaz") == :different
 expect compare("Elif", "Elif Yılmaz") == :different
+expect compare("Çağrı Doğan", "Caro Doam") == :different
+expect compare("Ali Dağ", "Ali Dal") == :different
+expect compare("Uğur Kaya", "Nur Kaya") == :different
+
+// A g that doesn't follow a vowel in its word isn't a ğ, and other letters aren't silent.
+expect compare("Ali Göz", "Ali Öz") == :different and compare("Göz, Ali", "Ali Öz") == :different
+expect compare("Sevgi Kaya", "Sevim Kaya") == :different
+expect compare("Sezgin Kaya", "Sezin Kaya") == :similar
+expect compare("Ahmet Kaya", "Amed Kaya") == :different
 
 expect named(" Işıl Öz ").text() == "Işıl Öz"
 expect Name.read("") is none and Name.read(" ?- ") is none
@@ -74,6 +87,47 @@ test "any mix of ways to type a name gives the same name" (typing: Typing) {
   proper = typing.map(((letter, _)) => letter.ways[0]).join("")
   mixed = typing.map(((letter, way)) => letter.ways[way]).join("")
   expect compare("a{proper}", "a{mixed}") == :same
+}
+
+// A ğ always follows a vowel. The rest are what may run into that vowel once it's left out.
+table Sound | ways: [Str; 4] {
+  ag        | ["ağ", "AG", "agh", "a"]
+  ig        | ["ığ", "İĞ", "igh", "i"]
+  og        | ["öğ", "oð", "oegh", "o"]
+  ug        | ["üğ", "ug", "UGH", "ue"]
+  a         | ["a", "A", "â", "aa"]
+  e         | ["e", "E", "ê", "e"]
+  gu        | ["gü", "GU", "gue", "gu"]
+  s         | ["ş", "þ", "S", "sh"]
+  space     | [" ", "", "-", ""]
+}
+
+type Dictation = List<(Sound, [Way; 2])> where it.size <= 12
+
+fn written_down(name: Dictation, by: Int) -> Text {
+  "k" + name.map(((sound, ways)) => sound.ways[ways[by]]).join("")
+}
+
+test "a name is the same whichever of its ğs either writer leaves out" (name: Dictation) {
+  (one, other) = (written_down(name, 0), written_down(name, 1))
+  expect compare(one, other) == :same
+  expect compare("{one} Dağ", "Da, {other}") == :same
+
+  (word, other_word) =
+    (one.replace(" ", "").replace("-", ""), other.replace(" ", "").replace("-", ""))
+  expect compare("{word} Ali Demir", "Demit {other_word}") == :similar
+  expect named(word).is_short_for(named("{other_word} Demir"))
+}
+
+test "a word that has lost its ğ may still have one typo" {
+  proper = each("çağrı", "doğan", "oğuz", "yiğit", "dağhan", "akdağ", "çağlaroğlu")
+  typed = proper.replace("ğ", each("ğ", "g", "gh"))
+  heard = proper.replace("ğ", "").replace("ç", "c").replace("ı", "i")
+  for typo in typos_of(heard) {
+    // Among three letters, another first one makes another name, as with Uur and Nur.
+    if heard.size == 3 and typo[0] != heard[0] { continue }
+    expect compare("Uğur {typed}", "{typo} Uur") != :different
+  }
 }
 
 test "every single typo in a name is recognized" {

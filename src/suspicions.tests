@@ -8,17 +8,18 @@ import ./scenes { Camp, QueueRow, texts_at, whole_queue, with_camp }
 // Ercan and Erkan are one typo apart.
 table Given | spellings: [Str; 2] {
   ayse      | ["Ayşe", "AYSHE"]
+  cagri     | ["Çağrı", "Cari"]
   isil      | ["Işıl", "İsil"]
   ercan     | ["Ercan", "ERCAN"]
   erkan     | ["Erkan", "Erkkan"]
 }
 
-// So are Doğan and Doan.
-table Surname | spellings: [Str; 2] {
-  dogan       | ["Doğan", "Doghan"]
-  doan        | ["Doan", "DOAN"]
-  ozturk      | ["Öztürk", "Oeztuerk"]
-  left_out    | ["", ""]
+// So are Doğan and Doğam.
+table Surname | spellings: [Str; 3] {
+  dogan       | ["Doğan", "Doghan", "DOAN"]
+  dogam       | ["Doğam", "Dogam", "Doam"]
+  ozturk      | ["Öztürk", "Oeztuerk", "OZTURK"]
+  left_out    | ["", "", ""]
 }
 
 data Entry { given: Given, surname: Surname, typed: Text, age: Int }
@@ -34,7 +35,7 @@ fn Entry.has_same_name(self, other: Entry) -> Bool {
 
 fn Entry.has_one_typo(self, other: Entry) -> Bool {
   if @given == other.given {
-    return (@surname, other.surname) is (:dogan, :doan) | (:doan, :dogan)
+    return (@surname, other.surname) is (:dogan, :dogam) | (:dogam, :dogan)
   }
 
   @surname == other.surname
@@ -166,13 +167,14 @@ fn Model.check(self, camp: Camp) {
 // Returns people who have yet to register. At most six are alike, so that all of a member's matches
 // are among their best five. Choosing those has its own test.
 fn drawn_entries(edit rng: random.Rng) -> List<Entry> {
-  surnames: List<Surname> = [:dogan, :dogan, :dogan, :doan, :ozturk, :left_out, :left_out]
+  surnames: List<Surname> = [:dogan, :dogan, :dogan, :dogam, :ozturk, :left_out, :left_out]
   var entries = List<Entry>()
-  for choices in [[Given.ayse, :ayse], [Given.isil, :isil], [Given.ercan, :erkan]] {
+  first = [Given.ayse, :cagri][rng.below(2)]
+  for choices in [[first, first], [Given.isil, :isil], [Given.ercan, :erkan]] {
     youngest = rng.below(100)
     for _ in 0..6 {
       (given, surname) = (choices[rng.below(2)], surnames[rng.below(surnames.size)])
-      var words: List<Str> = [given.spellings[rng.below(2)], surname.spellings[rng.below(2)]]
+      var words: List<Str> = [given.spellings[rng.below(2)], surname.spellings[rng.below(3)]]
       rng.shuffle(edit words)
       age = youngest + rng.below(5 + youngest / 6)
       entries.push(Entry { given, surname, typed: words.join(" "), age })
