@@ -27,10 +27,11 @@ None.
 - A card holds 50 people, but an undo is never refused for that. A name has up to 12 words and 100 characters, and an age is 0 to 120.
 - A card with nobody left on it is refused, and works again if an undo brings someone back.
 - Names match whatever their case, accents, spacing, doubled letters or word order, and with ch, gh, sh, oe and ue for ç, ğ, ş, ö and ü. If both the spacing and the order differ, the first words may only have moved to the end, as in "Yılmaz, Ayşenur" and "Ayşe Nur Yılmaz". Between cards, full names that are spaced alike also match with extra words and one typo in a word of four letters or more.
+- Leaving out a ğ is one more way of typing it, and not a typo, in a search too. A g or a gh stands for a ğ only after a vowel in its own word, as ğ always is in Turkish, so "Ali Göz" isn't "Ali Öz". A ğ that's left out still counts toward a word's four letters, unless the typo is in the first: "Ous" matches "Oğuz", and "Nur" doesn't match "Uğur".
 - These aren't suspected or found: other spacing with a typo or an extra word ("Aysenur Yilmas" and "Ayşe Nur Yılmaz"), two typos ("Mehmed Yilmas" and "Mehmet Yılmaz"), garbled UTF-8 ("AyÅŸe"), and Arabic script against Latin. Nor does a search for "Elif" find "Elif Yılmaz", or the reverse.
 - Ages match within 2 years plus an eighth of the older one.
 - A suspicion is `likely` if the two also have a companion who matches. A lone given name, of up to three words and however it's spaced, matches a full name only between households that have another match.
-- A household is examined for duplicates when someone on it is registered, corrected or counted again, gains or loses a merged duplicate, or arrives by a move, a split, a join or its undo. A suspicion never weakens or lapses, even if a name is corrected.
+- A household is examined for duplicates when someone on it is registered, corrected or counted again, gains or loses a merged duplicate, or arrives by a move, a split, a join or its undo. A new way of matching applies to searches at once, and to people who are already registered when their household is next examined. A suspicion never weakens or lapses, even if a name is corrected.
 - A merged duplicate's name and age count as another of the kept record's, in a search and whenever anyone is examined.
 - Each time a household is examined, each member is suspected against their five best matches at most, and five more for each merged duplicate. Matches that were dismissed count among the five, so a true duplicate behind five better namesakes is never asked about. An examination compares 50,000 people at most, in equal shares for those records, and only those who have a close age and part of the name use up a share. It compares about as many again by given name, starting with the households that match the rarest name.
 - A search compares everyone who could match, and shows the best 50.

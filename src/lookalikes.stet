@@ -25,8 +25,8 @@ pub fn find(
     likeness = name.likeness(person.name)
     if likeness == :different { continue }
     age_gap = (person.age - (age else person.age)).abs()
-    counted = state.counted_as(id)
-    household = state.person(counted).household
+    counted = if person.is_counted() { id } else { state.counted_as(id) }
+    household = if counted == id { person.household } else { state.person(counted).household }
     found.push(Lookalike { id: counted, household, has_same_name: likeness == :same, age_gap })
   }
 

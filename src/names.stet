@@ -5,11 +5,19 @@ const max_characters = 100
 const max_words = 12
 
 // Only `typed` is saved, so a better way of folding also applies to names that are already stored.
-pub type Name { typed: Text, words: List<Word>, unspaced: Text }
+pub type Name { typed: Text, words: List<Word>, unspaced: Word }
 
-// Words are equal by their `short` form. A typo is looked for in both, since Yiit is one letter
-// from Yiğit only while it has its double i.
-data Word { plain: Text, short: Text }
+// A word, or several that are read as one.
+data Word {
+  written: Spelling,
+  by_ear: List<Spelling>,  // its other spellings, which leave out what may be a ğ
+  bare: Text,              // without any g or h, so that all of its spellings have one key
+  hard_gs: List<Text>,     // each g that begins a word, with the next letter
+}
+
+// Spellings are equal by their `short` form. A typo is looked for in both, since Kaan is one letter
+// from Kalan only while it has its double a.
+data Spelling { plain: Text, short: Text }
 
 pub Name is Equal
 
@@ -31,20 +39,58 @@ pub Name is FromText {
 }
 
 fn folded(typed: Str) -> Name {
-  words =
-    plain_letters(typed).words().map(plain => Word { plain, short: without_extra_letters(plain) })
-  Name { typed, unspaced: without_spaces(words), words }
+  letters = plain_letters(typed)
+  Name { typed, words: letters.words().map(word => Word(word)), unspaced: Word(letters) }
 }
 
-fn without_spaces(words: [Word]) -> Text {
-  without_extra_letters(words.map(word => word.plain).join(""))
+fn Word.new(letters: Str) -> Word {
+  written = Spelling(letters.replace("ğ", "g"))
+  var by_ear = List<Spelling>()
+
+  // A gh may be a ğ, as in Doghan, or a ğ and an h, as in Daghan.
+  for soft_g in ["g", "gh"] {
+    if not written.plain.contains(soft_g) { continue }
+    heard = without_soft_g(letters, drops_gh: soft_g == "gh")
+    if heard != written.plain { by_ear.push_unique(Spelling(heard)) }
+  }
+
+  bare = without_extra_letters(written.short.replace("g", "").replace("h", ""))
+  hard_gs = letters.words()
+    .list()
+    .filter(word => word.starts_with("g"))
+    .map(word => Text(without_extra_letters(word).first_bytes(2)))
+  Word { written, by_ear, bare, hard_gs }
 }
 
-// Returns the text in lower case and without accents, with only spaces between its words.
+fn Spelling.new(take plain: Text) -> Spelling {
+  Spelling { short: without_extra_letters(plain), plain }
+}
+
+// Returns one form of each word, with those before `at` moved to the end.
+fn joined(words: [Word], at: Int, form: fn(Word) -> Str) -> Text {
+  var text = ""
+  for next in at..at + words.size {
+    text.add(form(words[next % words.size]))
+    text.push(' ')
+  }
+
+  text
+}
+
+fn bare_of(words: [Word], at: Int) -> Text {
+  without_extra_letters(joined(words, at, word => word.bare))
+}
+
+// Returns the text in lower case, with no accent but that of ğ, and only spaces between its words.
 fn plain_letters(typed: Str) -> Text {
   var repaired = "", plain = ""
   for character in typed.chars { repaired.push_char(base_letter(character)) }
   for character in unicode.nfd(repaired).chars {
+    if character is '\u{306}' | '\u{30c}' and plain.ends_with("g") {
+      _ = plain.pop()
+      plain.add("ğ")
+    }
+
     if is_ignored(character) { continue }
     is_in_word = unicode.is_letter(character) or unicode.is_digit(character)
     plain.push_char(if is_in_word { unicode.lower_char(character) } else { ' ' })
@@ -63,7 +109,7 @@ fn base_letter(letter: Char) -> Char {
   match letter {
     'ı' | 'ý' | 'Ý' => 'i'
     'þ' | 'Þ' => 's'
-    'ð' | 'Ð' => 'g'
+    'ð' | 'Ð' => 'ğ'
     else => letter
   }
 }
@@ -74,7 +120,7 @@ fn without_extra_letters(word: Str) -> Text {
   var short = "", previous: Char = ' '
   for letter in word.chars {
     ends_pair = (previous, letter) is ('c' | 'g' | 's', 'h') | ('o' | 'u', 'e')
-    if ends_pair or letter == previous { continue }
+    if ends_pair or letter == previous or letter == ' ' { continue }
     short.push_char(letter)
     previous = letter
   }
@@ -82,12 +128,55 @@ fn without_extra_letters(word: Str) -> Text {
   short
 }
 
+// In Turkish a ğ always follows a vowel, so only there can a g stand for one.
+fn without_soft_g(letters: Str, drops_gh: Bool) -> Text {
+  var heard = "", follows_vowel = false, previous: Char = ' '
+  for letter in letters.chars {
+    ends_gh = drops_gh and (previous, letter) is ('g', 'h')
+    previous = letter
+    if letter is 'ğ' | ' ' or (follows_vowel and (letter == 'g' or ends_gh)) { continue }
+    heard.push_char(letter)
+    follows_vowel = letter is 'a' | 'e' | 'i' | 'o' | 'u'
+  }
+
+  heard
+}
+
+// Returns whether some spelling of this word and some spelling of the other fit.
+fn Word.has_spellings(self, other: Word, fit: fn(Spelling, Spelling) -> Bool) -> Bool {
+  @has_spelling(ours => other.has_spelling(theirs => fit(ours, theirs)))
+}
+
+fn Word.has_spelling(self, fits: fn(Spelling) -> Bool) -> Bool {
+  fits(@written) or @by_ear.any(spelling => fits(spelling))
+}
+
+// A g that begins a word isn't a ğ, though it follows a vowel once the words are run together. So
+// Ali Göz is Aligöz, and not Ali Öz.
+fn Word.is_same(self, other: Word) -> Bool {
+  if @bare != other.bare { return false }
+  @has_spellings(other, (a, b) => a.short == b.short)
+    and @has_hard_gs_of(other)
+    and other.has_hard_gs_of(self)
+}
+
+fn Word.has_hard_gs_of(self, other: Word) -> Bool {
+  other.hard_gs.all(g => @written.short.contains(g))
+}
+
+// Returns whether this is those words run together, once any before `at` are moved to the end.
+// Their bare form is far cheaper to work out.
+fn Word.is_spelled_by(self, words: [Word], at: Int = 0) -> Bool {
+  bare_of(words, at) == @bare and @is_same(Word(joined(words, at, word => word.written.plain)))
+}
+
 pub type Likeness = same | similar | different
 
 // Names are the same if only their spaces or the order of their words differ. They're similar if
 // the shorter has at least two words, and all of them are in the other, with at most one typo.
 pub fn Name.likeness(self, other: Name) -> Likeness {
-  if @unspaced == other.unspaced or (@rotates_to(other) and other.rotates_to(self)) { return :same }
+  if @unspaced.is_same(other.unspaced) { return :same }
+  if @rotates_to(other) and other.rotates_to(self) { return :same }
   if @words.size <= other.words.size {
     likeness_of_words(@words, other.words)
   } else {
@@ -99,30 +188,37 @@ pub fn Name.likeness(self, other: Name) -> Likeness {
 // "Yılmaz, Ayşenur" spells "Ayşe Nur Yılmaz".
 fn Name.rotates_to(self, other: Name) -> Bool {
   any at in 1..@words.size {
-    other.unspaced.starts_with(@words[at].short) and @rotated(at) == other.unspaced
+    other.unspaced.bare.starts_with(@words[at].bare) and other.unspaced.is_spelled_by(@words, at)
   }
 }
 
-fn Name.rotated(self, at: Int) -> Text { without_spaces(@words[at..] + @words[..at]) }
-
 fn likeness_of_words(shorter: [Word], longer: [Word]) -> Likeness {
   if shorter.size < 2 { return :different }
-  var missing = List<Word>(), spare = copy longer
-  for word in shorter {
-    if spare.find_where(other => other.short == word.short) is some(at) {
-      _ = spare.remove(at)
-    } else {
-      missing.push(word)
-    }
-  }
+  var missing = List<read Word>(), spare = List<read Word>()
+  for word in shorter { missing.push(word) }
+  for word in longer { spare.push(word) }
 
+  // A word that's only the same by ear mustn't take the place of one that's written alike.
+  pair_off(edit missing, edit spare, (word, other) => word.written.short == other.written.short)
+  pair_off(edit missing, edit spare, (word, other) => word.is_same(other))
   match missing {
     [] => if spare.is_empty() { :same } else { :similar }
-    [word]
-      if spare.any(other => is_typo(word.plain, other.plain) or is_typo(word.short, other.short)) =>
-        :similar
+    [word] if spare.any(other => word.is_typo_for(other)) => :similar
     else => :different
   }
+}
+
+// Removes each word that fits one of the others, along with that one.
+fn pair_off(
+  edit words: List<read Word>,
+  edit others: List<read Word>,
+  fits: fn(Word, Word) -> Bool,
+) {
+  words.retain(word => {
+    at = others.find_where(other => fits(word, other)) else return true
+    _ = others.remove(at)
+    false
+  })
 }
 
 const max_given_words = 3
@@ -130,10 +226,10 @@ const max_given_words = 3
 // Returns whether this is a given name within a longer name, as Elif is in Elif Yılmaz, and Ayşenur
 // in Ayşe Nur Yılmaz.
 pub fn Name.is_short_for(self, full: Name) -> Bool {
-  if @words.size > max_given_words or @unspaced == full.unspaced { return false }
+  if @words.size > max_given_words or @unspaced.is_same(full.unspaced) { return false }
   any at in 0..full.words.size {
-    @unspaced.starts_with(full.words[at].short) and any size in 1..=max_given_words {
-      without_spaces(full.words[at..].first_items(size)) == @unspaced
+    @unspaced.bare.starts_with(full.words[at].bare) and any size in 1..=max_given_words {
+      @unspaced.is_spelled_by(full.words[at..].first_items(size))
     }
   }
 }
@@ -141,11 +237,25 @@ pub fn Name.is_short_for(self, full: Name) -> Bool {
 // In shorter words, one letter usually makes another name, as with Ali and Ala.
 const shortest_word_with_typo = 4
 
-// Returns whether at most one letter was changed, added, dropped or swapped with the next.
-fn is_typo(word: Str, other: Str) -> Bool {
-  (a, b) = (word.char_list(), other.char_list())
-  if max(a.size, b.size) < shortest_word_with_typo { return false }
+// A ğ that's left out still counts toward a word's length, as in Ous for Oğuz, unless the first
+// letter differs, as in Nur and Uğur.
+fn Word.is_typo_for(self, other: Word) -> Bool {
+  is_long = max(@size(), other.size()) >= shortest_word_with_typo
+  @has_spellings(other, (a, b) => {
+    starts_alike = a.plain.chars.first() == b.plain.chars.first()
+    shortest = if is_long and starts_alike { 0 } else { shortest_word_with_typo }
+    is_typo(a.plain, b.plain, shortest) or is_typo(a.short, b.short)
+  })
+}
 
+fn Word.size(self) -> Int { @written.short.char_count() }
+
+// Returns whether at most one letter was changed, added, dropped or swapped with the next.
+fn is_typo(word: Str, other: Str, shortest: Int = shortest_word_with_typo) -> Bool {
+  (size, other_size) = (word.char_count(), other.char_count())
+  if max(size, other_size) < shortest or (size - other_size).abs() > 1 { return false }
+
+  (a, b) = (word.char_list(), other.char_list())
   var start = 0, a_end: Int = a.size, b_end: Int = b.size
   while start < min(a_end, b_end) and a[start] == b[start] { start += 1 }
   while start < min(a_end, b_end) and a[a_end - 1] == b[b_end - 1] {
@@ -164,14 +274,14 @@ fn is_typo(word: Str, other: Str) -> Bool {
 // so that it's only found by a name whose main pair it is.
 pub fn Name.search_keys(self) -> List<Text> {
   main = @main_pair_keys()
-  [@unspaced] + pair_keys(@words).map(key => if main.has(key) { key } else { marked(key) })
+  [@unspaced.bare] + pair_keys(@words).map(key => if main.has(key) { key } else { marked(key) })
 }
 
 // Any name that's the same as this one or similar has one of these among its `search_keys`, since
 // the shorter name's main pair is in the longer. Those that are the same tend to come first.
 pub fn Name.keys_to_look_up(self) -> List<Text> {
-  var keys: List<Text> = [@unspaced]
-  for at in 1..@words.size { keys.push_unique(@rotated(at)) }
+  var keys: List<Text> = [@unspaced.bare]
+  for at in 1..@words.size { keys.push_unique(bare_of(@words, at)) }
   for key in @main_pair_keys() { keys.extend([key, marked(key)]) }
   for key in pair_keys(@words) { keys.push_unique(key) }
   keys
@@ -179,17 +289,17 @@ pub fn Name.keys_to_look_up(self) -> List<Text> {
 
 // The main pair is the two longest words, since a short one, such as el, is in too many names.
 fn Name.main_pair_keys(self) -> List<Text> {
-  pair_keys(@words.sorted_by(word => -word.short.char_count()).first_items(2))
+  pair_keys(@words.sorted_by(word => -word.size()).first_items(2))
 }
 
 // Each key has a whole word and one end of another, since a typo can't spoil both ends.
 fn pair_keys(words: [Word]) -> List<Text> {
   var keys = Set<Text>()
   for at, word in words {
-    ends = [first_letter(word.plain), last_two_letters(word.plain), last_two_letters(word.short)]
+    ends = Set.of(word.written.ends() + word.by_ear.flat_map(spelling => spelling.ends()))
     for whole_at, whole in words {
       if whole_at == at { continue }
-      for end in ends { keys.add("{whole.short} {end}") }
+      for end in ends { keys.add("{whole.bare} {end}") }
     }
   }
 
@@ -198,8 +308,11 @@ fn pair_keys(words: [Word]) -> List<Text> {
 
 fn marked(key: Str) -> Text { "+{key}" }
 
-fn first_letter(word: Str) -> Text { "{word.char_list()[0]}" }
-
-fn last_two_letters(word: Str) -> Text {
-  word.char_list().last_items(2).map(letter => "{letter}").join("")
+fn Spelling.ends(self) -> List<Text> {
+  [first_letter(@plain), last_two_letters(@plain), last_two_letters(@short)]
 }
+
+// A lone ğ has no letters once it's left out.
+fn first_letter(word: Str) -> Text { text_of(word.char_list().first_items(1)) }
+fn last_two_letters(word: Str) -> Text { text_of(word.char_list().last_items(2)) }
+fn text_of(letters: [Char]) -> Text { letters.map(letter => "{letter}").join("") }
