@@ -13,6 +13,7 @@ data Card is Json { number: Text }
 data NewJoin is Json { from: Text, to: Text }
 data Join is Json { id: Text }
 data Serving is Json { card: Text, kitchen: Text, meal: Text }
+data Cancellation is Json { card: Text, meal: Text }
 data Served is Json { portions: Int }
 data HeadCount is Json { people: Int }
 data Found is Json { people: List<Entry>, has_more: Bool }
@@ -80,11 +81,20 @@ fn main() {
     panic("a suspect went unfed")
   }
 
+  mistake = json.encode(Cancellation { card, meal: "lunch" })
+  if api.post_json<Served>("/cancellations", mistake).portions != full_card {
+    panic("a serving wasn't cancelled")
+  }
+
   _ = exec.stop(server, :kill, 0s)
   server = start()
   head_count = api.get_json<HeadCount>("/kitchens/{kitchen}/head-count")
   if head_count.people != 3 * (cards_per_name + 1) * full_card {
     panic("someone was lost in the crash")
+  }
+
+  if api.post_json<Served>("/servings", lunch).portions != full_card {
+    panic("a cancellation was lost in the crash")
   }
 
   if exec.stop(server, :term, 10s) is not :exited(0) { panic("the server didn't stop cleanly") }
