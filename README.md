@@ -1,6 +1,6 @@
 # Relief Kitchen Family Cards
 
-An HTTP service that keeps household meal cards right as displaced families split, reunite and register twice. It spots likely duplicates however their Turkish letters were typed, and keeps feeding them until a coordinator decides.
+An HTTP service that keeps household meal cards right as displaced families split, reunite and register twice. It spots likely duplicates however their Turkish letters were typed, even with the silent ğ left out, and keeps feeding them until a coordinator decides.
 
 ## Running it
 
@@ -63,11 +63,13 @@ For every route, including any that's added later:
 
 - Each person who isn't a merged duplicate is on exactly one live card. Nobody is removed, and a replaced number never comes back.
 - Only a coordinator or an admin can make or undo a merge, and a record is only merged into someone who's still fed.
-- The record of a meal is never erased, and is only replaced by another day's.
+- The record of a meal is only replaced by another day's. Only a coordinator or an admin can erase one, in a change that does nothing else to the register.
 
 For the functions that the routes call:
 
 - **Serving.** A collection serves exactly those on the card, or those listed, who haven't had that meal, once each, whatever is suspected. A meal eaten under a merged duplicate counts, through any chain of merges. Nobody else is marked as fed. The portions due on a card follow the same rule.
+- **A meal's day.** In Turkey's time, a day's dinner runs from 04:00 to 04:00, and its other meals from midnight to midnight. That's proved for the years 1970 to 8000.
+- **Cancelling.** A cancellation makes a meal due again for exactly those on the card, or those listed, who have had it. It erases that day's record of the meal under each of their registrations, and changes nothing else. It refuses the same cards and lists as a collection.
 - **Refusing.** A live card is only refused at an unknown kitchen, or for listing someone who is neither on it nor a neighbor that it collects for. Such a list is always refused, and so is any other card.
 - **Neighbors.** A card collects for exactly those who named someone on it, under any registration of either. Once a collector is dropped or replaced, that neighbor's card no longer collects for the person, unless the new collector is on it. A person's collectors are exactly the other people whom they've named.
 - **Lost cards.** A replacement stops the lost card, and has a number that was never issued. Its people keep their portions and their kitchen, and other households keep their cards.
@@ -82,7 +84,8 @@ The proofs trust the server library's store and sign-in, and say nothing about a
 
 - Matching names and ages, searching, and spotting duplicates. src/lookalikes.tests compares a search with a scan of a crowded register. src/suspicions.tests compares the queue with a plain comparison of every pair, as drawn families register, move and are merged.
 - Long histories, such as undoing a join or collecting for a neighbor after later moves and merges. src/model.tests compares the server with a plain list after each step.
-- Turkey's date and tomorrow's, the trail of `see_card`, the order of lists, what's shown of a person, accounts and the other permissions.
+- That an admin always remains, which rests on the server library refusing the change of an admin who has just been disabled.
+- The head count's date, the trail of `see_card`, the order of lists, what's shown of a person, accounts and the other permissions.
 - Simultaneous requests, retries, crashes and disk faults.
 
 With 200,000 people, on four cores, registering a family took 2 to 10 ms, the costliest full card about 0.2 s, a search up to 60 ms, a restart 3 s, and the server about 300 MB.
