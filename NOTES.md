@@ -1,20 +1,22 @@
 # Notes
 
 ## Open questions
-None.
+1. Should `GET /family-merges` still show a pair whose merge has been undone alone? For now it does: `pairs` and `moved` say what the family merge did, and `GET /merges` says what's in force.
 
 ## Rules that must always hold
 1. Each registered person is on exactly one live card, and a card that was replaced never works again.
 2. A suspected duplicate keeps receiving food. Only a coordinator's merge stops a record's portions.
 3. Splitting or joining households never changes the total number of portions.
-4. A mistaken merge or join can be undone.
+4. A mistaken merge, join or family merge can be undone. Undoing a family merge straight away puts every person's record back as it was, and nothing that has happened since makes the undo refuse.
 5. A person gets one portion of each meal, even if they change cards during it or a neighbor collects for them. They get another only after a coordinator or an admin has cancelled the one before.
 6. A name is the same name however its Turkish letters were typed.
 7. A cancellation changes nothing but that one meal of the people it covers. Nothing else erases the record of a meal.
 8. There is always an admin who isn't disabled, even if two try to disable each other at once.
+9. A family merge lowers the number of people fed by exactly its number of pairs, and everyone else from both cards is fed on the card that's kept. A refused one changes nothing.
+10. Every open suspicion is in exactly one entry of the family queue.
 
 ## Other rules
-- Two records of a person are *merged*, and two households are *joined*.
+- Two records of a person are *merged*, and two households are *joined*. A *family merge* joins two households and merges pairs of their people, in one step.
 - The meals are breakfast, lunch and dinner, with one portion each for a person of any age. The volunteer says which is being served.
 - A day runs from midnight to midnight in Turkey (UTC+3), but from midnight until just before 04:00, dinner is the previous evening's. That goes for serving, portions due, cancelling and the `date` in their replies. A meal before dawn is the new day's breakfast.
 - Only each person's latest breakfast, lunch and dinner are remembered.
@@ -31,7 +33,7 @@ None.
 - These aren't suspected or found: other spacing with a typo or an extra word ("Aysenur Yilmas" and "Ayşe Nur Yılmaz"), two typos ("Mehmed Yilmas" and "Mehmet Yılmaz"), garbled UTF-8 ("AyÅŸe"), and Arabic script against Latin. Nor does a search for "Elif" find "Elif Yılmaz", or the reverse.
 - Ages match within 2 years plus an eighth of the older one.
 - A suspicion is `likely` if the two also have a companion who matches. A lone given name, of up to three words and however it's spaced, matches a full name only between households that have another match.
-- A household is examined for duplicates when someone on it is registered, corrected or counted again, gains or loses a merged duplicate, or arrives by a move, a split, a join or its undo. A new way of matching applies to searches at once, and to people who are already registered when their household is next examined. A suspicion never weakens or lapses, even if a name is corrected.
+- A household is examined for duplicates when someone on it is registered, corrected or counted again, gains or loses a merged duplicate, or arrives by a move, a split, a join, a family merge or the undo of either. A new way of matching applies to searches at once, and to people who are already registered when their household is next examined. A suspicion never weakens or lapses, even if a name is corrected.
 - A merged duplicate's name and age count as another of the kept record's, in a search and whenever anyone is examined.
 - Each time a household is examined, each member is suspected against their five best matches at most, and five more for each merged duplicate. Matches that were dismissed count among the five, so a true duplicate behind five better namesakes is never asked about. An examination compares 50,000 people at most, in equal shares for those records, and only those who have a close age and part of the name use up a share. It compares about as many again by given name, starting with the households that match the rarest name.
 - A search compares everyone who could match, and shows the best 50.
@@ -40,5 +42,9 @@ None.
 - A merge doesn't link the two households. Once a mother's records are merged, her child as "Elif" on one card and "Elif Kaya" on the other isn't newly suspected.
 - Naming or dropping a collector also replaces any that the person had under a merged duplicate. A collector who's merged with the person no longer counts as one, until that's undone.
 - Undoing a join sends its people back even after later joins. Anyone who has since been moved or split off by name stays put.
+- The family queue has an entry for each two cards with open suspicions between them, and for each card with any within it, going by where people are now. An entry stands where its first suspicion does. A card's `last_served` is the latest remembered meal of the people now on it, whichever card or registration they had it under.
+- A family merge is refused for the first of these: no pairs, a card that isn't live, the same card twice, an unknown id in any pair, someone who isn't fed on their card or is named twice, and over 50 people after the merges. Its pairs are all merged before any suspicion is passed on, so a dismissal counts whatever their order.
+- A family merge's move is nobody's join, and only undoing the family merge takes it back as a whole. A pair that's undone alone is fed with the family. `moved` has the unpaired people who were fed on `from`, and not the older merged duplicates that went with them.
+- Undoing a family merge undoes those of its own merges that are still in force, and no other, even of the same pair. Its people go back as when a join is undone. The reply is the card that the `from` household has now, which may be empty.
 - Every account can see every family, and nobody can sign themselves up. A disabled account stays disabled, and someone who forgets their password needs a new one.
 - An admin may disable any account but their own, and a coordinator only a volunteer's. A disabled first admin stays disabled after a restart with the same settings.
