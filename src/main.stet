@@ -12,6 +12,7 @@ import server/saved_state
 import ./routes/account_routes
 import ./routes/card_routes
 import ./routes/duplicate_routes
+import ./routes/family_routes
 import ./routes/kitchen_routes
 import ./routes/meal_routes
 import ./routes/move_routes
@@ -26,6 +27,7 @@ fn add_routes(edit router: http.Router<Text>) {
   move_routes.add_routes(edit router)
   meal_routes.add_routes(edit router)
   duplicate_routes.add_routes(edit router)
+  family_routes.add_routes(edit router)
   router.health("/healthz", () => true)
 }
 

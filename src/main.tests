@@ -87,6 +87,7 @@ fn set_up_team(name: Str) -> Customer {
     refused: [
       (volunteer, "/accounts/*"),
       (volunteer, "/cancellations"),
+      (volunteer, "/family-suspicions"),
       (volunteer, "/merges/*"),
       (volunteer, "/suspicions/*"),
       (volunteer, "POST /kitchens"),

@@ -73,6 +73,13 @@ pub fn due(state: State, household: HouseholdId, sitting: Sitting) -> List<Perso
   state.members_of(household).filter(id => serving_of(state, id, sitting) is none)
 }
 
+// Returns the latest remembered date on which anyone in a household had a meal.
+pub fn last_served(state: State, household: HouseholdId) -> Date? {
+  records = state.members_of(household).flat_map(member => state.records_of(member))
+  servings = records.flat_map(record => state.servings.all().under(record).values())
+  servings.map(serving => serving.date).max()
+}
+
 // A card that's shown at a kitchen.
 pub data Visit { card: CardNumber, kitchen: KitchenId, sitting: Sitting }
 

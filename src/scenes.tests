@@ -130,7 +130,7 @@ pub fn Camp.merge(self, duplicate: Str, into: Str) -> Reply {
 
 pub fn Camp.undo_merge(self, duplicate: Str) -> Reply { @coordinator.delete("/merges/{duplicate}") }
 
-pub data QueueRow { id: Text, earlier: Text, later: Text, strength: Text }
+pub data QueueRow is Json { id: Text, earlier: Text, later: Text, strength: Text }
 
 pub fn whole_queue(camp: Camp) -> List<QueueRow> {
   var rows = List<QueueRow>(), cursor = ""
@@ -143,6 +143,24 @@ pub fn whole_queue(camp: Camp) -> List<QueueRow> {
         earlier,
         later,
         strength: row.at("strength").text(),
+      })
+    }
+
+    cursor = page.at("next").opt_text() else return rows
+  }
+}
+
+pub data FamilyRow { strength: Text, cards: List<Text>, suspicions: List<QueueRow> }
+
+pub fn whole_family_queue(camp: Camp) -> List<FamilyRow> {
+  var rows = List<FamilyRow>(), cursor = ""
+  loop {
+    page = json.parse(camp.coordinator.get("/family-suspicions?limit=4&from={cursor}").body)
+    for row in page.at("families").items() {
+      rows.push(FamilyRow {
+        strength: row.at("strength").text(),
+        cards: row.at("cards").items().map(card => card.at("number").text()),
+        suspicions: row.at("suspicions").decode<List<QueueRow>>(),
       })
     }
 

@@ -262,9 +262,14 @@ pub spec fn State.is_member(self, id: PersonId, household: HouseholdId) -> Bool 
   @people.row(id) is some(person) and person.merge is none and person.household == household
 }
 
-// These two are for ids that were read from the State. Look up one from a request with `get`.
+// These three are for ids that were read from the State. Look up one from a request with `get`.
 pub fn State.person(self, id: PersonId) -> Person {
   @people.get(id) else panic("a person is never removed")
+}
+
+// Like `person(id).household`, without copying the person's name.
+pub fn State.home_of(self, id: PersonId) -> HouseholdId {
+  @people.read(id, person => person.household) else panic("a person is never removed")
 }
 
 pub fn State.household(self, id: HouseholdId) -> Household {

@@ -153,7 +153,7 @@ fn are_told_apart(state: State, one: PersonId, other: PersonId) -> Bool {
   }))
 }
 
-fn in_order(one: PersonId, other: PersonId) -> (PersonId, PersonId) {
+pub fn in_order(one: PersonId, other: PersonId) -> (PersonId, PersonId) {
   if one < other { (one, other) } else { (other, one) }
 }
 

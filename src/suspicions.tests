@@ -3,7 +3,7 @@
 import json
 import random
 import server/scenarios
-import ./scenes { Camp, QueueRow, texts_at, whole_queue, with_camp }
+import ./scenes { Camp, FamilyRow, QueueRow, texts_at, whole_family_queue, whole_queue, with_camp }
 
 // Ercan and Erkan are one typo apart.
 table Given | spellings: [Str; 2] {
@@ -162,6 +162,19 @@ fn Model.check(self, camp: Camp) {
   expect rows.map(row => row.strength != "likely").is_sorted()
   expect rows.map(row => (@pair_in(row), row.strength == "likely")).sorted()
     == @is_likely.map((pair, is_likely) => (pair, is_likely)).sorted()
+  expect whole_family_queue(camp) == @grouped_by_cards(rows)
+}
+
+fn Model.grouped_by_cards(self, rows: [QueueRow]) -> List<FamilyRow> {
+  var entries = Map<List<Text>, FamilyRow>()
+  for row in rows {
+    (earlier, later) = @pair_in(row)
+    cards = Set.of([@records[earlier].card, @records[later].card]).keys()
+    first = FamilyRow { strength: row.strength, cards, suspicions: [] }
+    entries.get_or_insert(cards.sorted(), first).suspicions.push(row)
+  }
+
+  entries.values()
 }
 
 // Returns people who have yet to register. At most six are alike, so that all of a member's matches

@@ -15,7 +15,7 @@ pub fn add_routes(edit router: http.Router<Text>) {
   router.write("DELETE /merges/:id", undo_merge)
 }
 
-type PageSize = Int where 1 <= it <= 100
+pub type PageSize = Int where 1 <= it <= 100
 data WhichPage is http.Query { from: Text = "", limit: PageSize = 50 }
 
 data SuspicionView is Json {
