@@ -82,11 +82,15 @@ fn set_up_team(name: Str) -> Customer {
   _ = volunteer.delete("/joins/{camp.join(own, second.card).text_at("id")}")
   _ = camp.join(own, first.card)
 
+  (lost, kept) = (camp.register(park, entered), camp.register(school, entered))
+  _ = camp.merge_family(lost.card, kept.card, [(lost.people[0], kept.people[0])])
+
   Customer {
     people: [admin, coordinator, volunteer],
     refused: [
       (volunteer, "/accounts/*"),
       (volunteer, "/cancellations"),
+      (volunteer, "/family-merges/*"),
       (volunteer, "/family-suspicions"),
       (volunteer, "/merges/*"),
       (volunteer, "/suspicions/*"),

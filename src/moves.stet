@@ -89,8 +89,7 @@ pub fn split(
   to
 }
 
-// Moves a whole household onto another's card. Its merged duplicates go too, so that one who turns
-// out to be a separate person is still with their family.
+// Moves a whole household onto another's card.
 pub fn join(edit state: State, join_id: JoinId, from: HouseholdId, to: HouseholdId) {
   claim keeps_portions(old state, state)
   claim if succeeds {
@@ -105,6 +104,12 @@ pub fn join(edit state: State, join_id: JoinId, from: HouseholdId, to: Household
 
   check_apart(from, to)
   cards.check_size(state.size_of(from) + state.size_of(to))
+  carry(edit state, join_id, from, to)
+}
+
+// The move itself. Merged duplicates go too, so that one who turns out to be a separate person is
+// still with their family.
+pub fn carry(edit state: State, join_id: JoinId, from: HouseholdId, to: HouseholdId) {
   movers = state.people.all_with_key(it => it.household, from).keys()
   for done, id in movers {
     invariant every other: PersonId {
@@ -123,21 +128,33 @@ pub fn join(edit state: State, join_id: JoinId, from: HouseholdId, to: Household
   cards.note_departure(edit state, from, to)
 }
 
-// Sends a join's people back, even if later joins have carried them on, and returns their
-// household. Anyone who has since been moved by name stays where they were put.
+// Returns the household that the join's people go back to. A family merge's move can't be undone
+// apart from its merges.
 pub fn undo_join(edit state: State, join_id: JoinId) -> HouseholdId {
+  spec is_family_merge = (old state).family_merges.row(join_id) is not none
   claim keeps_portions(old state, state)
   claim cards.are_kept(old state, state)
-  claim every id: PersonId {
-    state.people.row(id) == (old state).people.row(id).map(person => unjoined(person, join_id))
+  claim if is_family_merge {
+    fails and identical(state, old state)
+  } else {
+    every id: PersonId {
+      state.people.row(id) == (old state).people.row(id).map(person => unjoined(person, join_id))
+    }
   }
 
   claim every id: PersonId {
     if (old state).people.row(id) is some(person) and person.joins.any(step => step.id == join_id) {
-      succeeds
+      succeeds or is_family_merge
     }
   }
 
+  home = if state.family_merges.has(join_id) { none } else { carry_back(edit state, join_id) }
+  home else fail error.not_found("There's no such join, or nothing of it is left to undo.")
+}
+
+// Sends a join's people back, even if later joins have carried them on, and returns their
+// household if there were any. Anyone who has since been moved by name stays where they were put.
+pub fn carry_back(edit state: State, join_id: JoinId) -> HouseholdId? {
   var home: HouseholdId? = none
   movers = state.people.all_with_key(it => it.join, join_id).keys()
   for done, id in movers {
@@ -163,7 +180,7 @@ pub fn undo_join(edit state: State, join_id: JoinId) -> HouseholdId {
     home = back.household
   }
 
-  home else fail error.not_found("There's no such join, or nothing of it is left to undo.")
+  home
 }
 
 fn joined(person: Person, join_id: JoinId, from: HouseholdId, to: HouseholdId) -> Person {
@@ -215,7 +232,7 @@ pub proof fn an_undo_ignores_a_later_join(
   claim unjoined(joined(person, later, from, to), undone) == unjoined(person, undone)
 }
 
-fn check_apart(from: HouseholdId, to: HouseholdId) {
+pub fn check_apart(from: HouseholdId, to: HouseholdId) {
   if from == to {
     fail error.conflict("Those are the same card.", code: "same_card")
   }

@@ -130,6 +130,15 @@ pub fn Camp.merge(self, duplicate: Str, into: Str) -> Reply {
 
 pub fn Camp.undo_merge(self, duplicate: Str) -> Reply { @coordinator.delete("/merges/{duplicate}") }
 
+data NewPair is Json { duplicate: Text, into: Text }
+
+// Each pair has the duplicate first.
+pub fn Camp.merge_family(self, from: Str, to: Str, pairs: [(Text, Text)]) -> Reply {
+  listed = pairs.map(((duplicate, into)) => NewPair { duplicate, into })
+  body = json.object().put("from", from).put("to", to).put("pairs", listed)
+  @coordinator.post("/family-merges", body.finish())
+}
+
 pub data QueueRow is Json { id: Text, earlier: Text, later: Text, strength: Text }
 
 pub fn whole_queue(camp: Camp) -> List<QueueRow> {

@@ -40,7 +40,25 @@ pub type Age = Int where 0 <= it <= 120
 pub data Join { id: JoinId, from: HouseholdId }
 
 // A coordinator's decision that a registration is a duplicate of another.
-pub data Merge { into: PersonId, by: Text, at: Moment }
+pub data Merge {
+  into: PersonId,
+  by: Text,
+  at: Moment,
+  family_merge: JoinId? = none,  // the one that it's part of
+}
+
+pub data Pair { duplicate: PersonId, into: PersonId }
+
+// A join and some merges, decided in one step. It has the id of its join, and says what was done
+// then, whatever has happened to the family since.
+pub data FamilyMerge {
+  by: Text,
+  at: Moment,
+  from: CardNumber,
+  to: CardNumber,
+  pairs: List<Pair>,
+  moved: List<PersonId>,  // those who were fed on `from`, and in no pair
+}
 
 // One registration. Someone who registered twice has two.
 pub data Person {
@@ -153,6 +171,7 @@ pub type State {
   pub people: store.Table<PersonId, Person, store.InMemory, PersonIndexes> = store.Table(),
   pub suspicions: store.Table<SuspicionId, Suspicion, store.InMemory, SuspicionIndexes> =
     store.Table(),
+  pub family_merges: store.Table<JoinId, FamilyMerge> = store.Table(),  // those not yet undone
 
   // Each person's latest serving of each meal, so this doesn't grow as the days pass.
   pub servings: store.Table<(PersonId, Text), Serving> = store.Table(),
@@ -167,7 +186,7 @@ pub State is saved_state.Stored {
 
   // Each rule is proved for every route, and is also checked as each change is saved.
   fn rules(before: State, after: State, edit tx: Tx) {
-    State { kitchens, households, cards, people, servings, suspicions } = after
+    State { kitchens, households, cards, people, servings, suspicions, family_merges } = after
 
     rows_stay = kitchens.all_changes(before.kitchens, (_, _, row) => row is not none)
       and households.all_changes(before.households, (_, _, row) => row is not none)
@@ -212,12 +231,15 @@ pub State is saved_state.Stored {
       and cards.all_changes(before.cards, (_, _, _) => false)
       and people.all_changes(before.people, (_, _, _) => false)
       and suspicions.all_changes(before.suspicions, (_, _, _) => false)
+      and family_merges.all_changes(before.family_merges, (_, _, _) => false)
     may_erase = none_erased or (only_erases and tx.role >= Role.coordinator.rank)
     kept_may_erase = tx.keeps_rule("only a coordinator's cancellation erases a serving", may_erase)
     proved require kept_may_erase
 
-    no_merge_changed =
-      people.all_changes(before.people, (_, earlier, later) => earlier?.merge == later?.merge)
+    no_merge_changed = people.all_changes(
+      before.people,
+      (_, earlier, later) => earlier?.merge == later?.merge,
+    ) and family_merges.all_changes(before.family_merges, (_, _, _) => false)
     may_merge = no_merge_changed or tx.role >= Role.coordinator.rank
     kept_may_merge = tx.keeps_rule("only a coordinator decides who's a duplicate", may_merge)
     proved require kept_may_merge

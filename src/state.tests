@@ -32,6 +32,19 @@ fn is_allowed(role: Role, make_edit: fn(edit State)) -> Bool {
   tx.broken_rule is none
 }
 
+fn record_family_merge(edit state: State) {
+  decided = FamilyMerge {
+    by: "deniz",
+    at: Moment.epoch(),
+    from: lost,
+    to: live,
+    pairs: [],
+    moved: [],
+  }
+
+  state.family_merges.put(JoinId("new"), decided)
+}
+
 fn link(edit state: State, duplicate: PersonId, into: PersonId) {
   merge = Merge { into, by: "deniz", at: Moment.epoch() }
   state.people.put(duplicate, Person { ..state.person(duplicate), merge })
@@ -71,7 +84,7 @@ test "only a coordinator erases a serving, and not as part of another change" {
   expect not is_allowed(:volunteer, state => state.servings.remove((ali, "lunch")))
 
   suspicion = Suspicion { earlier: ali, later: twin, strength: :likely }
-  for other_edit in 0..6 {
+  for other_edit in 0..7 {
     expect not is_allowed(:admin, state => {
       state.servings.remove((ali, "lunch"))
       match other_edit {
@@ -80,6 +93,7 @@ test "only a coordinator erases a serving, and not as part of another change" {
         2 => state.households.put(home, Household { card: live, kitchen: park, left_for: home })
         3 => state.cards.put(CardNumber("new"), home)
         4 => link(edit state, twin, ali)
+        5 => record_family_merge(edit state)
         else => state.suspicions.put(SuspicionId("new"), suspicion)
       }
     })
@@ -90,4 +104,9 @@ test "only a coordinator merges, and only into someone who's still fed" {
   expect is_allowed(:coordinator, state => link(edit state, twin, ali))
   expect not is_allowed(:volunteer, state => link(edit state, twin, ali))
   expect not is_allowed(:coordinator, state => link(edit state, ali, ali))
+}
+
+test "only a coordinator records a family merge" {
+  expect is_allowed(:coordinator, state => record_family_merge(edit state))
+  expect not is_allowed(:volunteer, state => record_family_merge(edit state))
 }

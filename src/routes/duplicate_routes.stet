@@ -66,7 +66,7 @@ fn list_merges(_: Staff<Text>, request: Request, which: WhichPage) -> MergePage 
   database.read(request, state => {
     newest_first = state.people.all_by(it => it.merged_at).reversed()
     page = newest_first.page(which.from, which.limit, (id, person) => {
-      Merge { into, by, at } = person.merge else panic("the index has only merged records")
+      Merge { into, by, at, .. } = person.merge else panic("the index has only merged records")
       MergeView { duplicate: views.summary(state, id), into: views.summary(state, into), by, at }
     })
 

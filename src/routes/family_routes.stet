@@ -2,16 +2,23 @@
 import format
 import json { Json }
 import time { Date }
-import server/http { Request, Staff }
+import server/http { Created, Reply, Request, Response, Staff }
 import server/verbs { Verbs }
+import /src/cards
+import /src/family_merges
 import /src/family_queue { Entry, Queued }
 import /src/meals
-import /src/state { database, KitchenId, PersonId, State, Strength, SuspicionId }
+import /src/state {
+  CardNumber, database, JoinId, KitchenId, Pair, PersonId, State, Strength, SuspicionId,
+}
+import /src/suspicions
 import ./duplicate_routes { PageSize }
+import ./move_routes { Joined }
 import ./views { CardView }
 
 pub fn add_routes(edit router: http.Router<Text>) {
   router.read("GET /family-suspicions", list_families)
+  router.write("POST /family-merges", merge)
 }
 
 data WhichFamilies is http.Query {
@@ -38,12 +45,12 @@ data FamilyView is Json {
 data FamilyPage is Json { families: List<FamilyView>, next: Text? }
 
 fn family_view(state: State, entry: Entry) -> FamilyView {
-  cards = entry.households.map(id => FamilyCard {
+  shown_cards = entry.households.map(id => FamilyCard {
     card: format.Flat(views.current_card(state, id)),
     last_served: meals.last_served(state, id),
   })
 
-  suspicions = entry.suspicions.map((Queued { id, suspicion }) => {
+  summaries = entry.suspicions.map((Queued { id, suspicion }) => {
     SuspicionSummary {
       id,
       strength: suspicion.strength,
@@ -52,12 +59,29 @@ fn family_view(state: State, entry: Entry) -> FamilyView {
     }
   })
 
-  FamilyView { strength: suspicions[0].strength, cards, suspicions }
+  FamilyView { strength: summaries[0].strength, cards: shown_cards, suspicions: summaries }
 }
 
 fn list_families(_: Staff<Text>, request: Request, which: WhichFamilies) -> FamilyPage {
   database.read(request, state => {
     page = family_queue.page(state, which.kitchen, which.from, which.limit)
     FamilyPage { families: page.items.map(entry => family_view(state, entry)), next: page.next }
+  })
+}
+
+type Pairs = List<Pair> where not it.is_empty(), "must have at least one pair"
+data NewFamilyMerge is Json { from: CardNumber, to: CardNumber, pairs: Pairs }
+
+fn merge(caller: Staff<Text>, request: Request, new: NewFamilyMerge) -> Response {
+  database.write(request, caller, (state, tx) => {
+    (from, to) = (cards.holder(state, new.from), cards.holder(state, new.to))
+    id = JoinId(tx.new_id())
+    family_merges.merge(edit state, tx, id, from, to, new.pairs)
+    for pair in new.pairs {
+      suspicions.pass_on(edit state, edit tx, pair.duplicate, pair.into)
+    }
+
+    suspicions.examine(edit state, edit tx, to)
+    Created(Joined { id, card: views.current_card(state, to) }).respond()
   })
 }

@@ -1,5 +1,6 @@
-import server/scenarios { Reply, move_clock }
-import /src/scenes { Camp, dated_portions, Family, open_kitchen, texts_at, with_camp }
+import tasks
+import server/scenarios { move_clock }
+import /src/scenes { Camp, dated_portions, Family, open_kitchen, texts_at, whole_queue, with_camp }
 
 with scenarios
 
@@ -10,19 +11,34 @@ fn register_polats(camp: Camp) -> (Family, Family) {
   (a, b)
 }
 
-fn families(camp: Camp, query: Str = "") -> Reply {
+// Pairs the first people of one family with those of another.
+fn first_pairs(from: Family, to: Family, count: Int) -> List<(Text, Text)> {
+  List.filled_by(count, at => (from.people[at], to.people[at]))
+}
+
+fn merge_polats(camp: Camp, a: Family, b: Family) -> Text {
+  reply = camp.merge_family(a.card, b.card, first_pairs(a, b, 2))
+  expect reply.status() == 201 and reply.json_at("card") == camp.card(b.card).body
+  reply.text_at("id")
+}
+
+fn merged_duplicates(camp: Camp) -> List<Text> {
+  texts_at(camp.coordinator.get("/merges"), "merges", "duplicate.id").sorted()
+}
+
+fn families(camp: Camp, query: Str = "") -> scenarios.Reply {
   camp.coordinator.get("/family-suspicions?{query}")
 }
 
 // Returns the numbers of each entry's cards.
-fn cards_in(page: Reply) -> List<List<Text>> {
+fn cards_in(page: scenarios.Reply) -> List<List<Text>> {
   List.filled_by(
     page.int_at("families.size"),
     at => texts_at(page, "families.{at}.cards", "number"),
   )
 }
 
-fn last_served_in(page: Reply) -> List<Text?> {
+fn last_served_in(page: scenarios.Reply) -> List<Text?> {
   cards = json.parse(page.body)
   cards.at("families").item(0).at("cards").items().map(card => card.at("last_served").opt_text())
 }
@@ -76,5 +92,103 @@ test "a card was last served when any of its people last ate, under any registra
     expect last_served_in(families(camp)) == [first_day, second_day]
     expect camp.cancel(b.card, meal: "breakfast").int_at("portions") == 1
     expect last_served_in(families(camp)) == [first_day, none]
+  })
+}
+
+test "a family merge leaves the whole family on the card that it keeps, with its meals" {
+  with_camp(camp => {
+    (a, b) = register_polats(camp)
+    expect camp.serve(a.card).int_at("portions") == 3
+    volunteers = Camp { ..camp, coordinator: camp.volunteer }
+    expect volunteers.merge_family(a.card, b.card, first_pairs(a, b, 2)).status() == 403
+    id = merge_polats(camp, a, b)
+
+    expect camp.people_on(b.card) == [a.people[2]] + b.people
+    expect camp.due(b.card).int_at("portions") == 1
+      and camp.due(b.card, "dinner").int_at("portions") == 4
+    expect camp.card(a.card).text_at("status") == "empty"
+    expect camp.card(a.card).text_at("see_card") == b.card
+    expect camp.head_counts() == [0, 4]
+    expect whole_queue(camp).is_empty() and cards_in(families(camp)).is_empty()
+    expect merged_duplicates(camp) == a.people[..2]
+
+    expect camp.volunteer.get("/people/{a.people[2]}").int_at("joins.size") == 0
+    expect camp.undo_join(id).status() == 404
+    expect texts_at(camp.serve(b.card), "people", "id") == [b.people[2]]
+  })
+}
+
+test "a family merge passes on a duplicate's collector and suspicions, and leaves the others open" {
+  with_camp(camp => {
+    (a, b) = register_polats(camp)
+    third = camp.register(camp.park, [("Zehra Polat", 55)])
+    expect camp.name_collector(a.people[1], third.people[0]).status() == 200
+
+    // Zehra and Ada weren't suspected.
+    expect camp.merge_family(a.card, b.card, [(a.people[1], b.people[2])]).status() == 201
+    expect texts_at(camp.due(third.card), "neighbors", "id") == [b.people[2]]
+    expect whole_queue(camp).map(row => (row.earlier, row.later)).sorted()
+      == [(a.people[0], b.people[0]), (b.people[1], b.people[2]), (b.people[2], third.people[0])]
+    expect cards_in(families(camp)).sorted() == [[b.card], [b.card, third.card]]
+  })
+}
+
+test "a family merge that's refused changes nothing" {
+  with_camp(camp => {
+    (a, b) = register_polats(camp)
+    (hasan, zehra, kept, ada) = (a.people[0], a.people[1], b.people[0], b.people[2])
+    expect camp.merge_family(a.card, b.card, []).status() == 400
+    expect camp.merge_family(a.card, a.card, [(hasan, zehra)]).text_at("error") == "same_card"
+    expect camp.merge_family(a.card, "nowhere", [(hasan, kept)]).status() == 404
+
+    // Ada isn't on A, Can isn't on B, and the rest name someone twice.
+    for second in [
+      (ada, b.people[1]),
+      (zehra, a.people[2]),
+      (zehra, kept),
+      (hasan, ada),
+      (zehra, zehra),
+    ] {
+      reply = camp.merge_family(a.card, b.card, [(hasan, kept), second])
+      expect reply.status() == 409 and reply.text_at("error") == "not_on_card"
+    }
+
+    expect camp.merge_family(a.card, b.card, [(ada, kept), ("nobody", ada)]).status() == 404
+    expect camp.merge_family(a.card, b.card, [(ada, kept), (zehra, "nobody")]).status() == 404
+
+    new = camp.volunteer.post("/cards/{b.card}/replacement", "").text_at("number")
+    expect camp.merge_family(a.card, b.card, first_pairs(a, b, 2)).text_at("error")
+      == "card_replaced"
+    expect camp.people_on(a.card) == a.people and camp.people_on(new) == b.people
+    expect merged_duplicates(camp).is_empty() and whole_queue(camp).size == 2
+  })
+}
+
+test "a record that's already merged isn't on its card" {
+  with_camp(camp => {
+    (a, b) = register_polats(camp)
+    merged = each(a, b)
+    expect camp.merge(merged.people[0], merged.people[2]).status() == 201
+    expect camp.merge_family(a.card, b.card, first_pairs(a, b, 2)).text_at("error") == "not_on_card"
+  })
+}
+
+test "two full cards only fit if everyone is paired, and of two opposite merges one wins" {
+  set_time_limit(120s)
+  with_camp(camp => {
+    names = List.filled_by(50, at => "Sakin {at}")
+    both = List.filled_by(2, _ => camp.register(camp.park, names.map(name => (name[..], 30))))
+    too_few = camp.merge_family(both[0].card, both[1].card, first_pairs(both[0], both[1], 49))
+    expect too_few.status() == 409 and too_few.text_at("error") == "card_full"
+
+    replies = simulate(only: [], () => tasks.map_index(2, at => {
+      (from, to) = (both[at], both[1 - at])
+      camp.merge_family(from.card, to.card, first_pairs(from, to, 50))
+    }))
+
+    winner = if replies[0].status() == 201 { 0 } else { 1 }
+    expect replies[winner].status() == 201 and replies[1 - winner].text_at("error") == "card_empty"
+    expect camp.people_on(both[1 - winner].card) == both[1 - winner].people
+    expect camp.head_counts() == [50, 0]
   })
 }

@@ -39,7 +39,7 @@ fn split(caller: SignedIn<Text>, request: Request, wanted: Split) -> Response {
 }
 
 data NewJoin is Json { from: CardNumber, to: CardNumber }
-data Joined is Json { id: JoinId, card: CardView }
+pub data Joined is Json { id: JoinId, card: CardView }
 
 fn join(caller: SignedIn<Text>, request: Request, wanted: NewJoin) -> Response {
   database.write(request, caller, (state, tx) => {

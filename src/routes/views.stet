@@ -34,6 +34,7 @@ pub fn person(state: State, id: PersonId) -> PersonView {
   home = state.person(counted).household
   household = state.household(home)
   companions = state.members_of(home).filter(other => other != counted)
+  joins = found.joins.filter(join => not state.family_merges.has(join.id))
   PersonView {
     id,
     name: found.name,
@@ -44,7 +45,7 @@ pub fn person(state: State, id: PersonId) -> PersonView {
     collectors: neighbors.collectors_of(state, id).map(neighbor => summary(state, neighbor)),
     merged_into: found.merge?.into,
     duplicates: state.duplicates_of(id).map(duplicate => summary(state, duplicate)),
-    joins: found.joins.map(join => JoinView { id: join.id, from: state.household(join.from).card }),
+    joins: joins.map(join => JoinView { id: join.id, from: state.household(join.from).card }),
   }
 }
 
