@@ -3,9 +3,9 @@ import json { Json }
 import server/http { Created, Reply, Request, Response, Staff }
 import server/verbs { Verbs }
 import /src/merges
-import /src/state { database, Merge, PersonId, Strength, SuspicionId }
+import /src/state { database, Merge, Pair, PersonId, Strength, SuspicionId }
 import /src/suspicions
-import ./views { PersonSummary, PersonView }
+import ./views { MergeView, PersonView }
 
 pub fn add_routes(edit router: http.Router<Text>) {
   router.read("GET /suspicions", list_suspicions)
@@ -16,7 +16,7 @@ pub fn add_routes(edit router: http.Router<Text>) {
 }
 
 pub type PageSize = Int where 1 <= it <= 100
-data WhichPage is http.Query { from: Text = "", limit: PageSize = 50 }
+pub data WhichPage is http.Query { from: Text = "", limit: PageSize = 50 }
 
 data SuspicionView is Json {
   id: SuspicionId,
@@ -59,7 +59,6 @@ fn merge(caller: Staff<Text>, request: Request, new: NewMerge) -> Response {
   })
 }
 
-data MergeView is Json { duplicate: PersonSummary, into: PersonSummary, by: Text, at: Moment }
 data MergePage is Json { merges: List<MergeView>, next: Text? }
 
 fn list_merges(_: Staff<Text>, request: Request, which: WhichPage) -> MergePage {
@@ -67,7 +66,7 @@ fn list_merges(_: Staff<Text>, request: Request, which: WhichPage) -> MergePage 
     newest_first = state.people.all_by(it => it.merged_at).reversed()
     page = newest_first.page(which.from, which.limit, (id, person) => {
       Merge { into, by, at, .. } = person.merge else panic("the index has only merged records")
-      MergeView { duplicate: views.summary(state, id), into: views.summary(state, into), by, at }
+      views.merge(state, Pair { duplicate: id, into }, by, at)
     })
 
     MergePage { merges: page.items, next: page.next }

@@ -9,16 +9,18 @@ import /src/family_merges
 import /src/family_queue { Entry, Queued }
 import /src/meals
 import /src/state {
-  CardNumber, database, JoinId, KitchenId, Pair, PersonId, State, Strength, SuspicionId,
+  CardNumber, database, FamilyMerge, JoinId, KitchenId, Pair, PersonId, State, Strength,
+  SuspicionId,
 }
 import /src/suspicions
-import ./duplicate_routes { PageSize }
+import ./duplicate_routes { PageSize, WhichPage }
 import ./move_routes { Joined }
-import ./views { CardView }
+import ./views { CardView, MergeView, PersonSummary }
 
 pub fn add_routes(edit router: http.Router<Text>) {
   router.read("GET /family-suspicions", list_families)
   router.write("POST /family-merges", merge)
+  router.read("GET /family-merges", list_merges)
 }
 
 data WhichFamilies is http.Query {
@@ -83,5 +85,31 @@ fn merge(caller: Staff<Text>, request: Request, new: NewFamilyMerge) -> Response
 
     suspicions.examine(edit state, edit tx, to)
     Created(Joined { id, card: views.current_card(state, to) }).respond()
+  })
+}
+
+data FamilyMergeView is Json {
+  id: JoinId,
+  by: Text,
+  at: Moment,
+  from: CardNumber,
+  to: CardNumber,
+  pairs: List<MergeView>,
+  moved: List<PersonSummary>,
+}
+
+data FamilyMergePage is Json { family_merges: List<FamilyMergeView>, next: Text? }
+
+fn list_merges(_: Staff<Text>, request: Request, which: WhichPage) -> FamilyMergePage {
+  database.read(request, state => {
+    newest_first = state.family_merges.all().reversed()
+    page = newest_first.page(which.from, which.limit, (id, decided) => {
+      FamilyMerge { by, at, from, to, .. } = decided
+      pairs = decided.pairs.map(pair => views.merge(state, pair, by, at))
+      moved = decided.moved.map(person => views.summary(state, person))
+      FamilyMergeView { id, by, at, from, to, pairs, moved }
+    })
+
+    FamilyMergePage { family_merges: page.items, next: page.next }
   })
 }

@@ -26,6 +26,10 @@ fn merged_duplicates(camp: Camp) -> List<Text> {
   texts_at(camp.coordinator.get("/merges"), "merges", "duplicate.id").sorted()
 }
 
+fn family_merge_ids(camp: Camp) -> List<Text> {
+  texts_at(camp.coordinator.get("/family-merges"), "family_merges", "id")
+}
+
 fn families(camp: Camp, query: Str = "") -> scenarios.Reply {
   camp.coordinator.get("/family-suspicions?{query}")
 }
@@ -110,7 +114,12 @@ test "a family merge leaves the whole family on the card that it keeps, with its
     expect camp.card(a.card).text_at("see_card") == b.card
     expect camp.head_counts() == [0, 4]
     expect whole_queue(camp).is_empty() and cards_in(families(camp)).is_empty()
-    expect merged_duplicates(camp) == a.people[..2]
+    expect merged_duplicates(camp) == a.people[..2] and family_merge_ids(camp) == [id]
+
+    listed = camp.coordinator.get("/family-merges")
+    expect texts_at(listed, "family_merges.0.pairs", "duplicate.id") == a.people[..2]
+    expect texts_at(listed, "family_merges.0.moved", "name") == ["Can Polat"]
+    expect camp.volunteer.get("/family-merges").status() == 403
 
     expect camp.volunteer.get("/people/{a.people[2]}").int_at("joins.size") == 0
     expect camp.undo_join(id).status() == 404
@@ -161,6 +170,7 @@ test "a family merge that's refused changes nothing" {
       == "card_replaced"
     expect camp.people_on(a.card) == a.people and camp.people_on(new) == b.people
     expect merged_duplicates(camp).is_empty() and whole_queue(camp).size == 2
+    expect family_merge_ids(camp).is_empty()
   })
 }
 
@@ -190,5 +200,31 @@ test "two full cards only fit if everyone is paired, and of two opposite merges 
     expect replies[winner].status() == 201 and replies[1 - winner].text_at("error") == "card_empty"
     expect camp.people_on(both[1 - winner].card) == both[1 - winner].people
     expect camp.head_counts() == [50, 0]
+  })
+}
+
+test "family merges are listed newest first, across pages, as they were made" {
+  with_camp(camp => {
+    (a, b) = register_polats(camp)
+    first = merge_polats(camp, a, b)
+    move_clock(1m)
+    e = camp.register(camp.park, [("Hasan Polat", 51)])
+    second = camp.merge_family(b.card, e.card, first_pairs(b, e, 1)).text_at("id")
+    expect camp.volunteer.post("/cards/{e.card}/replacement", "").status() == 201
+    newest_merge = camp.coordinator.get("/merges")
+    expect camp.undo_merge(b.people[0]).status() == 200
+
+    page = camp.coordinator.get("/family-merges?limit=1")
+    expect texts_at(page, "family_merges", "id") == [second]
+    expect page.text_at("family_merges.0.from") == b.card
+      and page.text_at("family_merges.0.to") == e.card
+    expect page.json_at("family_merges.0.pairs.0") == newest_merge.json_at("merges.0")
+    expect texts_at(page, "family_merges.0.moved", "id") == [a.people[2]] + b.people[1..]
+    for name in ["by", "at"] {
+      expect page.text_at("family_merges.0.{name}") == newest_merge.text_at("merges.0.{name}")
+    }
+
+    rest = camp.coordinator.get("/family-merges?limit=1&from={page.text_at("next")}")
+    expect texts_at(rest, "family_merges", "id") == [first] and not rest.contains(`"next"`)
   })
 }

@@ -3,13 +3,19 @@ import json { Json }
 import /src/cards
 import /src/names { Name }
 import /src/neighbors
-import /src/state { CardNumber, HouseholdId, JoinId, KitchenId, PersonId, State }
+import /src/state { CardNumber, HouseholdId, JoinId, KitchenId, Pair, PersonId, State }
 
 pub data PersonSummary is Json { id: PersonId, name: Name, age: Int }
 
 pub fn summary(state: State, id: PersonId) -> PersonSummary {
   found = state.person(id)
   PersonSummary { id, name: found.name, age: found.age }
+}
+
+pub data MergeView is Json { duplicate: PersonSummary, into: PersonSummary, by: Text, at: Moment }
+
+pub fn merge(state: State, pair: Pair, by: Str, at: Moment) -> MergeView {
+  MergeView { duplicate: summary(state, pair.duplicate), into: summary(state, pair.into), by, at }
 }
 
 pub data JoinView is Json { id: JoinId, from: CardNumber }
