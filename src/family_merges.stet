@@ -1,10 +1,11 @@
 // Deciding a whole family at once: one household joins another, and pairs of their people are
 // merged.
+import error
 import server/saved_state { Tx }
 import ./cards
 import ./merges
 import ./moves
-import ./state { FamilyMerge, HouseholdId, JoinId, Merge, Pair, PersonId, State }
+import ./state { CardNumber, FamilyMerge, HouseholdId, JoinId, Merge, Pair, PersonId, State }
 
 pub fn merge(
   edit state: State,
@@ -49,4 +50,19 @@ fn check_pairs(state: State, pairs: [Pair], from: HouseholdId, to: HouseholdId) 
       fail cards.not_on_card()
     }
   }
+}
+
+// `pairs` has those whose merge was still in force.
+pub data Undone { from: CardNumber, pairs: List<Pair> }
+
+// It works whatever has happened to the family since, even if nothing is left to take back.
+pub fn undo(edit state: State, id: JoinId) -> Undone {
+  decided = state.family_merges.get(id) else fail error.not_found("There's no such family merge.")
+  in_force = decided.pairs.filter(pair => state.person(pair.duplicate).merge?.family_merge == id)
+  state.family_merges.remove(id)
+
+  // This comes first, so that a duplicate doesn't change the `see_card` of a card that it leaves.
+  _ = moves.carry_back(edit state, id)
+  for pair in in_force { _ = merges.undo(edit state, pair.duplicate) }
+  Undone { from: decided.from, pairs: in_force }
 }

@@ -53,6 +53,28 @@ test "a cancellation that's sent again doesn't cancel the serving that followed 
   })
 }
 
+test "whatever fails, a family merge and its undo each happen whole, and once" with scenarios {
+  with_camp(camp => {
+    people: List<(Str, Int)> = [("Ali Kaya", 40), ("Su Kaya", 9), ("Can Kaya", 3)]
+    (lost, kept) = (camp.register(camp.park, people), camp.register(camp.school, people[..2]))
+    pairs = List.filled_by(2, at => (lost.people[at], kept.people[at]))
+    [merging, undoing] = ["merge", "undo"].map(key => Camp {
+      ..camp,
+      coordinator: camp.coordinator.with_header("idempotency-key", key),
+    }) else panic("there are two")
+
+    _ = simulate(() => {
+      reply = merging.merge_family(lost.card, kept.card, pairs)
+      if reply.end is :status(201) { _ = undoing.undo_family_merge(reply.text_at("id")) }
+    })
+
+    expect camp.head_counts() is [3, 2] | [0, 3]
+    id = merging.merge_family(lost.card, kept.card, pairs).text_at("id")
+    expect undoing.undo_family_merge(id).status() == 200
+    expect camp.people_on(lost.card) == lost.people and camp.people_on(kept.card) == kept.people
+  })
+}
+
 // Uses each route once, so that the next two tests have working requests to vary.
 fn set_up_team(name: Str) -> Customer {
   admin = enlist(signed_in("root"), "{name}-admin", "admin")
@@ -83,7 +105,9 @@ fn set_up_team(name: Str) -> Customer {
   _ = camp.join(own, first.card)
 
   (lost, kept) = (camp.register(park, entered), camp.register(school, entered))
-  _ = camp.merge_family(lost.card, kept.card, [(lost.people[0], kept.people[0])])
+  pairs = [(lost.people[0], kept.people[0])]
+  _ = camp.undo_family_merge(camp.merge_family(lost.card, kept.card, pairs).text_at("id"))
+  _ = camp.merge_family(lost.card, kept.card, pairs)
 
   Customer {
     people: [admin, coordinator, volunteer],

@@ -139,6 +139,8 @@ pub fn Camp.merge_family(self, from: Str, to: Str, pairs: [(Text, Text)]) -> Rep
   @coordinator.post("/family-merges", body.finish())
 }
 
+pub fn Camp.undo_family_merge(self, id: Str) -> Reply { @coordinator.delete("/family-merges/{id}") }
+
 pub data QueueRow is Json { id: Text, earlier: Text, later: Text, strength: Text }
 
 pub fn whole_queue(camp: Camp) -> List<QueueRow> {

@@ -21,6 +21,7 @@ pub fn add_routes(edit router: http.Router<Text>) {
   router.read("GET /family-suspicions", list_families)
   router.write("POST /family-merges", merge)
   router.read("GET /family-merges", list_merges)
+  router.write("DELETE /family-merges/:id", undo)
 }
 
 data WhichFamilies is http.Query {
@@ -111,5 +112,23 @@ fn list_merges(_: Staff<Text>, request: Request, which: WhichPage) -> FamilyMerg
     })
 
     FamilyMergePage { family_merges: page.items, next: page.next }
+  })
+}
+
+fn undo(caller: Staff<Text>, request: Request, id: JoinId) -> Response {
+  database.write(request, caller, (state, tx) => {
+    undone = family_merges.undo(edit state, id)
+    from = cards.find(state, undone.from).household
+
+    // These are the households that undoing the join and each merge would examine, once each.
+    var homes = Set.of([from])
+    for pair in undone.pairs {
+      for person in [pair.duplicate, pair.into] {
+        homes.add(state.home_of(state.counted_as(person)))
+      }
+    }
+
+    for home in homes { suspicions.examine(edit state, edit tx, home) }
+    http.json_of(200, views.current_card(state, from))
   })
 }

@@ -1,5 +1,5 @@
 import tasks
-import server/scenarios { move_clock }
+import server/scenarios { kill, move_clock, start }
 import /src/scenes { Camp, dated_portions, Family, open_kitchen, texts_at, whole_queue, with_camp }
 
 with scenarios
@@ -226,5 +226,111 @@ test "family merges are listed newest first, across pages, as they were made" {
 
     rest = camp.coordinator.get("/family-merges?limit=1&from={page.text_at("next")}")
     expect texts_at(rest, "family_merges", "id") == [first] and not rest.contains(`"next"`)
+  })
+}
+
+test "an undo after a restart puts every record back, and queues the pairs again" {
+  with_camp(camp => {
+    (a, b) = register_polats(camp)
+    expect camp.serve(a.card).int_at("portions") == 3
+    records = (a.people + b.people).map(person => camp.volunteer.get("/people/{person}").body)
+    id = merge_polats(camp, a, b)
+    kill()
+    start([])
+
+    expect camp.volunteer.delete("/family-merges/{id}").status() == 403
+    undone = camp.undo_family_merge(id)
+    expect undone.status() == 200 and undone.body == camp.card(a.card).body
+    expect camp.people_on(a.card) == a.people and camp.people_on(b.card) == b.people
+    expect (a.people + b.people).map(person => camp.volunteer.get("/people/{person}").body)
+      == records
+    expect camp.head_counts() == [3, 3]
+    expect camp.due(a.card).int_at("portions") == 0 and camp.due(b.card).int_at("portions") == 3
+
+    page = families(camp)
+    expect texts_at(page, "families", "strength") == ["likely"]
+    expect page.int_at("families.0.suspicions.size") == 2
+    expect merged_duplicates(camp).is_empty() and family_merge_ids(camp).is_empty()
+    expect camp.undo_family_merge(id).status() == 404
+    expect camp.undo_family_merge(camp.join(a.card, b.card).text_at("id")).status() == 404
+  })
+}
+
+test "a pair that was undone alone and merged again stays merged" {
+  with_camp(camp => {
+    (a, b) = register_polats(camp)
+    zehra = a.people[1]
+    id = merge_polats(camp, a, b)
+    expect camp.undo_merge(zehra).text_at("card") == b.card
+    expect camp.people_on(b.card).size == 5 and camp.card(a.card).text_at("status") == "empty"
+
+    expect camp.merge(zehra, b.people[1]).status() == 201
+    expect camp.undo_family_merge(id).status() == 200
+    expect camp.people_on(a.card) == [a.people[0], a.people[2]]
+      and camp.people_on(b.card) == b.people
+    expect merged_duplicates(camp) == [zehra]
+    expect camp.undo_merge(zehra).text_at("card") == a.card
+  })
+}
+
+test "an undo leaves someone who has split off, and doesn't bring back a replaced card" {
+  with_camp(camp => {
+    (a, b) = register_polats(camp)
+    id = merge_polats(camp, a, b)
+    c = camp.split([a.people[2]], b.card, camp.park).text_at("number")
+    d = camp.volunteer.post("/cards/{b.card}/replacement", "").text_at("number")
+
+    expect camp.undo_family_merge(id).status() == 200
+    expect camp.people_on(a.card) == a.people[..2] and camp.people_on(c) == [a.people[2]]
+    expect camp.people_on(d) == b.people and camp.card(b.card).text_at("status") == "replaced"
+  })
+}
+
+test "two family merges are undone in either order" {
+  with_camp(camp => {
+    (a, b) = register_polats(camp)
+    e = camp.register(camp.park, [("Hasan Polat", 51), ("Can Polat", 10)])
+    first = merge_polats(camp, a, b)
+    pairs = [(b.people[0], e.people[0]), (a.people[2], e.people[1])]
+    second = camp.merge_family(b.card, e.card, pairs).text_at("id")
+    four = b.people[1..] + e.people
+    expect camp.people_on(e.card) == four
+
+    if each(true, false) {
+      expect camp.undo_family_merge(first).status() == 200
+      expect camp.people_on(a.card) == a.people[..2] and camp.people_on(e.card) == four
+      expect camp.undo_family_merge(second).status() == 200
+    } else {
+      for id in [second, first] { expect camp.undo_family_merge(id).status() == 200 }
+    }
+
+    for family in [a, b, e] { expect camp.people_on(family.card) == family.people }
+  })
+}
+
+test "a family merge is undone even when nothing of it is left" {
+  with_camp(camp => {
+    (a, b) = register_polats(camp)
+    id = merge_polats(camp, a, b)
+    for duplicate in a.people[..2] { expect camp.undo_merge(duplicate).status() == 200 }
+    own = camp.split(a.people, b.card, camp.park).text_at("number")
+
+    undone = camp.undo_family_merge(id)
+    expect undone.status() == 200
+      and undone.text_at("number") == a.card
+      and undone.text_at("status") == "empty"
+    expect camp.people_on(own) == a.people and family_merge_ids(camp).is_empty()
+  })
+}
+
+test "after an undo, the kept card still leads to where its own people went" {
+  with_camp(camp => {
+    (a, b) = register_polats(camp)
+    id = merge_polats(camp, a, b)
+    own = camp.split(camp.people_on(b.card), b.card, camp.park).text_at("number")
+
+    expect camp.undo_family_merge(id).status() == 200
+    expect camp.card(b.card).text_at("see_card") == own
+    expect cards_in(families(camp)) == [[a.card, own]]
   })
 }
