@@ -21,6 +21,8 @@ type Step =
   | correct(Who)
   | merge(Who, Who)
   | undo_merge(Who)
+  | merge_family(Who, Who, Bool)
+  | undo_family_merge(u8)
   | name_collector(Who, Who)
   | drop_collector(Who)
   | serve(Who, Meal)
@@ -44,12 +46,16 @@ data Record {
 // `carried` is those whom undoing it would send back to `from`.
 data Join { id: Text, from: Text, carried: List<Who> }
 
+// `in_force` is those of `duplicates` whose merge hasn't been undone since.
+data FamilyMerge { id: Text, duplicates: List<Who>, in_force: List<Who>, moved: List<Who> }
+
 data Model {
   records: List<Record> = [],
   kitchen_by_card: Map<Text, Text> = Map(),
   joins: List<Join> = [],
+  family_merges: List<FamilyMerge> = [],  // newest first, and each has a join with its id
   merged: List<Who> = [],  // newest first
-  hour: Int = 12,          // in Turkey, where a scene starts just after noon on 1 March
+  hour: Int = 12,  // in Turkey, where a scene starts just after noon on 1 March
   day_by_meal: [Int; 3] = [1, 1, 1],
 }
 
@@ -116,6 +122,27 @@ fn Model.move_by_name(edit self, who: Who, to: Str) {
   for edit join in @joins { join.carried.retain(other => other != who) }
 }
 
+fn Model.join(edit self, id: Str, from: Str, to: Str) {
+  carried = everyone.filter(other => @records[other].card == from)
+  @joins.push(Join { id, from, carried })
+  @change_card(from, to)
+}
+
+fn Model.is_family_merge(self, join: Join) -> Bool {
+  @family_merges.any(decided => decided.id == join.id)
+}
+
+fn Model.merge(edit self, who: Who, into: Who) {
+  @records[who].merged_into = into
+  @merged.insert(0, who)
+}
+
+fn Model.undo_merge(edit self, who: Who) {
+  @records[who].merged_into = none
+  @merged.retain(other => other != who)
+  for edit decided in @family_merges { decided.in_force.retain(other => other != who) }
+}
+
 fn Model.undo_join(edit self, at: Int) {
   undone = @joins[at]
   for who in undone.carried { @records[who].card = undone.from }
@@ -156,17 +183,14 @@ fn Model.take_step(edit self, camp: Camp, step: Step) {
       works = @is_live(from) and @is_live(to) and from != to
       reply = camp.join(from, to)
       expect reply.status() == if works { 201 } else { 409 }
-      if not works { return }
-      carried = everyone.filter(other => @records[other].card == from)
-      @joins.push(Join { id: reply.text_at("id"), from, carried })
-      @change_card(from, to)
+      if works { @join(reply.text_at("id"), from, to) }
     }
     :undo_join(choice) => {
       if @joins.is_empty() { return }
       at = Int(choice) % @joins.size
-      expect camp.undo_join(@joins[at].id).status()
-        == if @joins[at].carried.is_empty() { 404 } else { 200 }
-      @undo_join(at)
+      works = not @joins[at].carried.is_empty() and not @is_family_merge(@joins[at])
+      expect camp.undo_join(@joins[at].id).status() == if works { 200 } else { 404 }
+      if works { @undo_join(at) }
     }
     :lose_card(who) => {
       lost = @records[who].card
@@ -195,14 +219,41 @@ fn Model.take_step(edit self, camp: Camp, step: Step) {
       reply = camp.merge(@records[who].id, @records[into].id)
       expect reply.status() == if works { 201 } else { 409 }
       if not works { return }
-      @records[who].merged_into = into
-      @merged.insert(0, who)
+      @merge(who, into)
       move_clock(1s)  // A scene's requests take no time, and the next merge has to be newer.
     }
     :undo_merge(who) => {
       expect camp.undo_merge(@records[who].id).status() == if @is_counted(who) { 404 } else { 200 }
-      @records[who].merged_into = none
-      @merged.retain(other => other != who)
+      @undo_merge(who)
+    }
+    :merge_family(who, into, has_second_pair) => {
+      (from, to) = (@records[who].card, @records[into].card)
+      var pairs: List<(Who, Who)> = [(who, into)]
+      if has_second_pair
+          and @on_card(from).first_where(other => other != who) is some(duplicate)
+          and @on_card(to).first_where(other => other != into) is some(kept) {
+        pairs.push((duplicate, kept))
+      }
+
+      works = @is_counted(who) and @is_counted(into) and from != to
+      reply =
+        camp.merge_family(from, to, pairs.map(pair => (@records[pair.0].id, @records[pair.1].id)))
+      expect reply.status() == if works { 201 } else { 409 }
+      if not works { return }
+      (id, duplicates) = (reply.text_at("id"), pairs.map(pair => pair.0))
+      moved = @on_card(from).filter(other => not duplicates.has(other))
+      @family_merges.insert(0, FamilyMerge { id, duplicates, in_force: duplicates, moved })
+      @join(id, from, to)
+      for (duplicate, kept) in pairs.sorted() { @merge(duplicate, kept) }
+      move_clock(1s)
+    }
+    :undo_family_merge(choice) => {
+      if @family_merges.is_empty() { return }
+      decided = @family_merges.remove(Int(choice) % @family_merges.size)
+      at = @joins.find_where(join => join.id == decided.id) else panic("it has a join")
+      expect camp.undo_family_merge(decided.id).text_at("number") == @joins[at].from
+      for who in decided.in_force { @undo_merge(who) }
+      @undo_join(at)
     }
     :name_collector(who, neighbor) => {
       works = @is_counted(who) and @is_counted(neighbor) and who != neighbor
@@ -287,7 +338,7 @@ fn Model.check_person(self, camp: Camp, who: Who) {
   expect texts_at(shown, "companions", "id")
     == @ids(@on_card(card).filter(other => other != person))
 
-  joins = @joins.filter(join => join.carried.has(who))
+  joins = @joins.filter(join => join.carried.has(who) and not @is_family_merge(join))
   expect texts_at(shown, "joins", "id") == joins.map(join => join.id)
   expect texts_at(shown, "joins", "from") == joins.map(join => join.from)
   if @records[who].merged_into is some(into) {
@@ -299,10 +350,20 @@ fn Model.check_person(self, camp: Camp, who: Who) {
   }
 }
 
+fn Model.check_family_merges(self, camp: Camp) {
+  listed = camp.coordinator.get("/family-merges")
+  expect texts_at(listed, "family_merges", "id") == @family_merges.map(decided => decided.id)
+  for at, decided in @family_merges {
+    expect texts_at(listed, "family_merges.{at}.pairs", "duplicate.id") == @ids(decided.duplicates)
+    expect texts_at(listed, "family_merges.{at}.moved", "id") == @ids(decided.moved)
+  }
+}
+
 fn Model.check(self, camp: Camp) {
   for card, _ in @kitchen_by_card { @check_card(camp, card) }
   for who in everyone { @check_person(camp, who) }
   expect texts_at(camp.coordinator.get("/merges"), "merges", "duplicate.id") == @ids(@merged)
+  @check_family_merges(camp)
   expect camp.head_counts() == [camp.park, camp.school].map(kitchen => {
     everyone.count(who => @is_counted(who) and @kitchen_by_card.get(@records[who].card) == kitchen)
   })
@@ -335,7 +396,7 @@ test "the server agrees with that list through a long history" (seed: u64) with 
   set_time_limit(120s)
   var rng = random.new(seed), steps = List<Step>()
   for _ in 0..4 {
-    who = List.filled_by(20, _ => Who(rng.below(6)))
+    who = List.filled_by(24, _ => Who(rng.below(6)))
     meal = Meal.all[rng.below(3)]
     var round: List<Step> = [
       :move(who[0], who[1]),
@@ -348,6 +409,9 @@ test "the server agrees with that list through a long history" (seed: u64) with 
       :correct(who[9]),
       :merge(who[10], who[11]),
       :undo_merge(who[12]),
+      :merge_family(who[20], who[21], true),
+      :merge_family(who[22], who[23], false),
+      :undo_family_merge(u8(rng.below(256))),
       :name_collector(who[13], who[14]),
       :drop_collector(who[15]),
       :serve(who[16], meal),
@@ -363,4 +427,30 @@ test "the server agrees with that list through a long history" (seed: u64) with 
   }
 
   compare(steps)
+}
+
+// In those histories, everyone soon ends up on one card, and few family merges are accepted. These
+// begin with one that follows a join or another, and then mix only the steps that an undo has to
+// cope with.
+test "the server agrees with that list whatever follows a family merge" (seed: u64) with scenarios {
+  set_time_limit(120s)
+  var rng = random.new(seed)
+  who = List.filled_by(12, _ => Who(rng.below(6)))
+  var later: List<Step> = [
+    :move(who[0], who[1]),
+    :split(who[2]),
+    :join(who[3], who[4]),
+    :undo_join(u8(rng.below(256))),
+    :lose_card(who[5]),
+    :merge(who[6], who[7]),
+    :undo_merge(who[8]),
+    :undo_merge(who[9]),
+    :merge_family(who[10], who[11], true),
+    :undo_family_merge(u8(rng.below(256))),
+    :undo_family_merge(u8(rng.below(256))),
+  ]
+
+  rng.shuffle(edit later)
+  first: Step = if rng.below(2) == 0 { :join(0, 2) } else { :merge_family(0, 2, rng.below(2) == 0) }
+  compare([first, :merge_family(2, 4, rng.below(2) == 0)] + later + [:undo_family_merge(0)])
 }

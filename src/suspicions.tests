@@ -128,14 +128,17 @@ fn Model.examine(edit self, card: Str) {
 
 fn Model.merge(edit self, duplicate: Int, kept: Int) {
   @records[duplicate].merged_into = kept
+  @pass_on(duplicate, kept)
+  @examine(@records[kept].card)
+}
+
+fn Model.pass_on(edit self, duplicate: Int, kept: Int) {
   inherited = @is_likely.filter((pair, _) => duplicate == pair.0 or duplicate == pair.1)
   @is_likely.retain((pair, _) => not inherited.has(pair))
   for (earlier, later), is_likely in inherited {
-    (one, other) = (@person_behind(earlier), @person_behind(later))
-    if one != other { @suspect(one, other, is_likely) }
+    other = if earlier == duplicate { later } else { earlier }
+    if other != kept { @suspect(kept, other, is_likely) }
   }
-
-  @examine(@records[kept].card)
 }
 
 fn Model.pair_in(self, row: QueueRow) -> (Int, Int) {
@@ -221,6 +224,7 @@ type Step =
   | move
   | split
   | join
+  | merge_family
 
 fn Model.take_step(
   edit self,
@@ -306,6 +310,34 @@ fn Model.take_step(
       @take_step(camp, :add_person, edit waiting, edit rng)
       expect camp.undo_join(id).status() == 200
       @arrive(carried, from)
+    }
+    :merge_family => {
+      (who, to) = @draw_move(edit rng) else return
+      from = @records[who].card
+      var leaving = @on_card(from), staying = @on_card(to)
+      rng.shuffle(edit leaving)
+      rng.shuffle(edit staying)
+      pairs = List.filled_by(
+        1 + rng.below(min(leaving.size, staying.size)),
+        at => (leaving[at], staying[at]),
+      )
+      listed = pairs.map(pair => (@records[pair.0].id, @records[pair.1].id))
+      id = camp.merge_family(from, to, listed).text_at("id")
+      for (duplicate, kept) in pairs { @records[duplicate].merged_into = kept }
+      for (duplicate, kept) in pairs { @pass_on(duplicate, kept) }
+      carried = @everyone().filter(other => @share_card(who, other))
+      @arrive(carried, to)
+      if rng.below(3) == 0 { return }
+
+      // Whoever is moved by name here stays put, and a kept record's new card is examined too.
+      @check(camp)
+      leaver = rng.choice(@on_card(to)) else panic("a kept record is on it")
+      @arrive([leaver], camp.split([@records[leaver].id], to, camp.park).text_at("number"))
+      @take_step(camp, :dismiss, edit waiting, edit rng)
+      expect camp.undo_family_merge(id).status() == 200
+      for (duplicate, _) in pairs { @records[duplicate].merged_into = none }
+      @arrive(carried.filter(other => other != leaver), from)
+      for (_, kept) in pairs { @examine(@records[kept].card) }
     }
   }
 }
