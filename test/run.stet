@@ -9,9 +9,13 @@ data Session is Json { token: Text }
 data Kitchen is Json { id: Text }
 data Entry is Json { name: Text, age: Int }
 data Registration is Json { kitchen: Text, people: List<Entry> }
-data Card is Json { number: Text }
+data Person is Json { id: Text }
+data Card is Json { number: Text, people: List<Person> }
 data NewJoin is Json { from: Text, to: Text }
 data Join is Json { id: Text }
+data Move is Json { people: List<Text>, from: Text, to: Text }
+data Pair is Json { duplicate: Text, into: Text }
+data NewFamilyMerge is Json { from: Text, to: Text, pairs: List<Pair> }
 data Serving is Json { card: Text, kitchen: Text, meal: Text }
 data Cancellation is Json { card: Text, meal: Text }
 data Served is Json { portions: Int }
@@ -19,6 +23,7 @@ data HeadCount is Json { people: Int }
 data Found is Json { people: List<Entry>, has_more: Bool }
 data Suspicion is Json { strength: Text }
 data Page is Json { suspicions: List<Suspicion>, next: Text? }
+data FamilyPage is Json { families: List<Suspicion> }
 
 const full_card = 50
 const cards_per_name = 12
@@ -39,6 +44,34 @@ fn start() -> exec.Child {
   :started(server) = exec.start(program, options) else panic("the server didn't start")
   if Exec.stream(server, :output)?.next() is none { panic("the server didn't start") }
   server
+}
+
+// Merges two full cards, and moves kept records to other full cards, each of which the undo has to
+// examine. That takes longer than a change is usually allowed.
+fn undo_scattered_family(api: web.Client, kitchen: Str, name: Str) {
+  full =
+    json.encode(Registration { kitchen, people: List.filled(full_card, Entry { name, age: 30 }) })
+  (lost, kept) = (api.post_json<Card>("/cards", full), api.post_json<Card>("/cards", full))
+  pairs = List.filled_by(full_card, at => Pair {
+    duplicate: lost.people[at].id,
+    into: kept.people[at].id,
+  })
+
+  wanted = NewFamilyMerge { from: lost.number, to: kept.number, pairs }
+  id = api.post_json<Join>("/family-merges", json.encode(wanted)).id
+
+  hosts = List.filled(full_card - 1, Entry { name, age: 30 })
+  for person in kept.people[..cards_per_name] {
+    to = api.post_json<Card>("/cards", json.encode(Registration { kitchen, people: hosts })).number
+    _ = api.post_json<Card>("/moves", json.encode(Move {
+      people: [person.id],
+      from: kept.number,
+      to,
+    }))
+  }
+
+  _ = api.request("/family-merges/{id}", web.Request { method: "DELETE" })
+  if api.get_json<Card>("/cards/{lost.number}") != lost { panic("the undo left someone behind") }
 }
 
 fn main() {
@@ -96,6 +129,10 @@ fn main() {
   if api.post_json<Served>("/servings", lunch).portions != full_card {
     panic("a cancellation was lost in the crash")
   }
+
+  undo_scattered_family(api, kitchen, most_words)
+  families = api.get_json<FamilyPage>("/family-suspicions?limit=100&kitchen={kitchen}").families
+  if families.first()?.strength != "likely" { panic("the family queue lacks its likely entries") }
 
   if exec.stop(server, :term, 10s) is not :exited(0) { panic("the server didn't stop cleanly") }
 }
