@@ -107,19 +107,37 @@ pub fn join(edit state: State, join_id: JoinId, from: HouseholdId, to: Household
   carry(edit state, join_id, from, to)
 }
 
+// A record in `from` changes household and lists the join. Any other stays as it was.
+pub spec fn is_carried(
+  before: Person?,
+  after: Person?,
+  id: JoinId,
+  from: HouseholdId,
+  to: HouseholdId,
+) -> Bool {
+  if before is some(was) and was.household == from {
+    after is some(now)
+      and now == Person { ..was, household: to, joins: now.joins }
+      and now.joins == was.joins + [Join { id, from }]
+  } else {
+    after == before
+  }
+}
+
 // The move itself. Merged duplicates go too, so that one who turns out to be a separate person is
 // still with their family.
 pub fn carry(edit state: State, join_id: JoinId, from: HouseholdId, to: HouseholdId) {
+  claim keeps_portions(old state, state)
+  claim cards.are_kept(old state, state)
+  claim every id: PersonId {
+    is_carried((old state).people.row(id), state.people.row(id), join_id, from, to)
+  }
+
   movers = state.people.all_with_key(it => it.household, from).keys()
   for done, id in movers {
     invariant every other: PersonId {
-      row = (old state).people.row(other)
-      state.people.row(other)
-        == if movers[..done].has(other) {
-          row.map(person => joined(person, join_id, from, to))
-        } else {
-          row
-        }
+      (was, now) = ((old state).people.row(other), state.people.row(other))
+      if movers[..done].has(other) { is_carried(was, now, join_id, from, to) } else { now == was }
     }
 
     state.people.put(id, joined(state.person(id), join_id, from, to))
@@ -155,6 +173,12 @@ pub fn undo_join(edit state: State, join_id: JoinId) -> HouseholdId {
 // Sends a join's people back, even if later joins have carried them on, and returns their
 // household if there were any. Anyone who has since been moved by name stays where they were put.
 pub fn carry_back(edit state: State, join_id: JoinId) -> HouseholdId? {
+  claim keeps_portions(old state, state)
+  claim cards.are_kept(old state, state)
+  claim every id: PersonId {
+    state.people.row(id) == (old state).people.row(id).map(person => unjoined(person, join_id))
+  }
+
   var home: HouseholdId? = none
   movers = state.people.all_with_key(it => it.join, join_id).keys()
   for done, id in movers {
@@ -188,7 +212,7 @@ fn joined(person: Person, join_id: JoinId, from: HouseholdId, to: HouseholdId) -
   Person { ..person, household: to, joins: person.joins + [Join { id: join_id, from }] }
 }
 
-fn unjoined(person: Person, join_id: JoinId) -> Person {
+pub fn unjoined(person: Person, join_id: JoinId) -> Person {
   at = person.joins.find_where(step => step.id == join_id) else return person
   Person { ..person, household: person.joins[at].from, joins: person.joins[..at] }
 }

@@ -60,9 +60,13 @@ fn undo_scattered_family(api: web.Client, kitchen: Str, name: Str) {
   wanted = NewFamilyMerge { from: lost.number, to: kept.number, pairs }
   id = api.post_json<Join>("/family-merges", json.encode(wanted)).id
 
-  hosts = List.filled(full_card - 1, Entry { name, age: 30 })
+  hosts = json.encode(Registration {
+    kitchen,
+    people: List.filled(full_card - 1, Entry { name, age: 30 }),
+  })
+
   for person in kept.people[..cards_per_name] {
-    to = api.post_json<Card>("/cards", json.encode(Registration { kitchen, people: hosts })).number
+    to = api.post_json<Card>("/cards", hosts).number
     _ = api.post_json<Card>("/moves", json.encode(Move {
       people: [person.id],
       from: kept.number,
