@@ -69,11 +69,32 @@ fn Scan.entry_led_by(edit self, state: State, id: SuspicionId, suspicion: Suspic
   Entry { households: if one == other { [one] } else { [one, other] }, suspicions: queued }
 }
 
+spec fn is_between(state: State, id: SuspicionId, ours: [PersonId], theirs: [PersonId]) -> Bool {
+  state.suspicions.row(id) is some(Suspicion { earlier, later, dismissed_by, .. })
+    and dismissed_by is none
+    and earlier <= later
+    and ((ours.has(earlier) and theirs.has(later)) or (ours.has(later) and theirs.has(earlier)))
+}
+
 // This looks up each pair, since someone with a common name may be in thousands of suspicions.
 fn between(state: State, ours: [PersonId], theirs: [PersonId]) -> List<Queued> {
+  claim every id: SuspicionId {
+    result.any(queued => queued.id == id) == is_between(state, id, ours, theirs)
+  }
+
   var found = Map<SuspicionId, Queued>()
-  for one in ours {
-    for other in theirs {
+  for done, one in ours {
+    invariant every id, queued in found { queued.id == id }
+    invariant every id: SuspicionId { found.has(id) == is_between(state, id, ours[..done], theirs) }
+
+    for at, other in theirs {
+      invariant every id, queued in found { queued.id == id }
+      invariant every id: SuspicionId {
+        found.has(id)
+          == (is_between(state, id, ours[..done], theirs)
+            or is_between(state, id, [one], theirs[..at]))
+      }
+
       (id, suspicion) = state.suspicions.find(it => it.pair, in_order(one, other)) else continue
       if suspicion.is_open() { found[id] = Queued { id, suspicion } }
     }
