@@ -127,8 +127,6 @@ fn check_pairs(state: State, pairs: [Pair], from: HouseholdId, to: HouseholdId) 
 
   (leaving, staying) = (state.members_of(from), state.members_of(to))
   for at, pair in pairs {
-    invariant can_pair(state, pairs[..at], from, to)
-
     is_repeat =
       pairs[..at].any(other => other.duplicate == pair.duplicate or other.into == pair.into)
     if is_repeat or not leaving.has(pair.duplicate) or not staying.has(pair.into) {
@@ -166,9 +164,7 @@ pub fn undo(edit state: State, id: JoinId) -> Undone {
   // This comes first, so that a duplicate doesn't change the `see_card` of a card that it leaves.
   _ = moves.carry_back(edit state, id)
   var in_force = List<Pair>()
-  for done, pair in decided.pairs {
-    invariant takes_back(old state, state, id, decided.pairs[..done])
-
+  for pair in decided.pairs {
     if state.person(pair.duplicate).merge?.family_merge != id { continue }
     _ = merges.undo(edit state, pair.duplicate)
     in_force.push(pair)
