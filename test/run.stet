@@ -46,25 +46,36 @@ fn start() -> exec.Child {
   server
 }
 
-// Merges two full cards, and moves kept records to other full cards, each of which the undo has to
-// examine. That takes longer than a change is usually allowed.
-fn undo_scattered_family(api: web.Client, kitchen: Str, name: Str) {
-  full =
-    json.encode(Registration { kitchen, people: List.filled(full_card, Entry { name, age: 30 }) })
-  (lost, kept) = (api.post_json<Card>("/cards", full), api.post_json<Card>("/cards", full))
+fn household(kitchen: Str, name: Str, size: Int) -> Text {
+  json.encode(Registration { kitchen, people: List.filled(size, Entry { name, age: 30 }) })
+}
+
+fn merge_full_cards(api: web.Client, lost: Card, kept: Card) -> Text {
   pairs = List.filled_by(full_card, at => Pair {
     duplicate: lost.people[at].id,
     into: kept.people[at].id,
   })
 
   wanted = NewFamilyMerge { from: lost.number, to: kept.number, pairs }
-  id = api.post_json<Join>("/family-merges", json.encode(wanted)).id
+  api.post_json<Join>("/family-merges", json.encode(wanted)).id
+}
 
-  hosts = json.encode(Registration {
-    kitchen,
-    people: List.filled(full_card - 1, Entry { name, age: 30 }),
-  })
+// The first of many namesakes are suspected against all the rest. Passing those suspicions on takes
+// longer than a change is usually allowed.
+fn merge_first_namesakes(api: web.Client, kitchen: Str) {
+  full = household(kitchen, "Bilinmiyor", full_card)
+  cards = List.filled_by(150, _ => api.post_json<Card>("/cards", full))
+  _ = merge_full_cards(api, cards[0], cards[1])
+  if api.get_json<Card>("/cards/{cards[1].number}") != cards[1] {
+    panic("a duplicate is still fed")
+  }
+}
 
+// So does an undo that has to examine many full cards, because the kept records have moved to them.
+fn undo_scattered_family(api: web.Client, kitchen: Str, name: Str) {
+  (full, hosts) = (household(kitchen, name, full_card), household(kitchen, name, full_card - 1))
+  (lost, kept) = (api.post_json<Card>("/cards", full), api.post_json<Card>("/cards", full))
+  id = merge_full_cards(api, lost, kept)
   for person in kept.people[..cards_per_name] {
     to = api.post_json<Card>("/cards", hosts).number
     _ = api.post_json<Card>("/moves", json.encode(Move {
@@ -135,6 +146,7 @@ fn main() {
   }
 
   undo_scattered_family(api, kitchen, most_words)
+  merge_first_namesakes(api, kitchen)
   families = api.get_json<FamilyPage>("/family-suspicions?limit=100&kitchen={kitchen}").families
   if families.first()?.strength != "likely" { panic("the family queue lacks its likely entries") }
 

@@ -19,11 +19,13 @@ import ./views { CardView, MergeView, PersonSummary }
 
 pub fn add_routes(edit router: http.Router<Text>) {
   router.read("GET /family-suspicions", list_families)
-  router.write("POST /family-merges", merge)
   router.read("GET /family-merges", list_merges)
 
-  // An undo examines every card that the pairs have scattered to, and mustn't be refused for that.
-  router.with(http.Options { cpu: 60s }, slow => slow.write("DELETE /family-merges/:id", undo))
+  // Each does the work of up to 50 merges, or of undoing them, and mustn't be refused for that.
+  router.with(http.Options { cpu: 60s }, slow => {
+    slow.write("POST /family-merges", merge)
+    slow.write("DELETE /family-merges/:id", undo)
+  })
 }
 
 data WhichFamilies is http.Query {
