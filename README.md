@@ -49,20 +49,24 @@ Send an `Idempotency-Key` header with each write, and a retry gets the first rep
 | `POST /merges` | `duplicate`, `into` | Decides that two registrations are one person, who stays on `into`'s card |
 | `GET /merges` | | The merges in force, newest first |
 | `DELETE /merges/:id` | | Undoes a merge, by the duplicate's id |
+| `GET /family-suspicions?kitchen=` | | The same suspicions as `families`, with an entry for each two `cards`, or for one that has any within it. A card's `last_served` helps to tell the one in use from the lost one. The kitchen is optional |
+| `POST /family-merges` | `from`, `to`, `pairs`: `[{duplicate, into}]` | Moves a whole household onto `to`, the card that it keeps, and merges each pair, in one step |
+| `GET /family-merges` | | The family merges that haven't been undone, newest first, each with its `pairs` and the others whom it `moved` |
+| `DELETE /family-merges/:id` | | Undoes a family merge, and replies with the `from` card |
 | `POST /kitchens` | `name` | Opens a kitchen |
 | `GET`, `POST /accounts` | `name`, `password`, `role` | Lists accounts, or adds a `volunteer`, `coordinator` or `admin`, up to the caller's own role |
 | `DELETE /accounts/:id` | | Disables an account of a lower role. An admin may also disable another admin |
 
 Until 04:00 in Turkey, `dinner` is the previous evening's.
 
-Suspicions and merges come in pages. Pass a reply's `next` as `?from=` until there is none.
+Suspicions and merges come in pages, and so do their family lists. Pass a reply's `next` as `?from=` until there is none, even after a page that's short or empty.
 
 ## What's proved
 
 For every route, including any that's added later:
 
 - Each person who isn't a merged duplicate is on exactly one live card. Nobody is removed, and a replaced number never comes back.
-- Only a coordinator or an admin can make or undo a merge, and a record is only merged into someone who's still fed.
+- Only a coordinator or an admin can make or undo a merge, or change the list of family merges, and a record is only merged into someone who's still fed.
 - The record of a meal is only replaced by another day's. Only a coordinator or an admin can erase one, in a change that does nothing else to the register.
 
 For the functions that the routes call:
@@ -75,6 +79,9 @@ For the functions that the routes call:
 - **Lost cards.** A replacement stops the lost card, and has a number that was never issued. Its people keep their portions and their kitchen, and other households keep their cards.
 - **Moving.** Moving, splitting, joining and undoing a join keep the total of portions, who draws them and who has eaten. A move or a split takes just those named, and a join just that household. Between live cards and at a known kitchen, they're only refused if the two cards are the same, a card would have over 50 people, or someone is named twice or isn't on the card.
 - **Undoing.** Any two records that are still fed can be merged, and any merge can be undone. So can any join that someone still lists. Doing so straight away puts every person's record back as it was, and later joins don't change where an undone join sends anyone.
+- **Family merges.** One lowers the number of people fed by exactly its number of pairs, leaves everyone else from both cards fed on `to`, and changes no record of a meal. Between live cards, it's refused just if they're the same, someone in a pair isn't fed on their card or is named twice, or `to` would feed over 50, and then it changes nothing.
+- **Undoing a family merge.** Any that's listed can be undone, once. That undoes those of its own merges that are in force and no other, and sends its people back as undoing a join does. Doing so straight away puts every person's record back as it was. Its move can't be undone as a join.
+- **The family queue.** The lookup between two cards' people finds exactly their open suspicions. That each entry is then listed once is only tested.
 - **Corrections and suspicions.** A correction changes only that name and age. Raising, dismissing or passing on a suspicion changes nothing but the suspicions.
 - **Head counts.** A kitchen's count has each person who's fed on one of its cards, once.
 
@@ -83,9 +90,10 @@ The proofs trust the server library's store and sign-in, and say nothing about a
 ## What's only tested
 
 - Matching names and ages, searching, and spotting duplicates. src/lookalikes.tests compares a search with a scan of a crowded register. src/suspicions.tests compares the queue with a plain comparison of every pair, as drawn families register, move and are merged.
-- Long histories, such as undoing a join or collecting for a neighbor after later moves and merges. src/model.tests compares the server with a plain list after each step.
+- That every open suspicion is in exactly one entry of the family queue, its order, its pages and its kitchens. src/family_queue.tests and src/suspicions.tests compare it with a plain grouping of the queue. `last_served`, and the suspicions that a family merge or its undo leaves, are only tested too.
+- Long histories, such as undoing a join or a family merge, or collecting for a neighbor after later moves and merges. src/model.tests compares the server with a plain list after each step.
 - That an admin always remains, which rests on the server library refusing the change of an admin who has just been disabled.
 - The head count's date, the trail of `see_card`, the order of lists, what's shown of a person, accounts and the other permissions.
 - Simultaneous requests, retries, crashes and disk faults.
 
-With 200,000 people, on four cores, registering a family took 2 to 10 ms, the costliest full card about 0.2 s, a search up to 60 ms, a restart 3 s, and the server about 300 MB.
+With 200,000 people, on four cores, registering a family took 2 to 10 ms, the costliest full card about 0.2 s, a search up to 60 ms, a restart 3 s, and the server about 300 MB. A page of the family queue usually took under 0.1 s, and at most 0.45 s among a million suspicions. A family merge of two full cards, or its undo, took about 0.1 s. Either can take seconds, while other writes wait, if its people have many thousands of suspicions or have scattered over dozens of full cards.
