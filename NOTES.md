@@ -41,7 +41,7 @@
 - A merge passes the duplicate's meals, collector, housebound neighbors and open suspicions to the record that's kept. Undoing it takes back all but the suspicions, and queues the pair again if they look alike. It doesn't bring back a collector who was replaced meanwhile. It does bring back the person's old card, even one that was lost, which a volunteer then has to replace.
 - A merge doesn't link the two households. Once a mother's records are merged, her child as "Elif" on one card and "Elif Kaya" on the other isn't newly suspected.
 - Naming or dropping a collector also replaces any that the person had under a merged duplicate. A collector who's merged with the person no longer counts as one, until that's undone.
-- Undoing a join sends its people back even after later joins. Anyone who has since been moved or split off by name stays put.
+- Undoing a join sends its people back even after later joins or family merges, whose merges stay in force. Anyone who has since been moved or split off by name stays put.
 - The family queue has an entry for each two cards with open suspicions between them, and for each card with any within it, going by where people are now. An entry stands where its first suspicion does. To stay under a second, a page may be short or even empty before the last, so only a missing `next` ends the list. A card's `last_served` is the latest remembered meal of the people now on it, whichever card or registration they had it under.
 - A family merge is refused for the first of these: no pairs, a card that isn't live, the same card twice, an unknown id in any pair, someone who isn't fed on their card or is named twice, and over 50 people after the merges. Its pairs are all merged before any suspicion is passed on, so a dismissal counts whatever their order.
 - A family merge's move is nobody's join, and only undoing the family merge takes it back as a whole. A pair that's undone alone is fed with the family. `moved` has the unpaired people who were fed on `from`, and not the older merged duplicates that went with them.
