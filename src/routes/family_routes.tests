@@ -334,3 +334,21 @@ test "after an undo, the kept card still leads to where its own people went" {
     expect cards_in(families(camp)) == [[a.card, own]]
   })
 }
+
+test "of two coordinators who merge a family or undo that at once, only one does" {
+  with_camp(camp => {
+    (a, b) = register_polats(camp)
+    both = [a, b]
+    replies = simulate(only: [], () => tasks.map_index(2, at => {
+      camp.merge_family(both[at].card, both[1 - at].card, first_pairs(both[at], both[1 - at], 2))
+    }))
+
+    expect replies.map(reply => reply.status()).sorted() == [201, 409]
+    expect camp.head_counts().sorted() == [0, 4]
+    id = family_merge_ids(camp)[0]
+    statuses =
+      simulate(only: [], () => tasks.map_index(2, _ => camp.undo_family_merge(id).status()))
+    expect statuses.sorted() == [200, 404]
+    for family in both { expect camp.people_on(family.card) == family.people }
+  })
+}
