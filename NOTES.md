@@ -1,25 +1,29 @@
 # Notes
 
 ## Open questions
-1. Should `GET /family-merges` still show a pair whose merge has been undone alone? For now it does: `pairs` and `moved` say what the family merge did, and `GET /merges` says what's in force.
+None.
 
 ## Rules that must always hold
 1. Each registered person is on exactly one live card, and a card that was replaced never works again.
 2. A suspected duplicate keeps receiving food. Only a coordinator's merge stops a record's portions.
 3. Splitting or joining households never changes the total number of portions.
 4. A mistaken merge, join or family merge can be undone. Undoing a family merge straight away puts every person's record back as it was, and nothing that has happened since makes the undo refuse.
-5. A person gets one portion of each meal, even if they change cards during it or a neighbor collects for them. They get another only after a coordinator or an admin has cancelled the one before.
+5. A person gets one portion of each meal, even if they change cards during it, a neighbor collects for them, or today's and tomorrow's breakfasts are collected in either order. They get another only after a coordinator or an admin has cancelled the one before.
 6. A name is the same name however its Turkish letters were typed.
 7. A cancellation changes nothing but that one meal of the people it covers. Nothing else erases the record of a meal.
 8. There is always an admin who isn't disabled, even if two try to disable each other at once.
 9. A family merge lowers the number of people fed by exactly its number of pairs, and everyone else from both cards is fed on the card that's kept. A refused one changes nothing.
 10. Every open suspicion is in exactly one entry of the family queue.
+11. A breakfast collected the day before is that morning's breakfast when the morning comes, also after a restart.
+12. A request that's refused for its date changes nothing.
 
 ## Other rules
 - Two records of a person are *merged*, and two households are *joined*. A *family merge* joins two households and merges pairs of their people, in one step.
 - The meals are breakfast, lunch and dinner, with one portion each for a person of any age. The volunteer says which is being served.
 - A day runs from midnight to midnight in Turkey (UTC+3), but from midnight until just before 04:00, dinner is the previous evening's. That goes for serving, portions due, cancelling and the `date` in their replies. A meal before dawn is the new day's breakfast.
-- Only each person's latest breakfast, lunch and dinner are remembered.
+- A `date` may be the meal's present day, or for breakfast the day after, so at 00:30 on 2 March it may be 2 or 3 March for breakfast, and only 1 March for dinner. Any other day gets 409 `wrong_date`, after the caller's role is checked and before the card, the kitchen or the list is. An empty `date` gets 400, in a query too, and a null is the same as none.
+- Today's breakfast and tomorrow's are two meals. Serving or cancelling one leaves the other as it was, so a pack that was collected ahead is cancelled with tomorrow's `date` until midnight.
+- Only each person's latest breakfast, lunch and dinner are remembered, and one more breakfast once they've had today's and tomorrow's together.
 - A collection that lists anyone whom the card may not fetch is refused whole, and an empty list serves nobody. A move or a split that names someone twice is refused.
 - A cancellation makes that day's meal due again, whichever kitchen, card or merged registration it was recorded under, and skips anyone who hadn't had it. It accepts or refuses a card and a list as a collection does, so it covers a neighbor only if they're listed. Undoing a merge doesn't bring a cancelled serving back.
 - A neighbor who collects has to be registered, since they show their own card. Anyone else can carry the housebound person's card.
@@ -42,9 +46,9 @@
 - A merge doesn't link the two households. Once a mother's records are merged, her child as "Elif" on one card and "Elif Kaya" on the other isn't newly suspected.
 - Naming or dropping a collector also replaces any that the person had under a merged duplicate. A collector who's merged with the person no longer counts as one, until that's undone.
 - Undoing a join sends its people back even after later joins or family merges, whose merges stay in force. Anyone who has since been moved or split off by name stays put.
-- The family queue has an entry for each two cards with open suspicions between them, and for each card with any within it, going by where people are now. An entry stands where its first suspicion does. To stay under a second, a page may be short or even empty before the last, so only a missing `next` ends the list. A card's `last_served` is the latest remembered meal of the people now on it, whichever card or registration they had it under.
+- The family queue has an entry for each two cards with open suspicions between them, and for each card with any within it, going by where people are now. An entry stands where its first suspicion does. To stay under a second, a page may be short or even empty before the last, so only a missing `next` ends the list. A card's `last_served` is the latest remembered meal of the people now on it, whichever card or registration they had it under. It goes by the meal's date, so it may be tomorrow.
 - A family merge is refused for the first of these: no pairs, a card that isn't live, the same card twice, an unknown id in any pair, someone who isn't fed on their card or is named twice, and over 50 people after the merges. Its pairs are all merged before any suspicion is passed on, so a dismissal counts whatever their order.
-- A family merge's move is nobody's join, and only undoing the family merge takes it back as a whole. A pair that's undone alone is fed with the family. `moved` has the unpaired people who were fed on `from`, and not the older merged duplicates that went with them.
+- A family merge's move is nobody's join, and only undoing the family merge takes it back as a whole. A pair that's undone alone is fed with the family, and `GET /family-merges` still shows it, as a record of what was done. `moved` has the unpaired people who were fed on `from`, and not the older merged duplicates that went with them.
 - Undoing a family merge undoes those of its own merges that are still in force, and no other, even of the same pair. Its people go back as when a join is undone. The reply is the card that the `from` household has now, which may be empty.
 - Every account can see every family, and nobody can sign themselves up. A disabled account stays disabled, and someone who forgets their password needs a new one.
 - An admin may disable any account but their own, and a coordinator only a volunteer's. A disabled first admin stays disabled after a restart with the same settings.
