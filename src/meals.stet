@@ -1,5 +1,6 @@
 // Which portions are due, handing them out and cancelling them. A serving is recorded for the
 // person and not for the card, so changing cards during a meal neither gains nor loses a portion.
+import error
 import time { Date }
 import ./cards
 import ./neighbors
@@ -10,7 +11,7 @@ import ./state {
 
 pub type Meal = breakfast | lunch | dinner
 
-// One meal on one day. Only `Sitting.at` makes one, so that all routes agree on the day.
+// One meal on one day. Only this module makes one, so that all routes agree on the day.
 pub type Sitting { pub readonly date: Date, pub readonly meal: Meal }
 
 // Turkey keeps this time all year.
@@ -20,7 +21,7 @@ pub fn local_date(now: Moment) -> Date { time.date(now + utc_offset) }
 
 const dinner_after_midnight = 4h
 
-pub fn Sitting.at(now: Moment, meal: Meal) -> Sitting {
+fn Sitting.at(now: Moment, meal: Meal) -> Sitting {
   claim result.meal == meal
 
   // A day's dinner runs from 04:00 to 04:00 in Turkey, and its other meals from midnight to
@@ -32,6 +33,13 @@ pub fn Sitting.at(now: Moment, meal: Meal) -> Sitting {
 
   date = local_date(if meal == :dinner { now - dinner_after_midnight } else { now })
   Sitting { date, meal }
+}
+
+// Returns the sitting that a request means. With no date, that's the meal's present day.
+pub fn Sitting.asked_for(now: Moment, meal: Meal, date: Date?) -> Sitting {
+  present = Sitting.at(now, meal)
+  if date is none or date == present.date { return present }
+  fail error.conflict("That isn't this meal's day.", code: "wrong_date")
 }
 
 spec fn has_eaten(state: State, id: PersonId, sitting: Sitting) -> Bool {

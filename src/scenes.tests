@@ -85,20 +85,36 @@ pub fn Camp.correct(self, id: Str, name: Str, age: Int) -> Reply {
   @volunteer.put("/people/{id}", json.encode(Entry { name, age }))
 }
 
-pub fn Camp.due(self, card: Str, meal: Str = "lunch") -> Reply {
-  @volunteer.get("/cards/{card}/due?meal={meal}")
+pub fn Camp.due(self, card: Str, meal: Str = "lunch", date: Str? = none) -> Reply {
+  var query = "meal={meal}"
+  if date is some(day) { query.add("&date={day}") }
+  @volunteer.get("/cards/{card}/due?{query}")
 }
 
 // Serves a meal at the park, to the people who are listed or else to everyone on the card.
-pub fn Camp.serve(self, card: Str, people: List<Text> = [], meal: Str = "lunch") -> Reply {
+pub fn Camp.serve(
+  self,
+  card: Str,
+  people: List<Text> = [],
+  meal: Str = "lunch",
+  date: Str? = none,
+) -> Reply {
   var body = json.object().put("card", card).put("kitchen", @park).put("meal", meal)
+  if date is some(day) { body = body.put("date", day) }
   if not people.is_empty() { body = body.put("people", people) }
   @volunteer.post("/servings", body.finish())
 }
 
 // Cancels a meal, for the people who are listed or else for everyone on the card.
-pub fn Camp.cancel(self, card: Str, people: List<Text> = [], meal: Str = "lunch") -> Reply {
+pub fn Camp.cancel(
+  self,
+  card: Str,
+  people: List<Text> = [],
+  meal: Str = "lunch",
+  date: Str? = none,
+) -> Reply {
   var body = json.object().put("card", card).put("meal", meal)
+  if date is some(day) { body = body.put("date", day) }
   if not people.is_empty() { body = body.put("people", people) }
   @coordinator.post("/cancellations", body.finish())
 }

@@ -26,7 +26,8 @@ fn eater(state: State, id: PersonId, sitting: Sitting) -> Eater {
   Eater { id, name: person.name, age: person.age, served }
 }
 
-data WhichMeal is http.Query { meal: Meal }
+data WhichMeal { meal: Meal, date: Date? = none }
+WhichMeal is http.Query { null_is_none = false }  // A blank date mustn't pass for today's.
 
 // `portions` leaves out the neighbors, who count on their own cards.
 data Due is Json {
@@ -38,7 +39,7 @@ data Due is Json {
 }
 
 fn show_due(_: SignedIn<Text>, request: Request, number: CardNumber, which: WhichMeal) -> Due {
-  sitting = Sitting.at(Clock.now(), which.meal)
+  sitting = Sitting.asked_for(Clock.now(), which.meal, which.date)
   database.read(request, state => {
     household = cards.holder(state, number)
     Due {
@@ -55,6 +56,7 @@ data NewServing is Json {
   card: CardNumber,
   kitchen: KitchenId,
   meal: Meal,
+  date: Date? = none,
   people: List<PersonId>? = none,
 }
 
@@ -67,18 +69,23 @@ fn portions_for(state: State, ids: [PersonId], sitting: Sitting) -> Portions {
 
 fn serve(caller: SignedIn<Text>, request: Request, new: NewServing) -> Response {
   database.write(request, caller, (state, tx) => {
-    sitting = Sitting.at(tx.now, new.meal)
+    sitting = Sitting.asked_for(tx.now, new.meal, new.date)
     visit = Visit { card: new.card, kitchen: new.kitchen, sitting }
     served = meals.serve(edit state, visit, new.people)
     http.json_of(200, portions_for(state, served, sitting))
   })
 }
 
-data Cancellation is Json { card: CardNumber, meal: Meal, people: List<PersonId>? = none }
+data Cancellation is Json {
+  card: CardNumber,
+  meal: Meal,
+  date: Date? = none,
+  people: List<PersonId>? = none,
+}
 
 fn cancel(caller: Staff<Text>, request: Request, wanted: Cancellation) -> Response {
   database.write(request, caller, (state, tx) => {
-    sitting = Sitting.at(tx.now, wanted.meal)
+    sitting = Sitting.asked_for(tx.now, wanted.meal, wanted.date)
     due_again = meals.cancel(edit state, wanted.card, sitting, wanted.people)
     http.json_of(200, portions_for(state, due_again, sitting))
   })

@@ -1,6 +1,6 @@
 import tasks
-import server/scenarios { kill, move_clock, start }
-import /src/scenes { Camp, dated_portions, signed_in, texts_at, with_camp }
+import server/scenarios { Reply, kill, move_clock, start }
+import /src/scenes { Camp, dated_portions, Family, signed_in, texts_at, with_camp }
 
 with scenarios
 
@@ -255,5 +255,82 @@ test "two cancellations and two servings at once hand out no more than was cance
 
     (cancelled, served) = (portions[..2].sum(), portions[2..].sum())
     expect cancelled >= 1 and cancelled - served == camp.due(card).int_at("portions")
+  })
+}
+
+const march_1 = "2027-03-01"
+const march_2 = "2027-03-02"
+const march_3 = "2027-03-03"
+
+// Starts at 19:00 on 1 March, with a family of three who haven't eaten.
+fn with_polats_at_dinner(scene: fn(Camp, Family)) {
+  with_camp(camp => {
+    move_clock(7h)
+    polats = [("Hasan Polat", 50), ("Zehra Polat", 47), ("Can Polat", 10)]
+    scene(camp, camp.register(camp.park, polats))
+  })
+}
+
+fn on_each_route(camp: Camp, card: Str, meal: Str, date: Str) -> [Reply; 3] {
+  [
+    camp.due(card, meal, date),
+    camp.cancel(card, meal: meal, date: date),
+    camp.serve(card, meal: meal, date: date),
+  ]
+}
+
+fn is_wrong_date(reply: Reply) -> Bool {
+  reply.status() == 409 and reply.text_at("error") == "wrong_date"
+}
+
+test "a wrong date is refused before the card is looked at, and changes nothing" {
+  with_polats_at_dinner((camp, family) => {
+    expect camp.serve(family.card, family.people[..1]).int_at("portions") == 1
+    before = Meal.all.map(meal => camp.due(family.card, meal.name).body)
+
+    wrong = [
+      ("lunch", march_2),
+      ("dinner", march_2),
+      ("breakfast", march_3),
+      ("breakfast", "2027-02-28"),
+      ("breakfast", "2028-03-02"),
+      ("breakfast", "9999-12-31"),
+    ]
+    for (meal, date) in wrong {
+      for card in [family.card[..], "unknown"] {
+        expect on_each_route(camp, card, meal, date).all(reply => is_wrong_date(reply))
+      }
+    }
+
+    for text in ["tomorrow", "2027-02-30", "", "2027-3-1", "20270301", "2027-03-01T19:00:00Z"] {
+      expect on_each_route(camp, family.card, "breakfast", text).all(reply => reply.status() == 400)
+    }
+
+    expect Meal.all.map(meal => camp.due(family.card, meal.name).body) == before
+    expect dated_portions(camp.serve(family.card, meal: "dinner", date: march_1)) == (march_1, 3)
+  })
+}
+
+test "a request that was refused for its date doesn't use up its idempotency key" {
+  with_polats_at_dinner((camp, family) => {
+    keyed = Camp { ..camp, volunteer: camp.volunteer.with_header("idempotency-key", "dinner") }
+    expect is_wrong_date(keyed.serve(family.card, meal: "dinner", date: march_2))
+    expect keyed.serve(family.card, meal: "dinner", date: march_1).int_at("portions") == 3
+
+    // Nor is a retry refused because its date has passed meanwhile.
+    move_clock(10h)
+    expect dated_portions(keyed.serve(family.card, meal: "dinner", date: march_1)) == (march_1, 3)
+  })
+}
+
+test "after midnight, dinner's date is the evening before's, and breakfast's is the new day's" {
+  with_polats_at_dinner((camp, family) => {
+    card = family.card
+    move_clock(5h + 30m)
+    expect is_wrong_date(camp.serve(card, meal: "dinner", date: march_2))
+    expect dated_portions(camp.serve(card, meal: "dinner", date: march_1)) == (march_1, 3)
+    expect is_wrong_date(camp.serve(card, meal: "breakfast", date: march_1))
+    expect dated_portions(camp.serve(card, meal: "breakfast", date: march_2)) == (march_2, 3)
+    expect dated_portions(camp.due(card, "breakfast")) == (march_2, 0)
   })
 }
