@@ -2,9 +2,10 @@
 import tasks
 import server/access_test { Customer }
 import server/request_search
-import server/scenarios { Reply, power_loss, start }
+import server/scenarios { Reply, move_clock, power_loss, start }
 import ./scenes {
-  Camp, enlist, field, open_kitchen, registration, signed_in, with_camp, with_server,
+  Camp, dated_portions, enlist, field, open_kitchen, registration, signed_in, with_camp,
+  with_server,
 }
 
 fn register_with_key(camp: Camp, key: Int) -> Reply {
@@ -35,6 +36,23 @@ test "a kitchen that never got its reply is told the same portions again" with s
     start([])
     expect retrying.serve(card).int_at("portions") == 2
     expect camp.serve(card).int_at("portions") == 0
+  })
+}
+
+test "whatever fails, a breakfast that went home the evening before isn't due again"
+    with scenarios {
+  with_camp(camp => {
+    card = camp.register(camp.park, [("Ali Kaya", 40), ("Su Kaya", 9)]).card
+    retrying = Camp { ..camp, volunteer: camp.volunteer.with_header("idempotency-key", "pack") }
+    expect camp.serve(card, meal: "breakfast").int_at("portions") == 2
+
+    _ = simulate(() => retrying.collect_ahead(card))
+    expect retrying.collect_ahead(card).int_at("portions") == 2
+    power_loss()
+    start([])
+    expect camp.due(card, "breakfast").int_at("portions") == 0
+    move_clock(19h)
+    expect dated_portions(camp.due(card, "breakfast")) == ("2027-03-02", 0)
   })
 }
 
@@ -91,6 +109,7 @@ fn set_up_team(name: Str) -> Customer {
   _ = camp.due(second.card)
   _ = camp.serve(second.card, [first.people[2]])
   _ = camp.serve(first.card)
+  _ = camp.collect_ahead(first.card)
   _ = camp.cancel(first.card, [first.people[1]])
   _ = volunteer.get("/people?name=Ali+{name}")
   _ = volunteer.put("/cards/{second.card}/kitchen", field("kitchen", park))

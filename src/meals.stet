@@ -6,13 +6,17 @@ import ./cards
 import ./neighbors
 import ./state {
   CardNumber, HouseholdId, KitchenId, PersonId, Serving, State, follow_one_link,
-  same_merges_give_same_duplicates,
+  same_merges_give_same_duplicates, second_breakfast,
 }
 
 pub type Meal = breakfast | lunch | dinner
 
 // One meal on one day. Only this module makes one, so that all routes agree on the day.
-pub type Sitting { pub readonly date: Date, pub readonly meal: Meal }
+pub type Sitting {
+  pub readonly date: Date,
+  pub readonly meal: Meal,
+  other_day: Date?,  // for which this meal may be collected too, as a breakfast may
+}
 
 // Turkey keeps this time all year.
 const utc_offset = 3h
@@ -32,14 +36,21 @@ fn Sitting.at(now: Moment, meal: Meal) -> Sitting {
   }
 
   date = local_date(if meal == :dinner { now - dinner_after_midnight } else { now })
-  Sitting { date, meal }
+  Sitting { date, meal, other_day: if meal == :breakfast { local_date(now + 24h) } else { none } }
 }
 
 // Returns the sitting that a request means. With no date, that's the meal's present day.
 pub fn Sitting.asked_for(now: Moment, meal: Meal, date: Date?) -> Sitting {
   present = Sitting.at(now, meal)
   if date is none or date == present.date { return present }
-  fail error.conflict("That isn't this meal's day.", code: "wrong_date")
+  if date is some(tomorrow) and date == present.other_day {
+    return Sitting { date: tomorrow, meal, other_day: present.date }
+  }
+
+  fail error.conflict(
+    "A meal is for its present day, and only breakfast may be for tomorrow.",
+    code: "wrong_date",
+  )
 }
 
 spec fn has_eaten(state: State, id: PersonId, sitting: Sitting) -> Bool {
@@ -49,7 +60,20 @@ spec fn has_eaten(state: State, id: PersonId, sitting: Sitting) -> Bool {
 }
 
 spec fn was_served(state: State, id: PersonId, sitting: Sitting) -> Bool {
-  state.servings.row((id, sitting.meal.name))?.date == sitting.date
+  was_served_on(state, id, sitting.meal, sitting.date)
+}
+
+spec fn was_served_on(state: State, id: PersonId, meal: Meal, date: Date) -> Bool {
+  state.servings.row((id, meal.name))?.date == date
+    or (meal == :breakfast and state.servings.row((id, second_breakfast))?.date == date)
+}
+
+spec fn is_slot_of(slot: Text, meal: Meal) -> Bool {
+  slot == meal.name or (meal == :breakfast and slot == second_breakfast)
+}
+
+spec fn holds(state: State, key: (PersonId, Text), sitting: Sitting) -> Bool {
+  is_slot_of(key.1, sitting.meal) and state.servings.row(key)?.date == sitting.date
 }
 
 // Returns none if the person hasn't had this meal yet, under any of their registrations.
@@ -65,8 +89,22 @@ pub fn serving_of(state: State, id: PersonId, sitting: Sitting) -> Serving? {
 }
 
 fn recorded(state: State, id: PersonId, sitting: Sitting) -> Serving? {
-  serving = try state.servings.get((id, sitting.meal.name))
-  if serving.date == sitting.date { serving } else { none }
+  if recorded_in(state, (id, sitting.meal.name), sitting.date) is some(serving) { return serving }
+  if sitting.meal != :breakfast { return none }
+  recorded_in(state, (id, second_breakfast), sitting.date)
+}
+
+fn recorded_in(state: State, key: (PersonId, Text), date: Date) -> Serving? {
+  serving = try state.servings.get(key)
+  if serving.date == date { serving } else { none }
+}
+
+// Returns where to record a serving, so that it doesn't replace the other day's breakfast.
+fn free_slot(state: State, id: PersonId, sitting: Sitting) -> Text {
+  is_taken = sitting.meal == :breakfast
+    and sitting.other_day is some(day)
+    and recorded_in(state, (id, sitting.meal.name), day) is not none
+  if is_taken { second_breakfast } else { sitting.meal.name }
 }
 
 // Returns those in a household who are still due a portion.
@@ -143,7 +181,7 @@ pub fn serve(edit state: State, visit: Visit, people: List<PersonId>?) -> List<P
 
   // Nobody is marked as having had a meal that wasn't handed out.
   claim identical(state, State { ..old state, servings: state.servings })
-  claim if succeeds { only_records(old state, state, result, visit.sitting.meal) }
+  claim if succeeds { only_records(old state, state, result, visit.sitting) }
 
   household = cards.holder(state, visit.card)
   cards.check_kitchen(state, visit.kitchen)
@@ -153,7 +191,7 @@ pub fn serve(edit state: State, visit: Visit, people: List<PersonId>?) -> List<P
   var served = List<PersonId>()
   for done, id in wanted {
     invariant identical(state, State { ..old state, servings: state.servings })
-    invariant only_records(old state, state, served, visit.sitting.meal)
+    invariant only_records(old state, state, served, visit.sitting)
     invariant every other: PersonId {
       was_served(state, other, visit.sitting)
         == (was_served(old state, other, visit.sitting) or served.has(other))
@@ -188,9 +226,9 @@ fn check_may_fetch(state: State, household: HouseholdId, people: [PersonId]) {
   }
 }
 
-spec fn only_records(before: State, after: State, served: [PersonId], meal: Meal) -> Bool {
+spec fn only_records(before: State, after: State, served: [PersonId], sitting: Sitting) -> Bool {
   every key: (PersonId, Text) {
-    (served.has(key.0) and key.1 == meal.name)
+    (served.has(key.0) and holds(after, key, sitting))
       or after.servings.row(key) == before.servings.row(key)
   }
 }
@@ -198,7 +236,10 @@ spec fn only_records(before: State, after: State, served: [PersonId], meal: Meal
 // Returns false if the person has already had this meal.
 fn hand_out(edit state: State, visit: Visit, id: PersonId) -> Bool {
   claim result == not has_eaten(old state, id, visit.sitting)
-  claim state.servings.differs_only_at((old state).servings, (id, visit.sitting.meal.name))
+  claim state.servings.differs_only_at(
+    (old state).servings,
+    (id, free_slot(old state, id, visit.sitting)),
+  )
   claim every other: PersonId {
     was_served(state, other, visit.sitting)
       == (was_served(old state, other, visit.sitting) or (result and other == id))
@@ -206,7 +247,8 @@ fn hand_out(edit state: State, visit: Visit, id: PersonId) -> Bool {
 
   Visit { card, kitchen, sitting } = visit
   if serving_of(state, id, sitting) is not none { return false }
-  state.servings.put((id, sitting.meal.name), Serving { date: sitting.date, kitchen, card })
+  slot = free_slot(state, id, sitting)
+  state.servings.put((id, slot), Serving { date: sitting.date, kitchen, card })
   true
 }
 
@@ -270,24 +312,27 @@ pub fn cancel(
 // This meal is gone from each of these people's registrations, and every other record is as it was.
 spec fn only_erases(before: State, after: State, people: [PersonId], sitting: Sitting) -> Bool {
   every key: (PersonId, Text) {
-    is_erased = key.1 == sitting.meal.name
-      and was_served(before, key.0, sitting)
-      and any id in people { before.is_record_of(key.0, id) }
+    is_erased = holds(before, key, sitting) and any id in people { before.is_record_of(key.0, id) }
     after.servings.row(key) == if is_erased { none } else { before.servings.row(key) }
   }
 }
 
 fn erase(edit state: State, records: [PersonId], sitting: Sitting) {
   claim every key: (PersonId, Text) {
-    is_erased =
-      key.1 == sitting.meal.name and was_served(old state, key.0, sitting) and records.has(key.0)
+    is_erased = holds(old state, key, sitting) and records.has(key.0)
     state.servings.row(key) == if is_erased { none } else { (old state).servings.row(key) }
   }
 
   for record in records {
-    if recorded(state, record, sitting) is none { continue }
-    state.servings.remove((record, sitting.meal.name))
+    erase_in(edit state, (record, sitting.meal.name), sitting.date)
+    if sitting.meal == :breakfast {
+      erase_in(edit state, (record, second_breakfast), sitting.date)
+    }
   }
+}
+
+fn erase_in(edit state: State, key: (PersonId, Text), date: Date) {
+  if recorded_in(state, key, date) is not none { state.servings.remove(key) }
 }
 
 spec fn eats_at(state: State, id: PersonId, kitchen: KitchenId) -> Bool {

@@ -119,6 +119,11 @@ pub fn Camp.cancel(
   @coordinator.post("/cancellations", body.finish())
 }
 
+// Serves the breakfast of 2 March, which is tomorrow when a scene starts.
+pub fn Camp.collect_ahead(self, card: Str, people: List<Text> = []) -> Reply {
+  @serve(card, people, "breakfast", "2027-03-02")
+}
+
 pub fn dated_portions(reply: Reply) -> (Text, Int) {
   (reply.text_at("date"), reply.int_at("portions"))
 }

@@ -124,6 +124,11 @@ pub PersonIndexes is store.Indexes<PersonId, Person> {
 // A portion that was handed out, and the card that it was collected with.
 pub data Serving { date: Date, kitchen: KitchenId, card: CardNumber }
 
+// A serving is kept in a slot that's named after its meal. Today's breakfast and tomorrow's both
+// have to be remembered, so breakfast also has this slot, and either of the two may hold either
+// day's.
+pub const second_breakfast: Text = "breakfast 2"
+
 // Coordinators see the lowest rank first.
 pub table Strength | rank: Int {
   likely           | 0
@@ -173,7 +178,7 @@ pub type State {
     store.Table(),
   pub family_merges: store.Table<JoinId, FamilyMerge> = store.Table(),  // those not yet undone
 
-  // Each person's latest serving of each meal, so this doesn't grow as the days pass.
+  // Each person's latest serving in each slot, so this doesn't grow as the days pass.
   pub servings: store.Table<(PersonId, Text), Serving> = store.Table(),
 }
 

@@ -127,6 +127,32 @@ test "a family merge leaves the whole family on the card that it keeps, with its
   })
 }
 
+test "a breakfast that was collected ahead shows in the queue, and counts after a family merge" {
+  with_camp(camp => {
+    move_clock(7h)
+    (a, b) = register_polats(camp)
+    expect camp.collect_ahead(a.card).int_at("portions") == 3
+    expect last_served_in(families(camp)) == ["2027-03-02", none]
+
+    _ = merge_polats(camp, a, b)
+    expect dated_portions(camp.due(b.card, "breakfast", "2027-03-02")) == ("2027-03-02", 1)
+    expect texts_at(camp.collect_ahead(b.card), "people", "name") == ["Ada Polat"]
+  })
+}
+
+test "a card was last served on its later breakfast's date, whichever was collected first" {
+  with_camp(camp => {
+    (a, _) = register_polats(camp)
+    for date in each(["2027-03-01", "2027-03-02"], ["2027-03-02", "2027-03-01"]) {
+      expect camp.serve(a.card, meal: "breakfast", date: date).int_at("portions") == 3
+    }
+
+    expect last_served_in(families(camp)) == ["2027-03-02", none]
+    expect camp.cancel(a.card, meal: "breakfast", date: "2027-03-02").int_at("portions") == 3
+    expect last_served_in(families(camp)) == ["2027-03-01", none]
+  })
+}
+
 test "a family merge passes on a duplicate's collector and suspicions, and leaves the others open" {
   with_camp(camp => {
     (a, b) = register_polats(camp)

@@ -334,3 +334,112 @@ test "after midnight, dinner's date is the evening before's, and breakfast's is 
     expect dated_portions(camp.due(card, "breakfast")) == (march_2, 0)
   })
 }
+
+test "tomorrow's breakfast is handed out with dinner" {
+  with_polats_at_dinner((camp, family) => {
+    expect dated_portions(camp.serve(family.card, meal: "dinner")) == (march_1, 3)
+    expect dated_portions(camp.collect_ahead(family.card)) == (march_2, 3)
+
+    due = camp.due(family.card, "breakfast", march_2)
+    expect dated_portions(due) == (march_2, 0)
+    expect texts_at(due, "people", "served.kitchen") == List.filled(3, camp.park)
+    expect camp.head_counts() == [3, 0]
+  })
+}
+
+test "a breakfast that was collected ahead is the next morning's, also after a restart" {
+  with_polats_at_dinner((camp, family) => {
+    expect camp.collect_ahead(family.card).int_at("portions") == 3
+    kill()
+    start([])
+
+    move_clock(12h)
+    expect dated_portions(camp.due(family.card, "breakfast")) == (march_2, 0)
+    expect dated_portions(camp.due(family.card, "lunch")) == (march_2, 3)
+    move_clock(24h)
+    expect dated_portions(camp.due(family.card, "breakfast")) == (march_3, 3)
+  })
+}
+
+test "those who weren't collected for ahead get their breakfast in the morning, at any kitchen" {
+  with_polats_at_dinner((camp, family) => {
+    expect camp.collect_ahead(family.card, family.people[2..]).int_at("portions") == 1
+    move_clock(12h)
+    at_school = Camp { ..camp, park: camp.school }.serve(family.card, meal: "breakfast")
+    expect dated_portions(at_school) == (march_2, 2)
+    expect texts_at(at_school, "people", "id") == family.people[..2]
+  })
+}
+
+test "a neighbor collects ahead for someone housebound" {
+  with_polats_at_dinner((camp, family) => {
+    elder = camp.register(camp.park, [("Gül Demir", 84)])
+    expect camp.name_collector(elder.people[0], family.people[1]).status() == 200
+    expect camp.collect_ahead(family.card, elder.people).int_at("portions") == 1
+
+    move_clock(12h)
+    expect dated_portions(camp.due(elder.card, "breakfast")) == (march_2, 0)
+    expect dated_portions(camp.due(family.card, "breakfast")) == (march_2, 3)
+  })
+}
+
+test "only a coordinator cancels a breakfast that was collected ahead" {
+  with_polats_at_dinner((camp, family) => {
+    card = family.card
+    expect camp.collect_ahead(card).int_at("portions") == 3
+    volunteers = Camp { ..camp, coordinator: camp.volunteer }
+    for date in [march_2, march_3] {
+      expect volunteers.cancel(card, meal: "breakfast", date: date).status() == 403
+    }
+
+    expect dated_portions(camp.cancel(card, meal: "breakfast", date: march_2)) == (march_2, 3)
+    expect camp.collect_ahead(card).int_at("portions") == 3
+  })
+}
+
+test "serving or cancelling today's breakfast or tomorrow's leaves the other as it was" {
+  with_polats_at_dinner((camp, family) => {
+    card = family.card
+    dates = each([march_1, march_2], [march_2, march_1])
+    for portions in [3, 0] {
+      for date in dates {
+        expect dated_portions(camp.serve(card, meal: "breakfast", date: date)) == (date, portions)
+      }
+    }
+
+    cancelled = each(march_1, march_2)
+    expect camp.cancel(card, meal: "breakfast", date: cancelled).int_at("portions") == 3
+    for date in dates {
+      portions = if date == cancelled { 3 } else { 0 }
+      expect camp.serve(card, meal: "breakfast", date: date).int_at("portions") == portions
+    }
+
+    for date in dates {
+      expect camp.due(card, "breakfast", date).int_at("portions") == 0
+    }
+  })
+}
+
+test "a family that collects ahead every day gets each breakfast once" {
+  with_polats_at_dinner((camp, family) => {
+    card = family.card
+    expect camp.serve(card, meal: "breakfast").int_at("portions") == 3
+    for day in 1..=5 {
+      (today, tomorrow) = ("2027-03-0{day}", "2027-03-0{day + 1}")
+      expect dated_portions(camp.serve(card, meal: "breakfast", date: tomorrow)) == (tomorrow, 3)
+      expect dated_portions(camp.serve(card, meal: "breakfast")) == (today, 0)
+      move_clock(if day == 1 { 5h } else { 24h })  // to just after midnight
+    }
+  })
+}
+
+test "two breakfasts that are each asked for twice at once are each handed out once" {
+  with_polats_at_dinner((camp, family) => {
+    dates = [march_1, march_1, march_2, march_2]
+    portions = simulate(only: [], () => tasks.map_index(4, at => {
+      camp.serve(family.card, meal: "breakfast", date: dates[at]).int_at("portions")
+    }))
+
+    expect portions[..2].sorted() == [0, 3] and portions[2..].sorted() == [0, 3]
+  })
+}
