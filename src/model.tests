@@ -9,6 +9,15 @@ type Who = Int where 0 <= it < 6
 
 type Meal = breakfast | lunch | dinner
 
+// A meal with no date or with its present day's, or tomorrow's breakfast.
+type Asked = undated(Meal) | dated(Meal) | ahead
+
+// A meal on a day of March.
+data Portion { meal: Meal, day: Int }
+
+// How many days a date is from its meal's present day.
+type Offset = Int where -1 <= it <= 2
+
 type Hours = Int where 1 <= it <= 24
 
 type Step =
@@ -25,10 +34,11 @@ type Step =
   | undo_family_merge(u8)
   | name_collector(Who, Who)
   | drop_collector(Who)
-  | serve(Who, Meal)
-  | collect(Who, Who, Meal)
-  | cancel(Who, Meal)
-  | cancel_listed(Who, Who, Meal)
+  | serve(Who, Asked)
+  | collect(Who, Who, Asked)
+  | cancel(Who, Asked)
+  | cancel_listed(Who, Who, Asked)
+  | wrong_date(Who, Meal, Offset)
   | wait(Hours)
   | next_day
   | crash
@@ -40,7 +50,7 @@ data Record {
   card: Text,
   merged_into: Who? = none,
   collector: Who? = none,
-  eaten: List<Meal> = [],
+  eaten: List<Portion> = [],  // on any day
 }
 
 // `carried` is those whom undoing it would send back to `from`.
@@ -67,12 +77,23 @@ fn Model.wait(edit self, hours: Hours) {
     for meal in Meal.all {
       if @hour != (if meal == :dinner { 4 } else { 0 }) { continue }
       @day_by_meal[Int(meal)] += 1
-      for edit record in @records { record.eaten.retain(eaten => eaten != meal) }
     }
   }
 }
 
-fn Model.date_of(self, meal: Meal) -> Text { "2027-03-{@day_by_meal[Int(meal)].zero_pad(2)}" }
+fn date_of(day: Int) -> Text {
+  if day == 0 { "2027-02-28" } else { "2027-03-{day.zero_pad(2)}" }
+}
+
+// Returns the portion that's meant, and the date to send for it.
+fn Model.resolve(self, asked: Asked) -> (Portion, Text?) {
+  portion = match asked {
+    :undated(meal) | :dated(meal) => Portion { meal, day: @day_by_meal[Int(meal)] }
+    :ahead => Portion { meal: :breakfast, day: @day_by_meal[Int(Meal.breakfast)] + 1 }
+  }
+
+  (portion, if asked is :undated(_) { none } else { date_of(portion.day) })
+}
 
 fn Model.is_counted(self, who: Who) -> Bool { @records[who].merged_into is none }
 
@@ -88,8 +109,8 @@ fn Model.records_of(self, who: Who) -> List<Who> {
   everyone.filter(other => @person_behind(other) == who)
 }
 
-fn Model.is_hungry(self, who: Who, meal: Meal) -> Bool {
-  not @records_of(who).any(other => @records[other].eaten.has(meal))
+fn Model.is_hungry(self, who: Who, portion: Portion) -> Bool {
+  not @records_of(who).any(other => @records[other].eaten.has(portion))
 }
 
 fn Model.on_card(self, card: Str) -> List<Who> {
@@ -154,12 +175,12 @@ fn Model.set_collector(edit self, who: Who, neighbor: Who?) {
   @records[who].collector = neighbor
 }
 
-fn Model.cancel(edit self, reply: Reply, covered: [Who], meal: Meal) {
-  due_again = covered.filter(who => not @is_hungry(who, meal))
+fn Model.cancel(edit self, reply: Reply, covered: [Who], portion: Portion) {
+  due_again = covered.filter(who => not @is_hungry(who, portion))
   expect texts_at(reply, "people", "id") == @ids(due_again)
-  expect dated_portions(reply) == (@date_of(meal), due_again.size)
+  expect dated_portions(reply) == (date_of(portion.day), due_again.size)
   for record in due_again.flat_map(who => @records_of(who)) {
-    @records[record].eaten.retain(eaten => eaten != meal)
+    @records[record].eaten.retain(eaten => eaten != portion)
   }
 }
 
@@ -266,37 +287,47 @@ fn Model.take_step(edit self, camp: Camp, step: Step) {
       expect reply.status() == if @is_counted(who) { 200 } else { 409 }
       if @is_counted(who) { @set_collector(who, none) }
     }
-    :serve(who, meal) => {
+    :serve(who, asked) => {
+      (portion, date) = @resolve(asked)
       card = @records[who].card
-      reply = camp.serve(card, meal: meal.name)
+      reply = camp.serve(card, meal: portion.meal.name, date: date)
       expect reply.status() == if @is_live(card) { 200 } else { 409 }
       if not @is_live(card) { return }
-      hungry = @on_card(card).filter(member => @is_hungry(member, meal))
+      hungry = @on_card(card).filter(member => @is_hungry(member, portion))
       expect texts_at(reply, "people", "id") == @ids(hungry)
-      expect reply.text_at("date") == @date_of(meal)
-      for member in hungry { @records[member].eaten.push(meal) }
+      expect reply.text_at("date") == date_of(portion.day)
+      for member in hungry { @records[member].eaten.push(portion) }
     }
-    :collect(who, bearer, meal) => {
+    :collect(who, bearer, asked) => {
+      (portion, date) = @resolve(asked)
       card = @records[bearer].card
       works = @on_card(card).has(who) or @neighbors_of(card).has(who)
-      reply = camp.serve(card, [@records[who].id], meal.name)
+      reply = camp.serve(card, [@records[who].id], portion.meal.name, date)
       expect reply.status() == if works { 200 } else { 409 }
       if not works { return }
-      expect reply.int_at("portions") == if @is_hungry(who, meal) { 1 } else { 0 }
-      if @is_hungry(who, meal) { @records[who].eaten.push(meal) }
+      expect reply.int_at("portions") == if @is_hungry(who, portion) { 1 } else { 0 }
+      if @is_hungry(who, portion) { @records[who].eaten.push(portion) }
     }
-    :cancel(who, meal) => {
+    :cancel(who, asked) => {
+      (portion, date) = @resolve(asked)
       card = @records[who].card
-      reply = camp.cancel(card, meal: meal.name)
+      reply = camp.cancel(card, meal: portion.meal.name, date: date)
       expect reply.status() == if @is_live(card) { 200 } else { 409 }
-      if @is_live(card) { @cancel(reply, @on_card(card), meal) }
+      if @is_live(card) { @cancel(reply, @on_card(card), portion) }
     }
-    :cancel_listed(who, bearer, meal) => {
+    :cancel_listed(who, bearer, asked) => {
+      (portion, date) = @resolve(asked)
       card = @records[bearer].card
       works = @on_card(card).has(who) or @neighbors_of(card).has(who)
-      reply = camp.cancel(card, [@records[who].id], meal.name)
+      reply = camp.cancel(card, [@records[who].id], portion.meal.name, date)
       expect reply.status() == if works { 200 } else { 409 }
-      if works { @cancel(reply, [who], meal) }
+      if works { @cancel(reply, [who], portion) }
+    }
+    :wrong_date(who, meal, offset) => {
+      if offset == 0 or (offset == 1 and meal == :breakfast) { return }
+      (card, date) = (@records[who].card, date_of(@day_by_meal[Int(meal)] + offset))
+      expect camp.serve(card, [], meal.name, date).text_at("error") == "wrong_date"
+      expect camp.cancel(card, [], meal.name, date).text_at("error") == "wrong_date"
     }
     :wait(hours) => @wait(hours)
     :next_day => @wait(24)
@@ -311,10 +342,11 @@ fn Model.check_card(self, camp: Camp, card: Str) {
   members = @on_card(card)
   expect camp.people_on(card) == @ids(members)
   if @is_live(card) {
-    for meal in Meal.all {
-      due = camp.due(card, meal.name)
-      expect due.text_at("date") == @date_of(meal)
-      expect due.int_at("portions") == members.count(who => @is_hungry(who, meal))
+    for asked in Meal.all.map(meal => Asked.undated(meal)) + [:ahead] {
+      (portion, date) = @resolve(asked)
+      due = camp.due(card, portion.meal.name, date)
+      expect due.text_at("date") == date_of(portion.day)
+      expect due.int_at("portions") == members.count(who => @is_hungry(who, portion))
       expect texts_at(due, "neighbors", "id").sorted() == @ids(@neighbors_of(card))
     }
   } else {
@@ -398,6 +430,7 @@ test "the server agrees with that list through a long history" (seed: u64) with 
   for _ in 0..4 {
     who = List.filled_by(24, _ => Who(rng.below(6)))
     meal = Meal.all[rng.below(3)]
+    asked: Asked = if rng.below(2) == 0 { :undated(meal) } else { :dated(meal) }
     var round: List<Step> = [
       :move(who[0], who[1]),
       :split(who[2]),
@@ -414,10 +447,12 @@ test "the server agrees with that list through a long history" (seed: u64) with 
       :undo_family_merge(u8(rng.below(256))),
       :name_collector(who[13], who[14]),
       :drop_collector(who[15]),
-      :serve(who[16], meal),
-      :collect(who[17], who[18], meal),
-      :cancel(who[19], meal),
-      :cancel_listed(who[17], who[18], meal),
+      :serve(who[16], asked),
+      :serve(who[16], :ahead),
+      :collect(who[17], who[18], asked),
+      :cancel(who[19], asked),
+      :cancel_listed(who[17], who[18], asked),
+      :wrong_date(who[16], meal, Offset(rng.below(4) - 1)),
       :wait(Hours(1 + rng.below(24))),
       :next_day,
       :crash,
@@ -453,4 +488,29 @@ test "the server agrees with that list whatever follows a family merge" (seed: u
   rng.shuffle(edit later)
   first: Step = if rng.below(2) == 0 { :join(0, 2) } else { :merge_family(0, 2, rng.below(2) == 0) }
   compare([first, :merge_family(2, 4, rng.below(2) == 0)] + later + [:undo_family_merge(0)])
+}
+
+// Two breakfasts are only remembered together after several steps for one person in one day. So
+// these histories have little but breakfasts, and the merges that share them.
+test "the server agrees with that list through days of collecting ahead" (seed: u64)
+    with scenarios {
+  set_time_limit(120s)
+  var rng = random.new(seed), steps = List<Step>()
+  for _ in 0..4 {
+    var round: List<Step> = [
+      :merge(Who(rng.below(4)), Who(rng.below(4))),
+      :undo_merge(Who(rng.below(4))),
+      :wait(Hours(12 + rng.below(13))),
+    ]
+    for asked in [Asked.undated(:breakfast), Asked.ahead] {
+      who = List.filled_by(4, _ => Who(rng.below(4)))
+      round.append([:serve(who[0], asked), :serve(who[1], asked), :collect(who[2], who[2], asked)])
+      round.push(:cancel_listed(who[3], who[3], asked))
+    }
+
+    rng.shuffle(edit round)
+    steps.append(round)
+  }
+
+  compare(steps)
 }
