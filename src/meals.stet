@@ -17,6 +17,7 @@ pub type Sitting {
   pub readonly meal: Meal,
   other_day: Date?,  // for which this meal may be collected too, as a breakfast may
 }
+  claim @other_day is none or @meal == :breakfast
 
 // Turkey keeps this time all year.
 const utc_offset = 3h
@@ -25,12 +26,15 @@ pub fn local_date(now: Moment) -> Date { time.date(now + utc_offset) }
 
 const dinner_after_midnight = 4h
 
+// A Date has only four digits for its year, so the claims on dates stop in the 84th century.
+spec fn is_in_calendar(now: Moment) -> Bool { 0 <= now.seconds() < 200_000_000_000 }
+
 fn Sitting.at(now: Moment, meal: Meal) -> Sitting {
   claim result.meal == meal
 
   // A day's dinner runs from 04:00 to 04:00 in Turkey, and its other meals from midnight to
-  // midnight. A Date has only four digits for its year, so this stops in the 84th century.
-  claim if 0 <= now.seconds() < 200_000_000_000 {
+  // midnight.
+  claim if is_in_calendar(now) {
     hour_of_its_day = now.seconds() / 3600 + 3 - 24 * result.date.day_number()
     if meal == :dinner { 4 <= hour_of_its_day < 28 } else { 0 <= hour_of_its_day < 24 }
   }
@@ -39,8 +43,37 @@ fn Sitting.at(now: Moment, meal: Meal) -> Sitting {
   Sitting { date, meal, other_day: if meal == :breakfast { local_date(now + 24h) } else { none } }
 }
 
+// How many days a date is after the meal's present day in Turkey.
+spec fn days_ahead(now: Moment, meal: Meal, date: Date) -> Int {
+  first_hour = if meal == :dinner { 4 } else { 0 }
+  date.day_number() - (now.seconds() / 3600 + 3 - first_hour).floor_div(24)
+}
+
+spec fn may_be_asked_for(now: Moment, meal: Meal, date: Date) -> Bool {
+  days_ahead(now, meal, date) == 0 or (meal == :breakfast and days_ahead(now, meal, date) == 1)
+}
+
 // Returns the sitting that a request means. With no date, that's the meal's present day.
 pub fn Sitting.asked_for(now: Moment, meal: Meal, date: Date?) -> Sitting {
+  claim if succeeds {
+    result.meal == meal and (date is none or date == result.date)
+  }
+
+  claim if is_in_calendar(now) {
+    if date is some(day) {
+      succeeds == may_be_asked_for(now, meal, day)
+    } else {
+      succeeds and days_ahead(now, meal, result.date) == 0
+    }
+  }
+
+  // It knows of any other day that a request could name at the same moment.
+  claim every day: Date {
+    if succeeds and is_in_calendar(now) and may_be_asked_for(now, meal, day) {
+      day == result.date or day == result.other_day
+    }
+  }
+
   present = Sitting.at(now, meal)
   if date is none or date == present.date { return present }
   if date is some(tomorrow) and date == present.other_day {
@@ -101,9 +134,8 @@ fn recorded_in(state: State, key: (PersonId, Text), date: Date) -> Serving? {
 
 // Returns where to record a serving, so that it doesn't replace the other day's breakfast.
 fn free_slot(state: State, id: PersonId, sitting: Sitting) -> Text {
-  is_taken = sitting.meal == :breakfast
-    and sitting.other_day is some(day)
-    and recorded_in(state, (id, sitting.meal.name), day) is not none
+  is_taken =
+    sitting.other_day is some(day) and recorded_in(state, (id, sitting.meal.name), day) is not none
   if is_taken { second_breakfast } else { sitting.meal.name }
 }
 
@@ -182,6 +214,12 @@ pub fn serve(edit state: State, visit: Visit, people: List<PersonId>?) -> List<P
   // Nobody is marked as having had a meal that wasn't handed out.
   claim identical(state, State { ..old state, servings: state.servings })
   claim if succeeds { only_records(old state, state, result, visit.sitting) }
+  claim if succeeds {
+    every id in result { not has_breakfast_twice(state, id, visit.sitting) }
+  }
+
+  // Collecting one day's breakfast never makes the other's due again, and never uses it up.
+  claim if succeeds { keeps_other_day(old state, state, visit.sitting) }
 
   household = cards.holder(state, visit.card)
   cards.check_kitchen(state, visit.kitchen)
@@ -192,6 +230,8 @@ pub fn serve(edit state: State, visit: Visit, people: List<PersonId>?) -> List<P
   for done, id in wanted {
     invariant identical(state, State { ..old state, servings: state.servings })
     invariant only_records(old state, state, served, visit.sitting)
+    invariant every other in served { not has_breakfast_twice(state, other, visit.sitting) }
+    invariant keeps_other_day(old state, state, visit.sitting)
     invariant every other: PersonId {
       was_served(state, other, visit.sitting)
         == (was_served(old state, other, visit.sitting) or served.has(other))
@@ -233,6 +273,18 @@ spec fn only_records(before: State, after: State, served: [PersonId], sitting: S
   }
 }
 
+spec fn has_breakfast_twice(state: State, id: PersonId, sitting: Sitting) -> Bool {
+  holds(state, (id, "breakfast"), sitting) and holds(state, (id, second_breakfast), sitting)
+}
+
+spec fn keeps_other_day(before: State, after: State, sitting: Sitting) -> Bool {
+  every id: PersonId {
+    if sitting.other_day is some(day) and day != sitting.date {
+      was_served_on(after, id, sitting.meal, day) == was_served_on(before, id, sitting.meal, day)
+    }
+  }
+}
+
 // Returns false if the person has already had this meal.
 fn hand_out(edit state: State, visit: Visit, id: PersonId) -> Bool {
   claim result == not has_eaten(old state, id, visit.sitting)
@@ -244,6 +296,8 @@ fn hand_out(edit state: State, visit: Visit, id: PersonId) -> Bool {
     was_served(state, other, visit.sitting)
       == (was_served(old state, other, visit.sitting) or (result and other == id))
   }
+
+  claim keeps_other_day(old state, state, visit.sitting)
 
   Visit { card, kitchen, sitting } = visit
   if serving_of(state, id, sitting) is not none { return false }
@@ -290,6 +344,7 @@ pub fn cancel(
 
   // No record is left for an undone merge to bring back, and nobody else gets a second portion.
   claim if succeeds { only_erases(old state, state, result, sitting) }
+  claim if succeeds { keeps_other_day(old state, state, sitting) }
   claim identical(state, State { ..old state, servings: state.servings })
 
   household = cards.holder(state, card)

@@ -228,6 +228,16 @@ pub State is saved_state.Stored {
     kept_served_once = tx.keeps_rule("a serving is only replaced by another day's", served_once)
     proved require kept_served_once
 
+    one_breakfast = servings.all_changes(before.servings, (key, _, row) => {
+      date = row?.date else return true
+      servings.get((key.0, "breakfast"))?.date != date
+        or servings.get((key.0, second_breakfast))?.date != date
+        or (key.1 != "breakfast" and key.1 != second_breakfast)
+    })
+
+    kept_one_breakfast = tx.keeps_rule("a day's breakfast is never in both slots", one_breakfast)
+    proved require kept_one_breakfast
+
     // Only a cancellation erases a serving, and it does nothing else.
     none_erased = servings.all_changes(before.servings, (_, _, row) => row is not none)
     only_erases = servings.all_changes(before.servings, (_, _, row) => row is none)

@@ -79,6 +79,14 @@ test "a serving is only replaced by another day's" {
   expect not is_allowed(:admin, state => state.servings.put((ali, "lunch"), again))
 }
 
+test "someone's two breakfasts are of different days" {
+  second_day = each(u8(1), u8(2))
+  expect (second_day != 1) == is_allowed(:volunteer, state => {
+    state.servings.put((ali, "breakfast"), serving_on(1))
+    state.servings.put((ali, second_breakfast), serving_on(second_day))
+  })
+}
+
 test "only a coordinator erases a serving, and not as part of another change" {
   expect is_allowed(:coordinator, state => state.servings.remove((ali, "lunch")))
   expect not is_allowed(:volunteer, state => state.servings.remove((ali, "lunch")))
