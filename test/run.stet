@@ -3,6 +3,7 @@
 import exec
 import json { Json }
 import settings
+import time { Date }
 import web
 
 data Session is Json { token: Text }
@@ -16,10 +17,10 @@ data Join is Json { id: Text }
 data Move is Json { people: List<Text>, from: Text, to: Text }
 data Pair is Json { duplicate: Text, into: Text }
 data NewFamilyMerge is Json { from: Text, to: Text, pairs: List<Pair> }
-data Serving is Json { card: Text, kitchen: Text, meal: Text }
+data Serving is Json { card: Text, kitchen: Text, meal: Text, date: Date? = none }
 data Cancellation is Json { card: Text, meal: Text }
 data Served is Json { portions: Int }
-data HeadCount is Json { people: Int }
+data HeadCount is Json { date: Date, people: Int }
 data Found is Json { people: List<Entry>, has_more: Bool }
 data Suspicion is Json { strength: Text }
 data Page is Json { suspicions: List<Suspicion>, next: Text? }
@@ -134,6 +135,13 @@ fn main() {
     panic("a serving wasn't cancelled")
   }
 
+  // If midnight passes meanwhile, this is today's breakfast, with the same portions.
+  tomorrow = api.get_json<HeadCount>("/kitchens/{kitchen}/head-count").date
+  pack = json.encode(Serving { card, kitchen, meal: "breakfast", date: tomorrow })
+  if api.post_json<Served>("/servings", pack).portions != full_card {
+    panic("tomorrow's breakfast wasn't handed out")
+  }
+
   _ = exec.stop(server, :kill, 0s)
   server = start()
   head_count = api.get_json<HeadCount>("/kitchens/{kitchen}/head-count")
@@ -143,6 +151,10 @@ fn main() {
 
   if api.post_json<Served>("/servings", lunch).portions != full_card {
     panic("a cancellation was lost in the crash")
+  }
+
+  if api.get_json<Served>("/cards/{card}/due?meal=breakfast&date={tomorrow}").portions != 0 {
+    panic("tomorrow's breakfast was lost in the crash")
   }
 
   undo_scattered_family(api, kitchen, most_words)
