@@ -28,8 +28,8 @@ Send an `Idempotency-Key` header with each write, and a retry gets the first rep
 | `POST /cards/:number/people` | `name`, `age` | Registers one more person |
 | `POST /cards/:number/replacement` | | Replaces a lost card |
 | `PUT /cards/:number/kitchen` | `kitchen` | Changes which kitchen counts the household |
-| `GET /cards/:number/due?meal=` | | The `portions` due today for `breakfast`, `lunch` or `dinner`, who has been `served`, and the `neighbors` that the card may collect for |
-| `POST /servings` | `card`, `kitchen`, `meal`, optional `people` | Records a collection, and says how many `portions` to hand over. List ids in `people` to serve part of a household, or a neighbor |
+| `GET /cards/:number/due?meal=&date=` | | The `portions` due for `breakfast`, `lunch` or `dinner`, who has been `served`, and the `neighbors` that the card may collect for. The date is optional |
+| `POST /servings` | `card`, `kitchen`, `meal`, optional `date` and `people` | Records a collection, and says how many `portions` to hand over. List ids in `people` to serve part of a household, or a neighbor |
 | `GET /people?name=&age=` | | Finds people and their cards. The age is optional |
 | `GET`, `PUT /people/:id` | `name`, `age` | Shows or corrects a person |
 | `PUT`, `DELETE /people/:id/collector` | `neighbor`, a person's id | Names or drops the neighbor who collects for them |
@@ -43,13 +43,13 @@ Send an `Idempotency-Key` header with each write, and a retry gets the first rep
 
 | Coordinators | Body | What it does |
 |-|-|-|
-| `POST /cancellations` | `card`, `meal`, optional `people` | Takes back a serving that was recorded by mistake, and says which `people` and how many `portions` are due again |
+| `POST /cancellations` | `card`, `meal`, optional `date` and `people` | Takes back a serving that was recorded by mistake, and says which `people` and how many `portions` are due again |
 | `GET /suspicions` | | Suspected duplicates, `likely` before `possible` |
 | `POST /suspicions/:id/dismissal` | | Decides that they're two people |
 | `POST /merges` | `duplicate`, `into` | Decides that two registrations are one person, who stays on `into`'s card |
 | `GET /merges` | | The merges in force, newest first |
 | `DELETE /merges/:id` | | Undoes a merge, by the duplicate's id |
-| `GET /family-suspicions?kitchen=` | | The same suspicions as `families`, with an entry for each two `cards`, or for one that has any within it. A card's `last_served` helps to tell the one in use from the lost one. The kitchen is optional |
+| `GET /family-suspicions?kitchen=` | | The same suspicions as `families`, with an entry for each two `cards`, or for one that has any within it. A card's `last_served` helps to tell the one in use from the lost one. It's the meal's date, so it may be tomorrow. The kitchen is optional |
 | `POST /family-merges` | `from`, `to`, `pairs`: `[{duplicate, into}]` | Moves a whole household onto `to`, the card that it keeps, and merges each pair, in one step |
 | `GET /family-merges` | | The family merges that haven't been undone, newest first, each with its `pairs` and the others whom it `moved` |
 | `DELETE /family-merges/:id` | | Undoes a family merge, and replies with the `from` card |
@@ -57,7 +57,7 @@ Send an `Idempotency-Key` header with each write, and a retry gets the first rep
 | `GET`, `POST /accounts` | `name`, `password`, `role` | Lists accounts, or adds a `volunteer`, `coordinator` or `admin`, up to the caller's own role |
 | `DELETE /accounts/:id` | | Disables an account of a lower role. An admin may also disable another admin |
 
-Until 04:00 in Turkey, `dinner` is the previous evening's.
+A `date`, written like `2027-03-02`, says which day's meal is meant. Without one, it's today's in Turkey, but until 04:00 `dinner` is the previous evening's. Giving that day is the same as giving none. For `breakfast` alone, the `date` may also be tomorrow, so that a pack can go home with dinner. It's then that morning's breakfast, and today's is unaffected. Any other day gets 409 `wrong_date`, and text that isn't a date gets 400.
 
 Suspicions and merges come in pages, and so do their family lists. Pass a reply's `next` as `?from=` until there is none, even after a page that's short or empty.
 
@@ -67,12 +67,13 @@ For every route, including any that's added later:
 
 - Each person who isn't a merged duplicate is on exactly one live card. Nobody is removed, and a replaced number never comes back.
 - Only a coordinator or an admin can make or undo a merge, or change the list of family merges, and a record is only merged into someone who's still fed.
-- The record of a meal is only replaced by another day's. Only a coordinator or an admin can erase one, in a change that does nothing else to the register.
+- The record of a meal is only replaced by another day's, and a registration's two remembered breakfasts are of different days. Only a coordinator or an admin can erase one, in a change that does nothing else to the register.
 
 For the functions that the routes call:
 
 - **Serving.** A collection serves exactly those on the card, or those listed, who haven't had that meal, once each, whatever is suspected. A meal eaten under a merged duplicate counts, through any chain of merges. Nobody else is marked as fed. The portions due on a card follow the same rule.
-- **A meal's day.** In Turkey's time, a day's dinner runs from 04:00 to 04:00, and its other meals from midnight to midnight. That's proved for the years 1970 to 8000.
+- **A meal's day.** In Turkey's time, a day's dinner runs from 04:00 to 04:00, and its other meals from midnight to midnight. A `date` is accepted just if it's that day, or for breakfast the next, and is then the day that's meant. That's proved for the years 1970 to 8000.
+- **Two breakfasts.** Serving or cancelling today's breakfast doesn't change who has had tomorrow's, nor the reverse.
 - **Cancelling.** A cancellation makes a meal due again for exactly those on the card, or those listed, who have had it. It erases that day's record of the meal under each of their registrations, and changes nothing else. It refuses the same cards and lists as a collection.
 - **Refusing.** A live card is only refused at an unknown kitchen, or for listing someone who is neither on it nor a neighbor that it collects for. Such a list is always refused, and so is any other card.
 - **Neighbors.** A card collects for exactly those who named someone on it, under any registration of either. Once a collector is dropped or replaced, that neighbor's card no longer collects for the person, unless the new collector is on it. A person's collectors are exactly the other people whom they've named.
@@ -92,6 +93,7 @@ The proofs trust the server library's store and sign-in, and say nothing about a
 - Matching names and ages, searching, and spotting duplicates. src/lookalikes.tests compares a search with a scan of a crowded register. src/suspicions.tests compares the queue with a plain comparison of every pair, as drawn families register, move and are merged.
 - That every open suspicion is in exactly one entry of the family queue, its order, its pages and its kitchens. src/family_queue.tests and src/suspicions.tests compare it with a plain grouping of the queue. `last_served`, and the suspicions that a family merge or its undo leaves, are only tested too.
 - Long histories, such as undoing a join or a family merge, or collecting for a neighbor after later moves and merges. src/model.tests compares the server with a plain list after each step.
+- That a breakfast collected the day before still counts after the night and a restart, and that a wrong date is refused before the card is looked at and changes nothing.
 - That an admin always remains, which rests on the server library refusing the change of an admin who has just been disabled.
 - The head count's date, the trail of `see_card`, the order of lists, what's shown of a person, accounts and the other permissions.
 - Simultaneous requests, retries, crashes and disk faults.
