@@ -63,30 +63,32 @@ Suspicions and merges come in pages, and so do their family lists. Pass a reply'
 
 ## What's proved
 
+Someone who has registered twice counts as two people, and draws two portions, until a coordinator merges them.
+
 For every route, including any that's added later:
 
 - Each person who isn't a merged duplicate is on exactly one live card. Nobody is removed, and a replaced number never comes back.
 - Only a coordinator or an admin can make or undo a merge, or change the list of family merges, and a record is only merged into someone who's still fed.
-- The record of a meal is only replaced by another day's, and a registration's two remembered breakfasts are of different days. Only a coordinator or an admin can erase one, in a change that does nothing else to the register.
+- The record of a meal is only replaced by another day's, and no day's breakfast is recorded twice under one registration. Only a coordinator or an admin can erase such a record, in a change that does nothing else to the register.
 
-For the functions that the routes call:
+The rest is proved of the functions that the routes call. That a route calls the right one with what was sent, changes nothing else and reports its answer is only tested.
 
 - **Serving.** A collection serves exactly those on the card, or those listed, who haven't had that meal, once each, whatever is suspected. A meal eaten under a merged duplicate counts, through any chain of merges. Nobody else is marked as fed. The portions due on a card follow the same rule.
 - **A meal's day.** In Turkey's time, a day's dinner runs from 04:00 to 04:00, and its other meals from midnight to midnight. A `date` is accepted just if it's that day, or for breakfast the next, and is then the day that's meant. That's proved for the years 1970 to 8000.
 - **Two breakfasts.** Serving or cancelling today's breakfast doesn't change who has had tomorrow's, nor the reverse.
 - **Cancelling.** A cancellation makes a meal due again for exactly those on the card, or those listed, who have had it. It erases that day's record of the meal under each of their registrations, and changes nothing else. It refuses the same cards and lists as a collection.
-- **Refusing.** A live card is only refused at an unknown kitchen, or for listing someone who is neither on it nor a neighbor that it collects for. Such a list is always refused, and so is any other card.
+- **Refusing.** If the date is accepted, a live card is only refused a meal at an unknown kitchen, or for listing someone who is neither on it nor a neighbor that it collects for. Such a list is always refused, and so is a card that isn't live.
 - **Neighbors.** A card collects for exactly those who named someone on it, under any registration of either. Once a collector is dropped or replaced, that neighbor's card no longer collects for the person, unless the new collector is on it. A person's collectors are exactly the other people whom they've named.
-- **Lost cards.** A replacement stops the lost card, and has a number that was never issued. Its people keep their portions and their kitchen, and other households keep their cards.
+- **Lost cards.** A replacement stops the lost card, and has a number that was never issued. Its people keep their portions and their kitchen, and other households keep their cards. Only a replacement stops a card for good. One that was emptied works again if an undo brings someone back to it.
 - **Moving.** Moving, splitting, joining and undoing a join keep the total of portions, who draws them and who has eaten. A move or a split takes just those named, and a join just that household. Between live cards and at a known kitchen, they're only refused if the two cards are the same, a card would have over 50 people, or someone is named twice or isn't on the card.
-- **Undoing.** Any two records that are still fed can be merged, and any merge can be undone. So can any join that someone still lists. Doing so straight away puts every person's record back as it was, and later joins don't change where an undone join sends anyone.
-- **Family merges.** One lowers the number of people fed by exactly its number of pairs, leaves everyone else from both cards fed on `to`, and changes no record of a meal. Between live cards, it's refused just if they're the same, someone in a pair isn't fed on their card or is named twice, or `to` would feed over 50, and then it changes nothing.
-- **Undoing a family merge.** Any that's listed can be undone, once. That undoes those of its own merges that are in force and no other, and sends its people back as undoing a join does. Doing so straight away puts every person's record back as it was. Its move can't be undone as a join.
-- **The family queue.** The lookup between two cards' people finds exactly their open suspicions. That each entry is then listed once is only tested.
-- **Corrections and suspicions.** A correction changes only that name and age. Raising, dismissing or passing on a suspicion changes nothing but the suspicions.
+- **Undoing.** Any two people who are still fed can be merged, and any merge can be undone. So can any join that's still in someone's `joins`, and later joins don't change where that sends anyone. Undoing a merge, a join or a family merge straight away puts every person's record back as it was, though not the queue of suspicions.
+- **Family merges.** A family merge lowers the number of people fed by exactly its number of pairs, leaves everyone else from both cards fed on `to`, and changes no record of a meal. Given live cards and at least one pair, it's refused just if the cards are the same, someone in a pair isn't fed on their card or is named twice, or `to` would feed over 50, and then it changes nothing.
+- **Undoing a family merge.** Any that's listed can be undone, once. That undoes the merges that it made, if they're still in force, and no others. Its people go back as when a join is undone. Its move can't be undone as a join.
+- **The family queue.** Looking up two cards finds exactly the open suspicions between them, provided that each was stored with the earlier registration first. That it was, and that the queue shows every suspicion once, is only tested.
+- **Corrections and suspicions.** A correction changes only that name and age. Raising, dismissing or passing on a suspicion changes nothing but the suspicions. That a duplicate is spotted is only tested.
 - **Head counts.** A kitchen's count has each person who's fed on one of its cards, once.
 
-The proofs trust the server library's store and sign-in, and say nothing about a request that panics or is stopped by a limit. That a chain of merges has an end isn't proved, though the rule on merging rules out a loop. Of suspicions, only their harmlessness is proved, and not that a duplicate is spotted. The second list stops at those functions: that a route calls the right one with what was sent, changes nothing else and reports its answer is only tested. The rules in `State.rules` are also checked at every write, apart from `is_valid`, which is only proved.
+The proofs trust the server library's store and sign-in, and say nothing about a request that panics or is stopped by a limit. That merges never form a loop isn't proved, though merging only into someone who's still fed prevents one. The first list's rules are also checked at every write, apart from "exactly one live card", which rests on its proof.
 
 ## What's only tested
 
