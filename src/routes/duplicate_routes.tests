@@ -1,6 +1,6 @@
 import tasks
-import server/scenarios { move_clock }
-import /src/scenes { Camp, new_merge, texts_at, whole_queue, with_camp }
+import server/scenarios { kill, move_clock, start }
+import /src/scenes { Camp, Family, new_merge, texts_at, whole_family_queue, whole_queue, with_camp }
 
 with scenarios
 
@@ -268,6 +268,70 @@ test "after a mistaken merge is undone, the other person eats on their own card"
     expect camp.coordinator.delete(path).status() == 404
     expect camp.serve(cousin.card).int_at("portions") == 1 and camp.head_counts() == [1, 1]
     expect queue_of(camp) == ["possible, Ali Kaya, ALİ KAYA"]
+  })
+}
+
+// Returns card A and card B.
+fn register_ucars(camp: Camp) -> (Family, Family) {
+  a = camp.register(camp.park, [("Ayşe Uçar", 35), ("Ece", 4)])
+  b = camp.register(camp.park, [("Ayşe Uçar", 35), ("Ece Uçar", 4), ("Mert Uçar", 6)])
+  expect queue_of(camp) == ["likely, Ayşe Uçar, Ayşe Uçar", "likely, Ece, Ece Uçar"]
+  (a, b)
+}
+
+fn dismiss_first(camp: Camp) {
+  id = whole_queue(camp)[0].id
+  expect camp.coordinator.post("/suspicions/{id}/dismissal", "").status() == 204
+}
+
+test "undoing a merge with the wrong child brings back the true suspicion, and no other" {
+  with_camp(camp => {
+    (a, b) = register_ucars(camp)
+    expect camp.merge(a.people[0], b.people[0]).status() == 201
+    expect camp.merge(a.people[1], b.people[2]).status() == 201
+    expect queue_of(camp) == ["likely, Ece Uçar, Mert Uçar"]
+    if each(false, true) { dismiss_first(camp) }
+    kill()
+    start([])
+
+    expect camp.undo_merge(a.people[1]).status() == 200
+    expect queue_of(camp) == ["likely, Ece, Ece Uçar"]
+    expect whole_family_queue(camp).map(entry => entry.suspicions) == [whole_queue(camp)]
+  })
+}
+
+test "so does undoing a family merge that paired the wrong child" {
+  with_camp(camp => {
+    (a, b) = register_ucars(camp)
+    pairs = [(a.people[0], b.people[0]), (a.people[1], b.people[2])]
+    id = camp.merge_family(a.card, b.card, pairs).text_at("id")
+    expect camp.undo_family_merge(id).status() == 200
+    expect queue_of(camp) == ["likely, Ayşe Uçar, Ayşe Uçar", "likely, Ece, Ece Uçar"]
+    expect whole_family_queue(camp).map(entry => entry.suspicions) == [whole_queue(camp)]
+  })
+}
+
+test "an undo takes back a suspicion that was raised since by the duplicate's name" {
+  with_camp(camp => {
+    ela = camp.register(camp.park, [("Ela Işık", 4)]).people[0]
+    mert = camp.register(camp.park, [("Mert Işık", 6)]).people[0]
+    expect camp.merge(ela, mert).status() == 201
+    _ = camp.register(camp.park, [("Ela Işık", 4)])
+    expect queue_of(camp) == ["possible, Mert Işık, Ela Işık"]
+
+    expect camp.undo_merge(ela).status() == 200
+    expect queue_of(camp) == ["possible, Ela Işık, Ela Işık"]
+  })
+}
+
+test "an undo leaves the kept record its own suspicions" {
+  with_camp(camp => {
+    hasans = List.filled_by(3, _ => camp.register(camp.park, [("Hasan Polat", 50)]).people[0])
+    before = whole_queue(camp).map(row => (row.earlier, row.later)).sorted()
+    expect before.size == 3
+    expect camp.merge(hasans[0], hasans[1]).status() == 201 and whole_queue(camp).size == 1
+    expect camp.undo_merge(hasans[0]).status() == 200
+    expect whole_queue(camp).map(row => (row.earlier, row.later)).sorted() == before
   })
 }
 
