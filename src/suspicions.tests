@@ -49,12 +49,17 @@ fn Entry.lacks_only_surname(self, other: Entry) -> Bool {
 
 data Record { id: Text, card: Text, entry: Entry, merged_into: Int? = none }
 
+// Why two records were suspected. `merges` has the duplicates whose merges it took.
+data Reason { pair: (Int, Int), is_likely: Bool, merges: List<Int> }
+
 // People are positions in `records`, and a pair has the earlier first.
 data Model {
   records: List<Record> = [],
-  is_likely: Map<(Int, Int), Bool> = Map(),  // for each pair in the queue
+  reasons: List<Reason> = [],
   dismissed: Set<(Int, Int)> = Set(),
 }
+
+fn pair_of(one: Int, other: Int) -> (Int, Int) { (min(one, other), max(one, other)) }
 
 fn Model.everyone(self) -> List<Int> { List.filled_by(@records.size, who => Int(who)) }
 fn Model.counted(self) -> List<Int> { @everyone().filter(who => @records[who].merged_into is none) }
@@ -73,29 +78,51 @@ fn Model.person_behind(self, who: Int) -> Int {
   if @records[who].merged_into is some(other) { @person_behind(other) } else { who }
 }
 
-// Whether some registration of one person and some of another are close in age, and fit.
-fn Model.have_entries(self, one: Int, other: Int, fit: fn(Entry, Entry) -> Bool) -> Bool {
-  [ours, theirs] = [one, other].map(who => {
-    @everyone()
-      .filter(record => @person_behind(record) == who)
-      .map(record => @records[record].entry)
-  }) else panic("there are two")
-
-  one != other
-    and ours.any(entry => theirs.any(known => entry.is_close_in_age(known) and fit(entry, known)))
+// Returns a record, the one that it's merged into, and so on up to the one that's fed.
+fn Model.chain(self, who: Int) -> List<Int> {
+  if @records[who].merged_into is some(other) { [who] + @chain(other) } else { [who] }
 }
 
-fn Model.looks_like(self, member: Int, other: Int) -> Bool {
-  @have_entries(member, other, (entry, known) => {
+// For each registration of one person and of another that are close in age and fit, this returns
+// the merges that make them theirs.
+fn Model.ways_to_fit(self, one: Int, other: Int, fit: fn(Entry, Entry) -> Bool) -> List<List<Int>> {
+  [ours, theirs] = [one, other].map(who => {
+    @everyone().filter(record => @person_behind(record) == who)
+  }) else panic("there are two")
+
+  var ways = List<List<Int>>()
+  for our in ours {
+    for their in theirs {
+      (entry, known) = (@records[our].entry, @records[their].entry)
+      if one == other or not entry.is_close_in_age(known) or not fit(entry, known) { continue }
+      ways.push((@chain(our) + @chain(their)).filter(who => who != one and who != other).sorted())
+    }
+  }
+
+  ways
+}
+
+fn Model.ways_to_look_alike(self, member: Int, other: Int) -> List<List<Int>> {
+  @ways_to_fit(member, other, (entry, known) => {
     entry.has_same_name(known) or (entry.has_one_typo(known) and not @share_card(member, other))
   })
 }
 
+// A lone given name also takes another match between the two cards.
+fn Model.ways_to_match(self, member: Int, other: Int) -> List<List<Int>> {
+  in_full = @ways_to_look_alike(member, other)
+  given = @ways_to_fit(member, other, (entry, known) => entry.lacks_only_surname(known))
+  if given.is_empty() or @share_card(member, other) { return in_full }
+  links = @family_of(member).flat_map(ours => {
+    @family_of(other).flat_map(theirs => @ways_to_look_alike(ours, theirs))
+  })
+
+  link = links.min_by(merges => (merges.size, merges)) else return in_full
+  in_full + given.map(merges => merges + link)
+}
+
 fn Model.matches(self, member: Int, other: Int) -> Bool {
-  if @looks_like(member, other) { return true }
-  @have_entries(member, other, (entry, known) => entry.lacks_only_surname(known))
-    and not @share_card(member, other)
-    and @family_of(member).any(ours => @family_of(other).any(theirs => @looks_like(ours, theirs)))
+  not @ways_to_match(member, other).is_empty()
 }
 
 fn Model.share_companion(self, member: Int, other: Int) -> Bool {
@@ -107,37 +134,72 @@ fn Model.share_companion(self, member: Int, other: Int) -> Bool {
 // A dismissal is about two people, whichever records they're kept under now.
 fn Model.are_told_apart(self, one: Int, other: Int) -> Bool {
   @dismissed.any(((earlier, later)) => {
-    [@person_behind(earlier), @person_behind(later)].sorted() == [one, other].sorted()
+    (@chain(earlier).has(one) and @chain(later).has(other))
+      or (@chain(earlier).has(other) and @chain(later).has(one))
   })
 }
 
-fn Model.suspect(edit self, one: Int, other: Int, is_likely: Bool) {
-  pair = (min(one, other), max(one, other))
-  if @is_likely.has(pair) or not @are_told_apart(one, other) {
-    @is_likely[pair] = is_likely or @is_likely.get(pair) == true
+// Returns whether each pair in the queue is likely.
+fn Model.queue(self) -> Map<(Int, Int), Bool> {
+  counted = @counted()
+  var queue = Map<(Int, Int), Bool>()
+  for Reason { pair, is_likely, .. } in @reasons {
+    if counted.has(pair.0) and counted.has(pair.1) {
+      queue[pair] = is_likely or queue.get(pair) == true
+    }
+  }
+
+  queue
+}
+
+fn Model.suspect(edit self, reason: Reason) {
+  if @reasons.any(known => known.pair == reason.pair)
+      or not @are_told_apart(reason.pair.0, reason.pair.1) {
+    @reasons.push_unique(reason)
   }
 }
 
 fn Model.examine(edit self, card: Str) {
   for member in @on_card(card) {
     for other in @counted() {
-      if @matches(member, other) { @suspect(member, other, @share_companion(member, other)) }
+      for merges in @ways_to_match(member, other) {
+        is_likely = @share_companion(member, other)
+        @suspect(Reason { pair: pair_of(member, other), is_likely, merges })
+      }
     }
   }
 }
 
 fn Model.merge(edit self, duplicate: Int, kept: Int) {
   @records[duplicate].merged_into = kept
-  @pass_on(duplicate, kept)
+  for other in @counted() { @pass_on(duplicate, other) }
   @examine(@records[kept].card)
 }
 
-fn Model.pass_on(edit self, duplicate: Int, kept: Int) {
-  inherited = @is_likely.filter((pair, _) => duplicate == pair.0 or duplicate == pair.1)
-  @is_likely.retain((pair, _) => not inherited.has(pair))
-  for (earlier, later), is_likely in inherited {
-    other = if earlier == duplicate { later } else { earlier }
-    if other != kept { @suspect(kept, other, is_likely) }
+// If `duplicate` is merged, what was suspected of it and `other` goes up its chain.
+fn Model.pass_on(edit self, duplicate: Int, other: Int) {
+  kept = @records[duplicate].merged_into else return
+  if kept == other { return }
+  inherited = @reasons.filter(reason => reason.pair == pair_of(duplicate, other))
+  for reason in inherited {
+    @suspect(Reason { ..reason, pair: pair_of(kept, other), merges: reason.merges + [duplicate] })
+  }
+
+  if not inherited.is_empty() { @pass_on(kept, other) }
+}
+
+// The kept records lose what they only had through these merges, and nobody else loses anything.
+fn Model.undo(edit self, duplicates: [Int]) {
+  kept = duplicates.map(who => @person_behind(who))
+  for who in duplicates { @records[who].merged_into = none }
+  @reasons = @reasons.filter_map(reason => {
+    merges = reason.merges.filter(who => not duplicates.has(who))
+    is_about_kept = [reason.pair.0, reason.pair.1].any(who => kept.has(@person_behind(who)))
+    if is_about_kept and merges != reason.merges { none } else { Reason { ..reason, merges } }
+  })
+
+  for who in duplicates {
+    for other in @everyone() { @pass_on(other, who) }
   }
 }
 
@@ -151,11 +213,34 @@ fn Model.pair_in(self, row: QueueRow) -> (Int, Int) {
 // Whatever the history, two people who look alike today, under any of their registrations, have
 // been put to a coordinator.
 fn Model.check_nobody_is_overlooked(self) {
+  queue = @queue()
+  for pair, is_likely in @alike_today() {
+    expect @are_told_apart(pair.0, pair.1)
+      or (queue.get(pair) is some(queued) and queued >= is_likely)
+  }
+}
+
+fn Model.alike_today(self) -> Map<(Int, Int), Bool> {
   var fresh = Model { records: @records }
   for who in @counted() { fresh.examine(@records[who].card) }
-  for pair, is_likely in fresh.is_likely {
-    expect @are_told_apart(pair.0, pair.1)
-      or (@is_likely.get(pair) is some(queued) and queued >= is_likely)
+  fresh.queue()
+}
+
+// `before` is the server's queue from before a merge that was undone straight away. All of it is
+// back, and nothing new is asked about a kept record that wouldn't be without the duplicates.
+// `moved` has the others who were on its card meanwhile, as they would be after a join.
+fn Model.check_put_back(self, camp: Camp, before: [QueueRow], kept: [Int], moved: [Int] = []) {
+  after = whole_queue(camp)
+  for was in before {
+    now = after.first_where(row => @pair_in(row) == @pair_in(was))
+    expect now?.strength == was.strength or now?.strength == "likely"
+  }
+
+  var hosting = Model { records: @records }
+  for who in moved { hosting.records[who].card = @records[kept[0]].card }
+  own = before.map(row => @pair_in(row)) + @alike_today().keys() + hosting.alike_today().keys()
+  for pair in after.map(row => @pair_in(row)) {
+    if kept.has(pair.0) or kept.has(pair.1) { expect own.has(pair) }
   }
 }
 
@@ -164,7 +249,7 @@ fn Model.check(self, camp: Camp) {
   rows = whole_queue(camp)
   expect rows.map(row => row.strength != "likely").is_sorted()
   expect rows.map(row => (@pair_in(row), row.strength == "likely")).sorted()
-    == @is_likely.map((pair, is_likely) => (pair, is_likely)).sorted()
+    == @queue().map((pair, is_likely) => (pair, is_likely)).sorted()
   expect whole_family_queue(camp) == @grouped_by_cards(rows)
 }
 
@@ -213,6 +298,13 @@ fn Model.arrive(edit self, people: [Int], card: Str) {
   @examine(card)
 }
 
+fn Model.undo_merge(edit self, camp: Camp, who: Int) {
+  expect camp.undo_merge(@records[who].id).status() == 200
+  kept = @person_behind(who)
+  @undo([who])
+  for person in [who, kept] { @examine(@records[person].card) }
+}
+
 type Step =
   | register
   | add_person
@@ -220,6 +312,7 @@ type Step =
   | dismiss
   | merge
   | merge_dismissed
+  | merge_by_slip
   | undo_merge
   | move
   | split
@@ -263,8 +356,9 @@ fn Model.take_step(
       rows = whole_queue(camp)
       row = rng.choice(rows) else return
       expect camp.coordinator.post("/suspicions/{row.id}/dismissal", "").status() == 204
-      @dismissed.add(@pair_in(row))
-      _ = @is_likely.swap_remove(@pair_in(row))
+      pair = @pair_in(row)
+      @dismissed.add(pair)
+      @reasons.retain(reason => reason.pair != pair)
     }
     :merge => {
       rows = whole_queue(camp)
@@ -280,13 +374,19 @@ fn Model.take_step(
       expect camp.merge(@records[duplicate].id, @records[kept].id).status() == 201
       @merge(duplicate, kept)
     }
+    :merge_by_slip => {
+      duplicate = rng.choice(@counted()) else return
+      kept = rng.choice(@counted().filter(other => other != duplicate)) else return
+      before = whole_queue(camp)
+      expect camp.merge(@records[duplicate].id, @records[kept].id).status() == 201
+      @merge(duplicate, kept)
+      if rng.below(3) == 0 { return }
+      @undo_merge(camp, duplicate)
+      @check_put_back(camp, before, [kept])
+    }
     :undo_merge => {
-      who = rng.choice(@everyone().filter(other => @records[other].merged_into is not none))
-        else return
-      expect camp.undo_merge(@records[who].id).status() == 200
-      kept = @person_behind(who)
-      @records[who].merged_into = none
-      for person in [who, kept] { @examine(@records[person].card) }
+      merged = @everyone().filter(other => @records[other].merged_into is not none)
+      @undo_merge(camp, rng.choice(merged) else return)
     }
     :move => {
       (who, to) = @draw_move(edit rng) else return
@@ -322,22 +422,38 @@ fn Model.take_step(
         at => (leaving[at], staying[at]),
       )
       listed = pairs.map(pair => (@records[pair.0].id, @records[pair.1].id))
+      before = whole_queue(camp)
       id = camp.merge_family(from, to, listed).text_at("id")
       for (duplicate, kept) in pairs { @records[duplicate].merged_into = kept }
-      for (duplicate, kept) in pairs { @pass_on(duplicate, kept) }
-      carried = @everyone().filter(other => @share_card(who, other))
+      for at, (duplicate, kept) in pairs {
+        for other in @counted() { @pass_on(duplicate, other) }
+        for (other, _) in pairs[at + 1..] {
+          @pass_on(duplicate, other)
+          @pass_on(other, kept)
+        }
+      }
+
+      var carried = @everyone().filter(other => @share_card(who, other))
       @arrive(carried, to)
       if rng.below(3) == 0 { return }
 
-      // Whoever is moved by name here stays put, and a kept record's new card is examined too.
       @check(camp)
-      leaver = rng.choice(@on_card(to)) else panic("a kept record is on it")
-      @arrive([leaver], camp.split([@records[leaver].id], to, camp.park).text_at("number"))
-      @take_step(camp, :dismiss, edit waiting, edit rng)
+      is_straight_away = rng.below(3) == 0
+      if not is_straight_away {
+        // Whoever is moved by name here stays put, and a kept record's new card is examined too.
+        leaver = rng.choice(@on_card(to)) else panic("a kept record is on it")
+        @arrive([leaver], camp.split([@records[leaver].id], to, camp.park).text_at("number"))
+        carried.retain(other => other != leaver)
+        @take_step(camp, :dismiss, edit waiting, edit rng)
+      }
+
       expect camp.undo_family_merge(id).status() == 200
-      for (duplicate, _) in pairs { @records[duplicate].merged_into = none }
-      @arrive(carried.filter(other => other != leaver), from)
+      @undo(pairs.map(pair => pair.0))
+      @arrive(carried, from)
       for (_, kept) in pairs { @examine(@records[kept].card) }
+      if is_straight_away {
+        @check_put_back(camp, before, pairs.map(pair => pair.1), leaving[pairs.size..])
+      }
     }
   }
 }
@@ -348,7 +464,7 @@ test "the queue agrees with a plain comparison of every pair" (seed: u64) with s
     var rng = random.new(seed), model = Model {}
     var waiting = drawn_entries(edit rng)
     for _ in 0..4 {
-      var round: List<Step> = [:register]
+      var round: List<Step> = [:register, :undo_merge]
       round.extend(Step.all)
       rng.shuffle(edit round)
       for step in round {
