@@ -16,6 +16,7 @@ None.
 10. Every open suspicion is in exactly one entry of the family queue.
 11. A breakfast collected the day before is that morning's breakfast when the morning comes, also after a restart.
 12. A request that's refused for its date changes nothing.
+13. Undoing a merge straight away reopens every suspicion that was open before it, and leaves the kept record none that it only got through the duplicate.
 
 ## Other rules
 - Two records of a person are *merged*, and two households are *joined*. A *family merge* joins two households and merges pairs of their people, in one step.
@@ -37,12 +38,13 @@ None.
 - These aren't suspected or found: other spacing with a typo or an extra word ("Aysenur Yilmas" and "Ayşe Nur Yılmaz"), two typos ("Mehmed Yilmas" and "Mehmet Yılmaz"), garbled UTF-8 ("AyÅŸe"), and Arabic script against Latin. Nor does a search for "Elif" find "Elif Yılmaz", or the reverse.
 - Ages match within 2 years plus an eighth of the older one.
 - A suspicion is `likely` if the two also have a companion who matches. A lone given name, of up to three words and however it's spaced, matches a full name only between households that have another match.
-- A household is examined for duplicates when someone on it is registered, corrected or counted again, gains or loses a merged duplicate, or arrives by a move, a split, a join, a family merge or the undo of either. A new way of matching applies to searches at once, and to people who are already registered when their household is next examined. A suspicion never weakens or lapses, even if a name is corrected.
+- A household is examined for duplicates when someone on it is registered, corrected or counted again, gains or loses a merged duplicate, or arrives by a move, a split, a join, a family merge or the undo of either. A new way of matching applies to searches at once, and to people who are already registered when their household is next examined. A suspicion only weakens or lapses when a merge is undone, and not when a name is corrected.
 - A merged duplicate's name and age count as another of the kept record's, in a search and whenever anyone is examined.
 - Each time a household is examined, each member is suspected against their five best matches at most, and five more for each merged duplicate. Matches that were dismissed count among the five, so a true duplicate behind five better namesakes is never asked about. An examination compares 50,000 people at most, in equal shares for those records, and only those who have a close age and part of the name use up a share. It compares about as many again by given name, starting with the households that match the rarest name.
 - A search compares everyone who could match, and shows the best 50.
 - A dismissed pair isn't suspected again, even under a record that one of them is merged into. A suspicion that's already open stays so, and a coordinator may merge any two records.
-- A merge passes the duplicate's meals, collector, housebound neighbors and open suspicions to the record that's kept. Undoing it takes back all but the suspicions, and queues the pair again if they look alike. It doesn't bring back a collector who was replaced meanwhile. It does bring back the person's old card, even one that was lost, which a volunteer then has to replace.
+- A merge passes the duplicate's meals, collector, housebound neighbors and open suspicions to the record that's kept. A suspicion of the duplicate's can't be dismissed meanwhile. Undoing the merge takes all of them back, and also queues the pair if they look alike. It doesn't bring back a collector who was replaced meanwhile. It does bring back the person's old card, even one that was lost, which a volunteer then has to replace.
+- A suspicion by a lone given name counts as got through a duplicate if that duplicate's name linked the two households. An undo takes it from a kept record, but not from a companion. One that came from people moving in with a family merge stays, as after a join.
 - A merge doesn't link the two households. Once a mother's records are merged, her child as "Elif" on one card and "Elif Kaya" on the other isn't newly suspected.
 - Naming or dropping a collector also replaces any that the person had under a merged duplicate. A collector who's merged with the person no longer counts as one, until that's undone.
 - Undoing a join sends its people back even after later joins or family merges, whose merges stay in force. Anyone who has since been moved or split off by name stays put.

@@ -59,6 +59,8 @@ Send an `Idempotency-Key` header with each write, and a retry gets the first rep
 
 A `date`, written like `2027-03-02`, says which day's meal is meant. Without one, it's today's in Turkey, but until 04:00 `dinner` is the previous evening's. Giving that day is the same as giving none. For `breakfast` alone, the `date` may also be tomorrow, so that a pack can go home with dinner. It's then that morning's breakfast, and today's is unaffected. Any other day gets 409 `wrong_date`, and text that isn't a date gets 400.
 
+Undoing a merge or a family merge puts the suspicions back. The duplicate's are open again, and the kept record loses those that it only got through the duplicate. It keeps its own, at their own strength, and a dismissal stays with the two records that were shown. Whatever has been merged or corrected since, **a suspicion goes by the records and the names that it was raised for.** So if the other record has been merged meanwhile, it comes back against the one that's fed, unless those two have been told apart. A suspicion that was passed on or raised before the server kept track of this counts as the kept record's own.
+
 Suspicions and merges come in pages, and so do their family lists. Pass a reply's `next` as `?from=` until there is none, even after a page that's short or empty.
 
 ## What's proved
@@ -81,19 +83,19 @@ The rest is proved of the functions that the routes call. That a route calls the
 - **Neighbors.** A card collects for exactly those who named someone on it, under any registration of either. Once a collector is dropped or replaced, that neighbor's card no longer collects for the person, unless the new collector is on it. A person's collectors are exactly the other people whom they've named.
 - **Lost cards.** A replacement stops the lost card, and has a number that was never issued. Its people keep their portions and their kitchen, and other households keep their cards. Only a replacement stops a card for good. One that was emptied works again if an undo brings someone back to it.
 - **Moving.** Moving, splitting, joining and undoing a join keep the total of portions, who draws them and who has eaten. A move or a split takes just those named, and a join just that household. Between live cards and at a known kitchen, they're only refused if the two cards are the same, a card would have over 50 people, or someone is named twice or isn't on the card.
-- **Undoing.** Any two people who are still fed can be merged, and any merge can be undone. So can any join that's still in someone's `joins`, and later joins don't change where that sends anyone. Undoing a merge, a join or a family merge straight away puts every person's record back as it was, though not the queue of suspicions.
+- **Undoing.** Any two people who are still fed can be merged, and any merge can be undone. So can any join that's still in someone's `joins`, and later joins don't change where that sends anyone. Undoing a merge, a join or a family merge straight away puts every person's record back as it was. What it does to the queue of suspicions is only tested.
 - **Family merges.** A family merge lowers the number of people fed by exactly its number of pairs, leaves everyone else from both cards fed on `to`, and changes no record of a meal. Given live cards and at least one pair, it's refused just if the cards are the same, someone in a pair isn't fed on their card or is named twice, or `to` would feed over 50, and then it changes nothing.
 - **Undoing a family merge.** Any that's listed can be undone, once. That undoes the merges that it made, if they're still in force, and no others. Its people go back as when a join is undone. Its move can't be undone as a join.
 - **The family queue.** Looking up two cards finds exactly the open suspicions between them, provided that each was stored with the earlier registration first. That it was, and that the queue shows every suspicion once, is only tested.
-- **Corrections and suspicions.** A correction changes only that name and age. Raising, dismissing or passing on a suspicion changes nothing but the suspicions. That a duplicate is spotted is only tested.
+- **Corrections and suspicions.** A correction changes only that name and age. Raising, dismissing, passing on or putting back a suspicion changes nothing but the suspicions. That a duplicate is spotted is only tested.
 - **Head counts.** A kitchen's count has each person who's fed on one of its cards, once.
 
 The proofs trust the server library's store and sign-in, and say nothing about a request that panics or is stopped by a limit. That merges never form a loop isn't proved, though merging only into someone who's still fed prevents one. The first list's rules are also checked at every write, apart from "exactly one live card", which rests on its proof.
 
 ## What's only tested
 
-- Matching names and ages, searching, and spotting duplicates. src/lookalikes.tests compares a search with a scan of a crowded register. src/suspicions.tests compares the queue with a plain comparison of every pair, as drawn families register, move and are merged.
-- That every open suspicion is in exactly one entry of the family queue, its order, its pages and its kitchens. src/family_queue.tests and src/suspicions.tests compare it with a plain grouping of the queue. `last_served`, and the suspicions that a family merge or its undo leaves, are only tested too.
+- Matching names and ages, searching, and spotting duplicates. src/lookalikes.tests compares a search with a scan of a crowded register. src/suspicions.tests compares the queue with a plain comparison of every pair, as drawn families register, move and are merged, and as merges are undone.
+- That every open suspicion is in exactly one entry of the family queue, its order, its pages and its kitchens. src/family_queue.tests and src/suspicions.tests compare it with a plain grouping of the queue. `last_served`, and the suspicions that a merge, a family merge or an undo leaves, are only tested too.
 - Long histories, such as undoing a join or a family merge, or collecting for a neighbor after later moves and merges. src/model.tests compares the server with a plain list after each step.
 - That a breakfast collected the day before still counts after the night and a restart, and that a wrong date is refused before the card is looked at and changes nothing.
 - That an admin always remains, which rests on the server library refusing the change of an admin who has just been disabled.

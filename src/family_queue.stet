@@ -70,8 +70,9 @@ fn Scan.entry_led_by(edit self, state: State, id: SuspicionId, suspicion: Suspic
 }
 
 spec fn is_between(state: State, id: SuspicionId, ours: [PersonId], theirs: [PersonId]) -> Bool {
-  state.suspicions.row(id) is some(Suspicion { earlier, later, dismissed_by, .. })
+  state.suspicions.row(id) is some(Suspicion { earlier, later, dismissed_by, is_set_aside, .. })
     and dismissed_by is none
+    and not is_set_aside
     and earlier <= later
     and ((ours.has(earlier) and theirs.has(later)) or (ours.has(later) and theirs.has(earlier)))
 }

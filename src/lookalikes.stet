@@ -8,7 +8,13 @@ pub fn are_close(age: Age, other: Age) -> Bool { (age - other).abs() <= 2 + max(
 
 const all_ages: List<Age> = List.filled_by(121, age => Age(age))
 
-pub data Lookalike { id: PersonId, household: HouseholdId, has_same_name: Bool, age_gap: Int }
+pub data Lookalike {
+  id: PersonId,
+  household: HouseholdId,
+  has_same_name: Bool,
+  age_gap: Int,
+  merges: List<PersonId>,  // those that lead to `id` from the registration that matched
+}
 
 // Returns those who have the same or a similar name and a close age, the closest first. A merged
 // duplicate is listed as the person that it was merged into. Some may be missing only if more than
@@ -19,6 +25,16 @@ pub fn find(
   age: Age?,
   max_compared: Int = system.no_limit,
 ) -> List<Lookalike> {
+  var closest = Map<PersonId, Lookalike>()
+  for lookalike in find_records(state, name, age, max_compared) {
+    _ = closest.get_or_insert(lookalike.id, lookalike)
+  }
+
+  closest.values()
+}
+
+// Like `find`, but lists someone once for each of their registrations that matches.
+pub fn find_records(state: State, name: Name, age: Age?, max_compared: Int) -> List<Lookalike> {
   var found = List<Lookalike>()
   for id in candidates(state, name, age, max_compared) {
     person = state.person(id)
@@ -27,13 +43,13 @@ pub fn find(
     age_gap = (person.age - (age else person.age)).abs()
     counted = if person.is_counted() { id } else { state.counted_as(id) }
     household = if counted == id { person.household } else { state.person(counted).household }
-    found.push(Lookalike { id: counted, household, has_same_name: likeness == :same, age_gap })
+    merges = if counted == id { List<PersonId>() } else { state.merges_from(id) }
+    has_same_name = likeness == :same
+    found.push(Lookalike { id: counted, household, has_same_name, age_gap, merges })
   }
 
   found.sort_by(lookalike => (not lookalike.has_same_name, lookalike.age_gap))
-  var closest = Map<PersonId, Lookalike>()
-  for lookalike in found { _ = closest.get_or_insert(lookalike.id, lookalike) }
-  closest.values()
+  found
 }
 
 fn candidates(state: State, name: Name, age: Age?, limit: Int) -> Set<PersonId> {

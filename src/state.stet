@@ -135,29 +135,45 @@ pub table Strength | rank: Int {
   possible         | 1
 }
 
+// One reason for a suspicion. It stands until one of its merges is undone.
+pub data Ground {
+  strength: Strength,
+  merges: List<PersonId>,  // by the duplicate's id
+}
+
 // Two registrations that may be of one person.
 pub data Suspicion {
   earlier: PersonId,
   later: PersonId,
   strength: Strength,
   dismissed_by: Text? = none,  // the coordinator who found that they're two people
+  is_set_aside: Bool = false,  // while either of the two is a merged duplicate
+  grounds: List<Ground> = [],  // left empty unless undoing a merge could weaken or end it
 }
 
-pub fn Suspicion.is_open(self) -> Bool { @dismissed_by is none }
+pub fn Suspicion.is_open(self) -> Bool { @dismissed_by is none and not @is_set_aside }
 
 pub data SuspicionIndexes {
   pair: store.Index<(PersonId, PersonId)>,
   queue: store.Index<Int>,
-  open_about: store.Index<PersonId>,
+  undecided_about: store.Index<PersonId>,
+  rests_on_merge: store.Index<PersonId>,
 }
 
 pub SuspicionIndexes is store.Indexes<SuspicionId, Suspicion> {
   fn add_keys(edit self, _id: SuspicionId, suspicion: Suspicion) {
+    claim every key: (PersonId, PersonId) {
+      @pair.has(key) == ((old @pair).has(key) or key == (suspicion.earlier, suspicion.later))
+    }
+
     @pair.add_unique((suspicion.earlier, suspicion.later))
-    if not suspicion.is_open() { return }
-    @queue.add(suspicion.strength.rank)
-    @open_about.add(suspicion.earlier)
-    @open_about.add(suspicion.later)
+    if suspicion.dismissed_by is not none { return }
+    if suspicion.is_open() { @queue.add(suspicion.strength.rank) }
+    @undecided_about.add(suspicion.earlier)
+    @undecided_about.add(suspicion.later)
+    for ground in suspicion.grounds {
+      for duplicate in ground.merges { @rests_on_merge.add(duplicate) }
+    }
   }
 }
 
@@ -299,7 +315,7 @@ pub spec fn State.is_member(self, id: PersonId, household: HouseholdId) -> Bool 
   @people.row(id) is some(person) and person.merge is none and person.household == household
 }
 
-// These three are for ids that were read from the State. Look up one from a request with `get`.
+// These four are for ids that were read from the State. Look up one from a request with `get`.
 pub fn State.person(self, id: PersonId) -> Person {
   @people.get(id) else panic("a person is never removed")
 }
@@ -307,6 +323,10 @@ pub fn State.person(self, id: PersonId) -> Person {
 // Like `person(id).household`, without copying the person's name.
 pub fn State.home_of(self, id: PersonId) -> HouseholdId {
   @people.read(id, person => person.household) else panic("a person is never removed")
+}
+
+pub fn State.merged_into(self, id: PersonId) -> PersonId? {
+  @people.read(id, person => person.merge?.into) else panic("a person is never removed")
 }
 
 pub fn State.household(self, id: HouseholdId) -> Household {
@@ -366,6 +386,13 @@ pub fn State.counted_as(self, id: PersonId) -> PersonId {
   }
 
   current
+}
+
+// Returns the merges that lead from a registration to the one that draws its portion.
+pub fn State.merges_from(self, id: PersonId) -> List<PersonId> {
+  var duplicates = List<PersonId>(), current = id
+  while @merged_into(current) is some(into) { duplicates.push(replace(edit current, into)) }
+  duplicates
 }
 
 // Returns the registrations that have been merged into this one, directly or through others.

@@ -4,7 +4,9 @@ import error
 import server/saved_state { Tx }
 import ./lookalikes { Lookalike }
 import ./names { Name }
-import ./state { Age, HouseholdId, Person, PersonId, State, Strength, Suspicion, SuspicionId }
+import ./state {
+  Age, Ground, HouseholdId, Pair, Person, PersonId, State, Strength, Suspicion, SuspicionId,
+}
 
 // A common name has many namesakes, and asking about every pair would bury the coordinators.
 const max_per_alias = 5
@@ -14,11 +16,21 @@ const max_per_alias = 5
 const max_compared = 50_000
 
 // A name and an age that someone was registered under. They have one more for each merged
-// duplicate.
-data Alias { member: PersonId, household: HouseholdId, name: Name, age: Age }
+// duplicate, whose `merges` lead from it to them.
+data Alias {
+  member: PersonId,
+  household: HouseholdId,
+  name: Name,
+  age: Age,
+  merges: List<PersonId>,
+}
 
-// A member of the household that's being examined, and someone who looks like them.
-data Match { member: PersonId, other: Lookalike }
+// A member of the household that's being examined, and someone who looks like them. `merges` has
+// those of the member's alias.
+data Match { member: PersonId, merges: List<PersonId>, other: Lookalike, is_by_given_name: Bool }
+
+// Returns the merges that bring the two names together.
+fn Match.all_merges(self) -> List<PersonId> { (@merges + @other.merges).sorted() }
 
 // Call this when someone is registered, moved onto a card, merged or counted again, or their
 // details change. It looks at every member, since a new companion can strengthen an old suspicion.
@@ -26,8 +38,8 @@ pub fn examine(edit state: State, edit tx: Tx, household: HouseholdId) {
   // Nobody is refused or loses anything by being suspected.
   claim succeeds and identical(state, State { ..old state, suspicions: state.suspicions })
 
-  for (member, other, strength) in suspects(state, household, max_compared) {
-    raise(edit state, edit tx, member, other, strength)
+  for (member, other, grounds) in suspects(state, household, max_compared) {
+    raise(edit state, edit tx, member, other, grounds)
   }
 }
 
@@ -42,7 +54,7 @@ fn suspects(
   state: State,
   household: HouseholdId,
   limit: Int,
-) -> List<(PersonId, PersonId, Strength)> {
+) -> List<(PersonId, PersonId, List<Ground>)> {
   by_alias = matches_by_alias(state, household, limit)
   var by_household = Map<HouseholdId, List<Match>>()
   for matches in by_alias {
@@ -53,15 +65,24 @@ fn suspects(
   }
 
   by_alias.flat_map(matches => {
-    rated = matches.map(found => (found.member, found.other.id, strength_of(found, by_household)))
-    copy rated.sorted_by(((_, _, strength)) => strength.rank).first_items(max_per_alias)
+    rated = first_for_each_person(matches)
+      .map(found => (found.member, found.other.id, strength_of(found, by_household)))
+    best = rated.sorted_by(((_, _, strength)) => strength.rank)
+    best.first_items(max_per_alias).map(((member, other, strength)) => {
+      ways = matches.filter(found => found.other.id == other)
+      (
+        member,
+        other,
+        ways.map(way => Ground { strength, merges: merges_behind(way, by_household) }),
+      )
+    })
   })
 }
 
 fn aliases_in(state: State, household: HouseholdId) -> List<Alias> {
   state.members_of(household).flat_map(member => state.records_of(member).map(id => {
     Person { name, age, .. } = state.person(id)
-    Alias { member, household, name, age }
+    Alias { member, household, name, age, merges: state.merges_from(id) }
   }))
 }
 
@@ -74,15 +95,15 @@ fn matches_by_alias(state: State, household: HouseholdId, limit: Int) -> List<Li
   var by_alias = aliases.map(alias => matches_of(state, alias, share))
   others = in_related_households(state, household, by_alias, share)
   for at, alias in aliases { by_alias[at].append(given_name_matches(alias, others)) }
-  by_alias.map(matches => first_for_each_person(matches))
+  by_alias
 }
 
 // Siblings often have names one letter apart, so on one card only the same name is suspect.
 fn matches_of(state: State, alias: Alias, limit: Int) -> List<Match> {
-  Alias { member, household, name, age } = alias
-  lookalikes.find(state, name, age, limit)
+  Alias { member, household, name, age, merges } = alias
+  lookalikes.find_records(state, name, age, limit)
     .filter(other => other.id != member and (other.has_same_name or other.household != household))
-    .map(other => Match { member, other })
+    .map(other => Match { member, merges, other, is_by_given_name: false })
 }
 
 // A rare name says more than a common one, so its households come first.
@@ -111,7 +132,9 @@ fn given_name_matches(alias: Alias, others: [Alias]) -> List<Match> {
     (id, household, age_gap) = (other.member, other.household, (alias.age - other.age).abs())
     Match {
       member: alias.member,
-      other: Lookalike { id, household, has_same_name: false, age_gap },
+      merges: alias.merges,
+      other: Lookalike { id, household, has_same_name: false, age_gap, merges: other.merges },
+      is_by_given_name: true,
     }
   })
 }
@@ -131,16 +154,77 @@ fn strength_of(found: Match, by_household: Map<HouseholdId, List<Match>>) -> Str
   if shares_companion { :likely } else { :possible }
 }
 
-// A pair is only ever asked about once, so one that was dismissed stays dismissed.
-fn raise(edit state: State, edit tx: Tx, one: PersonId, other: PersonId, strength: Strength) {
+// A given name alone also rests on a match that links the two households.
+fn merges_behind(found: Match, by_household: Map<HouseholdId, List<Match>>) -> List<PersonId> {
+  if not found.is_by_given_name { return found.all_merges() }
+  nearby = by_household.get(found.other.household) else panic("it has this match")
+  links = nearby.filter_map(link => if link.is_by_given_name { none } else { link.all_merges() })
+  link = links.min_by(merges => (merges.size, merges)) else panic("a match made it related")
+  found.all_merges() + link
+}
+
+// Adds to the grounds for suspecting two records. If either is merged, that suspicion is set aside
+// for an undo, and passed on to the record that's kept. A pair is only ever asked about once, so
+// one that was dismissed stays dismissed.
+// allow(may-not-terminate): each call follows one merge, and merges never form a loop.
+fn raise(edit state: State, edit tx: Tx, one: PersonId, other: PersonId, more: [Ground]) {
+  claim succeeds and identical(state, State { ..old state, suspicions: state.suspicions })
+
   (earlier, later) = in_order(one, other)
-  match state.suspicions.find(it => it.pair, (earlier, later)) {
-    none => if not are_told_apart(state, one, other) {
-      state.suspicions.insert(SuspicionId(tx.new_id()), Suspicion { earlier, later, strength })
+  known = state.suspicions.find(it => it.pair, (earlier, later))
+  var grounds = copy more
+  match known {
+    none => if are_told_apart(state, one, other) { return }
+    some((_, suspicion)) => {
+      if suspicion.dismissed_by is not none { return }
+      grounds.append(grounds_of(suspicion))
     }
-    some((id, known)) => if strength.rank < known.strength.rank {
-      state.suspicions.put(id, Suspicion { ..known, strength })
-    }
+  }
+
+  merged = [one, other].filter_map(id => Pair { duplicate: id, into: try state.merged_into(id) })
+  raised = resting_on(grounds, earlier, later, is_set_aside: not merged.is_empty())
+  match known {
+    none => state.suspicions.insert(SuspicionId(tx.new_id()), raised)
+    some((id, suspicion)) => if suspicion != raised { state.suspicions.put(id, raised) }
+  }
+
+  Pair { duplicate, into } = merged.first() else return
+  third = other_than(duplicate, raised)
+  if third == into { return }
+  passed = grounds_of(raised).map(it => Ground { ..it, merges: it.merges + [duplicate] })
+  raise(edit state, edit tx, into, third, passed)
+}
+
+fn other_than(id: PersonId, suspicion: Suspicion) -> PersonId {
+  if suspicion.earlier == id { suspicion.later } else { suspicion.earlier }
+}
+
+fn grounds_of(suspicion: Suspicion) -> List<Ground> {
+  if suspicion.grounds.is_empty() { return [Ground { strength: suspicion.strength, merges: [] }] }
+  suspicion.grounds
+}
+
+// A ground that needs no merge always stands, so those that are no stronger needn't be kept.
+fn resting_on(
+  grounds: [Ground],
+  earlier: PersonId,
+  later: PersonId,
+  is_set_aside: Bool,
+) -> Suspicion {
+  strongest_first = grounds.sorted_by(ground => (ground.strength.rank, ground.merges.size))
+  var needed = Map<List<PersonId>, Ground>()
+  for ground in strongest_first {
+    _ = needed.get_or_insert(ground.merges, ground)
+    if ground.merges.is_empty() { break }
+  }
+
+  Ground { strength, merges } = strongest_first[0]
+  Suspicion {
+    earlier,
+    later,
+    strength,
+    is_set_aside,
+    grounds: if merges.is_empty() { [] } else { needed.values() },
   }
 }
 
@@ -149,7 +233,7 @@ fn are_told_apart(state: State, one: PersonId, other: PersonId) -> Bool {
   other_records = state.records_of(other)
   state.records_of(one).any(record => other_records.any(other_record => {
     state.suspicions.find(it => it.pair, in_order(record, other_record)) is some((_, known))
-      and not known.is_open()
+      and known.dismissed_by is not none
   }))
 }
 
@@ -161,20 +245,57 @@ pub fn in_order(one: PersonId, other: PersonId) -> (PersonId, PersonId) {
 pub fn dismiss(edit state: State, tx: Tx, id: SuspicionId) {
   claim identical(state, State { ..old state, suspicions: state.suspicions })
 
-  suspicion = state.suspicions.get(id) else fail error.not_found("There's no such suspicion.")
+  suspicion = state.suspicions.get(id) else fail no_such_suspicion()
+  if suspicion.is_set_aside { fail no_such_suspicion() }
   if suspicion.is_open() {
     state.suspicions.put(id, Suspicion { ..suspicion, dismissed_by: tx.user_id })
   }
 }
 
-// After a merge, this settles the suspicion between the two, and puts the duplicate's other
-// suspicions on the record that's kept.
-pub fn pass_on(edit state: State, edit tx: Tx, duplicate: PersonId, kept: PersonId) {
+fn no_such_suspicion() -> error.Error { error.not_found("There's no such suspicion.") }
+
+// After a merge, this sets the duplicate's suspicions aside, and puts those about other people on
+// the record that's kept.
+pub fn pass_on(edit state: State, edit tx: Tx, duplicate: PersonId) {
   claim succeeds and identical(state, State { ..old state, suspicions: state.suspicions })
 
-  for (id, suspicion) in state.suspicions.all_with_key(it => it.open_about, duplicate).to_list() {
-    state.suspicions.remove(id)
-    other = if suspicion.earlier == duplicate { suspicion.later } else { suspicion.earlier }
-    if other != kept { raise(edit state, edit tx, kept, other, suspicion.strength) }
+  for suspicion in state.suspicions.all_with_key(it => it.undecided_about, duplicate).values() {
+    if not suspicion.is_open() { continue }
+    raise(edit state, edit tx, duplicate, other_than(duplicate, suspicion), [])
+  }
+}
+
+// After merges are undone, this takes from the kept records what they only had through those, and
+// brings back the suspicions that were set aside.
+pub fn put_back(edit state: State, edit tx: Tx, undone: [Pair]) {
+  claim succeeds and identical(state, State { ..old state, suspicions: state.suspicions })
+
+  kept = Set.of(undone.map(pair => state.counted_as(pair.into)))
+  for pair in undone { withdraw_grounds(edit state, pair.duplicate, kept) }
+  for Pair { duplicate, .. } in undone {
+    for suspicion in state.suspicions.all_with_key(it => it.undecided_about, duplicate).values() {
+      raise(edit state, edit tx, duplicate, other_than(duplicate, suspicion), [])
+    }
+  }
+}
+
+// A companion's suspicion may rest on the merge too, as the link between two households. That one
+// doesn't lapse, and rests on the merge no longer.
+fn withdraw_grounds(edit state: State, duplicate: PersonId, kept: Set<PersonId>) {
+  for (id, suspicion) in state.suspicions
+      .all_with_key(it => it.rests_on_merge, duplicate)
+      .to_list() {
+    Suspicion { earlier, later, is_set_aside, grounds, .. } = suspicion
+    left = if kept.has(state.counted_as(earlier)) or kept.has(state.counted_as(later)) {
+      grounds.filter(it => not it.merges.has(duplicate))
+    } else {
+      grounds.map(it => Ground { ..it, merges: it.merges.filter(other => other != duplicate) })
+    }
+
+    if left.is_empty() {
+      state.suspicions.remove(id)
+    } else {
+      state.suspicions.put(id, resting_on(left, earlier, later, is_set_aside))
+    }
   }
 }

@@ -513,7 +513,7 @@ fn suspects_of(
 ) -> List<(PersonId, Strength)> {
   suspects(state, HouseholdId(home), limit)
     .filter(((id, _, _)) => id == PersonId(member))
-    .map(((_, other, strength)) => (other, strength))
+    .map(((_, other, grounds)) => (other, grounds[0].strength))
 }
 
 type Crowd = Int where 0 <= it <= 300

@@ -10,9 +10,13 @@ import ./views { MergeView, PersonView }
 pub fn add_routes(edit router: http.Router<Text>) {
   router.read("GET /suspicions", list_suspicions)
   router.write("POST /suspicions/:id/dismissal", dismiss)
-  router.write("POST /merges", merge)
   router.read("GET /merges", list_merges)
-  router.write("DELETE /merges/:id", undo_merge)
+
+  // Someone with a common name may have thousands of suspicions to pass on or to put back.
+  router.with(http.Options { cpu: 60s }, slow => {
+    slow.write("POST /merges", merge)
+    slow.write("DELETE /merges/:id", undo_merge)
+  })
 }
 
 pub type PageSize = Int where 1 <= it <= 100
@@ -53,7 +57,7 @@ data NewMerge is Json { duplicate: PersonId, into: PersonId }
 fn merge(caller: Staff<Text>, request: Request, new: NewMerge) -> Response {
   database.write(request, caller, (state, tx) => {
     merges.merge(edit state, new.duplicate, Merge { into: new.into, by: tx.user_id, at: tx.now })
-    suspicions.pass_on(edit state, edit tx, new.duplicate, new.into)
+    suspicions.pass_on(edit state, edit tx, new.duplicate)
     suspicions.examine_around(edit state, edit tx, new.into)
     Created(views.person(state, new.into)).respond()
   })
@@ -77,6 +81,7 @@ fn list_merges(_: Staff<Text>, request: Request, which: WhichPage) -> MergePage 
 fn undo_merge(caller: Staff<Text>, request: Request, id: PersonId) -> Response {
   database.write(request, caller, (state, tx) => {
     kept = merges.undo(edit state, id)
+    suspicions.put_back(edit state, edit tx, [Pair { duplicate: id, into: kept }])
 
     // The duplicate's dismissals no longer speak for the record that was kept.
     for person in [id, kept] { suspicions.examine_around(edit state, edit tx, person) }

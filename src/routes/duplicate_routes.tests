@@ -335,6 +335,87 @@ test "an undo leaves the kept record its own suspicions" {
   })
 }
 
+test "an undo leaves a suspicion of the kept record's own at its own strength" {
+  with_camp(camp => {
+    kept = camp.register(camp.park, [("Hasan Polat", 50)])
+    both = List.filled_by(2, _ => camp.register(camp.park, [("Hasan Polat", 50), ("Su Polat", 9)]))
+    before = whole_queue(camp)
+    expect before.map(row => row.strength) == ["likely", "likely", "possible", "possible"]
+    expect camp.merge(both[0].people[0], kept.people[0]).status() == 201
+    expect whole_queue(camp).map(row => row.strength) == ["likely", "likely"]
+
+    // The duplicate's suspicions can't be decided while they're out of the queue.
+    expect camp.coordinator.post("/suspicions/{before[0].id}/dismissal", "").status() == 404
+    expect camp.undo_merge(both[0].people[0]).status() == 200
+    expect whole_queue(camp) == before
+  })
+}
+
+test "an undo reopens a suspicion that was open in spite of an older duplicate's dismissal" {
+  with_camp(camp => {
+    [older, _] = [30, 36].map(age => camp.register(camp.park, [("Ali Kaya", age)]).people[0])
+      else panic("there are two")
+    dismiss_first(camp)
+    [ali, stranger] = ["Ali Kaya", "Can Öz"].map(
+      name => camp.register(camp.park, [(name, 42)]).people[0]
+    ) else panic("there are two")
+    expect camp.merge(older, ali).status() == 201
+    before = whole_queue(camp)
+    expect before.size == 1
+
+    expect camp.merge(ali, stranger).status() == 201 and camp.undo_merge(ali).status() == 200
+    expect whole_queue(camp) == before
+  })
+}
+
+test "a suspicion comes back against whoever the other record has been merged into" {
+  with_camp(camp => {
+    (a, b) = register_ucars(camp)
+    baby = camp.register(camp.park, [("Bebek", 4)]).people[0]
+    merges = [(a.people[1], b.people[2]), (b.people[1], baby)]
+    expect camp.merge(a.people[0], b.people[0]).status() == 201
+    for at in each([0, 1], [1, 0]) {
+      expect camp.merge(merges[at].0, merges[at].1).status() == 201
+    }
+
+    expect queue_of(camp) == ["likely, Mert Uçar, Bebek"]
+
+    expect camp.undo_merge(a.people[1]).status() == 200
+    expect queue_of(camp) == ["likely, Ece, Bebek"]
+    expect camp.undo_merge(b.people[1]).status() == 200
+    expect queue_of(camp) == ["likely, Ece, Ece Uçar"]
+  })
+}
+
+test "a given name that only matched because a duplicate linked two cards is taken back" {
+  with_camp(camp => {
+    _ = camp.register(camp.park, [("Ece Uçar", 4), ("Mert Uçar", 6), ("Can Uçar", 9)])
+    ece = camp.register(camp.park, [("Ece Ucar", 4)]).people[0]
+    mert = camp.register(camp.park, [("Mert", 6), ("Can", 9)]).people[0]
+    expect camp.merge(ece, mert).status() == 201
+    expect queue_of(camp).has("likely, Mert Uçar, Mert")
+
+    // Can isn't the kept record, so his suspicion doesn't lapse.
+    expect camp.undo_merge(ece).status() == 200
+    expect queue_of(camp) == ["likely, Can Uçar, Can", "possible, Ece Uçar, Ece Ucar"]
+  })
+}
+
+test "an undo leaves the kept record what another duplicate gave it, whatever was corrected" {
+  with_camp(camp => {
+    [kept, first, second] = ["Ayşe Kaya", "Ayşe Demir", "AYŞE DEMİR"].map(
+      name => camp.register(camp.park, [(name, 30)]).people[0]
+    ) else panic("there are three")
+    for duplicate in [first, second] { expect camp.merge(duplicate, kept).status() == 201 }
+    again = camp.register(camp.school, [("Ayse Demir", 30)]).people[0]
+    expect camp.correct(again, "Zeynep Öz", 30).status() == 200
+
+    (one, other) = each((first, second), (second, first))
+    expect camp.undo_merge(one).status() == 200 and is_suspected(camp, kept, again)
+    expect camp.undo_merge(other).status() == 200 and not is_suspected(camp, kept, again)
+  })
+}
+
 test "an undone merge returns someone to their family, even on a card that's now full" {
   with_camp(camp => {
     ali = camp.register(camp.school, [("Ali Kaya", 40)])

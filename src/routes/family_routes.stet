@@ -84,9 +84,7 @@ fn merge(caller: Staff<Text>, request: Request, new: NewFamilyMerge) -> Response
     (from, to) = (cards.holder(state, new.from), cards.holder(state, new.to))
     id = JoinId(tx.new_id())
     family_merges.merge(edit state, tx, id, from, to, new.pairs)
-    for pair in new.pairs {
-      suspicions.pass_on(edit state, edit tx, pair.duplicate, pair.into)
-    }
+    for pair in new.pairs { suspicions.pass_on(edit state, edit tx, pair.duplicate) }
 
     suspicions.examine(edit state, edit tx, to)
     Created(Joined { id, card: views.current_card(state, to) }).respond()
@@ -122,6 +120,7 @@ fn list_merges(_: Staff<Text>, request: Request, which: WhichPage) -> FamilyMerg
 fn undo(caller: Staff<Text>, request: Request, id: JoinId) -> Response {
   database.write(request, caller, (state, tx) => {
     undone = family_merges.undo(edit state, id)
+    suspicions.put_back(edit state, edit tx, undone.pairs)
     from = cards.find(state, undone.from).household
 
     // These are the households that undoing the join and each merge would examine, once each.
