@@ -65,6 +65,22 @@ pub fn texts_at(reply: Reply, list: Str, name: Str) -> List<Text> {
 pub fn Camp.card(self, number: Str) -> Reply { @volunteer.get("/cards/{number}") }
 pub fn Camp.people_on(self, number: Str) -> List<Text> { texts_at(@card(number), "people", "id") }
 
+pub fn Camp.replace(self, lost: Str) -> Text {
+  @volunteer.post("/cards/{lost}/replacement", "").text_at("number")
+}
+
+// Follows `see_card` to a live card.
+pub fn Camp.end_of_trail(self, number: Str) -> Text {
+  var seen = Set<Text>(), next: Text = number
+  while @card(next).text_at("status") != "live" {
+    expect not seen.has(next)
+    seen.add(next)
+    next = @card(next).text_at("see_card")
+  }
+
+  next
+}
+
 pub fn Camp.move(self, people: List<Text>, from: Str, to: Str) -> Reply {
   body = json.object().put("people", people).put("from", from).put("to", to)
   @volunteer.post("/moves", body.finish())

@@ -1,5 +1,5 @@
 import tasks
-import server/scenarios
+import server/scenarios { kill, start }
 import /src/scenes { with_camp }
 
 with scenarios
@@ -102,5 +102,34 @@ test "undoing a join sends back someone whose details were corrected meanwhile" 
 
     expect camp.undo_join(id).status() == 200
     expect camp.people_on(kaya.card) == kaya.people and camp.people_on(demir.card) == demir.people
+  })
+}
+
+test "an emptied card's trail follows its person when he leaves his hosts" {
+  with_camp(camp => {
+    a = camp.register(camp.park, [("Okan Tan", 35)])
+    b = camp.register(camp.park, [("Pelin Bal", 35)])
+    expect camp.join(a.card, b.card).status() == 201 and camp.end_of_trail(a.card) == b.card
+
+    c = camp.split(a.people, b.card, camp.park).text_at("number")
+    expect camp.end_of_trail(a.card) == c
+    kill()
+    start([])
+    expect camp.end_of_trail(a.card) == c
+
+    d = camp.replace(c)
+    expect camp.end_of_trail(a.card) == d
+  })
+}
+
+test "a replaced card's trail follows its people when they leave the replacement" {
+  with_camp(camp => {
+    a = camp.register(camp.park, [("Tan Uz", 35), ("Su Uz", 30)])
+    n = camp.replace(a.card)
+    oya = camp.register(camp.park, [("Oya Ar", 35)])
+    expect camp.move(oya.people, oya.card, n).status() == 200
+
+    s = camp.split(a.people, n, camp.park).text_at("number")
+    expect camp.end_of_trail(a.card) == s and camp.end_of_trail(oya.card) == n
   })
 }
