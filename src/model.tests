@@ -62,6 +62,7 @@ data FamilyMerge { id: Text, duplicates: List<Who>, in_force: List<Who>, moved: 
 data Model {
   records: List<Record> = [],
   kitchen_by_card: Map<Text, Text> = Map(),
+  last_on_card: Map<Text, List<Who>> = Map(),  // from when each card was last live
   joins: List<Join> = [],
   family_merges: List<FamilyMerge> = [],  // newest first, and each has a join with its id
   merged: List<Who> = [],  // newest first
@@ -353,13 +354,20 @@ fn Model.check_card(self, camp: Camp, card: Str) {
     expect camp.serve(card).status() == 409
   }
 
-  // A card that no longer works leads to one that does.
-  var next: Text = card
-  for _ in 0..@kitchen_by_card.size {
-    if not @is_live(next) { next = camp.card(next).text_at("see_card") }
-  }
+  // A card that no longer works leads to a live one that feeds someone who was on it.
+  end = camp.end_of_trail(card)
+  were_on_it = @last_on_card.get(card) else panic("every card starts out live")
+  expect were_on_it.any(who => @on_card(end).has(@person_behind(who)))
 
-  expect @is_live(next)
+  // That's where most of them are, and a tie goes to the first who registered.
+  theirs = were_on_it.map(who => @records[@person_behind(who)].card)
+  expect end == theirs.sorted_by(one => -theirs.count(other => other == one))[0]
+}
+
+fn Model.note_live_cards(edit self) {
+  for card in @kitchen_by_card.keys() {
+    if @is_live(card) { @last_on_card[card] = @on_card(card) }
+  }
 }
 
 fn Model.check_person(self, camp: Camp, who: Who) {
@@ -411,8 +419,10 @@ fn compare(steps: [Step]) {
       for id in family.people { model.records.push(Record { id, card: family.card }) }
     }
 
+    model.note_live_cards()
     for step in steps {
       model.take_step(camp, step)
+      model.note_live_cards()
       model.check(camp)
     }
   })
