@@ -59,6 +59,8 @@ Send an `Idempotency-Key` header with each write, and a retry gets the first rep
 
 A `date`, written like `2027-03-02`, says which day's meal is meant. Without one, it's today's in Turkey, but until 04:00 `dinner` is the previous evening's. Giving that day is the same as giving none. For `breakfast` alone, the `date` may also be tomorrow, so that a pack can go home with dinner. It's then that morning's breakfast, and today's is unaffected. Any other day gets 409 `wrong_date`, and text that isn't a date gets 400.
 
+A card that isn't live has a `see_card`, which is the live card that now feeds the people who were on it when it last stopped, under whichever record. If they've scattered, **it's the card that feeds most of them,** and a tie goes to the first who registered. A card that stopped before the server kept track of this leads to its replacement, or to where its last person went then.
+
 Undoing a merge or a family merge puts the suspicions back. The duplicate's are open again, and the kept record loses those that it only got through the duplicate. It keeps its own, at their own strength, and a dismissal stays with the two records that were shown. Whatever has been merged or corrected since, **a suspicion goes by the records and the names that it was raised for.** So if the other record has been merged meanwhile, it comes back against the one that's fed, unless those two have been told apart. A suspicion that was passed on or raised before the server kept track of this counts as the kept record's own.
 
 Suspicions and merges come in pages, and so do their family lists. Pass a reply's `next` as `?from=` until there is none, even after a page that's short or empty.

@@ -161,8 +161,3 @@ pub fn correct(edit state: State, id: PersonId, name: Name, age: Age) {
 
   state.people.put(id, Person { ..find_person(state, id), name, age })
 }
-
-// Leaves a trail for whoever turns up with the card of a household that has emptied.
-pub fn note_departure(edit state: State, from: HouseholdId, to: HouseholdId) {
-  state.households.put(from, Household { ..state.household(from), left_for: to })
-}

@@ -160,8 +160,6 @@ pub fn undo(edit state: State, id: JoinId) -> Undone {
 
   decided = state.family_merges.get(id) else fail error.not_found("There's no such family merge.")
   state.family_merges.remove(id)
-
-  // This comes first, so that a duplicate doesn't change the `see_card` of a card that it leaves.
   _ = moves.carry_back(edit state, id)
   var in_force = List<Pair>()
   for pair in decided.pairs {

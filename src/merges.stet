@@ -22,12 +22,9 @@ pub fn merge(edit state: State, duplicate: PersonId, decision: Merge) {
       and duplicate != decision.into)
 
   person = cards.find_counted(state, duplicate)
-  kept = cards.find_counted(state, decision.into)
+  _ = cards.find_counted(state, decision.into)
   if duplicate == decision.into { fail cards.same_person() }
   state.people.put(duplicate, Person { ..person, merge: decision })
-  if kept.household != person.household {
-    cards.note_departure(edit state, person.household, kept.household)
-  }
 }
 
 // Counts a duplicate again, in its own household. It works even if that card is now full, since the

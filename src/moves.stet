@@ -54,7 +54,6 @@ pub fn move(edit state: State, people: [PersonId], from: HouseholdId, to: Househ
     state.people.put(id, Person { ..person, household: to, joins: [] })
   }
 
-  cards.note_departure(edit state, from, to)
   cards.check_size(new_size)
 }
 
@@ -142,8 +141,6 @@ pub fn carry(edit state: State, join_id: JoinId, from: HouseholdId, to: Househol
 
     state.people.put(id, joined(state.person(id), join_id, from, to))
   }
-
-  cards.note_departure(edit state, from, to)
 }
 
 // Returns the household that the join's people go back to. A family merge's move can't be undone
@@ -193,14 +190,9 @@ pub fn carry_back(edit state: State, join_id: JoinId) -> HouseholdId? {
         }
     }
 
-    person = state.person(id)
-    back = unjoined(person, join_id)
+    back = unjoined(state.person(id), join_id)
     if not state.households.has(back.household) { panic("a household is never removed") }
     state.people.put(id, back)
-    if person.is_counted() {
-      cards.note_departure(edit state, person.household, back.household)
-    }
-
     home = back.household
   }
 

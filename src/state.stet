@@ -3,6 +3,7 @@ import time { Date }
 import server/saved_state { Tx }
 import server/store
 import ./names { Name }
+import ./trails
 
 part state_lemmas
 
@@ -24,7 +25,7 @@ pub data Kitchen { name: KitchenName }
 pub data Household {
   card: CardNumber,
   kitchen: KitchenId,
-  left_for: HouseholdId? = none,  // where the last person to leave went
+  left_for: HouseholdId? = none,  // where its people went, if an older release emptied it
 }
 
 pub data HouseholdIndexes { kitchen: store.Index<KitchenId> }
@@ -194,6 +195,9 @@ pub type State {
     store.Table(),
   pub family_merges: store.Table<JoinId, FamilyMerge> = store.Table(),  // those not yet undone
 
+  // Who was fed on each card when it last stopped being live, in the order that they registered.
+  pub last_on_card: store.Table<CardNumber, List<PersonId>> = store.Table(),
+
   // Each person's latest serving in each slot, so this doesn't grow as the days pass.
   pub servings: store.Table<(PersonId, Text), Serving> = store.Table(),
 }
@@ -205,9 +209,22 @@ pub const database = saved_state.Database<State>.new()
 pub State is saved_state.Stored {
   keeps_members = true
 
+  fn add_to_change(before: State, edit after: State, edit _tx: Tx) {
+    trails.note_stopped_cards(before, edit after)
+  }
+
   // Each rule is proved for every route, and is also checked as each change is saved.
   fn rules(before: State, after: State, edit tx: Tx) {
-    State { kitchens, households, cards, people, servings, suspicions, family_merges } = after
+    State {
+      kitchens,
+      households,
+      cards,
+      people,
+      servings,
+      suspicions,
+      family_merges,
+      last_on_card,
+    } = after
 
     rows_stay = kitchens.all_changes(before.kitchens, (_, _, row) => row is not none)
       and households.all_changes(before.households, (_, _, row) => row is not none)
@@ -263,6 +280,7 @@ pub State is saved_state.Stored {
       and people.all_changes(before.people, (_, _, _) => false)
       and suspicions.all_changes(before.suspicions, (_, _, _) => false)
       and family_merges.all_changes(before.family_merges, (_, _, _) => false)
+      and last_on_card.all_changes(before.last_on_card, (_, _, _) => false)
     may_erase = none_erased or (only_erases and tx.role >= Role.coordinator.rank)
     kept_may_erase = tx.keeps_rule("only a coordinator's cancellation erases a serving", may_erase)
     proved require kept_may_erase

@@ -92,7 +92,7 @@ test "only a coordinator erases a serving, and not as part of another change" {
   expect not is_allowed(:volunteer, state => state.servings.remove((ali, "lunch")))
 
   suspicion = Suspicion { earlier: ali, later: twin, strength: :likely }
-  for other_edit in 0..7 {
+  for other_edit in 0..8 {
     expect not is_allowed(:admin, state => {
       state.servings.remove((ali, "lunch"))
       match other_edit {
@@ -102,6 +102,7 @@ test "only a coordinator erases a serving, and not as part of another change" {
         3 => state.cards.put(CardNumber("new"), home)
         4 => link(edit state, twin, ali)
         5 => record_family_merge(edit state)
+        6 => state.last_on_card.put(lost, [ali])
         else => state.suspicions.put(SuspicionId("new"), suspicion)
       }
     })

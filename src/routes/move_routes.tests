@@ -133,3 +133,14 @@ test "a replaced card's trail follows its people when they leave the replacement
     expect camp.end_of_trail(a.card) == s and camp.end_of_trail(oya.card) == n
   })
 }
+
+test "a trail leads to most of a scattered family, or else to the first who registered" {
+  with_camp(camp => {
+    a = camp.register(camp.park, [("Tan Uz", 35), ("Su Uz", 30), ("Can Uz", 9)])
+    n = camp.replace(a.card)
+    tans = camp.split([a.people[0]], n, camp.park).text_at("number")
+    expect camp.end_of_trail(a.card) == n
+    expect camp.split([a.people[1]], n, camp.park).status() == 201
+    expect camp.end_of_trail(a.card) == tans
+  })
+}

@@ -4,6 +4,7 @@ import /src/cards
 import /src/names { Name }
 import /src/neighbors
 import /src/state { CardNumber, HouseholdId, JoinId, KitchenId, Pair, PersonId, State }
+import /src/trails
 
 pub data PersonSummary is Json { id: PersonId, name: Name, age: Int }
 
@@ -70,8 +71,7 @@ pub fn card(state: State, number: CardNumber) -> CardView {
   var view = CardView { number, status: found.status, kitchen: household.kitchen }
   match found.status {
     :live => view.people = state.members_of(found.household).map(id => summary(state, id))
-    :replaced => view.see_card = household.card
-    :empty => view.see_card = household.left_for.map(other => state.household(other).card)
+    :replaced | :empty => view.see_card = trails.see_card(state, number, found.household)
   }
 
   view
