@@ -77,6 +77,28 @@ test "a replaced or emptied card can only be looked up" {
   })
 }
 
+test "a card's number may be typed without its dashes, or with spaces for them" {
+  with_camp(camp => {
+    card = camp.register(camp.park, [("Ali Kaya", 40)]).card
+    (bare, spaced) = (card.replace("-", ""), card.replace("-", " "))
+    for typed in [bare, spaced] {
+      expect camp.card(typed.percent_encode()).text_at("number") == card
+    }
+
+    expect camp.serve(bare).int_at("portions") == 1 and camp.serve(card).int_at("portions") == 0
+    joined = camp.join(bare, card)
+    expect joined.status() == 409 and joined.text_at("error") == "same_card"
+
+    _ = camp.replace(card)
+    for typed in [card, bare, spaced] {
+      refusal = camp.serve(typed)
+      expect refusal.status() == 409 and refusal.text_at("error") == "card_replaced"
+    }
+
+    expect camp.card(bare[..8]).status() == 404 and camp.serve(bare[..8]).status() == 404
+  })
+}
+
 test "when two kitchens replace a card at once, only one hands out a new one" {
   with_camp(camp => {
     path = "/cards/{camp.register(camp.park, [("Ayşe Yılmaz", 35)]).card}/replacement"
