@@ -99,6 +99,72 @@ test "a card's number may be typed without its dashes, or with spaces for them" 
   })
 }
 
+table Gap  | typed: Str {
+  dash     | "-"
+  space    | " "
+  left_out | ""
+}
+
+fn with_gaps(card: Str, gaps: [Gap; 2]) -> Text {
+  "{card[..3]}{gaps[0].typed}{card[4..7]}{gaps[1].typed}{card[8..]}"
+}
+
+test "every request that names a card takes any way of typing it, and replies with its dashes" {
+  with_camp(camp => {
+    gaps = [each(Gap.all), each(Gap.all)]
+    a = camp.register(camp.park, [("Ali Kaya", 40), ("Su Kaya", 9), ("Can Kaya", 19)])
+    b = camp.register(camp.park, [("Gül Demir", 70)])
+    (one, other) = (with_gaps(a.card, gaps), with_gaps(b.card, gaps))
+    in_path = one.percent_encode()
+
+    expect camp.card(in_path).text_at("number") == a.card
+    added = camp.volunteer.post("/cards/{in_path}/people", `{"name":"Bebek","age":0}`)
+    expect added.text_at("number") == a.card
+    changed = camp.volunteer.put("/cards/{in_path}/kitchen", field("kitchen", camp.school))
+    expect changed.text_at("number") == a.card
+    expect camp.serve(one).int_at("portions") == 4
+    expect camp.due(in_path).text_at("people.0.served.card") == a.card
+    expect camp.cancel(one).int_at("portions") == 4
+
+    expect camp.move([a.people[1]], one, other).text_at("number") == b.card
+    expect camp.split([a.people[2]], one, camp.park).status() == 201
+    expect camp.undo_join(camp.join(one, other).text_at("id")).text_at("number") == a.card
+    id = camp.merge_family(one, other, [(a.people[0], b.people[0])]).text_at("id")
+    listed = camp.coordinator.get("/family-merges")
+    expect ["from", "to"].map(end => listed.text_at("family_merges.0.{end}")) == [a.card, b.card]
+    expect camp.undo_family_merge(id).text_at("number") == a.card
+
+    new = camp.replace(in_path)
+    expect camp.card(in_path).text_at("number") == a.card and camp.end_of_trail(in_path) == new
+    expect camp.serve(one).text_at("error") == "card_replaced"
+  })
+}
+
+type Place = Int where 0 <= it <= 9
+const strays = ["-", " ", "0", "x", ".", "+", "\t", "–", "\u{a0}"]
+type Stray = Int where 0 <= it < 9
+type Added = List<(Place, Stray)> where it.size <= 3
+
+test "any other text is an unknown card" (added: Added) {
+  with_camp(camp => {
+    card = camp.register(camp.park, [("Ali Kaya", 40)]).card
+    digits = card.replace("-", "")
+    var typed = ""
+    for place in 0..=9 {
+      for (at, stray) in added {
+        if at == place { typed.add(strays[stray]) }
+      }
+
+      typed.add(digits[place..].first_bytes(1))
+    }
+
+    forms = Gap.all.flat_map(first => Gap.all.map(second => with_gaps(card, [first, second])))
+    status = if forms.has(typed) { 200 } else { 404 }
+    expect camp.card(typed.percent_encode()).status() == status
+    expect camp.serve(typed).status() == status
+  })
+}
+
 test "when two kitchens replace a card at once, only one hands out a new one" {
   with_camp(camp => {
     path = "/cards/{camp.register(camp.park, [("Ayşe Yılmaz", 35)]).card}/replacement"
