@@ -17,6 +17,7 @@ None.
 11. A breakfast collected the day before is that morning's breakfast when the morning comes, also after a restart.
 12. A request that's refused for its date changes nothing.
 13. Undoing a merge straight away reopens every suspicion that was open before it, and leaves the kept record none that it only got through the duplicate.
+14. However a card's number is typed, it's the same card.
 
 ## Other rules
 - Two records of a person are *merged*, and two households are *joined*. A *family merge* joins two households and merges pairs of their people, in one step.

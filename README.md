@@ -59,6 +59,8 @@ Send an `Idempotency-Key` header with each write, and a retry gets the first rep
 
 A `date`, written like `2027-03-02`, says which day's meal is meant. Without one, it's today's in Turkey, but until 04:00 `dinner` is the previous evening's. Giving that day is the same as giving none. For `breakfast` alone, the `date` may also be tomorrow, so that a pack can go home with dinner. It's then that morning's breakfast, and today's is unaffected. Any other day gets 409 `wrong_date`, and text that isn't a date gets 400.
 
+In a path or a body, each dash of a card's number may be left out or typed as a space, so 548-815-580 is also `548815580` and `548 815 580`. Any other text is an unknown card, and replies always show the dashes.
+
 A card that isn't live has a `see_card`, which is the live card that now feeds the people who were on it when it last stopped, under whichever record. If they've scattered, **it's the card that feeds most of them,** and a tie goes to the first who registered. A card that stopped before the server kept track of this leads to its replacement, or to where its last person went then.
 
 Undoing a merge or a family merge puts the suspicions back. The duplicate's are open again, and the kept record loses those that it only got through the duplicate. It keeps its own, at their own strength, and a dismissal stays with the two records that were shown. Whatever has been merged or corrected since, **a suspicion goes by the records and the names that it was raised for.** So if the other record has been merged meanwhile, it comes back against the one that's fed, unless those two have been told apart. A suspicion that was passed on or raised before the server kept track of this counts as the kept record's own.
@@ -101,7 +103,7 @@ The proofs trust the server library's store and sign-in, and say nothing about a
 - Long histories, such as undoing a join or a family merge, or collecting for a neighbor after later moves and merges. src/model.tests compares the server with a plain list after each step.
 - That a breakfast collected the day before still counts after the night and a restart, and that a wrong date is refused before the card is looked at and changes nothing.
 - That an admin always remains, which rests on the server library refusing the change of an admin who has just been disabled.
-- The head count's date, the trail of `see_card`, the order of lists, what's shown of a person, accounts and the other permissions.
+- The head count's date, the ways of typing a card's number, the trail of `see_card`, the order of lists, what's shown of a person, accounts and the other permissions.
 - Simultaneous requests, retries, crashes and disk faults.
 
 With 200,000 people, on four cores, registering a family took 2 to 10 ms, the costliest full card about 0.2 s, a search up to 60 ms, a restart 3 s, and the server about 300 MB. A page of the family queue usually took under 0.1 s, and at most 0.45 s among a million suspicions. A family merge of two full cards, or its undo, took about 0.1 s. Either can take seconds, while other writes wait, if its people have many thousands of suspicions or have scattered over dozens of full cards.

@@ -7,6 +7,31 @@ import ./state { Age, CardNumber, Household, HouseholdId, KitchenId, Person, Per
 // A larger group takes several cards.
 pub const max_people = 50
 
+// A card as a request names it, in a path or a body. Each dash may be left out or typed as a space.
+// Any other text is kept as it is, and is then an unknown card.
+pub type TypedCard { pub readonly as_issued: CardNumber }
+
+pub TypedCard is Shown {
+  fn text(self) -> Text { Text(@as_issued) }
+}
+
+pub TypedCard is FromText {
+  fn read(text: Str) -> TypedCard? {
+    TypedCard { as_issued: CardNumber(with_dashes(text) else text) }
+  }
+}
+
+fn with_dashes(typed: Str) -> Text? {
+  var groups = List<Str>(), rest = typed
+  for at in 0..3 {
+    if at > 0 { rest = rest.strip_prefix("-") else rest.trim_prefix(" ") }
+    groups.push(try rest.slice(0, 3))
+    rest = rest[3..]
+  }
+
+  if rest.is_empty() { groups.join("-") } else { none }
+}
+
 pub type Status = live | replaced | empty
 pub data Card { household: HouseholdId, status: Status }
 

@@ -2,9 +2,9 @@
 import json { Json }
 import server/http { Created, Reply, Request, Response, SignedIn }
 import server/verbs { Verbs }
-import /src/cards
+import /src/cards { TypedCard }
 import /src/names { Name }
-import /src/state { Age, CardNumber, database, Household, KitchenId }
+import /src/state { Age, database, Household, KitchenId }
 import /src/suspicions
 import ./views { CardView }
 
@@ -32,27 +32,27 @@ fn register(caller: SignedIn<Text>, request: Request, new: Registration) -> Resp
   })
 }
 
-fn show(_: SignedIn<Text>, request: Request, number: CardNumber) -> CardView {
-  database.read(request, state => views.card(state, number))
+fn show(_: SignedIn<Text>, request: Request, number: TypedCard) -> CardView {
+  database.read(request, state => views.card(state, number.as_issued))
 }
 
 fn add_person(
   caller: SignedIn<Text>,
   request: Request,
-  number: CardNumber,
+  number: TypedCard,
   new: NewPerson,
 ) -> Response {
   database.write(request, caller, (state, tx) => {
-    household = cards.holder(state, number)
+    household = cards.holder(state, number.as_issued)
     cards.add_person(edit state, edit tx, household, new.name, new.age)
     suspicions.examine(edit state, edit tx, household)
     Created(views.current_card(state, household)).respond()
   })
 }
 
-fn replace_lost(caller: SignedIn<Text>, request: Request, number: CardNumber) -> Response {
+fn replace_lost(caller: SignedIn<Text>, request: Request, number: TypedCard) -> Response {
   database.write(request, caller, (state, _) => {
-    household = cards.holder(state, number)
+    household = cards.holder(state, number.as_issued)
     cards.reissue(edit state, household)
     Created(views.current_card(state, household)).respond()
   })
@@ -63,13 +63,13 @@ data KitchenChoice is Json { kitchen: KitchenId }
 fn set_kitchen(
   caller: SignedIn<Text>,
   request: Request,
-  number: CardNumber,
+  number: TypedCard,
   new: KitchenChoice,
 ) -> Response {
   database.write(request, caller, (state, _) => {
-    id = cards.holder(state, number)
+    id = cards.holder(state, number.as_issued)
     cards.check_kitchen(state, new.kitchen)
     state.households.put(id, Household { ..state.household(id), kitchen: new.kitchen })
-    http.json_of(200, views.card(state, number))
+    http.json_of(200, views.card(state, number.as_issued))
   })
 }

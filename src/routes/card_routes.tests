@@ -160,8 +160,10 @@ test "any other text is an unknown card" (added: Added) {
 
     forms = Gap.all.flat_map(first => Gap.all.map(second => with_gaps(card, [first, second])))
     status = if forms.has(typed) { 200 } else { 404 }
-    expect camp.card(typed.percent_encode()).status() == status
     expect camp.serve(typed).status() == status
+
+    // The server library refuses any path that has a control character.
+    expect camp.card(typed.percent_encode()).status() == if typed.has('\t') { 400 } else { status }
   })
 }
 

@@ -4,7 +4,7 @@ import json { Json }
 import time { Date }
 import server/http { Created, Reply, Request, Response, Staff }
 import server/verbs { Verbs }
-import /src/cards
+import /src/cards { TypedCard }
 import /src/family_merges
 import /src/family_queue { Entry, Queued }
 import /src/meals
@@ -77,11 +77,11 @@ fn list_families(_: Staff<Text>, request: Request, which: WhichFamilies) -> Fami
 }
 
 type Pairs = List<Pair> where not it.is_empty(), "must have at least one pair"
-data NewFamilyMerge is Json { from: CardNumber, to: CardNumber, pairs: Pairs }
+data NewFamilyMerge is Json { from: TypedCard, to: TypedCard, pairs: Pairs }
 
 fn merge(caller: Staff<Text>, request: Request, new: NewFamilyMerge) -> Response {
   database.write(request, caller, (state, tx) => {
-    (from, to) = (cards.holder(state, new.from), cards.holder(state, new.to))
+    (from, to) = (cards.holder(state, new.from.as_issued), cards.holder(state, new.to.as_issued))
     id = JoinId(tx.new_id())
     family_merges.merge(edit state, tx, id, from, to, new.pairs)
     for pair in new.pairs { suspicions.pass_on(edit state, edit tx, pair.duplicate) }

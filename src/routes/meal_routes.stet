@@ -3,7 +3,7 @@ import json { Json }
 import time { Date }
 import server/http { Request, Response, SignedIn, Staff }
 import server/verbs { Verbs }
-import /src/cards
+import /src/cards { TypedCard }
 import /src/meals { Meal, Sitting, Visit }
 import /src/names { Name }
 import /src/neighbors
@@ -38,10 +38,10 @@ data Due is Json {
   neighbors: List<Eater>,
 }
 
-fn show_due(_: SignedIn<Text>, request: Request, number: CardNumber, which: WhichMeal) -> Due {
+fn show_due(_: SignedIn<Text>, request: Request, number: TypedCard, which: WhichMeal) -> Due {
   sitting = Sitting.asked_for(Clock.now(), which.meal, which.date)
   database.read(request, state => {
-    household = cards.holder(state, number)
+    household = cards.holder(state, number.as_issued)
     Due {
       date: sitting.date,
       meal: sitting.meal,
@@ -53,7 +53,7 @@ fn show_due(_: SignedIn<Text>, request: Request, number: CardNumber, which: Whic
 }
 
 data NewServing is Json {
-  card: CardNumber,
+  card: TypedCard,
   kitchen: KitchenId,
   meal: Meal,
   date: Date? = none,
@@ -70,14 +70,14 @@ fn portions_for(state: State, ids: [PersonId], sitting: Sitting) -> Portions {
 fn serve(caller: SignedIn<Text>, request: Request, new: NewServing) -> Response {
   database.write(request, caller, (state, tx) => {
     sitting = Sitting.asked_for(tx.now, new.meal, new.date)
-    visit = Visit { card: new.card, kitchen: new.kitchen, sitting }
+    visit = Visit { card: new.card.as_issued, kitchen: new.kitchen, sitting }
     served = meals.serve(edit state, visit, new.people)
     http.json_of(200, portions_for(state, served, sitting))
   })
 }
 
 data Cancellation is Json {
-  card: CardNumber,
+  card: TypedCard,
   meal: Meal,
   date: Date? = none,
   people: List<PersonId>? = none,
@@ -86,7 +86,7 @@ data Cancellation is Json {
 fn cancel(caller: Staff<Text>, request: Request, wanted: Cancellation) -> Response {
   database.write(request, caller, (state, tx) => {
     sitting = Sitting.asked_for(tx.now, wanted.meal, wanted.date)
-    due_again = meals.cancel(edit state, wanted.card, sitting, wanted.people)
+    due_again = meals.cancel(edit state, wanted.card.as_issued, sitting, wanted.people)
     http.json_of(200, portions_for(state, due_again, sitting))
   })
 }

@@ -2,9 +2,9 @@
 import json { Json }
 import server/http { Created, Reply, Request, Response, SignedIn }
 import server/verbs { Verbs }
-import /src/cards
+import /src/cards { TypedCard }
 import /src/moves
-import /src/state { CardNumber, database, JoinId, KitchenId, PersonId }
+import /src/state { database, JoinId, KitchenId, PersonId }
 import /src/suspicions
 import ./views { CardView }
 
@@ -16,34 +16,36 @@ pub fn add_routes(edit router: http.Router<Text>) {
 }
 
 type Movers = List<PersonId> where 1 <= it.size <= cards.max_people
-data Move is Json { people: Movers, from: CardNumber, to: CardNumber }
+data Move is Json { people: Movers, from: TypedCard, to: TypedCard }
 
 fn move(caller: SignedIn<Text>, request: Request, wanted: Move) -> Response {
   database.write(request, caller, (state, tx) => {
-    (from, to) = (cards.holder(state, wanted.from), cards.holder(state, wanted.to))
+    (from, to) =
+      (cards.holder(state, wanted.from.as_issued), cards.holder(state, wanted.to.as_issued))
     moves.move(edit state, wanted.people, from, to)
     suspicions.examine(edit state, edit tx, to)
     http.json_of(200, views.current_card(state, to))
   })
 }
 
-data Split is Json { people: Movers, from: CardNumber, kitchen: KitchenId }
+data Split is Json { people: Movers, from: TypedCard, kitchen: KitchenId }
 
 fn split(caller: SignedIn<Text>, request: Request, wanted: Split) -> Response {
   database.write(request, caller, (state, tx) => {
-    from = cards.holder(state, wanted.from)
+    from = cards.holder(state, wanted.from.as_issued)
     to = moves.split(edit state, edit tx, wanted.people, from, wanted.kitchen)
     suspicions.examine(edit state, edit tx, to)
     Created(views.current_card(state, to)).respond()
   })
 }
 
-data NewJoin is Json { from: CardNumber, to: CardNumber }
+data NewJoin is Json { from: TypedCard, to: TypedCard }
 pub data Joined is Json { id: JoinId, card: CardView }
 
 fn join(caller: SignedIn<Text>, request: Request, wanted: NewJoin) -> Response {
   database.write(request, caller, (state, tx) => {
-    (from, to) = (cards.holder(state, wanted.from), cards.holder(state, wanted.to))
+    (from, to) =
+      (cards.holder(state, wanted.from.as_issued), cards.holder(state, wanted.to.as_issued))
     id = JoinId(tx.new_id())
     moves.join(edit state, id, from, to)
     suspicions.examine(edit state, edit tx, to)
