@@ -47,6 +47,33 @@ test "a name that's written by ear, without its ğ, is suspected and found" {
   })
 }
 
+// Registers two people who live alone, in each order, and checks the queue and both searches.
+fn check_matching(one: Str, other: Str, do_match: Bool) {
+  with_camp(camp => {
+    names = each([one, other], [other, one])
+    ids = names.map(name => camp.register(camp.park, [(name, 30)]).people[0])
+    expect queue_of(camp) == if do_match { ["possible, {names[0]}, {names[1]}"] } else { [] }
+    expect whole_family_queue(camp).flat_map(entry => entry.suspicions) == whole_queue(camp)
+    for at, name in names {
+      found = camp.volunteer.get("/people?name={name.percent_encode()}")
+      expect texts_at(found, "people", "id").has(ids[1 - at]) == do_match
+    }
+  })
+}
+
+test "a symbol in place of a letter is one typo" {
+  (one, other, do_match) = each(
+    ("Ayşe Yılmaz", "Ay;e Yilmaz", true),
+    ("Ayşe Yılmaz", "Ay$e Yılmaz", true),
+    ("Ayşe Yılmaz", "Ay?e Yılmaz", true),
+    ("Ayşe Yılmaz", "Yılmaz,Ayşe", true),
+    ("Mehmet Doğan", "Meh,et Doğan", true),
+    ("Ayşe Yılmaz", "Ay$e Yılmas", false),
+  )
+
+  check_matching(one, other, do_match)
+}
+
 test "a shared companion puts a suspicion at the front of the queue" {
   with_camp(camp => {
     for name in ["Ali Kaya", "ALİ KAYA"] { _ = camp.register(camp.park, [(name, 40)]) }
