@@ -145,6 +145,45 @@ test "every single typo in a name is recognized" {
   }
 }
 
+const symbols = [";", "$", "?", ",", ".", "[", "-", "\u{fffd}"]
+
+const proper_words = [
+  "Ayşe", "Oğuz", "Çağrı", "Muhammed", "Kaan", "Gülşen", "Dağhan", "Abdurrahman",
+]
+
+type OneOfEight = Int where 0 <= it < 8
+
+// The word is the longest of its name or the shortest, and has any punctuation beside it.
+test "a symbol in place of any letter is one typo, like a wrong letter" (
+  word: OneOfEight,
+  symbol: OneOfEight,
+  between: OneOfEight,
+) {
+  proper = proper_words[word]
+  for at in 0..proper.char_count() {
+    (before, after) = (text_of(proper.char_list()[..at]), text_of(proper.char_list()[at + 1..]))
+    typo = "{before}{symbols[symbol]}{after}"
+    for gap in [" ", symbols[between]] {
+      for rest in ["Demir", "Demir{gap}Yıldırım"] {
+        for typed in ["{typo}{gap}{rest}", "{rest}{gap}{typo}"] {
+          expect compare(typed, "{proper} {rest}") != :different
+          expect compare(typed, "{proper} Karaosmanoğlu {rest}") == :similar
+          expect compare(typed, "Demir {proper}") != :different
+        }
+      }
+    }
+
+    // It uses up the one typo, unless the letter could have been left out anyway.
+    if compare("{before}{after}", proper) == :same { continue }
+    expect compare("{typo} Demit", "{proper} Demir") == :different
+  }
+}
+
+expect compare("A?i Yılmaz", "Ali Yılmaz") == :different and compare("Ay;e", "Ayşe") == :different
+expect compare("Ay;e Y?lmaz", "Ayşe Yılmaz") == :different
+expect compare("Ay e Yılmaz", "Ayşe Yılmaz") == :different
+expect compare("Ay;e Yılmaz", "Ayshe Yilmaz") == :similar
+
 // Returns each word that's at most one typo from this one, using only the letters a, b and c.
 fn typos_of(word: Str) -> Set<Text> {
   var typos = Set<Text>()
@@ -190,6 +229,19 @@ test "an index finds any name that's alike, whichever was typed first" (
 ) {
   _ = compare(spelled(first), spelled(second))
 }
+
+test "punctuation between words is the same as a space" (
+  first: NearName,
+  second: NearName,
+  symbol: OneOfEight,
+) {
+  punctuated = spelled(first).replace(" ", symbols[symbol])
+  for other in [spelled(second), "{spelled(first).replace("Ayşe Nur", "Ayşenur")} Kaya"] {
+    expect compare(punctuated, other) == compare(spelled(first), other)
+  }
+}
+
+expect compare("Ayşe-Nur Yılmaz", "Ayşenur Yılmaz Kaya") == :different
 
 test "a name is the same with its surname first and its given names run together" (
   given: NearName,
