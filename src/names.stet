@@ -5,7 +5,14 @@ const max_characters = 100
 const max_words = 12
 
 // Only `typed` is saved, so a better way of folding also applies to names that are already stored.
-pub type Name { typed: Text, words: List<Word>, unspaced: Word }
+pub type Name { typed: Text, words: List<Word>, unspaced: Word, rejoined: List<Rejoined> }
+
+// Stands for any character that's neither a letter, a digit nor a space.
+const symbol = '?'
+
+// The word at `at` and the next, with only one symbol between them. That may be punctuation, or a
+// typo for a letter, as in Ay;e. This is the one word that they'd then be.
+data Rejoined { at: Int, word: Word }
 
 // A word, or several that are read as one.
 data Word {
@@ -39,8 +46,31 @@ pub Name is FromText {
 }
 
 fn folded(typed: Str) -> Name {
-  letters = plain_letters(typed)
-  Name { typed, words: letters.words().map(word => Word(word)), unspaced: Word(letters) }
+  with_symbols = plain_letters(typed)
+  letters = with_symbols.replace("{symbol}", " ")
+  words = letters.words().map(word => Word(word))
+  Name { typed, words, unspaced: Word(letters), rejoined: rejoined_in(with_symbols) }
+}
+
+fn rejoined_in(letters: Str) -> List<Rejoined> {
+  var found = List<Rejoined>(), words = 0
+  for run in letters.words() {
+    var previous: Str = ""
+    for part in run.split(symbol) {
+      if previous != "" and part != "" {
+        found.push(Rejoined { at: words - 1, word: Word("{previous}{symbol}{part}") })
+      }
+
+      if part != "" { words += 1 }
+      previous = part
+    }
+  }
+
+  found
+}
+
+fn Name.words_with(self, rejoined: Rejoined) -> List<Word> {
+  @words[..rejoined.at] + [rejoined.word] + @words[rejoined.at + 2..]
 }
 
 fn Word.new(letters: Str) -> Word {
@@ -81,7 +111,8 @@ fn bare_of(words: [Word], at: Int) -> Text {
   without_extra_letters(joined(words, at, word => word.bare))
 }
 
-// Returns the text in lower case, with no accent but that of ğ, and only spaces between its words.
+// Returns the text in lower case, with no accent but that of ğ, and only spaces and `symbol`
+// between its words.
 fn plain_letters(typed: Str) -> Text {
   var repaired = "", plain = ""
   for character in typed.chars { repaired.push_char(base_letter(character)) }
@@ -93,7 +124,8 @@ fn plain_letters(typed: Str) -> Text {
 
     if is_ignored(character) { continue }
     is_in_word = unicode.is_letter(character) or unicode.is_digit(character)
-    plain.push_char(if is_in_word { unicode.lower_char(character) } else { ' ' })
+    gap: Char = if character.is_space() { ' ' } else { symbol }
+    plain.push_char(if is_in_word { unicode.lower_char(character) } else { gap })
   }
 
   plain
@@ -177,11 +209,21 @@ pub type Likeness = same | similar | different
 pub fn Name.likeness(self, other: Name) -> Likeness {
   if @unspaced.is_same(other.unspaced) { return :same }
   if @rotates_to(other) and other.rotates_to(self) { return :same }
-  if @words.size <= other.words.size {
-    likeness_of_words(@words, other.words)
+  by_words = likeness_of_words(@words, other.words)
+  if by_words != :different { return by_words }
+  if @has_symbol_for_letter(other) or other.has_symbol_for_letter(self) {
+    :similar
   } else {
-    likeness_of_words(other.words, @words)
+    :different
   }
+}
+
+// Returns whether this is like the other once one of its symbols is taken for a typo.
+fn Name.has_symbol_for_letter(self, other: Name) -> Bool {
+  @rejoined.any(rejoined => {
+    other.words.any(word => rejoined.word.is_typo_for(word))
+      and likeness_of_words(@words_with(rejoined), other.words) != :different
+  })
 }
 
 // Returns whether this spells the other once its first words are moved to the end, as
@@ -192,7 +234,8 @@ fn Name.rotates_to(self, other: Name) -> Bool {
   }
 }
 
-fn likeness_of_words(shorter: [Word], longer: [Word]) -> Likeness {
+fn likeness_of_words(ours: [Word], theirs: [Word]) -> Likeness {
+  (shorter, longer) = if ours.size <= theirs.size { (ours, theirs) } else { (theirs, ours) }
   if shorter.size < 2 { return :different }
   var missing = List<read Word>(), spare = List<read Word>()
   for word in shorter { missing.push(word) }
@@ -250,7 +293,8 @@ fn Word.is_typo_for(self, other: Word) -> Bool {
 
 fn Word.size(self) -> Int { @written.short.char_count() }
 
-// Returns whether at most one letter was changed, added, dropped or swapped with the next.
+// Returns whether at most one letter was changed, added, dropped or swapped with the next. A
+// symbol that takes no letter's place is punctuation, so Ayşe-Nur isn't a typo for Ayşenur.
 fn is_typo(word: Str, other: Str, shortest: Int = shortest_word_with_typo) -> Bool {
   (size, other_size) = (word.char_count(), other.char_count())
   if max(size, other_size) < shortest or (size - other_size).abs() > 1 { return false }
@@ -264,7 +308,9 @@ fn is_typo(word: Str, other: Str, shortest: Int = shortest_word_with_typo) -> Bo
   }
 
   match (a_end - start, b_end - start) {
-    (0 | 1, 0 | 1) => true
+    (0, 0) | (1, 1) => true
+    (1, 0) => a[start] != symbol
+    (0, 1) => b[start] != symbol
     (2, 2) => a[start] == b[start + 1] and a[start + 1] == b[start]
     else => false
   }
@@ -287,9 +333,20 @@ pub fn Name.keys_to_look_up(self) -> List<Text> {
   keys
 }
 
-// The main pair is the two longest words, since a short one, such as el, is in too many names.
+// A name has another main pair for each symbol that may be a typo. Its other pairs need no more
+// keys, since a rejoined word has the first letter of its first part.
 fn Name.main_pair_keys(self) -> List<Text> {
-  pair_keys(@words.sorted_by(word => -word.size()).first_items(2))
+  var keys = keys_of_longest(@words)
+  for rejoined in @rejoined {
+    for key in keys_of_longest(@words_with(rejoined)) { keys.push_unique(key) }
+  }
+
+  keys
+}
+
+// The main pair is the two longest words, since a short one, such as el, is in too many names.
+fn keys_of_longest(words: [Word]) -> List<Text> {
+  pair_keys(words.sorted_by(word => -word.size()).first_items(2))
 }
 
 // Each key has a whole word and one end of another, since a typo can't spoil both ends.
