@@ -74,6 +74,18 @@ test "a symbol in place of a letter is one typo" {
   check_matching(one, other, do_match)
 }
 
+test "a name matches with its surname first and no space" {
+  (one, other, do_match) = each(
+    ("Ayşe Çelik", "ÇelikAyşe", true),
+    ("Ayşe Çelik", "CelikAyse", true),
+    ("Ayşe Nur Yılmaz", "YılmazAyşeNur", true),
+    ("Nurgül", "Gülnur", false),
+    ("Nurgül Kaya", "Gülnur Kaya", false),
+  )
+
+  check_matching(one, other, do_match)
+}
+
 test "a shared companion puts a suspicion at the front of the queue" {
   with_camp(camp => {
     for name in ["Ali Kaya", "ALİ KAYA"] { _ = camp.register(camp.park, [(name, 40)]) }
