@@ -5,7 +5,7 @@ import ./state { Person }
 // These share initials and endings, so most who share a key with a name aren't like it.
 const words = [
   "Mehmet", "Mehmed", "Murat", "Muhammed", "Ahmed", "Ali", "el", "Yılmaz", "Yılmas", "Akdağ",
-  "Akda", "Meh,et",
+  "Akda", "Meh,et", "AkdağAli",
 ]
 
 fn named(typed: Str) -> Name { Name.read(typed) else panic("that's a name") }

@@ -254,7 +254,7 @@ test "a name is the same with its surname first and its given names run together
 type GivenName = List<NearWord> where 1 <= it.size <= 3
 
 // Each gap is a space if its bit is set.
-fn respaced(name: GivenName, gaps: u8) -> Text {
+fn respaced(name: [NearWord], gaps: u8) -> Text {
   var typed = ""
   for at, word in name {
     typed.add(near_words[word] + if (gaps >> at) & 1 == 1 { " " } else { "" })
@@ -262,6 +262,22 @@ fn respaced(name: GivenName, gaps: u8) -> Text {
 
   typed
 }
+
+test "a name is the same with its first words moved to the end, however it's then spaced" (
+  first: NearName,
+  last: NearName,
+  gaps: [u8; 2],
+) {
+  usual = "{respaced(first, gaps[0])} {respaced(last, gaps[0] >> 4)}"
+  for moved_gaps in [0, gaps[1]] {
+    expect compare(usual, respaced(last + first, moved_gaps)) == :same
+  }
+}
+
+// Letters don't move from one end of a word to the other.
+expect compare("Nurgül", "Gülnur") == :different
+expect compare("Nurgül Kaya", "Gülnur Kaya") == :different
+expect compare("Ayşe Çelik", "LikAyşeÇe") == :different
 
 test "a given name is short for the full name, however either is spaced" (
   given: GivenName,
