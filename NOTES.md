@@ -35,7 +35,7 @@ None.
 - Nobody is taken off the register, so someone who dies or leaves the region stays in a head count.
 - A card holds 50 people, but an undo is never refused for that. A name has up to 12 words and 100 characters, and an age is 0 to 120.
 - A card with nobody left on it is refused, and works again if an undo brings someone back.
-- Names match whatever their case, accents, spacing, doubled letters or word order, and with ch, gh, sh, oe and ue for ç, ğ, ş, ö and ü. If both the spacing and the order differ, the first words may only have moved to the end, as in "Yılmaz, Ayşenur" and "Ayşe Nur Yılmaz". Between cards, full names that are spaced alike also match with extra words and one typo in a word of four letters or more.
+- Names match whatever their case, accents, spacing, doubled letters or word order, and with ch, gh, sh, oe and ue for ç, ğ, ş, ö and ü. If both the spacing and the order differ, the first words may only have moved to the end, as in "Yılmaz, Ayşenur" or "YılmazAyşeNur" for "Ayşe Nur Yılmaz". So "Nur Gül" matches "Gülnur", though "Nurgül" doesn't. Between cards, full names that are spaced alike also match with extra words and one typo in a word of four letters or more.
 - One symbol in place of a letter is one typo, as in "Ay;e Yılmaz". Anywhere else, a symbol separates words as a space does, apart from an apostrophe, which is skipped.
 - Leaving out a ğ is one more way of typing it, and not a typo, in a search too. A g or a gh stands for a ğ only after a vowel in its own word, as ğ always is in Turkish, so "Ali Göz" isn't "Ali Öz". A ğ that's left out still counts toward a word's four letters, unless the typo is in the first: "Ous" matches "Oğuz", and "Nur" doesn't match "Uğur".
 - These aren't suspected or found: other spacing with a typo or an extra word ("Aysenur Yilmas" and "Ayşe Nur Yılmaz"), two typos ("Mehmed Yilmas" and "Mehmet Yılmaz"), garbled UTF-8 ("AyÅŸe"), and Arabic script against Latin. Nor does a search for "Elif" find "Elif Yılmaz", or the reverse.

@@ -208,7 +208,7 @@ pub type Likeness = same | similar | different
 // the shorter has at least two words, and all of them are in the other, with at most one typo.
 pub fn Name.likeness(self, other: Name) -> Likeness {
   if @unspaced.is_same(other.unspaced) { return :same }
-  if @rotates_to(other) and other.rotates_to(self) { return :same }
+  if @rotates_to(other) or other.rotates_to(self) { return :same }
   by_words = likeness_of_words(@words, other.words)
   if by_words != :different { return by_words }
   if @has_symbol_for_letter(other) or other.has_symbol_for_letter(self) {
@@ -317,20 +317,30 @@ fn is_typo(word: Str, other: Str, shortest: Int = shortest_word_with_typo) -> Bo
 }
 
 // Returns the keys that an index keeps this name under. A pair that isn't the main one is marked,
-// so that it's only found by a name whose main pair it is.
+// so that it's only found by a name whose main pair it is. So is a rotation, which is only found by
+// a name that spells it.
 pub fn Name.search_keys(self) -> List<Text> {
   main = @main_pair_keys()
-  [@unspaced.bare] + pair_keys(@words).map(key => if main.has(key) { key } else { marked(key) })
+  pairs = pair_keys(@words).map(key => if main.has(key) { key } else { marked(key) })
+  [@unspaced.bare] + @rotations().map(key => marked(key)) + pairs
 }
 
 // Any name that's the same as this one or similar has one of these among its `search_keys`, since
 // the shorter name's main pair is in the longer. Those that are the same tend to come first.
 pub fn Name.keys_to_look_up(self) -> List<Text> {
   var keys: List<Text> = [@unspaced.bare]
-  for at in 1..@words.size { keys.push_unique(bare_of(@words, at)) }
+  for key in @rotations() { keys.push_unique(key) }
+  keys.push(marked(@unspaced.bare))
   for key in @main_pair_keys() { keys.extend([key, marked(key)]) }
   for key in pair_keys(@words) { keys.push_unique(key) }
   keys
+}
+
+// Returns the bare forms of this name with its first words moved to the end.
+fn Name.rotations(self) -> List<Text> {
+  var forms = List<Text>()
+  for at in 1..@words.size { forms.push(bare_of(@words, at)) }
+  forms
 }
 
 // A name has another main pair for each symbol that may be a typo. Its other pairs need no more
