@@ -37,15 +37,17 @@ pub fn find(
 pub fn find_records(state: State, name: Name, age: Age?, max_compared: Int) -> List<Lookalike> {
   var found = List<Lookalike>()
   for id in candidates(state, name, age, max_compared) {
-    person = state.person(id)
-    likeness = name.likeness(person.name)
-    if likeness == :different { continue }
-    age_gap = (person.age - (age else person.age)).abs()
-    counted = if person.is_counted() { id } else { state.counted_as(id) }
-    household = if counted == id { person.household } else { state.person(counted).household }
-    merges = if counted == id { List<PersonId>() } else { state.merges_from(id) }
-    has_same_name = likeness == :same
-    found.push(Lookalike { id: counted, household, has_same_name, age_gap, merges })
+    // Copying each person's name would take longer than comparing it.
+    _ = state.people.read(id, person => {
+      likeness = name.likeness(person.name)
+      if likeness == :different { return }
+      age_gap = (person.age - (age else person.age)).abs()
+      counted = if person.is_counted() { id } else { state.counted_as(id) }
+      household = if counted == id { person.household } else { state.home_of(counted) }
+      merges = if counted == id { List<PersonId>() } else { state.merges_from(id) }
+      has_same_name = likeness == :same
+      found.push(Lookalike { id: counted, household, has_same_name, age_gap, merges })
+    })
   }
 
   found.sort_by(lookalike => (not lookalike.has_same_name, lookalike.age_gap))

@@ -209,21 +209,39 @@ pub type Likeness = same | similar | different
 pub fn Name.likeness(self, other: Name) -> Likeness {
   if @unspaced.is_same(other.unspaced) { return :same }
   if @rotates_to(other) or other.rotates_to(self) { return :same }
-  by_words = likeness_of_words(@words, other.words)
-  if by_words != :different { return by_words }
-  if @has_symbol_for_letter(other) or other.has_symbol_for_letter(self) {
-    :similar
+  if @words.size <= other.words.size {
+    @likeness_within(other)
   } else {
-    :different
+    other.likeness_within(self)
   }
 }
 
-// Returns whether this is like the other once one of its symbols is taken for a typo.
-fn Name.has_symbol_for_letter(self, other: Name) -> Bool {
+fn Name.likeness_within(self, longer: Name) -> Likeness {
+  if @words.size < 2 { return :different }
+  left = Unpaired(@words, longer.words)
+  likeness = left.likeness()
+
+  // A symbol that's a typo explains two words at most. Trying each one on every pair of long names
+  // would take too long.
+  if likeness != :different or left.missing.size > 2 { return likeness }
+  has_typo = @has_symbol_typo(longer, left.missing, left.spare)
+    or longer.has_symbol_typo(self, left.spare, left.missing)
+  if has_typo { :similar } else { :different }
+}
+
+// Returns whether this is like the other once one of its symbols is taken for a letter. That has to
+// be beside one of our unpaired words, and make a typo for one of theirs.
+fn Name.has_symbol_typo(self, other: Name, ours: [read Word], theirs: [read Word]) -> Bool {
   @rejoined.any(rejoined => {
-    other.words.any(word => rejoined.word.is_typo_for(word))
-      and likeness_of_words(@words_with(rejoined), other.words) != :different
+    @words[rejoined.at..=rejoined.at + 1].any(part => ours.any(word => word.bare == part.bare))
+      and theirs.any(word => rejoined.word.is_typo_for(word))
+      and are_alike(@words_with(rejoined), other.words)
   })
+}
+
+fn are_alike(ours: [Word], theirs: [Word]) -> Bool {
+  (shorter, longer) = if ours.size <= theirs.size { (ours, theirs) } else { (theirs, ours) }
+  shorter.size >= 2 and Unpaired(shorter, longer).likeness() != :different
 }
 
 // Returns whether this spells the other once its first words are moved to the end, as
@@ -234,9 +252,10 @@ fn Name.rotates_to(self, other: Name) -> Bool {
   }
 }
 
-fn likeness_of_words(ours: [Word], theirs: [Word]) -> Likeness {
-  (shorter, longer) = if ours.size <= theirs.size { (ours, theirs) } else { (theirs, ours) }
-  if shorter.size < 2 { return :different }
+// The words of a shorter name that aren't in a longer one, and the reverse.
+data Unpaired { missing: List<read Word>, spare: List<read Word> }
+
+fn Unpaired.new(shorter: [Word], longer: [Word]) -> Unpaired {
   var missing = List<read Word>(), spare = List<read Word>()
   for word in shorter { missing.push(word) }
   for word in longer { spare.push(word) }
@@ -244,9 +263,13 @@ fn likeness_of_words(ours: [Word], theirs: [Word]) -> Likeness {
   // A word that's only the same by ear mustn't take the place of one that's written alike.
   pair_off(edit missing, edit spare, (word, other) => word.written.short == other.written.short)
   pair_off(edit missing, edit spare, (word, other) => word.is_same(other))
-  match missing {
-    [] => if spare.is_empty() { :same } else { :similar }
-    [word] if spare.any(other => word.is_typo_for(other)) => :similar
+  Unpaired { missing, spare }
+}
+
+fn Unpaired.likeness(self) -> Likeness {
+  match @missing {
+    [] => if @spare.is_empty() { :same } else { :similar }
+    [word] if @spare.any(other => word.is_typo_for(other)) => :similar
     else => :different
   }
 }

@@ -221,7 +221,7 @@ const near_words = ["Yiğit", "Yighit", "Yiit", "Yit", "Ayşe", "Nur", "Ayşenur
 type NearWord = Int where 0 <= it < 9
 type NearName = List<NearWord> where 1 <= it.size <= 4
 
-fn spelled(name: NearName) -> Text { name.map(word => near_words[word]).join(" ") }
+fn spelled(name: [NearWord]) -> Text { name.map(word => near_words[word]).join(" ") }
 
 test "an index finds any name that's alike, whichever was typed first" (
   first: NearName,
@@ -238,6 +238,23 @@ test "punctuation between words is the same as a space" (
   punctuated = spelled(first).replace(" ", symbols[symbol])
   for other in [spelled(second), "{spelled(first).replace("Ayşe Nur", "Ayşenur")} Kaya"] {
     expect compare(punctuated, other) == compare(spelled(first), other)
+  }
+}
+
+// A part of a mistyped word may be a word of the other name, as Ayşe is of Ayşe?ur.
+test "no shortcut overlooks a symbol that would make two names alike" (
+  shared: NearName,
+  added: [NearName; 2],
+  sizes: [Way; 2],
+) {
+  [one, other] =
+    [0, 1].map(at => spelled(added[at].first_items(sizes[at]) + shared)) else panic("there are two")
+  letters = one.char_list()
+  for at in 0..letters.size {
+    typed = named("{text_of(letters[..at])};{text_of(letters[at + 1..])}")
+    if typed.rejoined.any(two => are_alike(typed.words_with(two), named(other).words)) {
+      expect compare(typed.typed, other) != :different
+    }
   }
 }
 

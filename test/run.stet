@@ -90,6 +90,18 @@ fn undo_scattered_family(api: web.Client, kitchen: Str, name: Str) {
   if api.get_json<Card>("/cards/{lost.number}") != lost { panic("the undo left someone behind") }
 }
 
+// These have part of their name in common, and any of their hyphens could be a typo.
+fn register_hyphenated(api: web.Client, kitchen: Str) {
+  for card in 0..2 * cards_per_name {
+    people = List.filled_by(full_card, at => {
+      own_words = List.filled_by(10, word => "ç{10 * (card * full_card + at) + word}")
+      Entry { name: "Çağlaroğlu-Çağlayanlı-{own_words.join("-")}", age: 30 }
+    })
+
+    _ = api.post_json<Card>("/cards", json.encode(Registration { kitchen, people }))
+  }
+}
+
 fn main() {
   url = settings.url("URL") else panic("URL isn't set")
   var api = web.Client { site: web.site(url) }, server = start()
@@ -157,6 +169,7 @@ fn main() {
     panic("tomorrow's breakfast was lost in the crash")
   }
 
+  register_hyphenated(api, kitchen)
   undo_scattered_family(api, kitchen, most_words)
   merge_first_namesakes(api, kitchen)
   families = api.get_json<FamilyPage>("/family-suspicions?limit=100&kitchen={kitchen}").families
