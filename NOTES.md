@@ -46,7 +46,8 @@ None.
 - Each time a household is examined, each member is suspected against their five best matches at most, and five more for each merged duplicate. Matches that were dismissed count among the five, so a true duplicate behind five better namesakes is never asked about. An examination compares 50,000 people at most, in equal shares for those records, and only those who have a close age and part of the name use up a share. It compares about as many again by given name, starting with the households that match the rarest name.
 - A search compares everyone who could match, and shows the best 50.
 - A dismissed pair isn't suspected again, even under a record that one of them is merged into. A suspicion that's already open stays so, and a coordinator may merge any two records.
-- A merge passes the duplicate's meals, collector, housebound neighbors and open suspicions to the record that's kept. A suspicion of the duplicate's can't be dismissed meanwhile. Undoing the merge takes all of them back, and also queues the pair if they look alike. It doesn't bring back a collector who was replaced meanwhile. It does bring back the person's old card, even one that was lost, which a volunteer then has to replace.
+- A merge passes the duplicate's meals, collector, housebound neighbors and open suspicions to the record that's kept. Undoing it takes all of those back, and also queues the pair if they look alike. It doesn't bring back a collector who was replaced meanwhile. It does bring back the person's old card, even one that was lost, which a volunteer then has to replace.
+- While a record is merged, its own suspicions are out of the queue, and dismissing one gets 404. One that's raised meanwhile by its name isn't handed to it by the undo, which examines its household instead.
 - A suspicion by a lone given name counts as got through a duplicate if that duplicate's name linked the two households. An undo takes it from a kept record, but not from a companion. One that came from people moving in with a family merge stays, as after a join.
 - A merge doesn't link the two households. Once a mother's records are merged, her child as "Elif" on one card and "Elif Kaya" on the other isn't newly suspected.
 - Naming or dropping a collector also replaces any that the person had under a merged duplicate. A collector who's merged with the person no longer counts as one, until that's undone.

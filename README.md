@@ -106,4 +106,4 @@ The proofs trust the server library's store and sign-in, and say nothing about a
 - The head count's date, the ways of typing a card's number, the trail of `see_card`, the order of lists, what's shown of a person, accounts and the other permissions.
 - Simultaneous requests, retries, crashes and disk faults.
 
-With 200,000 people, on four cores, registering a family took 2 to 10 ms, the costliest full card about 0.2 s, a search up to 60 ms, a restart 3 s, and the server about 300 MB. A page of the family queue usually took under 0.1 s, and at most 0.45 s among a million suspicions. A family merge of two full cards, or its undo, took about 0.1 s. Either can take seconds, while other writes wait, if its people have many thousands of suspicions or have scattered over dozens of full cards.
+With 200,000 people, on four cores, registering a family took 2 to 10 ms, the costliest full card about 0.35 s, a search up to 60 ms, a restart 3 s, and the server about 300 MB. A page of the family queue usually took under 0.1 s, and at most 0.45 s among a million suspicions. A family merge of two full cards, or its undo, took about 0.1 s. Either can take seconds, while other writes wait, if its people have many thousands of suspicions or have scattered over dozens of full cards. Merging the first of 20,000 namesakes, or undoing that, took about 0.6 s.
