@@ -2,10 +2,24 @@
 import tasks
 import server/access_test { Customer }
 import server/request_search
-import server/scenarios { Reply, move_clock, power_loss, start }
+import server/scenarios { Reply, anonymous, move_clock, power_loss, start }
 import ./scenes {
   Camp, dated_portions, enlist, field, open_kitchen, registration, signed_in, with_camp,
   with_server,
+}
+
+test "the health check needs no token" with scenarios {
+  with_server(() => { expect anonymous().get("/healthz").status() == 200 })
+}
+
+test "every paged list takes a limit from 1 to 100" with scenarios {
+  with_camp(camp => {
+    for list in ["suspicions", "merges", "family-suspicions", "family-merges"] {
+      for (limit, status) in [(0, 400), (1, 200), (100, 200), (101, 400)] {
+        expect camp.coordinator.get("/{list}?limit={limit}").status() == status
+      }
+    }
+  })
 }
 
 fn register_with_key(camp: Camp, key: Int) -> Reply {

@@ -65,6 +65,10 @@ pub fn texts_at(reply: Reply, list: Str, name: Str) -> List<Text> {
 pub fn Camp.card(self, number: Str) -> Reply { @volunteer.get("/cards/{number}") }
 pub fn Camp.people_on(self, number: Str) -> List<Text> { texts_at(@card(number), "people", "id") }
 
+pub fn Camp.add_person(self, card: Str, name: Str, age: Int) -> Reply {
+  @volunteer.post("/cards/{card}/people", json.encode(Entry { name, age }))
+}
+
 pub fn Camp.replace(self, lost: Str) -> Text {
   @volunteer.post("/cards/{lost}/replacement", "").text_at("number")
 }
@@ -96,6 +100,8 @@ pub fn Camp.join(self, from: Str, to: Str) -> Reply {
 }
 
 pub fn Camp.undo_join(self, id: Str) -> Reply { @volunteer.delete("/joins/{id}") }
+
+pub fn Camp.person(self, id: Str) -> Reply { @volunteer.get("/people/{id}") }
 
 pub fn Camp.correct(self, id: Str, name: Str, age: Int) -> Reply {
   @volunteer.put("/people/{id}", json.encode(Entry { name, age }))
@@ -155,6 +161,10 @@ pub fn Camp.name_collector(self, housebound: Str, neighbor: Str) -> Reply {
 
 pub fn Camp.drop_collector(self, housebound: Str) -> Reply {
   @volunteer.delete("/people/{housebound}/collector")
+}
+
+pub fn Camp.dismiss(self, suspicion: Str) -> Reply {
+  @coordinator.post("/suspicions/{suspicion}/dismissal", "")
 }
 
 pub fn new_merge(duplicate: Str, into: Str) -> Text {

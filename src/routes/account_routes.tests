@@ -98,6 +98,23 @@ test "a volunteer replaces the password that they were given" {
   })
 }
 
+test "a retry adds no account and changes no password, but doesn't get the first reply" {
+  with_server(() => {
+    root = signed_in("root")
+    adding = root.with_header("idempotency-key", "account")
+    expect adding.post("/accounts", new_account("umut", "volunteer")).status() == 201
+    again = adding.post("/accounts", new_account("umut", "volunteer"))
+    expect again.status() == 409 and again.text_at("error") == "already_done"
+    expect texts_at(root.get("/accounts"), "accounts", "name") == ["root", "umut"]
+
+    changing = signed_in("umut").with_header("idempotency-key", "password")
+    change = `{"old_password":"umut's password","new_password":"only I know this"}`
+    for status in [200, 401] { expect changing.post("/password", change).status() == status }
+    expect anonymous().post("/login", `{"name":"umut","password":"only I know this"}`).status()
+      == 200
+  })
+}
+
 test "logging out ends the session" {
   with_server(() => {
     admin = signed_in("root")

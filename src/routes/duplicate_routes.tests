@@ -191,6 +191,17 @@ test "only a coordinator dismisses a suspicion, and it doesn't come back" {
   })
 }
 
+test "a dismissal may be repeated, but not for an unknown suspicion" {
+  with_camp(camp => {
+    for name in ["Nur Gül", "Gülnur"] { _ = camp.register(camp.park, [(name, 30)]) }
+    expect queue_of(camp) == ["possible, Nur Gül, Gülnur"]
+    id = whole_queue(camp)[0].id
+    for _ in 0..2 { expect camp.dismiss(id).status() == 204 }
+    expect queue_of(camp).is_empty()
+    expect camp.dismiss("unknown").status() == 404
+  })
+}
+
 test "a dismissed pair doesn't come back when one of them is merged into another record" {
   with_camp(camp => {
     ali = camp.register(camp.park, [("Ali Kaya", 40)])
@@ -465,6 +476,40 @@ test "an undone merge returns someone to their family, even on a card that's now
 
     expect camp.coordinator.delete("/merges/{cousins.people[0]}").text_at("card") == dormitory.card
     expect camp.serve(dormitory.card).int_at("portions") == 51
+  })
+}
+
+test "an undo revives a child's old card, even though his mother has left it" {
+  with_camp(camp => {
+    a = camp.register(camp.park, [("Su Ak", 30), ("Cem Ak", 8)])
+    b = camp.register(camp.park, [("Cem Ak", 9)])
+    (su, cem) = (a.people[0], a.people[1])
+    expect camp.merge(cem, b.people[0]).status() == 201
+    c = camp.split([su], a.card, camp.park).text_at("number")
+    expect camp.card(a.card).text_at("see_card") == c
+
+    expect camp.undo_merge(cem).status() == 200
+    revived = camp.card(a.card)
+    expect revived.text_at("status") == "live" and not revived.contains("see_card")
+    expect camp.people_on(a.card) == [cem] and camp.people_on(c) == [su]
+  })
+}
+
+test "an undo doesn't restore a collector who was replaced meanwhile" {
+  with_camp(camp => {
+    first = camp.register(camp.park, [("Gül Demir", 84)]).people[0]
+    second = camp.register(camp.park, [("Gül Demir", 80)]).people[0]
+    zehra = camp.register(camp.park, [("Zehra Er", 40)])
+    veli = camp.register(camp.park, [("Veli Tan", 60)])
+    expect camp.name_collector(first, zehra.people[0]).status() == 200
+    expect camp.merge(first, second).status() == 201
+    expect camp.name_collector(second, veli.people[0]).status() == 200
+
+    expect camp.undo_merge(first).status() == 200
+    expect texts_at(camp.person(first), "collectors", "id").is_empty()
+    expect texts_at(camp.person(second), "collectors", "id") == veli.people
+    refusal = camp.serve(zehra.card, [first])
+    expect refusal.status() == 409 and refusal.text_at("error") == "not_on_card"
   })
 }
 

@@ -420,6 +420,20 @@ test "serving or cancelling today's breakfast or tomorrow's leaves the other as 
   })
 }
 
+test "a null date means today's breakfast, even when a cancellation finds a pack out" {
+  with_camp(camp => {
+    card = camp.register(camp.park, [("Can Yel", 10)]).card
+    undated = json.object().put("card", card).put("meal", "breakfast").raw("date", "null")
+    served = camp.volunteer.post("/servings", undated.put("kitchen", camp.park).finish())
+    expect dated_portions(served) == (march_1, 1)
+    expect dated_portions(camp.collect_ahead(card)) == (march_2, 1)
+
+    expect dated_portions(camp.coordinator.post("/cancellations", undated.finish())) == (march_1, 1)
+    expect dated_portions(camp.due(card, "breakfast")) == (march_1, 1)
+    expect dated_portions(camp.due(card, "breakfast", march_2)) == (march_2, 0)
+  })
+}
+
 test "a family that collects ahead every day gets each breakfast once" {
   with_polats_at_dinner((camp, family) => {
     card = family.card

@@ -1,6 +1,6 @@
 import tasks
 import server/scenarios { kill, start }
-import /src/scenes { with_camp }
+import /src/scenes { texts_at, with_camp }
 
 with scenarios
 
@@ -102,6 +102,20 @@ test "undoing a join sends back someone whose details were corrected meanwhile" 
 
     expect camp.undo_join(id).status() == 200
     expect camp.people_on(kaya.card) == kaya.people and camp.people_on(demir.card) == demir.people
+  })
+}
+
+test "undoing a join leaves a baby who arrived meanwhile on the hosts' card" {
+  with_camp(camp => {
+    a = camp.register(camp.park, [("Zehra Aksu", 30)])
+    b = camp.register(camp.park, [("Veli Boz", 60)])
+    id = camp.join(a.card, b.card).text_at("id")
+    expect camp.add_person(b.card, "Ada Aksu", 0).status() == 201
+
+    expect camp.undo_join(id).status() == 200
+    expect camp.people_on(a.card) == a.people
+    expect texts_at(camp.card(b.card), "people", "name") == ["Veli Boz", "Ada Aksu"]
+    expect camp.head_counts() == [3, 0]
   })
 }
 
