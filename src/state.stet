@@ -146,10 +146,41 @@ pub data Ground {
 pub data Suspicion {
   earlier: PersonId,
   later: PersonId,
-  strength: Strength,
+  strength: Strength,          // that of its strongest ground
   dismissed_by: Text? = none,  // the coordinator who found that they're two people
   is_set_aside: Bool = false,  // while either of the two is a merged duplicate
-  grounds: List<Ground> = [],  // left empty unless undoing a merge could weaken or end it
+  grounds: List<Ground> = [],  // as they're saved, so read `all_grounds()` instead
+}
+
+// Every suspicion has at least one ground. Most have just one, which needs no merge, and that's
+// saved as an empty `grounds`, as it was before undos kept track of them. `all_grounds` and `new`
+// convert from and to that form, so other modules needn't know of it.
+pub fn Suspicion.all_grounds(self) -> List<Ground> {
+  if @grounds.is_empty() { [Ground { strength: @strength, merges: [] }] } else { @grounds }
+}
+
+// Keeps the strongest ground for each list of merges. One that needs no merge always stands, so
+// those that are no stronger than it are dropped.
+pub fn Suspicion.new(
+  earlier: PersonId,
+  later: PersonId,
+  grounds: [Ground],
+  is_set_aside: Bool,
+) -> Suspicion {
+  strongest_first = grounds.sorted_by(ground => (ground.strength.rank, ground.merges.size))
+  var needed = Map<List<PersonId>, Ground>()
+  for ground in strongest_first {
+    _ = needed.get_or_insert(ground.merges, ground)
+    if ground.merges.is_empty() { break }
+  }
+
+  Ground { strength, merges } = strongest_first[0]
+  saved: List<Ground> = if merges.is_empty() { [] } else { needed.values() }
+  Suspicion { earlier, later, strength, is_set_aside, grounds: saved }
+}
+
+pub fn Suspicion.other_than(self, id: PersonId) -> PersonId {
+  if @earlier == id { @later } else { @earlier }
 }
 
 pub fn Suspicion.is_open(self) -> Bool { @dismissed_by is none and not @is_set_aside }

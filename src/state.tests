@@ -119,3 +119,16 @@ test "only a coordinator records a family merge" {
   expect is_allowed(:coordinator, state => record_family_merge(edit state))
   expect not is_allowed(:volunteer, state => record_family_merge(edit state))
 }
+
+test "a suspicion keeps just the grounds that could matter after an undo" {
+  own = Ground { strength: :possible, merges: [] }
+  through_merge = Ground { strength: :likely, merges: [PersonId("duplicate")] }
+  weaker = Ground { ..through_merge, strength: :possible }
+
+  plain = Suspicion(ali, twin, [weaker, own], is_set_aside: false)
+  expect plain == Suspicion { earlier: ali, later: twin, strength: :possible }
+  expect plain.all_grounds() == [own]
+
+  strengthened = Suspicion(ali, twin, [own, weaker, through_merge], is_set_aside: false)
+  expect strengthened.strength == :likely and strengthened.all_grounds() == [through_merge, own]
+}

@@ -37,55 +37,22 @@ fn raise(edit state: State, edit tx: Tx, one: PersonId, other: PersonId, more: [
     none => if are_told_apart(state, one, other) { return }
     some((_, suspicion)) => {
       if suspicion.dismissed_by is not none { return }
-      grounds.append(grounds_of(suspicion))
+      grounds.append(suspicion.all_grounds())
     }
   }
 
   merged = [one, other].filter_map(id => Pair { duplicate: id, into: try state.merged_into(id) })
-  raised = resting_on(grounds, earlier, later, is_set_aside: not merged.is_empty())
+  raised = Suspicion(earlier, later, grounds, is_set_aside: not merged.is_empty())
   match known {
     none => state.suspicions.insert(SuspicionId(tx.new_id()), raised)
     some((id, suspicion)) => if suspicion != raised { state.suspicions.put(id, raised) }
   }
 
   Pair { duplicate, into } = merged.first() else return
-  third = other_than(duplicate, raised)
+  third = raised.other_than(duplicate)
   if third == into { return }
-  passed = grounds_of(raised).map(it => Ground { ..it, merges: it.merges + [duplicate] })
+  passed = raised.all_grounds().map(it => Ground { ..it, merges: it.merges + [duplicate] })
   raise(edit state, edit tx, into, third, passed)
-}
-
-fn other_than(id: PersonId, suspicion: Suspicion) -> PersonId {
-  if suspicion.earlier == id { suspicion.later } else { suspicion.earlier }
-}
-
-fn grounds_of(suspicion: Suspicion) -> List<Ground> {
-  if suspicion.grounds.is_empty() { return [Ground { strength: suspicion.strength, merges: [] }] }
-  suspicion.grounds
-}
-
-// A ground that needs no merge always stands, so those that are no stronger needn't be kept.
-fn resting_on(
-  grounds: [Ground],
-  earlier: PersonId,
-  later: PersonId,
-  is_set_aside: Bool,
-) -> Suspicion {
-  strongest_first = grounds.sorted_by(ground => (ground.strength.rank, ground.merges.size))
-  var needed = Map<List<PersonId>, Ground>()
-  for ground in strongest_first {
-    _ = needed.get_or_insert(ground.merges, ground)
-    if ground.merges.is_empty() { break }
-  }
-
-  Ground { strength, merges } = strongest_first[0]
-  Suspicion {
-    earlier,
-    later,
-    strength,
-    is_set_aside,
-    grounds: if merges.is_empty() { [] } else { needed.values() },
-  }
 }
 
 // Whether a suspicion between two people has been dismissed, under any registration of either.
@@ -121,7 +88,7 @@ pub fn pass_on(edit state: State, edit tx: Tx, duplicate: PersonId) {
 
   for suspicion in state.suspicions.all_with_key(it => it.undecided_about, duplicate).values() {
     if not suspicion.is_open() { continue }
-    raise(edit state, edit tx, duplicate, other_than(duplicate, suspicion), [])
+    raise(edit state, edit tx, duplicate, suspicion.other_than(duplicate), [])
   }
 }
 
@@ -134,7 +101,7 @@ pub fn put_back(edit state: State, edit tx: Tx, undone: [Pair]) {
   for pair in undone { withdraw_grounds(edit state, pair.duplicate, kept) }
   for Pair { duplicate, .. } in undone {
     for suspicion in state.suspicions.all_with_key(it => it.undecided_about, duplicate).values() {
-      raise(edit state, edit tx, duplicate, other_than(duplicate, suspicion), [])
+      raise(edit state, edit tx, duplicate, suspicion.other_than(duplicate), [])
     }
   }
 }
@@ -145,7 +112,8 @@ fn withdraw_grounds(edit state: State, duplicate: PersonId, kept: Set<PersonId>)
   for (id, suspicion) in state.suspicions
       .all_with_key(it => it.rests_on_merge, duplicate)
       .to_list() {
-    Suspicion { earlier, later, is_set_aside, grounds, .. } = suspicion
+    Suspicion { earlier, later, is_set_aside, .. } = suspicion
+    grounds = suspicion.all_grounds()
     left = if kept.has(state.counted_as(earlier)) or kept.has(state.counted_as(later)) {
       grounds.filter(it => not it.merges.has(duplicate))
     } else {
@@ -155,7 +123,7 @@ fn withdraw_grounds(edit state: State, duplicate: PersonId, kept: Set<PersonId>)
     if left.is_empty() {
       state.suspicions.remove(id)
     } else {
-      state.suspicions.put(id, resting_on(left, earlier, later, is_set_aside))
+      state.suspicions.put(id, Suspicion(earlier, later, left, is_set_aside))
     }
   }
 }
