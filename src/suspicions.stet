@@ -1,5 +1,9 @@
 // Keeping the suspicions right as people register, are merged and are counted again. A suspicion is
 // only a question for a coordinator: nothing that decides a portion reads one.
+//
+// A suspicion is raised between two records, and is open until it's dismissed. While either record
+// is merged, it's set aside, and the record that's kept is suspected instead. An undo withdraws
+// that, and reopens what was set aside.
 import error
 import server/saved_state { Tx }
 import ./state { Ground, HouseholdId, Pair, PersonId, State, Suspicion, SuspicionId }
@@ -12,7 +16,7 @@ pub fn examine(edit state: State, edit tx: Tx, household: HouseholdId) {
   claim succeeds and identical(state, State { ..old state, suspicions: state.suspicions })
 
   for Suspect { member, other, grounds } in suspects.find(state, household) {
-    raise(edit state, edit tx, member, other, grounds)
+    _ = raise(edit state, edit tx, member, other, grounds)
   }
 }
 
@@ -23,36 +27,41 @@ pub fn examine_around(edit state: State, edit tx: Tx, id: PersonId) {
   examine(edit state, edit tx, state.person(state.counted_as(id)).household)
 }
 
-// Adds to the grounds for suspecting two records. If either is merged, that suspicion is set aside
-// for an undo, and passed on to the record that's kept. A pair is only ever asked about once, so
-// one that was dismissed stays dismissed.
-// allow(may-not-terminate): each call follows one merge, and merges never form a loop.
-fn raise(edit state: State, edit tx: Tx, one: PersonId, other: PersonId, more: [Ground]) {
+// Creates a suspicion between two records, or adds to the grounds of the one that they have, and
+// returns it. A pair is only ever asked about once, so this returns none if they were told apart.
+fn raise(
+  edit state: State,
+  edit tx: Tx,
+  one: PersonId,
+  other: PersonId,
+  grounds: [Ground],
+) -> Suspicion? {
   claim succeeds and identical(state, State { ..old state, suspicions: state.suspicions })
 
   (earlier, later) = in_order(one, other)
-  known = state.suspicions.find(it => it.pair, (earlier, later))
-  var grounds = copy more
-  match known {
-    none => if are_told_apart(state, one, other) { return }
-    some((_, suspicion)) => {
-      if suspicion.dismissed_by is not none { return }
-      grounds.append(suspicion.all_grounds())
-    }
+  if state.suspicions.find(it => it.pair, (earlier, later)) is some((id, known)) {
+    if known.dismissed_by is not none { return none }
+    return add_grounds(edit state, id, known, grounds)
   }
 
-  merged = [one, other].filter_map(id => Pair { duplicate: id, into: try state.merged_into(id) })
-  raised = Suspicion(earlier, later, grounds, is_set_aside: not merged.is_empty())
-  match known {
-    none => state.suspicions.insert(SuspicionId(tx.new_id()), raised)
-    some((id, suspicion)) => if suspicion != raised { state.suspicions.put(id, raised) }
-  }
+  if are_told_apart(state, one, other) { return none }
+  new = Suspicion(earlier, later, grounds, is_set_aside: is_either_merged(state, one, other))
+  state.suspicions.insert(SuspicionId(tx.new_id()), new)
+  new
+}
 
-  Pair { duplicate, into } = merged.first() else return
-  third = raised.other_than(duplicate)
-  if third == into { return }
-  passed = raised.all_grounds().map(it => Ground { ..it, merges: it.merges + [duplicate] })
-  raise(edit state, edit tx, into, third, passed)
+fn add_grounds(edit state: State, id: SuspicionId, known: Suspicion, more: [Ground]) -> Suspicion {
+  Suspicion { earlier, later, .. } = known
+  is_set_aside = is_either_merged(state, earlier, later)
+  updated = Suspicion(earlier, later, more + known.all_grounds(), is_set_aside)
+  if updated != known { state.suspicions.put(id, updated) }
+  updated
+}
+
+fn is_merged(state: State, id: PersonId) -> Bool { state.merged_into(id) is not none }
+
+fn is_either_merged(state: State, one: PersonId, other: PersonId) -> Bool {
+  is_merged(state, one) or is_merged(state, other)
 }
 
 // Whether a suspicion between two people has been dismissed, under any registration of either.
@@ -86,10 +95,28 @@ fn no_such_suspicion() -> error.Error { error.not_found("There's no such suspici
 pub fn pass_on(edit state: State, edit tx: Tx, duplicate: PersonId) {
   claim succeeds and identical(state, State { ..old state, suspicions: state.suspicions })
 
-  for suspicion in state.suspicions.all_with_key(it => it.undecided_about, duplicate).values() {
+  for (id, suspicion) in state.suspicions
+      .all_with_key(it => it.undecided_about, duplicate)
+      .to_list() {
     if not suspicion.is_open() { continue }
-    raise(edit state, edit tx, duplicate, suspicion.other_than(duplicate), [])
+    state.suspicions.put(id, Suspicion { ..suspicion, is_set_aside: true })
+    raise_against_kept(edit state, edit tx, duplicate, suspicion)
   }
+}
+
+// Gives a duplicate's suspicion to the record that it's merged into, on grounds that rest on that
+// merge. If that still involves a merged record, it goes on until it's between two who are fed.
+// allow(may-not-terminate): each call follows one merge, and merges never form a loop.
+fn raise_against_kept(edit state: State, edit tx: Tx, duplicate: PersonId, suspicion: Suspicion) {
+  claim succeeds and identical(state, State { ..old state, suspicions: state.suspicions })
+
+  kept = state.merged_into(duplicate) else panic("a duplicate is merged")
+  other = suspicion.other_than(duplicate)
+  if other == kept { return }
+  inherited = suspicion.all_grounds().map(it => Ground { ..it, merges: it.merges + [duplicate] })
+  raised = raise(edit state, edit tx, kept, other, inherited) else return
+  if not raised.is_set_aside { return }
+  raise_against_kept(edit state, edit tx, if is_merged(state, kept) { kept } else { other }, raised)
 }
 
 // After merges are undone, this takes from the kept records what they only had through those, and
@@ -99,9 +126,22 @@ pub fn put_back(edit state: State, edit tx: Tx, undone: [Pair]) {
 
   kept = Set.of(undone.map(pair => state.counted_as(pair.into)))
   for pair in undone { withdraw_grounds(edit state, pair.duplicate, kept) }
-  for Pair { duplicate, .. } in undone {
-    for suspicion in state.suspicions.all_with_key(it => it.undecided_about, duplicate).values() {
-      raise(edit state, edit tx, duplicate, suspicion.other_than(duplicate), [])
+  for pair in undone { reopen(edit state, edit tx, pair.duplicate) }
+}
+
+// Reopens the suspicions of a record that's fed again. One whose other record is merged stays set
+// aside, and comes back against whoever is fed in that record's place.
+fn reopen(edit state: State, edit tx: Tx, record: PersonId) {
+  claim succeeds and identical(state, State { ..old state, suspicions: state.suspicions })
+
+  for id in state.suspicions.all_with_key(it => it.undecided_about, record).keys() {
+    // Each is read when its turn comes, since an earlier one may have added to its grounds.
+    suspicion = state.suspicions.get(id) else panic("nothing here removes a suspicion")
+    other = suspicion.other_than(record)
+    if is_merged(state, other) {
+      raise_against_kept(edit state, edit tx, other, suspicion)
+    } else if suspicion.is_set_aside {
+      state.suspicions.put(id, Suspicion { ..suspicion, is_set_aside: false })
     }
   }
 }
