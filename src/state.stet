@@ -437,6 +437,10 @@ pub fn State.counted_as(self, id: PersonId) -> PersonId {
   current
 }
 
+// Returns the household that feeds a registration. For a merged duplicate, that's the kept record's
+// and not its own.
+pub fn State.fed_in(self, id: PersonId) -> HouseholdId { @home_of(@counted_as(id)) }
+
 // Returns the merges that lead from a registration to the one that draws its portion.
 pub fn State.merges_from(self, id: PersonId) -> List<PersonId> {
   var duplicates = List<PersonId>(), current = id

@@ -20,13 +20,6 @@ pub fn examine(edit state: State, edit tx: Tx, household: HouseholdId) {
   }
 }
 
-// Examines the household that a registration is counted in.
-pub fn examine_around(edit state: State, edit tx: Tx, id: PersonId) {
-  claim succeeds and identical(state, State { ..old state, suspicions: state.suspicions })
-
-  examine(edit state, edit tx, state.person(state.counted_as(id)).household)
-}
-
 // Creates a suspicion between two records, or adds to the grounds of the one that they have, and
 // returns it. A pair is only ever asked about once, so this returns none if they were told apart.
 fn raise(
@@ -119,33 +112,26 @@ fn raise_against_kept(edit state: State, edit tx: Tx, duplicate: PersonId, suspi
   raise_against_kept(edit state, edit tx, if is_merged(state, kept) { kept } else { other }, raised)
 }
 
-// After merges are undone, this takes from the kept records what they only had through those, and
-// brings back the suspicions that were set aside.
-pub fn put_back(edit state: State, edit tx: Tx, undone: [Pair]) {
+// Does all that follows the undoing of a merge or a family merge. The kept records lose what they
+// only had through those merges, the suspicions that were set aside come back, and each household
+// that's affected is examined. `home` is the one that the undo sent people back to.
+pub fn put_back(edit state: State, edit tx: Tx, undone: [Pair], home: HouseholdId) {
   claim succeeds and identical(state, State { ..old state, suspicions: state.suspicions })
 
   kept = Set.of(undone.map(pair => state.counted_as(pair.into)))
   for pair in undone { withdraw_grounds(edit state, pair.duplicate, kept) }
   for pair in undone { reopen(edit state, edit tx, pair.duplicate) }
-}
 
-// Reopens the suspicions of a record that's fed again. One whose other record is merged stays set
-// aside, and comes back against whoever is fed in that record's place.
-fn reopen(edit state: State, edit tx: Tx, record: PersonId) {
-  claim succeeds and identical(state, State { ..old state, suspicions: state.suspicions })
-
-  for id in state.suspicions.all_with_key(it => it.undecided_about, record).keys() {
-    // Each is read when its turn comes, since an earlier one may have added to its grounds.
-    suspicion = state.suspicions.get(id) else panic("nothing here removes a suspicion")
-    other = suspicion.other_than(record)
-    if is_merged(state, other) {
-      raise_against_kept(edit state, edit tx, other, suspicion)
-    } else if suspicion.is_set_aside {
-      state.suspicions.put(id, Suspicion { ..suspicion, is_set_aside: false })
-    }
+  // A kept record is examined too, since the duplicate's dismissals no longer speak for it.
+  var affected = Set.of([home])
+  for pair in undone {
+    affected.extend([state.fed_in(pair.duplicate), state.fed_in(pair.into)])
   }
+
+  for household in affected { examine(edit state, edit tx, household) }
 }
 
+// Takes the grounds that rest on a duplicate's merge from the suspicions about the kept records.
 // A companion's suspicion may rest on the merge too, as the link between two households. That one
 // doesn't lapse, and rests on the merge no longer.
 fn withdraw_grounds(edit state: State, duplicate: PersonId, kept: Set<PersonId>) {
@@ -164,6 +150,23 @@ fn withdraw_grounds(edit state: State, duplicate: PersonId, kept: Set<PersonId>)
       state.suspicions.remove(id)
     } else {
       state.suspicions.put(id, Suspicion(earlier, later, left, is_set_aside))
+    }
+  }
+}
+
+// Reopens the suspicions of a record that's fed again. One whose other record is merged stays set
+// aside, and comes back against whoever is fed in that record's place.
+fn reopen(edit state: State, edit tx: Tx, record: PersonId) {
+  claim succeeds and identical(state, State { ..old state, suspicions: state.suspicions })
+
+  for id in state.suspicions.all_with_key(it => it.undecided_about, record).keys() {
+    // Each is read when its turn comes, since an earlier one may have added to its grounds.
+    suspicion = state.suspicions.get(id) else panic("nothing here removes a suspicion")
+    other = suspicion.other_than(record)
+    if is_merged(state, other) {
+      raise_against_kept(edit state, edit tx, other, suspicion)
+    } else if suspicion.is_set_aside {
+      state.suspicions.put(id, Suspicion { ..suspicion, is_set_aside: false })
     }
   }
 }

@@ -40,7 +40,7 @@ pub fn note_stopped_cards(before: State, edit after: State) {
 // registered.
 pub fn see_card(state: State, stopped: CardNumber, home: HouseholdId) -> CardNumber? {
   people = state.last_on_card.get(stopped) else return older_trail(state, stopped, home)
-  homes = people.map(id => state.home_of(state.counted_as(id)))
+  homes = people.map(id => state.fed_in(id))
   most = try homes.min_by(one => -homes.count(other => other == one))
   state.household(most).card
 }

@@ -58,7 +58,7 @@ fn merge(caller: Staff<Text>, request: Request, new: NewMerge) -> Response {
   database.write(request, caller, (state, tx) => {
     merges.merge(edit state, new.duplicate, Merge { into: new.into, by: tx.user_id, at: tx.now })
     suspicions.pass_on(edit state, edit tx, new.duplicate)
-    suspicions.examine_around(edit state, edit tx, new.into)
+    suspicions.examine(edit state, edit tx, state.fed_in(new.into))
     Created(views.person(state, new.into)).respond()
   })
 }
@@ -81,10 +81,12 @@ fn list_merges(_: Staff<Text>, request: Request, which: WhichPage) -> MergePage 
 fn undo_merge(caller: Staff<Text>, request: Request, id: PersonId) -> Response {
   database.write(request, caller, (state, tx) => {
     kept = merges.undo(edit state, id)
-    suspicions.put_back(edit state, edit tx, [Pair { duplicate: id, into: kept }])
-
-    // The duplicate's dismissals no longer speak for the record that was kept.
-    for person in [id, kept] { suspicions.examine_around(edit state, edit tx, person) }
+    suspicions.put_back(
+      edit state,
+      edit tx,
+      [Pair { duplicate: id, into: kept }],
+      state.home_of(id),
+    )
     http.json_of(200, views.person(state, id))
   })
 }

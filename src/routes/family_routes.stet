@@ -120,18 +120,8 @@ fn list_merges(_: Staff<Text>, request: Request, which: WhichPage) -> FamilyMerg
 fn undo(caller: Staff<Text>, request: Request, id: JoinId) -> Response {
   database.write(request, caller, (state, tx) => {
     undone = family_merges.undo(edit state, id)
-    suspicions.put_back(edit state, edit tx, undone.pairs)
     from = cards.find(state, undone.from).household
-
-    // These are the households that undoing the join and each merge would examine, once each.
-    var homes = Set.of([from])
-    for pair in undone.pairs {
-      for person in [pair.duplicate, pair.into] {
-        homes.add(state.home_of(state.counted_as(person)))
-      }
-    }
-
-    for home in homes { suspicions.examine(edit state, edit tx, home) }
+    suspicions.put_back(edit state, edit tx, undone.pairs, from)
     http.json_of(200, views.current_card(state, from))
   })
 }

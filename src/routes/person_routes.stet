@@ -40,7 +40,7 @@ data Correction is Json { name: Name, age: Age }
 fn correct(caller: SignedIn<Text>, request: Request, id: PersonId, new: Correction) -> Response {
   database.write(request, caller, (state, tx) => {
     cards.correct(edit state, id, new.name, new.age)
-    suspicions.examine_around(edit state, edit tx, id)
+    suspicions.examine(edit state, edit tx, state.fed_in(id))
     http.json_of(200, views.person(state, id))
   })
 }

@@ -37,8 +37,7 @@ pub data PersonView is Json {
 
 pub fn person(state: State, id: PersonId) -> PersonView {
   found = cards.find_person(state, id)
-  counted = state.counted_as(id)
-  home = state.person(counted).household
+  (counted, home) = (state.counted_as(id), state.fed_in(id))
   household = state.household(home)
   companions = state.members_of(home).filter(other => other != counted)
   joins = found.joins.filter(join => not state.family_merges.has(join.id))
