@@ -1,89 +1,12 @@
 // Which portions are due, handing them out and cancelling them. A serving is recorded for the
 // person and not for the card, so changing cards during a meal neither gains nor loses a portion.
-import error
 import time { Date }
 import ./cards
 import ./neighbors
+import ./sittings { Meal, Sitting }
 import ./state {
   CardNumber, HouseholdId, KitchenId, PersonId, Serving, State, follow_one_link,
   same_merges_give_same_duplicates, second_breakfast,
-}
-
-pub type Meal = breakfast | lunch | dinner
-
-// One meal on one day. Only this module makes one, so that all routes agree on the day.
-pub type Sitting {
-  pub readonly date: Date,
-  pub readonly meal: Meal,
-  other_day: Date?,  // for which this meal may be collected too, as a breakfast may
-}
-  claim @other_day is none or @meal == :breakfast
-
-// Turkey keeps this time all year.
-const utc_offset = 3h
-
-pub fn local_date(now: Moment) -> Date { time.date(now + utc_offset) }
-
-const dinner_after_midnight = 4h
-
-// A Date has only four digits for its year, so the claims on dates stop in the 84th century.
-spec fn is_in_calendar(now: Moment) -> Bool { 0 <= now.seconds() < 200_000_000_000 }
-
-fn Sitting.at(now: Moment, meal: Meal) -> Sitting {
-  claim result.meal == meal
-
-  // A day's dinner runs from 04:00 to 04:00 in Turkey, and its other meals from midnight to
-  // midnight.
-  claim if is_in_calendar(now) {
-    hour_of_its_day = now.seconds() / 3600 + 3 - 24 * result.date.day_number()
-    if meal == :dinner { 4 <= hour_of_its_day < 28 } else { 0 <= hour_of_its_day < 24 }
-  }
-
-  date = local_date(if meal == :dinner { now - dinner_after_midnight } else { now })
-  Sitting { date, meal, other_day: if meal == :breakfast { local_date(now + 24h) } else { none } }
-}
-
-// How many days a date is after the meal's present day in Turkey.
-spec fn days_ahead(now: Moment, meal: Meal, date: Date) -> Int {
-  first_hour = if meal == :dinner { 4 } else { 0 }
-  date.day_number() - (now.seconds() / 3600 + 3 - first_hour).floor_div(24)
-}
-
-spec fn may_be_asked_for(now: Moment, meal: Meal, date: Date) -> Bool {
-  days_ahead(now, meal, date) == 0 or (meal == :breakfast and days_ahead(now, meal, date) == 1)
-}
-
-// Returns the sitting that a request means. With no date, that's the meal's present day.
-pub fn Sitting.asked_for(now: Moment, meal: Meal, date: Date?) -> Sitting {
-  claim if succeeds {
-    result.meal == meal and (date is none or date == result.date)
-  }
-
-  claim if is_in_calendar(now) {
-    if date is some(day) {
-      succeeds == may_be_asked_for(now, meal, day)
-    } else {
-      succeeds and days_ahead(now, meal, result.date) == 0
-    }
-  }
-
-  // It knows of any other day that a request could name at the same moment.
-  claim every day: Date {
-    if succeeds and is_in_calendar(now) and may_be_asked_for(now, meal, day) {
-      day == result.date or day == result.other_day
-    }
-  }
-
-  present = Sitting.at(now, meal)
-  if date is none or date == present.date { return present }
-  if date is some(tomorrow) and date == present.other_day {
-    return Sitting { date: tomorrow, meal, other_day: present.date }
-  }
-
-  fail error.conflict(
-    "A meal is for its present day, and only breakfast may be for tomorrow.",
-    code: "wrong_date",
-  )
 }
 
 spec fn has_eaten(state: State, id: PersonId, sitting: Sitting) -> Bool {
@@ -388,56 +311,4 @@ fn erase(edit state: State, records: [PersonId], sitting: Sitting) {
 
 fn erase_in(edit state: State, key: (PersonId, Text), date: Date) {
   if recorded_in(state, key, date) is not none { state.servings.remove(key) }
-}
-
-spec fn eats_at(state: State, id: PersonId, kitchen: KitchenId) -> Bool {
-  state.people.row(id) is some(person)
-    and person.merge is none
-    and state.households.row(person.household)?.kitchen == kitchen
-}
-
-// Returns how many people a kitchen should cook each meal for.
-pub fn head_count(state: State, kitchen: KitchenId) -> Int {
-  claim succeeds == (state.kitchens.row(kitchen) is not none)
-
-  // The store only counts up to 2^50.
-  claim if succeeds and state.everyone().size <= 1 << 50 {
-    result == state.everyone().count(id => eats_at(state, id, kitchen))
-  }
-
-  cards.check_kitchen(state, kitchen)
-  households = households_at(state, kitchen)
-  var total = 0
-  for done, household in households {
-    invariant if state.everyone().size <= 1 << 50 { total == count_in(state, households[..done]) }
-
-    proof count_one_more(state, households, done)
-    total += state.size_of(household)
-  }
-
-  total
-}
-
-fn households_at(state: State, kitchen: KitchenId) -> List<HouseholdId> {
-  claim every id: HouseholdId {
-    result.has(id) == (state.households.row(id)?.kitchen == kitchen)
-  }
-
-  claim every at in 0..result.size { not result[..at].has(result[at]) }
-
-  state.households.all_with_key(it => it.kitchen, kitchen).keys()
-}
-
-spec fn is_in_any(state: State, id: PersonId, homes: [HouseholdId]) -> Bool {
-  state.people.row(id) is some(person) and person.merge is none and homes.has(person.household)
-}
-
-spec fn count_in(state: State, homes: [HouseholdId]) -> Int {
-  state.everyone().count(id => is_in_any(state, id, homes))
-}
-
-proof fn count_one_more(state: State, homes: [HouseholdId], at: Int) {
-  require 0 <= at < homes.size and not homes[..at].has(homes[at])
-  claim count_in(state, homes[..at + 1])
-    == count_in(state, homes[..at]) + state.everyone().count(id => state.is_member(id, homes[at]))
 }

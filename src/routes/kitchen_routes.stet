@@ -3,7 +3,8 @@ import json { Json }
 import time { Date }
 import server/http { Created, Reply, Request, Response, SignedIn, Staff }
 import server/verbs { Verbs }
-import /src/meals
+import /src/head_counts
+import /src/sittings
 import /src/state { database, Kitchen, KitchenId, KitchenName }
 
 pub fn add_routes(edit router: http.Router<Text>) {
@@ -35,6 +36,9 @@ fn list(_: SignedIn<Text>, request: Request) -> KitchenList {
 data HeadCount is Json { date: Date, people: Int }
 
 fn head_count(_: SignedIn<Text>, request: Request, id: KitchenId) -> HeadCount {
-  tomorrow = meals.local_date(Clock.now() + 24h)
-  database.read(request, state => HeadCount { date: tomorrow, people: meals.head_count(state, id) })
+  tomorrow = sittings.local_date(Clock.now() + 24h)
+  database.read(request, state => HeadCount {
+    date: tomorrow,
+    people: head_counts.head_count(state, id),
+  })
 }

@@ -4,9 +4,10 @@ import time { Date }
 import server/http { Request, Response, SignedIn, Staff }
 import server/verbs { Verbs }
 import /src/cards { TypedCard }
-import /src/meals { Meal, Sitting, Visit }
+import /src/meals { Visit }
 import /src/names { Name }
 import /src/neighbors
+import /src/sittings { Meal, Sitting }
 import /src/state { CardNumber, database, KitchenId, PersonId, State }
 import ./views { PersonSummary }
 
