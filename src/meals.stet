@@ -3,10 +3,11 @@
 import time { Date }
 import ./cards
 import ./neighbors
-import ./sittings { Meal, Sitting }
+import ./sittings { Sitting }
+import ./slots { has_breakfast_twice, holds, keeps_other_day, was_served }
 import ./state {
   CardNumber, HouseholdId, KitchenId, PersonId, Serving, State, follow_one_link,
-  same_merges_give_same_duplicates, second_breakfast,
+  same_merges_give_same_duplicates,
 }
 
 spec fn has_eaten(state: State, id: PersonId, sitting: Sitting) -> Bool {
@@ -15,51 +16,16 @@ spec fn has_eaten(state: State, id: PersonId, sitting: Sitting) -> Bool {
   }
 }
 
-spec fn was_served(state: State, id: PersonId, sitting: Sitting) -> Bool {
-  was_served_on(state, id, sitting.meal, sitting.date)
-}
-
-spec fn was_served_on(state: State, id: PersonId, meal: Meal, date: Date) -> Bool {
-  state.servings.row((id, meal.name))?.date == date
-    or (meal == :breakfast and state.servings.row((id, second_breakfast))?.date == date)
-}
-
-spec fn is_slot_of(slot: Text, meal: Meal) -> Bool {
-  slot == meal.name or (meal == :breakfast and slot == second_breakfast)
-}
-
-spec fn holds(state: State, key: (PersonId, Text), sitting: Sitting) -> Bool {
-  is_slot_of(key.1, sitting.meal) and state.servings.row(key)?.date == sitting.date
-}
-
 // Returns none if the person hasn't had this meal yet, under any of their registrations.
 pub fn serving_of(state: State, id: PersonId, sitting: Sitting) -> Serving? {
   claim (result is not none) == has_eaten(state, id, sitting)
 
-  if recorded(state, id, sitting) is some(serving) { return serving }
+  if slots.find(state, id, sitting) is some(serving) { return serving }
   for duplicate in state.duplicates_of(id) {
-    if recorded(state, duplicate, sitting) is some(serving) { return serving }
+    if slots.find(state, duplicate, sitting) is some(serving) { return serving }
   }
 
   none
-}
-
-fn recorded(state: State, id: PersonId, sitting: Sitting) -> Serving? {
-  if recorded_in(state, (id, sitting.meal.name), sitting.date) is some(serving) { return serving }
-  if sitting.meal != :breakfast { return none }
-  recorded_in(state, (id, second_breakfast), sitting.date)
-}
-
-fn recorded_in(state: State, key: (PersonId, Text), date: Date) -> Serving? {
-  serving = try state.servings.get(key)
-  if serving.date == date { serving } else { none }
-}
-
-// Returns where to record a serving, so that it doesn't replace the other day's breakfast.
-fn free_slot(state: State, id: PersonId, sitting: Sitting) -> Text {
-  is_taken =
-    sitting.other_day is some(day) and recorded_in(state, (id, sitting.meal.name), day) is not none
-  if is_taken { second_breakfast } else { sitting.meal.name }
 }
 
 // Returns those in a household who are still due a portion.
@@ -196,24 +162,12 @@ spec fn only_records(before: State, after: State, served: [PersonId], sitting: S
   }
 }
 
-spec fn has_breakfast_twice(state: State, id: PersonId, sitting: Sitting) -> Bool {
-  holds(state, (id, "breakfast"), sitting) and holds(state, (id, second_breakfast), sitting)
-}
-
-spec fn keeps_other_day(before: State, after: State, sitting: Sitting) -> Bool {
-  every id: PersonId {
-    if sitting.other_day is some(day) and day != sitting.date {
-      was_served_on(after, id, sitting.meal, day) == was_served_on(before, id, sitting.meal, day)
-    }
-  }
-}
-
 // Returns false if the person has already had this meal.
 fn hand_out(edit state: State, visit: Visit, id: PersonId) -> Bool {
   claim result == not has_eaten(old state, id, visit.sitting)
   claim state.servings.differs_only_at(
     (old state).servings,
-    (id, free_slot(old state, id, visit.sitting)),
+    (id, slots.free_slot(old state, id, visit.sitting)),
   )
   claim every other: PersonId {
     was_served(state, other, visit.sitting)
@@ -224,7 +178,7 @@ fn hand_out(edit state: State, visit: Visit, id: PersonId) -> Bool {
 
   Visit { card, kitchen, sitting } = visit
   if serving_of(state, id, sitting) is not none { return false }
-  slot = free_slot(state, id, sitting)
+  slot = slots.free_slot(state, id, sitting)
   state.servings.put((id, slot), Serving { date: sitting.date, kitchen, card })
   true
 }
@@ -280,7 +234,7 @@ pub fn cancel(
     invariant only_erases(old state, state, cancelled[..done], sitting)
 
     proof same_merges_give_same_duplicates(old state, state)
-    erase(edit state, state.records_of(id), sitting)
+    slots.erase(edit state, state.records_of(id), sitting)
   }
 
   proof same_merges_give_same_duplicates(old state, state)
@@ -293,22 +247,4 @@ spec fn only_erases(before: State, after: State, people: [PersonId], sitting: Si
     is_erased = holds(before, key, sitting) and any id in people { before.is_record_of(key.0, id) }
     after.servings.row(key) == if is_erased { none } else { before.servings.row(key) }
   }
-}
-
-fn erase(edit state: State, records: [PersonId], sitting: Sitting) {
-  claim every key: (PersonId, Text) {
-    is_erased = holds(old state, key, sitting) and records.has(key.0)
-    state.servings.row(key) == if is_erased { none } else { (old state).servings.row(key) }
-  }
-
-  for record in records {
-    erase_in(edit state, (record, sitting.meal.name), sitting.date)
-    if sitting.meal == :breakfast {
-      erase_in(edit state, (record, second_breakfast), sitting.date)
-    }
-  }
-}
-
-fn erase_in(edit state: State, key: (PersonId, Text), date: Date) {
-  if recorded_in(state, key, date) is not none { state.servings.remove(key) }
 }

@@ -3,6 +3,7 @@ import time { Date }
 import server/saved_state { Tx }
 import server/store
 import ./names { Name }
+import ./slots { first_breakfast, second_breakfast }
 import ./trails
 
 part state_lemmas
@@ -125,11 +126,6 @@ pub PersonIndexes is store.Indexes<PersonId, Person> {
 // A portion that was handed out, and the card that it was collected with.
 pub data Serving { date: Date, kitchen: KitchenId, card: CardNumber }
 
-// A serving is kept in a slot that's named after its meal. Today's breakfast and tomorrow's both
-// have to be remembered, so breakfast also has this slot, and either of the two may hold either
-// day's.
-pub const second_breakfast: Text = "breakfast 2"
-
 // Coordinators see the lowest rank first.
 pub table Strength | rank: Int {
   likely           | 0
@@ -229,7 +225,7 @@ pub type State {
   // Who was fed on each card when it last stopped being live, in the order that they registered.
   pub last_on_card: store.Table<CardNumber, List<PersonId>> = store.Table(),
 
-  // Each person's latest serving in each slot, so this doesn't grow as the days pass.
+  // Each person's latest serving in each slot (slots.stet), so this doesn't grow as the days pass.
   pub servings: store.Table<(PersonId, Text), Serving> = store.Table(),
 }
 
@@ -294,9 +290,9 @@ pub State is saved_state.Stored {
 
     one_breakfast = servings.all_changes(before.servings, (key, _, row) => {
       date = row?.date else return true
-      servings.get((key.0, "breakfast"))?.date != date
+      servings.get((key.0, first_breakfast))?.date != date
         or servings.get((key.0, second_breakfast))?.date != date
-        or (key.1 != "breakfast" and key.1 != second_breakfast)
+        or (key.1 != first_breakfast and key.1 != second_breakfast)
     })
 
     kept_one_breakfast = tx.keeps_rule("a day's breakfast is never in both slots", one_breakfast)

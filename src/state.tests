@@ -82,7 +82,7 @@ test "a serving is only replaced by another day's" {
 test "someone's two breakfasts are of different days" {
   second_day = each(u8(1), u8(2))
   expect (second_day != 1) == is_allowed(:volunteer, state => {
-    state.servings.put((ali, "breakfast"), serving_on(1))
+    state.servings.put((ali, first_breakfast), serving_on(1))
     state.servings.put((ali, second_breakfast), serving_on(second_day))
   })
 }
