@@ -157,6 +157,7 @@ pub fn undo(edit state: State, id: JoinId) -> Undone {
   }
 
   claim identical(state.servings, (old state).servings) and cards.are_kept(old state, state)
+  claim if (old state).is_valid() { state.is_valid() }
 
   decided = state.family_merges.get(id) else fail error.not_found("There's no such family merge.")
   state.family_merges.remove(id)

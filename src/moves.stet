@@ -149,6 +149,7 @@ pub fn undo_join(edit state: State, join_id: JoinId) -> HouseholdId {
   spec is_family_merge = (old state).family_merges.row(join_id) is not none
   claim keeps_portions(old state, state)
   claim cards.are_kept(old state, state)
+  claim if (old state).is_valid() { state.is_valid() }
   claim if is_family_merge {
     fails and identical(state, old state)
   } else {
@@ -172,6 +173,7 @@ pub fn undo_join(edit state: State, join_id: JoinId) -> HouseholdId {
 pub fn carry_back(edit state: State, join_id: JoinId) -> HouseholdId? {
   claim keeps_portions(old state, state)
   claim cards.are_kept(old state, state)
+  claim if (old state).is_valid() { state.is_valid() }
   claim every id: PersonId {
     state.people.row(id) == (old state).people.row(id).map(person => unjoined(person, join_id))
   }
@@ -180,6 +182,7 @@ pub fn carry_back(edit state: State, join_id: JoinId) -> HouseholdId? {
   movers = state.people.all_with_key(it => it.join, join_id).keys()
   for done, id in movers {
     invariant done == 0 or home is not none
+    invariant if (old state).is_valid() { state.is_valid() }
     invariant every other: PersonId {
       row = (old state).people.row(other)
       state.people.row(other)
