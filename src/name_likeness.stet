@@ -5,6 +5,9 @@ pub type Likeness = same | similar | different
 
 // Names are the same if only their spaces or the order of their words differ. They're similar if
 // the shorter has at least two words, and all of them are in the other, with at most one typo.
+//
+// This compares them `unspaced`, then with either's first words moved to the end, and then word by
+// word. names.stet shows a name in the forms that it uses.
 pub fn Name.likeness(self, other: Name) -> Likeness {
   if @unspaced.is_same(other.unspaced) { return :same }
   if @rotates_to(other) or other.rotates_to(self) { return :same }

@@ -1,4 +1,17 @@
 // People's names, and how alike two of them are.
+//
+// A name is folded once, as it's read. These are the forms of one that's `typed` as "Ayshe DAĞHAN":
+//
+//                     words[0]   words[1]   unspaced
+//     written.plain   ayshe      daghan     ayshe daghan   in lower case, without accents
+//     written.short   ayse       dagan      aysedagan      and without the h of sh or gh, or spaces
+//     by_ear.plain               dahan      ayshedahan     with what may be a ğ left out
+//     by_ear.short               dahan      aysedahan      and shortened in the same way
+//     bare            ayse       dan        aysedan        short, and without any g or h
+//
+// Two words are the same if a `short` form of one equals a `short` form of the other, so Dahan is
+// Dağhan by ear. Such words have the same `bare` form, which makes that the index's key, and a
+// quick way to tell most words apart. A typo is looked for in the `plain` and `short` forms.
 import unicode
 
 part name_folding, name_readings, name_likeness, name_keys

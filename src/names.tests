@@ -13,6 +13,17 @@ fn finds(wanted: Name, stored: Name) -> Bool {
   Set.of(wanted.keys_to_look_up()).has_any(Set.of(stored.search_keys()))
 }
 
+test "a name has the forms that are shown at the top of names.stet" {
+  name = named("Ayshe DAĞHAN")
+  forms = name.words + [name.unspaced]
+  expect forms.map(word => word.written.plain) == ["ayshe", "daghan", "ayshe daghan"]
+  expect forms.map(word => word.written.short) == ["ayse", "dagan", "aysedagan"]
+  expect forms.map(word => word.by_ear.map(it => it.plain)) == [[], ["dahan"], ["ayshedahan"]]
+  expect forms.map(word => word.by_ear.map(it => it.short)) == [[], ["dahan"], ["aysedahan"]]
+  expect forms.map(word => word.bare) == ["ayse", "dan", "aysedan"]
+  expect compare("Dahan", "Dağhan") == :same
+}
+
 test "a name is the same however its Turkish letters are typed" {
   typed = each(
     "ÇAĞRI İŞÖZÜ",
