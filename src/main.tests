@@ -4,8 +4,7 @@ import server/access_test { Customer }
 import server/request_search
 import server/scenarios { Reply, anonymous, move_clock, power_loss, start }
 import ./scenes {
-  Camp, dated_portions, enlist, field, open_kitchen, registration, signed_in, with_camp,
-  with_server,
+  Camp, dated_portions, enlist, open_kitchen, registration, signed_in, with_camp, with_server,
 }
 
 test "the health check needs no token" with scenarios {
@@ -24,7 +23,7 @@ test "every paged list takes a limit from 1 to 100" with scenarios {
 
 fn register_with_key(camp: Camp, key: Int) -> Reply {
   body = registration(camp.park, [("Ali Kaya", 40), ("Su Kaya", 9)])
-  camp.volunteer.with_header("idempotency-key", "key-{key}").post("/cards", body)
+  camp.with_key("key-{key}").volunteer.post("/cards", body)
 }
 
 test "whatever fails, a card that was handed out works, and a retry doesn't make another"
@@ -43,7 +42,7 @@ test "whatever fails, a card that was handed out works, and a retry doesn't make
 test "a kitchen that never got its reply is told the same portions again" with scenarios {
   with_camp(camp => {
     card = camp.register(camp.park, [("Ali Kaya", 40), ("Su Kaya", 9)]).card
-    retrying = Camp { ..camp, volunteer: camp.volunteer.with_header("idempotency-key", "lunch") }
+    retrying = camp.with_key("lunch")
     expect retrying.serve(card).int_at("portions") == 2
 
     power_loss()
@@ -57,7 +56,7 @@ test "whatever fails, a breakfast that went home the evening before isn't due ag
     with scenarios {
   with_camp(camp => {
     card = camp.register(camp.park, [("Ali Kaya", 40), ("Su Kaya", 9)]).card
-    retrying = Camp { ..camp, volunteer: camp.volunteer.with_header("idempotency-key", "pack") }
+    retrying = camp.with_key("pack")
     expect camp.serve(card, meal: "breakfast").int_at("portions") == 2
 
     _ = simulate(() => retrying.collect_ahead(card))
@@ -73,8 +72,7 @@ test "whatever fails, a breakfast that went home the evening before isn't due ag
 test "a cancellation that's sent again doesn't cancel the serving that followed it" with scenarios {
   with_camp(camp => {
     card = camp.register(camp.park, [("Ali Kaya", 40), ("Su Kaya", 9)]).card
-    coordinator = camp.coordinator.with_header("idempotency-key", "mistake")
-    retrying = Camp { ..camp, coordinator }
+    retrying = camp.with_key("mistake")
     expect camp.serve(card).int_at("portions") == 2
 
     _ = simulate(() => retrying.cancel(card))
@@ -90,10 +88,7 @@ test "whatever fails, a family merge and its undo each happen whole, and once" w
     people: List<(Str, Int)> = [("Ali Kaya", 40), ("Su Kaya", 9), ("Can Kaya", 3)]
     (lost, kept) = (camp.register(camp.park, people), camp.register(camp.school, people[..2]))
     pairs = List.filled_by(2, at => (lost.people[at], kept.people[at]))
-    [merging, undoing] = ["merge", "undo"].map(key => Camp {
-      ..camp,
-      coordinator: camp.coordinator.with_header("idempotency-key", key),
-    }) else panic("there are two")
+    (merging, undoing) = (camp.with_key("merge"), camp.with_key("undo"))
 
     _ = simulate(() => {
       reply = merging.merge_family(lost.card, kept.card, pairs)
@@ -126,15 +121,15 @@ fn set_up_team(name: Str) -> Customer {
   _ = camp.collect_ahead(first.card)
   _ = camp.cancel(first.card, [first.people[1]])
   _ = volunteer.get("/people?name=Ali+{name}")
-  _ = volunteer.put("/cards/{second.card}/kitchen", field("kitchen", park))
+  _ = camp.set_kitchen(second.card, park)
 
   _ = camp.merge(second.people[0], first.people[0])
-  _ = coordinator.delete("/merges/{second.people[0]}")
+  _ = camp.undo_merge(second.people[0])
   _ = camp.merge(second.people[0], first.people[0])
 
   own = camp.split([first.people[0]], first.card, school).text_at("number")
   _ = camp.move([first.people[1]], first.card, own)
-  _ = volunteer.delete("/joins/{camp.join(own, second.card).text_at("id")}")
+  _ = camp.undo_join(camp.join(own, second.card).text_at("id"))
   _ = camp.join(own, first.card)
 
   (lost, kept) = (camp.register(park, entered), camp.register(school, entered))

@@ -2,7 +2,7 @@
 // each. The model calls none of the server's code.
 import random
 import server/scenarios { Reply, kill, move_clock, start }
-import ./scenes { Camp, dated_portions, field, texts_at, with_camp }
+import ./scenes { Camp, dated_portions, texts_at, with_camp }
 
 // There are six registrations, so that steps often involve the same ones.
 type Who = Int where 0 <= it < 6
@@ -216,7 +216,7 @@ fn Model.take_step(edit self, camp: Camp, step: Step) {
     }
     :lose_card(who) => {
       lost = @records[who].card
-      reply = camp.volunteer.post("/cards/{lost}/replacement", "")
+      reply = camp.replace(lost)
       expect reply.status() == if @is_live(lost) { 201 } else { 409 }
       if not @is_live(lost) { return }
       new = reply.text_at("number")
@@ -229,7 +229,7 @@ fn Model.take_step(edit self, camp: Camp, step: Step) {
     :change_kitchen(who) => {
       card = @records[who].card
       kitchen = if @kitchen_by_card.get(card) == camp.park { camp.school } else { camp.park }
-      reply = camp.volunteer.put("/cards/{card}/kitchen", field("kitchen", kitchen))
+      reply = camp.set_kitchen(card, kitchen)
       expect reply.status() == if @is_live(card) { 200 } else { 409 }
       if @is_live(card) { @kitchen_by_card[card] = kitchen }
     }
@@ -371,7 +371,7 @@ fn Model.note_live_cards(edit self) {
 }
 
 fn Model.check_person(self, camp: Camp, who: Who) {
-  shown = camp.volunteer.get("/people/{@records[who].id}")
+  shown = camp.person(@records[who].id)
   person = @person_behind(who)
   card = @records[person].card
   expect shown.text_at("card") == card and shown.text_at("kitchen") == @kitchen_by_card.get(card)

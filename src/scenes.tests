@@ -41,6 +41,18 @@ pub fn with_camp(scene: fn(Camp)) {
   })
 }
 
+// The same camp, with a volunteer sending the coordinator's requests.
+pub fn Camp.as_volunteer(self) -> Camp { Camp { ..self, coordinator: @volunteer } }
+
+// The same camp, with an idempotency key on every request.
+pub fn Camp.with_key(self, key: Str) -> Camp {
+  Camp {
+    ..self,
+    coordinator: @coordinator.with_header("idempotency-key", key),
+    volunteer: @volunteer.with_header("idempotency-key", key),
+  }
+}
+
 data Entry is Json { name: Text, age: Int }
 
 pub fn registration(kitchen: Str, people: [(Str, Int)]) -> Text {
@@ -69,8 +81,10 @@ pub fn Camp.add_person(self, card: Str, name: Str, age: Int) -> Reply {
   @volunteer.post("/cards/{card}/people", json.encode(Entry { name, age }))
 }
 
-pub fn Camp.replace(self, lost: Str) -> Text {
-  @volunteer.post("/cards/{lost}/replacement", "").text_at("number")
+pub fn Camp.replace(self, lost: Str) -> Reply { @volunteer.post("/cards/{lost}/replacement", "") }
+
+pub fn Camp.set_kitchen(self, card: Str, kitchen: Str) -> Reply {
+  @volunteer.put("/cards/{card}/kitchen", field("kitchen", kitchen))
 }
 
 // Follows `see_card` to a live card.
@@ -150,9 +164,13 @@ pub fn dated_portions(reply: Reply) -> (Text, Int) {
   (reply.text_at("date"), reply.int_at("portions"))
 }
 
+pub fn Camp.head_count(self, kitchen: Str) -> Reply {
+  @volunteer.get("/kitchens/{kitchen}/head-count")
+}
+
 // Returns the park's head count and the school's.
 pub fn Camp.head_counts(self) -> List<Int> {
-  [@park, @school].map(id => @volunteer.get("/kitchens/{id}/head-count").int_at("people"))
+  [@park, @school].map(id => @head_count(id).int_at("people"))
 }
 
 pub fn Camp.name_collector(self, housebound: Str, neighbor: Str) -> Reply {
@@ -167,17 +185,13 @@ pub fn Camp.dismiss(self, suspicion: Str) -> Reply {
   @coordinator.post("/suspicions/{suspicion}/dismissal", "")
 }
 
-pub fn new_merge(duplicate: Str, into: Str) -> Text {
-  json.object().put("duplicate", duplicate).put("into", into).finish()
-}
+data NewPair is Json { duplicate: Text, into: Text }
 
 pub fn Camp.merge(self, duplicate: Str, into: Str) -> Reply {
-  @coordinator.post("/merges", new_merge(duplicate, into))
+  @coordinator.post("/merges", json.encode(NewPair { duplicate, into }))
 }
 
 pub fn Camp.undo_merge(self, duplicate: Str) -> Reply { @coordinator.delete("/merges/{duplicate}") }
-
-data NewPair is Json { duplicate: Text, into: Text }
 
 // Each pair has the duplicate first.
 pub fn Camp.merge_family(self, from: Str, to: Str, pairs: [(Text, Text)]) -> Reply {

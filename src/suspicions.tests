@@ -1,6 +1,5 @@
 // Compares the server's queue with a plain comparison of every pair, on drawn families. The model
 // calls none of the server's code, and knows from a table which names are alike.
-import json
 import random
 import server/scenarios
 import ./scenes { Camp, FamilyRow, QueueRow, texts_at, whole_family_queue, whole_queue, with_camp }
@@ -340,8 +339,7 @@ fn Model.take_step(
     :add_person => {
       card = @records[rng.choice(@counted()) else return].card
       entry = waiting.pop() else return
-      body = json.object().put("name", entry.typed).put("age", entry.age).finish()
-      ids = texts_at(camp.volunteer.post("/cards/{card}/people", body), "people", "id")
+      ids = texts_at(camp.add_person(card, entry.typed, entry.age), "people", "id")
       @records.push(Record { id: ids[ids.size - 1], card, entry })
       @examine(card)
     }
@@ -355,7 +353,7 @@ fn Model.take_step(
     :dismiss => {
       rows = whole_queue(camp)
       row = rng.choice(rows) else return
-      expect camp.coordinator.post("/suspicions/{row.id}/dismissal", "").status() == 204
+      expect camp.dismiss(row.id).status() == 204
       pair = @pair_in(row)
       @dismissed.add(pair)
       @reasons.retain(reason => reason.pair != pair)

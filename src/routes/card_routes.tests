@@ -1,13 +1,13 @@
 import tasks
 import server/scenarios { kill, start }
-import /src/scenes { field, registration, texts_at, with_camp }
+import /src/scenes { registration, texts_at, with_camp }
 
 with scenarios
 
 test "a family gets a card, which keeps their names as they were typed" {
   with_camp(camp => {
     family = camp.register(camp.park, [("Ayşe Yılmaz", 35), ("ELİF", 4)])
-    added = camp.volunteer.post("/cards/{family.card}/people", `{"name":"Bebek","age":0}`)
+    added = camp.add_person(family.card, "Bebek", 0)
     expect added.status() == 201
 
     kill()
@@ -30,7 +30,7 @@ test "a registration needs a kitchen, and people with names and ages" {
 test "a card holds 50 people" {
   with_camp(camp => {
     group = camp.register(camp.park, List.filled(50, ("Ali", 20)))
-    refusal = camp.volunteer.post("/cards/{group.card}/people", `{"name":"Can","age":9}`)
+    refusal = camp.add_person(group.card, "Can", 9)
     expect refusal.text_at("error") == "card_full"
     expect camp.people_on(group.card).size == 50
   })
@@ -39,13 +39,13 @@ test "a card holds 50 people" {
 test "a replacement has the same people, and the lost card stops working" {
   with_camp(camp => {
     family = camp.register(camp.park, [("Ayşe Yılmaz", 35), ("Elif Yılmaz", 4)])
-    new = camp.volunteer.post("/cards/{family.card}/replacement", "").text_at("number")
+    new = camp.replace(family.card).text_at("number")
     expect camp.people_on(new) == family.people
 
     lost = camp.card(family.card)
     expect lost.text_at("status") == "replaced" and lost.text_at("see_card") == new
     expect lost.int_at("people.size") == 0
-    refusal = camp.volunteer.post("/cards/{family.card}/people", `{"name":"Can","age":9}`)
+    refusal = camp.add_person(family.card, "Can", 9)
     expect refusal.text_at("error") == "card_replaced"
   })
 }
@@ -54,19 +54,15 @@ test "a replaced or emptied card can only be looked up" {
   with_camp(camp => {
     ali = camp.register(camp.park, [("Ali Kaya", 40)])
     other = camp.register(camp.park, [("Gül Demir", 70)])
-    (path, code) = ("/cards/{ali.card}", each("card_replaced", "card_empty"))
-    _ = if code == "card_empty" {
-      camp.join(ali.card, other.card)
-    } else {
-      camp.volunteer.post("{path}/replacement", "")
-    }
+    code = each("card_replaced", "card_empty")
+    _ = if code == "card_empty" { camp.join(ali.card, other.card) } else { camp.replace(ali.card) }
 
     replies = [
       camp.due(ali.card),
       camp.serve(ali.card),
-      camp.volunteer.post("{path}/people", `{"name":"Can","age":9}`),
-      camp.volunteer.post("{path}/replacement", ""),
-      camp.volunteer.put("{path}/kitchen", field("kitchen", camp.school)),
+      camp.add_person(ali.card, "Can", 9),
+      camp.replace(ali.card),
+      camp.set_kitchen(ali.card, camp.school),
       camp.move(ali.people, ali.card, other.card),
       camp.move(other.people, other.card, ali.card),
       camp.split(ali.people, ali.card, camp.park),
@@ -89,7 +85,7 @@ test "a card's number may be typed without its dashes, or with spaces for them" 
     joined = camp.join(bare, card)
     expect joined.status() == 409 and joined.text_at("error") == "same_card"
 
-    _ = camp.replace(card)
+    expect camp.replace(card).status() == 201
     for typed in [card, bare, spaced] {
       refusal = camp.serve(typed)
       expect refusal.status() == 409 and refusal.text_at("error") == "card_replaced"
@@ -118,9 +114,9 @@ test "every request that names a card takes any way of typing it, and replies wi
     in_path = one.percent_encode()
 
     expect camp.card(in_path).text_at("number") == a.card
-    added = camp.volunteer.post("/cards/{in_path}/people", `{"name":"Bebek","age":0}`)
+    added = camp.add_person(in_path, "Bebek", 0)
     expect added.text_at("number") == a.card
-    changed = camp.volunteer.put("/cards/{in_path}/kitchen", field("kitchen", camp.school))
+    changed = camp.set_kitchen(in_path, camp.school)
     expect changed.text_at("number") == a.card
     expect camp.serve(one).int_at("portions") == 4
     expect camp.due(in_path).text_at("people.0.served.card") == a.card
@@ -134,7 +130,7 @@ test "every request that names a card takes any way of typing it, and replies wi
     expect ["from", "to"].map(end => listed.text_at("family_merges.0.{end}")) == [a.card, b.card]
     expect camp.undo_family_merge(id).text_at("number") == a.card
 
-    new = camp.replace(in_path)
+    new = camp.replace(in_path).text_at("number")
     expect camp.card(in_path).text_at("number") == a.card and camp.end_of_trail(in_path) == new
     expect camp.serve(one).text_at("error") == "card_replaced"
   })
@@ -169,9 +165,8 @@ test "any other text is an unknown card" (added: Added) {
 
 test "when two kitchens replace a card at once, only one hands out a new one" {
   with_camp(camp => {
-    path = "/cards/{camp.register(camp.park, [("Ayşe Yılmaz", 35)]).card}/replacement"
-    statuses =
-      simulate(only: [], () => tasks.map_index(2, _ => camp.volunteer.post(path, "").status()))
+    card = camp.register(camp.park, [("Ayşe Yılmaz", 35)]).card
+    statuses = simulate(only: [], () => tasks.map_index(2, _ => camp.replace(card).status()))
     expect statuses.sorted() == [201, 409]
   })
 }

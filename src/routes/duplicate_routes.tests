@@ -1,6 +1,6 @@
 import tasks
 import server/scenarios { kill, move_clock, start }
-import /src/scenes { Camp, Family, new_merge, texts_at, whole_family_queue, whole_queue, with_camp }
+import /src/scenes { Camp, Family, texts_at, whole_family_queue, whole_queue, with_camp }
 
 with scenarios
 
@@ -93,7 +93,7 @@ test "a shared companion puts a suspicion at the front of the queue" {
     again = camp.register(camp.school, [("Gul Oz", 30)])
     expect queue_of(camp) == ["possible, Ali Kaya, ALİ KAYA", "possible, Gül Öz, Gul Oz"]
 
-    _ = camp.volunteer.post("/cards/{again.card}/people", `{"name":"Su Oz","age":3}`)
+    _ = camp.add_person(again.card, "Su Oz", 3)
     expect queue_of(camp)
       == ["likely, Gül Öz, Gul Oz", "likely, Su Öz, Su Oz", "possible, Ali Kaya, ALİ KAYA"]
     next = camp.coordinator.get("/suspicions?limit=2").text_at("next")
@@ -149,7 +149,7 @@ test "twins and a grandfather's namesake aren't suspected, but someone entered t
   with_camp(camp => {
     family = camp.register(camp.park, [("Ercan Öz", 7), ("Erkan Öz", 7), ("Ercan Öz", 70)])
     expect queue_of(camp).is_empty()
-    _ = camp.volunteer.put("/people/{family.people[1]}", `{"name":"Ercan Oz","age":7}`)
+    _ = camp.correct(family.people[1], "Ercan Oz", 7)
     expect queue_of(camp) == ["possible, Ercan Öz, Ercan Oz"]
   })
 }
@@ -183,10 +183,10 @@ test "only a coordinator dismisses a suspicion, and it doesn't come back" {
     _ = camp.register(camp.park, [("Ali Kaya", 40)])
     other = camp.register(camp.park, [("Ali Kaya", 42)])
     id = camp.coordinator.get("/suspicions").text_at("suspicions.0.id")
-    expect camp.volunteer.post("/suspicions/{id}/dismissal", "").status() == 403
-    expect camp.coordinator.post("/suspicions/{id}/dismissal", "").status() == 204
+    expect camp.as_volunteer().dismiss(id).status() == 403
+    expect camp.dismiss(id).status() == 204
 
-    _ = camp.volunteer.post("/cards/{other.card}/people", `{"name":"Su Kaya","age":3}`)
+    _ = camp.add_person(other.card, "Su Kaya", 3)
     expect queue_of(camp).is_empty() and camp.head_counts() == [3, 0]
   })
 }
@@ -207,11 +207,11 @@ test "a dismissed pair doesn't come back when one of them is merged into another
     ali = camp.register(camp.park, [("Ali Kaya", 40)])
     cousin = camp.register(camp.park, [("Ali Kaya", 42)])
     id = camp.coordinator.get("/suspicions").text_at("suspicions.0.id")
-    expect camp.coordinator.post("/suspicions/{id}/dismissal", "").status() == 204
+    expect camp.dismiss(id).status() == 204
 
     unnamed = camp.register(camp.school, [("Bilinmiyor", 42)])
     expect camp.merge(cousin.people[0], unnamed.people[0]).status() == 201
-    _ = camp.volunteer.post("/cards/{ali.card}/people", `{"name":"Su Kaya","age":3}`)
+    _ = camp.add_person(ali.card, "Su Kaya", 3)
     expect queue_of(camp).is_empty()
 
     // The dismissal covers the other record only while the merge stands.
@@ -227,13 +227,13 @@ test "a coordinator's merge leaves a person on one card" {
     first = camp.register(camp.park, [("Ayşe Yılmaz", 35), ("Elif Yılmaz", 4)])
     second = camp.register(camp.school, [("Ayse Yilmaz", 35)])
     (kept, duplicate) = (first.people[0], second.people[0])
-    expect camp.volunteer.post("/merges", new_merge(duplicate, kept)).status() == 403
+    expect camp.as_volunteer().merge(duplicate, kept).status() == 403
     expect camp.merge(kept, kept).text_at("error") == "same_person"
     expect camp.merge(duplicate, kept).text_at("duplicates.0.id") == duplicate
 
     expect queue_of(camp).is_empty() and camp.head_counts() == [2, 0]
     expect camp.card(second.card).text_at("see_card") == first.card
-    expect camp.volunteer.get("/people/{duplicate}").text_at("card") == first.card
+    expect camp.person(duplicate).text_at("card") == first.card
     expect texts_at(camp.volunteer.get("/people?name=ayse+yilmaz"), "people", "id") == [kept]
   })
 }
@@ -312,10 +312,9 @@ test "after a mistaken merge is undone, the other person eats on their own card"
     expect camp.serve(ali.card).int_at("portions") == 1
     expect texts_at(camp.coordinator.get("/merges"), "merges", "duplicate.id") == cousin.people
 
-    path = "/merges/{cousin.people[0]}"
-    expect camp.volunteer.delete(path).status() == 403
-    expect camp.coordinator.delete(path).text_at("card") == cousin.card
-    expect camp.coordinator.delete(path).status() == 404
+    expect camp.as_volunteer().undo_merge(cousin.people[0]).status() == 403
+    expect camp.undo_merge(cousin.people[0]).text_at("card") == cousin.card
+    expect camp.undo_merge(cousin.people[0]).status() == 404
     expect camp.serve(cousin.card).int_at("portions") == 1 and camp.head_counts() == [1, 1]
     expect queue_of(camp) == ["possible, Ali Kaya, ALİ KAYA"]
   })
@@ -331,7 +330,7 @@ fn register_ucars(camp: Camp) -> (Family, Family) {
 
 fn dismiss_first(camp: Camp) {
   id = whole_queue(camp)[0].id
-  expect camp.coordinator.post("/suspicions/{id}/dismissal", "").status() == 204
+  expect camp.dismiss(id).status() == 204
 }
 
 test "undoing a merge with the wrong child brings back the true suspicion, and no other" {
@@ -395,7 +394,7 @@ test "an undo leaves a suspicion of the kept record's own at its own strength" {
     expect whole_queue(camp).map(row => row.strength) == ["likely", "likely"]
 
     // The duplicate's suspicions can't be decided while they're out of the queue.
-    expect camp.coordinator.post("/suspicions/{before[0].id}/dismissal", "").status() == 404
+    expect camp.dismiss(before[0].id).status() == 404
     expect camp.undo_merge(both[0].people[0]).status() == 200
     expect whole_queue(camp) == before
   })
@@ -474,7 +473,7 @@ test "an undone merge returns someone to their family, even on a card that's now
     expect camp.merge(cousins.people[0], ali.people[0]).status() == 201
     expect camp.join(cousins.card, dormitory.card).status() == 201
 
-    expect camp.coordinator.delete("/merges/{cousins.people[0]}").text_at("card") == dormitory.card
+    expect camp.undo_merge(cousins.people[0]).text_at("card") == dormitory.card
     expect camp.serve(dormitory.card).int_at("portions") == 51
   })
 }

@@ -103,8 +103,7 @@ test "a family merge leaves the whole family on the card that it keeps, with its
   with_camp(camp => {
     (a, b) = register_polats(camp)
     expect camp.serve(a.card).int_at("portions") == 3
-    volunteers = Camp { ..camp, coordinator: camp.volunteer }
-    expect volunteers.merge_family(a.card, b.card, first_pairs(a, b, 2)).status() == 403
+    expect camp.as_volunteer().merge_family(a.card, b.card, first_pairs(a, b, 2)).status() == 403
     id = merge_polats(camp, a, b)
 
     expect camp.people_on(b.card) == [a.people[2]] + b.people
@@ -121,7 +120,7 @@ test "a family merge leaves the whole family on the card that it keeps, with its
     expect texts_at(listed, "family_merges.0.moved", "name") == ["Can Polat"]
     expect camp.volunteer.get("/family-merges").status() == 403
 
-    expect camp.volunteer.get("/people/{a.people[2]}").int_at("joins.size") == 0
+    expect camp.person(a.people[2]).int_at("joins.size") == 0
     expect camp.undo_join(id).status() == 404
     expect texts_at(camp.serve(b.card), "people", "id") == [b.people[2]]
   })
@@ -191,7 +190,7 @@ test "a family merge that's refused changes nothing" {
     expect camp.merge_family(a.card, b.card, [(ada, kept), ("nobody", ada)]).status() == 404
     expect camp.merge_family(a.card, b.card, [(ada, kept), (zehra, "nobody")]).status() == 404
 
-    new = camp.volunteer.post("/cards/{b.card}/replacement", "").text_at("number")
+    new = camp.replace(b.card).text_at("number")
     expect camp.merge_family(a.card, b.card, first_pairs(a, b, 2)).text_at("error")
       == "card_replaced"
     expect camp.people_on(a.card) == a.people and camp.people_on(new) == b.people
@@ -236,7 +235,7 @@ test "family merges are listed newest first, across pages, as they were made" {
     move_clock(1m)
     e = camp.register(camp.park, [("Hasan Polat", 51)])
     second = camp.merge_family(b.card, e.card, first_pairs(b, e, 1)).text_at("id")
-    expect camp.volunteer.post("/cards/{e.card}/replacement", "").status() == 201
+    expect camp.replace(e.card).status() == 201
     newest_merge = camp.coordinator.get("/merges")
     expect camp.undo_merge(b.people[0]).status() == 200
 
@@ -259,17 +258,16 @@ test "an undo after a restart puts every record back, and queues the pairs again
   with_camp(camp => {
     (a, b) = register_polats(camp)
     expect camp.serve(a.card).int_at("portions") == 3
-    records = (a.people + b.people).map(person => camp.volunteer.get("/people/{person}").body)
+    records = (a.people + b.people).map(person => camp.person(person).body)
     id = merge_polats(camp, a, b)
     kill()
     start([])
 
-    expect camp.volunteer.delete("/family-merges/{id}").status() == 403
+    expect camp.as_volunteer().undo_family_merge(id).status() == 403
     undone = camp.undo_family_merge(id)
     expect undone.status() == 200 and undone.body == camp.card(a.card).body
     expect camp.people_on(a.card) == a.people and camp.people_on(b.card) == b.people
-    expect (a.people + b.people).map(person => camp.volunteer.get("/people/{person}").body)
-      == records
+    expect (a.people + b.people).map(person => camp.person(person).body) == records
     expect camp.head_counts() == [3, 3]
     expect camp.due(a.card).int_at("portions") == 0 and camp.due(b.card).int_at("portions") == 3
 
@@ -304,7 +302,7 @@ test "an undo leaves someone who has split off, and doesn't bring back a replace
     (a, b) = register_polats(camp)
     id = merge_polats(camp, a, b)
     c = camp.split([a.people[2]], b.card, camp.park).text_at("number")
-    d = camp.volunteer.post("/cards/{b.card}/replacement", "").text_at("number")
+    d = camp.replace(b.card).text_at("number")
 
     expect camp.undo_family_merge(id).status() == 200
     expect camp.people_on(a.card) == a.people[..2] and camp.people_on(c) == [a.people[2]]

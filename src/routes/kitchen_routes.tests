@@ -1,5 +1,5 @@
 import server/scenarios { anonymous, kill, move_clock, start }
-import /src/scenes { field, open_kitchen, signed_in, with_camp, with_server }
+import /src/scenes { open_kitchen, signed_in, with_camp, with_server }
 
 with scenarios
 
@@ -22,24 +22,22 @@ test "tomorrow's head count follows people from one kitchen to another" {
     kaya = camp.register(camp.park, [("Ali Kaya", 40), ("Can Kaya", 19), ("Su Kaya", 9)])
     expect camp.serve(kaya.card).status() == 200
     expect camp.head_counts() == [3, 0]
-    expect camp.volunteer.get("/kitchens/{camp.park}/head-count").text_at("date") == "2027-03-02"
+    expect camp.head_count(camp.park).text_at("date") == "2027-03-02"
 
     expect camp.split([kaya.people[1]], kaya.card, camp.school).status() == 201
     expect camp.head_counts() == [2, 1]
 
-    path = "/cards/{kaya.card}/kitchen"
-    expect camp.volunteer.put(path, field("kitchen", camp.school)).status() == 200
-    expect camp.volunteer.put(path, field("kitchen", "nowhere")).status() == 404
+    expect camp.set_kitchen(kaya.card, camp.school).status() == 200
+    expect camp.set_kitchen(kaya.card, "nowhere").status() == 404
     expect camp.head_counts() == [0, 3]
   })
 }
 
 test "the head count is for Turkey's tomorrow at both ends of every hour" {
   with_camp(camp => {
-    path = "/kitchens/{camp.park}/head-count"
     for hour in 12..36 {  // A scene starts just after noon in Turkey, on March 1.
       for step in [59m, 1m] {
-        expect camp.volunteer.get(path).text_at("date")
+        expect camp.head_count(camp.park).text_at("date")
           == if hour < 24 { "2027-03-02" } else { "2027-03-03" }
         move_clock(step)
       }

@@ -11,7 +11,7 @@ test "a card gets each meal once a day, at any kitchen, and the day is Turkey's"
     expect camp.serve(card).int_at("portions") == 2
     expect camp.serve(card).int_at("portions") == 0
     expect camp.due(card).text_at("people.0.served.kitchen") == camp.park
-    expect camp.volunteer.get("/cards/{card}/due?meal=dinner").int_at("portions") == 2
+    expect camp.due(card, "dinner").int_at("portions") == 2
 
     move_clock(12h - 1m)  // A scene starts just after noon in Turkey.
     expect camp.due(card).int_at("portions") == 0 and camp.serve(card).int_at("portions") == 0
@@ -51,7 +51,7 @@ test "midnight brings no second dinner, but a meal before dawn is the new day's 
 
     move_clock(3h + 20m)
     expect dated_portions(camp.serve(card, meal: "breakfast")) == ("2027-03-02", 1)
-    expect camp.volunteer.get("/kitchens/{camp.park}/head-count").text_at("date") == "2027-03-03"
+    expect camp.head_count(camp.park).text_at("date") == "2027-03-03"
   })
 }
 
@@ -61,7 +61,7 @@ test "changing cards during a meal neither gains nor loses a portion" {
     expect camp.serve(family.card, [family.people[1], family.people[1]]).int_at("portions") == 1
 
     own = camp.split(family.people[1..], family.card, camp.park).text_at("number")
-    new = camp.volunteer.post("/cards/{own}/replacement", "").text_at("number")
+    new = camp.replace(own).text_at("number")
     expect camp.serve(own).text_at("error") == "card_replaced"
     expect camp.serve(new, [family.people[0]]).text_at("error") == "not_on_card"
     expect camp.serve(new).int_at("portions") == 1
@@ -143,7 +143,7 @@ test "the right to collect follows the neighbor to a new card, until it's withdr
     expect camp.serve(kaya.card, elder.people).status() == 409
     expect texts_at(camp.due(own), "neighbors", "id") == elder.people
 
-    expect camp.volunteer.delete("/people/{elder.people[0]}/collector").status() == 200
+    expect camp.drop_collector(elder.people[0]).status() == 200
     expect camp.serve(own, elder.people).status() == 409
     expect camp.serve(elder.card).int_at("portions") == 1
   })
@@ -181,7 +181,7 @@ test "someone whose collector was merged into them isn't shown as having one" {
     expect texts_at(camp.merge(neighbor, housebound), "collectors", "id").is_empty()
 
     expect camp.undo_merge(neighbor).status() == 200
-    expect texts_at(camp.volunteer.get("/people/{housebound}"), "collectors", "id") == [neighbor]
+    expect texts_at(camp.person(housebound), "collectors", "id") == [neighbor]
   })
 }
 
@@ -190,7 +190,7 @@ test "a coordinator or an admin cancels a meal that was picked by mistake, and o
     family = camp.register(camp.park, [("Ali Kaya", 40), ("Su Kaya", 9)])
     card = family.card
     for meal in ["lunch", "dinner"] { expect camp.serve(card, meal: meal).int_at("portions") == 2 }
-    expect Camp { ..camp, coordinator: camp.volunteer }.cancel(card, meal: "dinner").status() == 403
+    expect camp.as_volunteer().cancel(card, meal: "dinner").status() == 403
 
     staff = Camp { ..camp, coordinator: signed_in(each("deniz", "root")) }
     reply = staff.cancel(card, meal: "dinner")
@@ -214,7 +214,7 @@ test "a lunch that a stranger took with a lost card is cancelled with the new on
     other = camp.register(camp.park, [("Gül Demir", 84)])
     omer = lost.people[1]
     for card in [lost.card, other.card] { expect camp.serve(card).status() == 200 }
-    new = camp.volunteer.post("/cards/{lost.card}/replacement", "").text_at("number")
+    new = camp.replace(lost.card).text_at("number")
 
     refusals = [camp.cancel(lost.card), camp.cancel(new, [omer, other.people[0]])]
     expect refusals.all(reply => reply.status() == 409)
@@ -313,7 +313,7 @@ test "a wrong date is refused before the card is looked at, and changes nothing"
 
 test "a request that was refused for its date doesn't use up its idempotency key" {
   with_polats_at_dinner((camp, family) => {
-    keyed = Camp { ..camp, volunteer: camp.volunteer.with_header("idempotency-key", "dinner") }
+    keyed = camp.with_key("dinner")
     expect is_wrong_date(keyed.serve(family.card, meal: "dinner", date: march_2))
     expect keyed.serve(family.card, meal: "dinner", date: march_1).int_at("portions") == 3
 
@@ -387,9 +387,8 @@ test "only a coordinator cancels a breakfast that was collected ahead" {
   with_polats_at_dinner((camp, family) => {
     card = family.card
     expect camp.collect_ahead(card).int_at("portions") == 3
-    volunteers = Camp { ..camp, coordinator: camp.volunteer }
     for date in [march_2, march_3] {
-      expect volunteers.cancel(card, meal: "breakfast", date: date).status() == 403
+      expect camp.as_volunteer().cancel(card, meal: "breakfast", date: date).status() == 403
     }
 
     expect dated_portions(camp.cancel(card, meal: "breakfast", date: march_2)) == (march_2, 3)

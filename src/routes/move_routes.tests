@@ -68,11 +68,11 @@ test "a mistaken join is undone, and the old card works again" {
     id = camp.join(kaya.card, demir.card).text_at("id")
     expect camp.people_on(demir.card) == kaya.people + demir.people
     expect camp.card(kaya.card).text_at("see_card") == demir.card
-    expect camp.volunteer.get("/people/{kaya.people[0]}").text_at("joins.0.id") == id
+    expect camp.person(kaya.people[0]).text_at("joins.0.id") == id
 
-    expect camp.volunteer.delete("/joins/{id}").text_at("number") == kaya.card
+    expect camp.undo_join(id).text_at("number") == kaya.card
     expect camp.people_on(kaya.card) == kaya.people and camp.people_on(demir.card) == demir.people
-    expect camp.volunteer.delete("/joins/{id}").status() == 404
+    expect camp.undo_join(id).status() == 404
   })
 }
 
@@ -85,7 +85,7 @@ test "two joins are undone in either order, leaving alone someone who has split 
     own = camp.split([kaya.people[1]], aydin.card, camp.park).text_at("number")
 
     for at in each([0, 1], [1, 0]) {
-      expect camp.volunteer.delete("/joins/{joins[at].text_at("id")}").status() == 200
+      expect camp.undo_join(joins[at].text_at("id")).status() == 200
     }
 
     expect camp.people_on(kaya.card) == [kaya.people[0]] and camp.people_on(own) == [kaya.people[1]]
@@ -131,7 +131,7 @@ test "an emptied card's trail follows its person when he leaves his hosts" {
     start([])
     expect camp.end_of_trail(a.card) == c
 
-    d = camp.replace(c)
+    d = camp.replace(c).text_at("number")
     expect camp.end_of_trail(a.card) == d
   })
 }
@@ -139,7 +139,7 @@ test "an emptied card's trail follows its person when he leaves his hosts" {
 test "a replaced card's trail follows its people when they leave the replacement" {
   with_camp(camp => {
     a = camp.register(camp.park, [("Tan Uz", 35), ("Su Uz", 30)])
-    n = camp.replace(a.card)
+    n = camp.replace(a.card).text_at("number")
     oya = camp.register(camp.park, [("Oya Ar", 35)])
     expect camp.move(oya.people, oya.card, n).status() == 200
 
@@ -151,7 +151,7 @@ test "a replaced card's trail follows its people when they leave the replacement
 test "a trail leads to most of a scattered family, or else to the first who registered" {
   with_camp(camp => {
     a = camp.register(camp.park, [("Tan Uz", 35), ("Su Uz", 30), ("Can Uz", 9)])
-    n = camp.replace(a.card)
+    n = camp.replace(a.card).text_at("number")
     tans = camp.split([a.people[0]], n, camp.park).text_at("number")
     expect camp.end_of_trail(a.card) == n
     expect camp.split([a.people[1]], n, camp.park).status() == 201

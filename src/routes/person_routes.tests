@@ -24,7 +24,7 @@ test "a lost card is found by a name and a rough age, with the closest first" {
 test "someone is found by their corrected name" {
   with_camp(camp => {
     baby = camp.register(camp.park, [("Bebek", 0)])
-    corrected = camp.volunteer.put("/people/{baby.people[0]}", `{"name":"Umut Öz","age":1}`)
+    corrected = camp.correct(baby.people[0], "Umut Öz", 1)
     expect corrected.int_at("age") == 1
     expect cards_found(camp, "name=umut+oz") == [baby.card]
     expect cards_found(camp, "name=bebek").is_empty()
