@@ -1,6 +1,6 @@
 // Compares the pages with a plain grouping of the queue, whatever their size and wherever their
 // effort runs out.
-import ./names { Name }
+import ./samples { named }
 import ./state { CardNumber, Household, Kitchen, Person, Strength }
 
 type Home = Int where 0 <= it < 4
@@ -15,7 +15,6 @@ const kitchens: List<KitchenId> = [KitchenId("park"), KitchenId("school"), Kitch
 fn register_of(homes: [Home], raised: [Raised]) -> State {
   var state = State {}
   for id in kitchens { state.kitchens.put(id, Kitchen { name: "Kitchen" }) }
-  name = Name.read("Ali") else panic("that's a name")
   for who, home in homes {
     household = HouseholdId("{home}")
     state.households.put(household, Household {
@@ -23,7 +22,7 @@ fn register_of(homes: [Home], raised: [Raised]) -> State {
       kitchen: kitchens[home % 2],
     })
 
-    state.people.put(PersonId("{who}"), Person { name, age: 9, household })
+    state.people.put(PersonId("{who}"), Person { name: named("Ali"), age: 9, household })
   }
 
   for at, Raised { one, other, strength, is_dismissed } in raised {

@@ -1,5 +1,6 @@
 // Compares what the index finds with a scan of the whole register.
 import random
+import ./samples { named }
 import ./state { Person }
 
 // These share initials and endings, so most who share a key with a name aren't like it.
@@ -7,8 +8,6 @@ const words = [
   "Mehmet", "Mehmed", "Murat", "Muhammed", "Ahmed", "Ali", "el", "Yılmaz", "Yılmas", "Akdağ",
   "Akda", "Meh,et", "AkdağAli",
 ]
-
-fn named(typed: Str) -> Name { Name.read(typed) else panic("that's a name") }
 
 fn drawn_name(edit rng: random.Rng) -> Name {
   named(List.filled_by(1 + rng.below(5), _ => words[rng.below(words.size)]).join(" "))

@@ -327,8 +327,8 @@ fn Model.take_step(edit self, camp: Camp, step: Step) {
     :wrong_date(who, meal, offset) => {
       if offset == 0 or (offset == 1 and meal == :breakfast) { return }
       (card, date) = (@records[who].card, date_of(@day_by_meal[Int(meal)] + offset))
-      expect camp.serve(card, [], meal.name, date).text_at("error") == "wrong_date"
-      expect camp.cancel(card, [], meal.name, date).text_at("error") == "wrong_date"
+      expect camp.serve(card, meal: meal.name, date: date).text_at("error") == "wrong_date"
+      expect camp.cancel(card, meal: meal.name, date: date).text_at("error") == "wrong_date"
     }
     :wait(hours) => @wait(hours)
     :next_day => @wait(24)

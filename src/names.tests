@@ -1,4 +1,4 @@
-fn named(typed: Str) -> Name { Name.read(typed) else panic("that's a name") }
+import ./samples { named }
 
 // Also checks that the order doesn't matter, and that an index would bring the two together.
 fn compare(first: Str, second: Str) -> Likeness {

@@ -127,17 +127,23 @@ pub fn Camp.due(self, card: Str, meal: Str = "lunch", date: Str? = none) -> Repl
   @volunteer.get("/cards/{card}/due?{query}")
 }
 
+// What a serving and a cancellation both say. A `date` or a list that's none is left out.
+fn which_portions(card: Str, people: List<Text>?, meal: Str, date: Str?) -> json.Writer {
+  var body = json.object().put("card", card).put("meal", meal)
+  if date is some(day) { body = body.put("date", day) }
+  if people is some(listed) { body = body.put("people", listed) }
+  body
+}
+
 // Serves a meal at the park, to the people who are listed or else to everyone on the card.
 pub fn Camp.serve(
   self,
   card: Str,
-  people: List<Text> = [],
+  people: List<Text>? = none,
   meal: Str = "lunch",
   date: Str? = none,
 ) -> Reply {
-  var body = json.object().put("card", card).put("kitchen", @park).put("meal", meal)
-  if date is some(day) { body = body.put("date", day) }
-  if not people.is_empty() { body = body.put("people", people) }
+  body = which_portions(card, people, meal, date).put("kitchen", @park)
   @volunteer.post("/servings", body.finish())
 }
 
@@ -145,18 +151,15 @@ pub fn Camp.serve(
 pub fn Camp.cancel(
   self,
   card: Str,
-  people: List<Text> = [],
+  people: List<Text>? = none,
   meal: Str = "lunch",
   date: Str? = none,
 ) -> Reply {
-  var body = json.object().put("card", card).put("meal", meal)
-  if date is some(day) { body = body.put("date", day) }
-  if not people.is_empty() { body = body.put("people", people) }
-  @coordinator.post("/cancellations", body.finish())
+  @coordinator.post("/cancellations", which_portions(card, people, meal, date).finish())
 }
 
 // Serves the breakfast of 2 March, which is tomorrow when a scene starts.
-pub fn Camp.collect_ahead(self, card: Str, people: List<Text> = []) -> Reply {
+pub fn Camp.collect_ahead(self, card: Str, people: List<Text>? = none) -> Reply {
   @serve(card, people, "breakfast", "2027-03-02")
 }
 

@@ -1,5 +1,6 @@
 // These tests break each rule in `State.rules` on purpose. The routes never do, so nothing else
 // would notice if a rule were weakened.
+import ./samples { named }
 
 const park = KitchenId("park")
 const home = HouseholdId("home")
@@ -19,9 +20,8 @@ fn is_allowed(role: Role, make_edit: fn(edit State)) -> Bool {
   before.kitchens.put(park, Kitchen { name: "Park" })
   before.households.put(home, Household { card: live, kitchen: park })
   for card in [lost, live] { before.cards.put(card, home) }
-  name = Name.read("Ali") else panic("that's a name")
   for id in [ali, twin] {
-    before.people.put(id, Person { name, age: 9, household: home })
+    before.people.put(id, Person { name: named("Ali"), age: 9, household: home })
   }
 
   before.servings.put((ali, "lunch"), serving_on(1))

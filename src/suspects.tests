@@ -1,5 +1,6 @@
 // Which matches are chosen when there are too many to compare, or to ask about.
 import server/scenarios
+import ./samples { named }
 import ./scenes { whole_queue, with_camp }
 
 type Gap = Int where 0 <= it <= 9
@@ -27,7 +28,7 @@ test "a companion, then the same name, then the age decides the five best matche
 
 fn add_household(edit state: State, home: Str, people: [(Str, Int)]) {
   for at, (typed, age) in people {
-    name = Name.read(typed) else panic("that's a name")
+    name = named(typed)
     state.people.insert(PersonId("{home} {at}"), Person { name, age, household: HouseholdId(home) })
   }
 }

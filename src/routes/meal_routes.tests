@@ -99,9 +99,7 @@ test "a list that's empty or refused uses up nobody's meal" {
   with_camp(camp => {
     ali = camp.register(camp.park, [("Ali Kaya", 40)])
     stranger = camp.register(camp.park, [("Gül Demir", 84)])
-    body = json.object().put("card", ali.card).put("kitchen", camp.park).put("meal", "lunch")
-    for_nobody = body.put("people", List<Text>()).finish()
-    expect camp.volunteer.post("/servings", for_nobody).int_at("portions") == 0
+    expect camp.serve(ali.card, people: []).int_at("portions") == 0
     expect camp.serve(ali.card, ali.people + stranger.people).text_at("error") == "not_on_card"
     expect camp.serve(ali.card).int_at("portions") == 1
   })
@@ -220,8 +218,7 @@ test "a lunch that a stranger took with a lost card is cancelled with the new on
     expect refusals.all(reply => reply.status() == 409)
     expect refusals.map(reply => reply.text_at("error")) == ["card_replaced", "not_on_card"]
     expect camp.cancel("unknown").status() == 404 and camp.cancel(new, ["unknown"]).status() == 404
-    for_nobody = json.object().put("card", new).put("meal", "lunch").put("people", List<Text>())
-    expect camp.coordinator.post("/cancellations", for_nobody.finish()).int_at("portions") == 0
+    expect camp.cancel(new, people: []).int_at("portions") == 0
     for card in [new, other.card] { expect camp.due(card).int_at("portions") == 0 }
 
     expect camp.cancel(new, [omer, omer]).int_at("portions") == 1
