@@ -28,25 +28,6 @@ test "a family that registers again is suspected, and is fed on both cards meanw
   })
 }
 
-test "a name that's written by ear, without its ğ, is suspected and found" {
-  with_camp(camp => {
-    (first, second) = each(
-      ("Çağrı Doğan", "Cari Doan"),
-      ("Tuba Akda", "Tuğba Akdağ"),
-      ("Tuba Akda", "Tugba Akdag"),
-      ("Uğur Dağ", "Uur Da"),
-      ("Ayşe Gül Er", "Aysegul Er"),
-    )
-
-    ids = [first, second].map(name => camp.register(camp.park, [(name, 30)]).people[0])
-    expect queue_of(camp) == ["possible, {first}, {second}"]
-    for name in [first, second] {
-      found = camp.volunteer.get("/people?name={name.percent_encode()}")
-      expect texts_at(found, "people", "id").sorted() == ids
-    }
-  })
-}
-
 // Registers two people who live alone, in each order, and checks the queue and both searches.
 fn check_matching(one: Str, other: Str, do_match: Bool) {
   with_camp(camp => {
@@ -56,9 +37,21 @@ fn check_matching(one: Str, other: Str, do_match: Bool) {
     expect whole_family_queue(camp).flat_map(entry => entry.suspicions) == whole_queue(camp)
     for at, name in names {
       found = camp.volunteer.get("/people?name={name.percent_encode()}")
-      expect texts_at(found, "people", "id").has(ids[1 - at]) == do_match
+      expect texts_at(found, "people", "id").sorted() == if do_match { ids } else { [ids[at]] }
     }
   })
+}
+
+test "a name that's written by ear, without its ğ, is suspected and found" {
+  (one, other) = each(
+    ("Çağrı Doğan", "Cari Doan"),
+    ("Tuba Akda", "Tuğba Akdağ"),
+    ("Tuba Akda", "Tugba Akdag"),
+    ("Uğur Dağ", "Uur Da"),
+    ("Ayşe Gül Er", "Aysegul Er"),
+  )
+
+  check_matching(one, other, do_match: true)
 }
 
 test "a symbol in place of a letter is one typo" {
