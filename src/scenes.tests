@@ -225,6 +225,19 @@ pub fn whole_queue(camp: Camp) -> List<QueueRow> {
   }
 }
 
+// Returns a line for each open suspicion.
+pub fn queue_of(camp: Camp) -> List<Text> {
+  reply = camp.coordinator.get("/suspicions?limit=100")
+  List.filled_by(reply.int_at("suspicions.size"), at => {
+    parts = ["strength", "earlier.name", "later.name"]
+    parts.map(part => reply.text_at("suspicions.{at}.{part}")).join(", ")
+  })
+}
+
+pub fn is_suspected(camp: Camp, earlier: Str, later: Str) -> Bool {
+  whole_queue(camp).any(row => row.earlier == earlier and row.later == later)
+}
+
 pub data FamilyRow { strength: Text, cards: List<Text>, suspicions: List<QueueRow> }
 
 pub fn whole_family_queue(camp: Camp) -> List<FamilyRow> {
