@@ -133,6 +133,10 @@ fn Model.neighbors_of(self, card: Str) -> List<Who> {
   })
 }
 
+fn Model.may_fetch(self, card: Str, who: Who) -> Bool {
+  @on_card(card).has(who) or @neighbors_of(card).has(who)
+}
+
 fn Model.change_card(edit self, from: Str, to: Str) {
   for edit record in @records {
     if record.card == from { record.card = to }
@@ -185,151 +189,27 @@ fn Model.cancel(edit self, reply: Reply, covered: [Who], portion: Portion) {
   }
 }
 
+// Each `try_` method sends a step's request, checks the reply, and updates the model if it worked.
 fn Model.take_step(edit self, camp: Camp, step: Step) {
   match step {
-    :move(who, host) => {
-      (from, to) = (@records[who].card, @records[host].card)
-      works = @is_counted(who) and @is_live(to) and from != to
-      expect camp.move([@records[who].id], from, to).status() == if works { 200 } else { 409 }
-      if works { @move_by_name(who, to) }
-    }
-    :split(who) => {
-      reply = camp.split([@records[who].id], @records[who].card, camp.school)
-      expect reply.status() == if @is_counted(who) { 201 } else { 409 }
-      if not @is_counted(who) { return }
-      @move_by_name(who, reply.text_at("number"))
-      @kitchen_by_card[reply.text_at("number")] = camp.school
-    }
-    :join(who, host) => {
-      (from, to) = (@records[who].card, @records[host].card)
-      works = @is_live(from) and @is_live(to) and from != to
-      reply = camp.join(from, to)
-      expect reply.status() == if works { 201 } else { 409 }
-      if works { @join(reply.text_at("id"), from, to) }
-    }
-    :undo_join(choice) => {
-      if @joins.is_empty() { return }
-      at = Int(choice) % @joins.size
-      works = not @joins[at].carried.is_empty() and not @is_family_merge(@joins[at])
-      expect camp.undo_join(@joins[at].id).status() == if works { 200 } else { 404 }
-      if works { @undo_join(at) }
-    }
-    :lose_card(who) => {
-      lost = @records[who].card
-      reply = camp.replace(lost)
-      expect reply.status() == if @is_live(lost) { 201 } else { 409 }
-      if not @is_live(lost) { return }
-      new = reply.text_at("number")
-      @change_card(lost, new)
-      @kitchen_by_card[new] = @kitchen_by_card.get(lost) else panic("it was issued")
-      for edit join in @joins {
-        if join.from == lost { join.from = new }
-      }
-    }
-    :change_kitchen(who) => {
-      card = @records[who].card
-      kitchen = if @kitchen_by_card.get(card) == camp.park { camp.school } else { camp.park }
-      reply = camp.set_kitchen(card, kitchen)
-      expect reply.status() == if @is_live(card) { 200 } else { 409 }
-      if @is_live(card) { @kitchen_by_card[card] = kitchen }
-    }
-    :correct(who) => {
-      expect camp.correct(@records[who].id, "Can Kaya", 19).status() == 200
-    }
-    :merge(who, into) => {
-      works = @is_counted(who) and @is_counted(into) and who != into
-      reply = camp.merge(@records[who].id, @records[into].id)
-      expect reply.status() == if works { 201 } else { 409 }
-      if not works { return }
-      @merge(who, into)
-      move_clock(1s)  // A scene's requests take no time, and the next merge has to be newer.
-    }
-    :undo_merge(who) => {
-      expect camp.undo_merge(@records[who].id).status() == if @is_counted(who) { 404 } else { 200 }
-      @undo_merge(who)
-    }
-    :merge_family(who, into, has_second_pair) => {
-      (from, to) = (@records[who].card, @records[into].card)
-      var pairs: List<(Who, Who)> = [(who, into)]
-      if has_second_pair
-          and @on_card(from).first_where(other => other != who) is some(duplicate)
-          and @on_card(to).first_where(other => other != into) is some(kept) {
-        pairs.push((duplicate, kept))
-      }
-
-      works = @is_counted(who) and @is_counted(into) and from != to
-      reply =
-        camp.merge_family(from, to, pairs.map(pair => (@records[pair.0].id, @records[pair.1].id)))
-      expect reply.status() == if works { 201 } else { 409 }
-      if not works { return }
-      (id, duplicates) = (reply.text_at("id"), pairs.map(pair => pair.0))
-      moved = @on_card(from).filter(other => not duplicates.has(other))
-      @family_merges.insert(0, FamilyMerge { id, duplicates, in_force: duplicates, moved })
-      @join(id, from, to)
-      for (duplicate, kept) in pairs.sorted() { @merge(duplicate, kept) }
-      move_clock(1s)
-    }
-    :undo_family_merge(choice) => {
-      if @family_merges.is_empty() { return }
-      decided = @family_merges.remove(Int(choice) % @family_merges.size)
-      at = @joins.find_where(join => join.id == decided.id) else panic("it has a join")
-      expect camp.undo_family_merge(decided.id).text_at("number") == @joins[at].from
-      for who in decided.in_force { @undo_merge(who) }
-      @undo_join(at)
-    }
-    :name_collector(who, neighbor) => {
-      works = @is_counted(who) and @is_counted(neighbor) and who != neighbor
-      reply = camp.name_collector(@records[who].id, @records[neighbor].id)
-      expect reply.status() == if works { 200 } else { 409 }
-      if works { @set_collector(who, neighbor) }
-    }
-    :drop_collector(who) => {
-      reply = camp.drop_collector(@records[who].id)
-      expect reply.status() == if @is_counted(who) { 200 } else { 409 }
-      if @is_counted(who) { @set_collector(who, none) }
-    }
-    :serve(who, asked) => {
-      (portion, date) = @resolve(asked)
-      card = @records[who].card
-      reply = camp.serve(card, meal: portion.meal.name, date: date)
-      expect reply.status() == if @is_live(card) { 200 } else { 409 }
-      if not @is_live(card) { return }
-      hungry = @on_card(card).filter(member => @is_hungry(member, portion))
-      expect texts_at(reply, "people", "id") == @ids(hungry)
-      expect reply.text_at("date") == date_of(portion.day)
-      for member in hungry { @records[member].eaten.push(portion) }
-    }
-    :collect(who, bearer, asked) => {
-      (portion, date) = @resolve(asked)
-      card = @records[bearer].card
-      works = @on_card(card).has(who) or @neighbors_of(card).has(who)
-      reply = camp.serve(card, [@records[who].id], portion.meal.name, date)
-      expect reply.status() == if works { 200 } else { 409 }
-      if not works { return }
-      expect reply.int_at("portions") == if @is_hungry(who, portion) { 1 } else { 0 }
-      if @is_hungry(who, portion) { @records[who].eaten.push(portion) }
-    }
-    :cancel(who, asked) => {
-      (portion, date) = @resolve(asked)
-      card = @records[who].card
-      reply = camp.cancel(card, meal: portion.meal.name, date: date)
-      expect reply.status() == if @is_live(card) { 200 } else { 409 }
-      if @is_live(card) { @cancel(reply, @on_card(card), portion) }
-    }
-    :cancel_listed(who, bearer, asked) => {
-      (portion, date) = @resolve(asked)
-      card = @records[bearer].card
-      works = @on_card(card).has(who) or @neighbors_of(card).has(who)
-      reply = camp.cancel(card, [@records[who].id], portion.meal.name, date)
-      expect reply.status() == if works { 200 } else { 409 }
-      if works { @cancel(reply, [who], portion) }
-    }
-    :wrong_date(who, meal, offset) => {
-      if offset == 0 or (offset == 1 and meal == :breakfast) { return }
-      (card, date) = (@records[who].card, date_of(@day_by_meal[Int(meal)] + offset))
-      expect camp.serve(card, meal: meal.name, date: date).text_at("error") == "wrong_date"
-      expect camp.cancel(card, meal: meal.name, date: date).text_at("error") == "wrong_date"
-    }
+    :move(who, host) => @try_move(camp, who, host)
+    :split(who) => @try_split(camp, who)
+    :join(who, host) => @try_join(camp, who, host)
+    :undo_join(choice) => @try_undo_join(camp, choice)
+    :lose_card(who) => @try_lose_card(camp, who)
+    :change_kitchen(who) => @try_change_kitchen(camp, who)
+    :correct(who) => @try_correct(camp, who)
+    :merge(who, into) => @try_merge(camp, who, into)
+    :undo_merge(who) => @try_undo_merge(camp, who)
+    :merge_family(who, into, has_second_pair) => @try_merge_family(camp, who, into, has_second_pair)
+    :undo_family_merge(choice) => @try_undo_family_merge(camp, choice)
+    :name_collector(who, neighbor) => @try_name_collector(camp, who, neighbor)
+    :drop_collector(who) => @try_drop_collector(camp, who)
+    :serve(who, asked) => @try_serve(camp, who, asked)
+    :collect(who, bearer, asked) => @try_collect(camp, who, bearer, asked)
+    :cancel(who, asked) => @try_cancel(camp, who, asked)
+    :cancel_listed(who, bearer, asked) => @try_cancel_listed(camp, who, bearer, asked)
+    :wrong_date(who, meal, offset) => @try_wrong_date(camp, who, meal, offset)
     :wait(hours) => @wait(hours)
     :next_day => @wait(24)
     :crash => {
@@ -337,6 +217,169 @@ fn Model.take_step(edit self, camp: Camp, step: Step) {
       start([])
     }
   }
+}
+
+fn Model.try_move(edit self, camp: Camp, who: Who, host: Who) {
+  (from, to) = (@records[who].card, @records[host].card)
+  works = @is_counted(who) and @is_live(to) and from != to
+  expect camp.move([@records[who].id], from, to).status() == if works { 200 } else { 409 }
+  if works { @move_by_name(who, to) }
+}
+
+fn Model.try_split(edit self, camp: Camp, who: Who) {
+  reply = camp.split([@records[who].id], @records[who].card, camp.school)
+  expect reply.status() == if @is_counted(who) { 201 } else { 409 }
+  if not @is_counted(who) { return }
+  @move_by_name(who, reply.text_at("number"))
+  @kitchen_by_card[reply.text_at("number")] = camp.school
+}
+
+fn Model.try_join(edit self, camp: Camp, who: Who, host: Who) {
+  (from, to) = (@records[who].card, @records[host].card)
+  works = @is_live(from) and @is_live(to) and from != to
+  reply = camp.join(from, to)
+  expect reply.status() == if works { 201 } else { 409 }
+  if works { @join(reply.text_at("id"), from, to) }
+}
+
+fn Model.try_undo_join(edit self, camp: Camp, choice: u8) {
+  if @joins.is_empty() { return }
+  at = Int(choice) % @joins.size
+  works = not @joins[at].carried.is_empty() and not @is_family_merge(@joins[at])
+  expect camp.undo_join(@joins[at].id).status() == if works { 200 } else { 404 }
+  if works { @undo_join(at) }
+}
+
+fn Model.try_lose_card(edit self, camp: Camp, who: Who) {
+  lost = @records[who].card
+  reply = camp.replace(lost)
+  expect reply.status() == if @is_live(lost) { 201 } else { 409 }
+  if not @is_live(lost) { return }
+  new = reply.text_at("number")
+  @change_card(lost, new)
+  @kitchen_by_card[new] = @kitchen_by_card.get(lost) else panic("it was issued")
+  for edit join in @joins {
+    if join.from == lost { join.from = new }
+  }
+}
+
+fn Model.try_change_kitchen(edit self, camp: Camp, who: Who) {
+  card = @records[who].card
+  kitchen = if @kitchen_by_card.get(card) == camp.park { camp.school } else { camp.park }
+  reply = camp.set_kitchen(card, kitchen)
+  expect reply.status() == if @is_live(card) { 200 } else { 409 }
+  if @is_live(card) { @kitchen_by_card[card] = kitchen }
+}
+
+fn Model.try_correct(self, camp: Camp, who: Who) {
+  expect camp.correct(@records[who].id, "Can Kaya", 19).status() == 200
+}
+
+fn Model.try_merge(edit self, camp: Camp, who: Who, into: Who) {
+  works = @is_counted(who) and @is_counted(into) and who != into
+  reply = camp.merge(@records[who].id, @records[into].id)
+  expect reply.status() == if works { 201 } else { 409 }
+  if not works { return }
+  @merge(who, into)
+  move_clock(1s)  // A scene's requests take no time, and the next merge has to be newer.
+}
+
+fn Model.try_undo_merge(edit self, camp: Camp, who: Who) {
+  expect camp.undo_merge(@records[who].id).status() == if @is_counted(who) { 404 } else { 200 }
+  @undo_merge(who)
+}
+
+fn Model.try_merge_family(edit self, camp: Camp, who: Who, into: Who, has_second_pair: Bool) {
+  (from, to) = (@records[who].card, @records[into].card)
+  var pairs: List<(Who, Who)> = [(who, into)]
+  if has_second_pair and @companions_paired(who, into) is some(second) { pairs.push(second) }
+
+  works = @is_counted(who) and @is_counted(into) and from != to
+  reply = camp.merge_family(from, to, pairs.map(pair => (@records[pair.0].id, @records[pair.1].id)))
+  expect reply.status() == if works { 201 } else { 409 }
+  if not works { return }
+  (id, duplicates) = (reply.text_at("id"), pairs.map(pair => pair.0))
+  moved = @on_card(from).filter(other => not duplicates.has(other))
+  @family_merges.insert(0, FamilyMerge { id, duplicates, in_force: duplicates, moved })
+  @join(id, from, to)
+  for (duplicate, kept) in pairs.sorted() { @merge(duplicate, kept) }
+  move_clock(1s)
+}
+
+// Returns the first other person on each of their cards.
+fn Model.companions_paired(self, who: Who, into: Who) -> (Who, Who)? {
+  duplicate = try @on_card(@records[who].card).first_where(other => other != who)
+  kept = try @on_card(@records[into].card).first_where(other => other != into)
+  (duplicate, kept)
+}
+
+fn Model.try_undo_family_merge(edit self, camp: Camp, choice: u8) {
+  if @family_merges.is_empty() { return }
+  decided = @family_merges.remove(Int(choice) % @family_merges.size)
+  at = @joins.find_where(join => join.id == decided.id) else panic("it has a join")
+  expect camp.undo_family_merge(decided.id).text_at("number") == @joins[at].from
+  for who in decided.in_force { @undo_merge(who) }
+  @undo_join(at)
+}
+
+fn Model.try_name_collector(edit self, camp: Camp, who: Who, neighbor: Who) {
+  works = @is_counted(who) and @is_counted(neighbor) and who != neighbor
+  reply = camp.name_collector(@records[who].id, @records[neighbor].id)
+  expect reply.status() == if works { 200 } else { 409 }
+  if works { @set_collector(who, neighbor) }
+}
+
+fn Model.try_drop_collector(edit self, camp: Camp, who: Who) {
+  reply = camp.drop_collector(@records[who].id)
+  expect reply.status() == if @is_counted(who) { 200 } else { 409 }
+  if @is_counted(who) { @set_collector(who, none) }
+}
+
+fn Model.try_serve(edit self, camp: Camp, who: Who, asked: Asked) {
+  (portion, date) = @resolve(asked)
+  card = @records[who].card
+  reply = camp.serve(card, meal: portion.meal.name, date: date)
+  expect reply.status() == if @is_live(card) { 200 } else { 409 }
+  if not @is_live(card) { return }
+  hungry = @on_card(card).filter(member => @is_hungry(member, portion))
+  expect texts_at(reply, "people", "id") == @ids(hungry)
+  expect reply.text_at("date") == date_of(portion.day)
+  for member in hungry { @records[member].eaten.push(portion) }
+}
+
+fn Model.try_collect(edit self, camp: Camp, who: Who, bearer: Who, asked: Asked) {
+  (portion, date) = @resolve(asked)
+  card = @records[bearer].card
+  works = @may_fetch(card, who)
+  reply = camp.serve(card, [@records[who].id], portion.meal.name, date)
+  expect reply.status() == if works { 200 } else { 409 }
+  if not works { return }
+  expect reply.int_at("portions") == if @is_hungry(who, portion) { 1 } else { 0 }
+  if @is_hungry(who, portion) { @records[who].eaten.push(portion) }
+}
+
+fn Model.try_cancel(edit self, camp: Camp, who: Who, asked: Asked) {
+  (portion, date) = @resolve(asked)
+  card = @records[who].card
+  reply = camp.cancel(card, meal: portion.meal.name, date: date)
+  expect reply.status() == if @is_live(card) { 200 } else { 409 }
+  if @is_live(card) { @cancel(reply, @on_card(card), portion) }
+}
+
+fn Model.try_cancel_listed(edit self, camp: Camp, who: Who, bearer: Who, asked: Asked) {
+  (portion, date) = @resolve(asked)
+  card = @records[bearer].card
+  works = @may_fetch(card, who)
+  reply = camp.cancel(card, [@records[who].id], portion.meal.name, date)
+  expect reply.status() == if works { 200 } else { 409 }
+  if works { @cancel(reply, [who], portion) }
+}
+
+fn Model.try_wrong_date(self, camp: Camp, who: Who, meal: Meal, offset: Offset) {
+  if offset == 0 or (offset == 1 and meal == :breakfast) { return }
+  (card, date) = (@records[who].card, date_of(@day_by_meal[Int(meal)] + offset))
+  expect camp.serve(card, meal: meal.name, date: date).text_at("error") == "wrong_date"
+  expect camp.cancel(card, meal: meal.name, date: date).text_at("error") == "wrong_date"
 }
 
 fn Model.check_card(self, camp: Camp, card: Str) {
