@@ -169,12 +169,6 @@ fn Model.examine(edit self, card: Str) {
   }
 }
 
-fn Model.merge(edit self, duplicate: Int, kept: Int) {
-  @records[duplicate].merged_into = kept
-  for other in @counted() { @pass_on(duplicate, other) }
-  @examine(@records[kept].card)
-}
-
 // If `duplicate` is merged, what was suspected of it and `other` goes up its chain.
 fn Model.pass_on(edit self, duplicate: Int, other: Int) {
   kept = @records[duplicate].merged_into else return
@@ -292,9 +286,28 @@ fn Model.draw_move(self, edit rng: random.Rng) -> (Int, Text)? {
   (who, @records[host].card)
 }
 
+// Returns at least one pair, each with the duplicate first.
+fn Model.draw_pairs(self, from: Str, to: Str, edit rng: random.Rng) -> List<(Int, Int)> {
+  var leaving = @on_card(from), staying = @on_card(to)
+  rng.shuffle(edit leaving)
+  rng.shuffle(edit staying)
+  List.filled_by(1 + rng.below(min(leaving.size, staying.size)), at => (leaving[at], staying[at]))
+}
+
 fn Model.arrive(edit self, people: [Int], card: Str) {
   for who in people { @records[who].card = card }
   @examine(card)
+}
+
+fn Model.split(edit self, camp: Camp, who: Int) {
+  @arrive([who], camp.split([@records[who].id], @records[who].card, camp.park).text_at("number"))
+}
+
+fn Model.merge(edit self, camp: Camp, duplicate: Int, kept: Int) {
+  expect camp.merge(@records[duplicate].id, @records[kept].id).status() == 201
+  @records[duplicate].merged_into = kept
+  for other in @counted() { @pass_on(duplicate, other) }
+  @examine(@records[kept].card)
 }
 
 fn Model.undo_merge(edit self, camp: Camp, who: Int) {
@@ -302,6 +315,47 @@ fn Model.undo_merge(edit self, camp: Camp, who: Int) {
   kept = @person_behind(who)
   @undo([who])
   for person in [who, kept] { @examine(@records[person].card) }
+}
+
+// `carried` has the records that an undo would send back to `from`, and `moved` has those who were
+// fed there and in no pair.
+data FamilyMerge {
+  id: Text,
+  from: Text,
+  pairs: List<(Int, Int)>,
+  carried: List<Int>,
+  moved: List<Int>,
+}
+
+fn Model.merge_family(
+  edit self,
+  camp: Camp,
+  from: Str,
+  to: Str,
+  pairs: [(Int, Int)],
+) -> FamilyMerge {
+  listed = pairs.map(pair => (@records[pair.0].id, @records[pair.1].id))
+  id = camp.merge_family(from, to, listed).text_at("id")
+  for (duplicate, kept) in pairs { @records[duplicate].merged_into = kept }
+  for at, (duplicate, kept) in pairs {
+    for other in @counted() { @pass_on(duplicate, other) }
+    for (other, _) in pairs[at + 1..] {
+      @pass_on(duplicate, other)
+      @pass_on(other, kept)
+    }
+  }
+
+  carried = @everyone().filter(who => @records[who].card == from)
+  made = FamilyMerge { id, from, pairs, carried, moved: @on_card(from) }
+  @arrive(carried, to)
+  made
+}
+
+fn Model.undo_family_merge(edit self, camp: Camp, made: FamilyMerge) {
+  expect camp.undo_family_merge(made.id).status() == 200
+  @undo(made.pairs.map(pair => pair.0))
+  @arrive(made.carried, made.from)
+  for (_, kept) in made.pairs { @examine(@records[kept].card) }
 }
 
 type Step =
@@ -318,6 +372,7 @@ type Step =
   | join
   | merge_family
 
+// Each `try_` method draws whom its step is about, and does nothing if there's nobody to draw.
 fn Model.take_step(
   edit self,
   camp: Camp,
@@ -326,133 +381,130 @@ fn Model.take_step(
   edit rng: random.Rng,
 ) {
   match step {
-    :register => {
-      family = waiting.split_off(max(waiting.size - 1 - rng.below(3), 0))
-      if family.is_empty() { return }
-      new = camp.register(camp.park, family.map(entry => (entry.typed[..], entry.age)))
-      for at, entry in family {
-        @records.push(Record { id: new.people[at], card: new.card, entry })
-      }
+    :register => @try_register(camp, edit waiting, edit rng)
+    :add_person => @try_add_person(camp, edit waiting, edit rng)
+    :correct => @try_correct(camp, edit waiting, edit rng)
+    :dismiss => @try_dismiss(camp, edit rng)
+    :merge => @try_merge(camp, edit rng)
+    :merge_dismissed => @try_merge_dismissed(camp, edit rng)
+    :merge_by_slip => @try_merge_by_slip(camp, edit rng)
+    :undo_merge => @try_undo_merge(camp, edit rng)
+    :move => @try_move(camp, edit rng)
+    :split => @try_split(camp, edit rng)
+    :join => @try_join(camp, edit waiting, edit rng)
+    :merge_family => @try_merge_family(camp, edit rng)
+  }
+}
 
-      @examine(new.card)
-    }
-    :add_person => {
-      card = @records[rng.choice(@counted()) else return].card
-      entry = waiting.pop() else return
-      ids = texts_at(camp.add_person(card, entry.typed, entry.age), "people", "id")
-      @records.push(Record { id: ids[ids.size - 1], card, entry })
-      @examine(card)
-    }
-    :correct => {
-      who = rng.choice(@everyone()) else return
-      entry = waiting.pop() else return
-      expect camp.correct(@records[who].id, entry.typed, entry.age).status() == 200
-      @records[who].entry = entry
-      @examine(@records[@person_behind(who)].card)
-    }
-    :dismiss => {
-      rows = whole_queue(camp)
-      row = rng.choice(rows) else return
-      expect camp.dismiss(row.id).status() == 204
-      pair = @pair_in(row)
-      @dismissed.add(pair)
-      @reasons.retain(reason => reason.pair != pair)
-    }
-    :merge => {
-      rows = whole_queue(camp)
-      (earlier, later) = @pair_in(rng.choice(rows) else return)
-      (duplicate, kept) = if rng.below(2) == 0 { (earlier, later) } else { (later, earlier) }
-      expect camp.merge(@records[duplicate].id, @records[kept].id).status() == 201
-      @merge(duplicate, kept)
-    }
-    :merge_dismissed => {
-      dismissed = rng.choice(@dismissed.keys()) else return
-      duplicate = @person_behind(if rng.below(2) == 0 { dismissed.0 } else { dismissed.1 })
-      kept = rng.choice(@counted().filter(other => other != duplicate)) else return
-      expect camp.merge(@records[duplicate].id, @records[kept].id).status() == 201
-      @merge(duplicate, kept)
-    }
-    :merge_by_slip => {
-      duplicate = rng.choice(@counted()) else return
-      kept = rng.choice(@counted().filter(other => other != duplicate)) else return
-      before = whole_queue(camp)
-      expect camp.merge(@records[duplicate].id, @records[kept].id).status() == 201
-      @merge(duplicate, kept)
-      if rng.below(3) == 0 { return }
-      @undo_merge(camp, duplicate)
-      @check_put_back(camp, before, [kept])
-    }
-    :undo_merge => {
-      merged = @everyone().filter(other => @records[other].merged_into is not none)
-      @undo_merge(camp, rng.choice(merged) else return)
-    }
-    :move => {
-      (who, to) = @draw_move(edit rng) else return
-      expect camp.move([@records[who].id], @records[who].card, to).status() == 200
-      @arrive([who], to)
-    }
-    :split => {
-      who = rng.choice(@counted()) else return
-      @arrive(
-        [who],
-        camp.split([@records[who].id], @records[who].card, camp.park).text_at("number"),
-      )
-    }
-    :join => {
-      (who, to) = @draw_move(edit rng) else return
-      from = @records[who].card
-      carried = @everyone().filter(other => @share_card(who, other))
-      id = camp.join(from, to).text_at("id")
-      @arrive(carried, to)
-      if rng.below(2) == 0 { return }
-      @take_step(camp, :add_person, edit waiting, edit rng)
-      expect camp.undo_join(id).status() == 200
-      @arrive(carried, from)
-    }
-    :merge_family => {
-      (who, to) = @draw_move(edit rng) else return
-      from = @records[who].card
-      var leaving = @on_card(from), staying = @on_card(to)
-      rng.shuffle(edit leaving)
-      rng.shuffle(edit staying)
-      pairs = List.filled_by(
-        1 + rng.below(min(leaving.size, staying.size)),
-        at => (leaving[at], staying[at]),
-      )
-      listed = pairs.map(pair => (@records[pair.0].id, @records[pair.1].id))
-      before = whole_queue(camp)
-      id = camp.merge_family(from, to, listed).text_at("id")
-      for (duplicate, kept) in pairs { @records[duplicate].merged_into = kept }
-      for at, (duplicate, kept) in pairs {
-        for other in @counted() { @pass_on(duplicate, other) }
-        for (other, _) in pairs[at + 1..] {
-          @pass_on(duplicate, other)
-          @pass_on(other, kept)
-        }
-      }
+fn Model.try_register(edit self, camp: Camp, edit waiting: List<Entry>, edit rng: random.Rng) {
+  family = waiting.split_off(max(waiting.size - 1 - rng.below(3), 0))
+  if family.is_empty() { return }
+  new = camp.register(camp.park, family.map(entry => (entry.typed[..], entry.age)))
+  for at, entry in family {
+    @records.push(Record { id: new.people[at], card: new.card, entry })
+  }
 
-      var carried = @everyone().filter(other => @share_card(who, other))
-      @arrive(carried, to)
-      if rng.below(3) == 0 { return }
+  @examine(new.card)
+}
 
-      @check(camp)
-      is_straight_away = rng.below(3) == 0
-      if not is_straight_away {
-        // Whoever is moved by name here stays put, and a kept record's new card is examined too.
-        leaver = rng.choice(@on_card(to)) else panic("a kept record is on it")
-        @arrive([leaver], camp.split([@records[leaver].id], to, camp.park).text_at("number"))
-        carried.retain(other => other != leaver)
-        @take_step(camp, :dismiss, edit waiting, edit rng)
-      }
+fn Model.try_add_person(edit self, camp: Camp, edit waiting: List<Entry>, edit rng: random.Rng) {
+  card = @records[rng.choice(@counted()) else return].card
+  entry = waiting.pop() else return
+  ids = texts_at(camp.add_person(card, entry.typed, entry.age), "people", "id")
+  @records.push(Record { id: ids[ids.size - 1], card, entry })
+  @examine(card)
+}
 
-      expect camp.undo_family_merge(id).status() == 200
-      @undo(pairs.map(pair => pair.0))
-      @arrive(carried, from)
-      for (_, kept) in pairs { @examine(@records[kept].card) }
-      if is_straight_away {
-        @check_put_back(camp, before, pairs.map(pair => pair.1), leaving[pairs.size..])
-      }
-    }
+fn Model.try_correct(edit self, camp: Camp, edit waiting: List<Entry>, edit rng: random.Rng) {
+  who = rng.choice(@everyone()) else return
+  entry = waiting.pop() else return
+  expect camp.correct(@records[who].id, entry.typed, entry.age).status() == 200
+  @records[who].entry = entry
+  @examine(@records[@person_behind(who)].card)
+}
+
+fn Model.try_dismiss(edit self, camp: Camp, edit rng: random.Rng) {
+  rows = whole_queue(camp)
+  row = rng.choice(rows) else return
+  expect camp.dismiss(row.id).status() == 204
+  pair = @pair_in(row)
+  @dismissed.add(pair)
+  @reasons.retain(reason => reason.pair != pair)
+}
+
+fn Model.try_merge(edit self, camp: Camp, edit rng: random.Rng) {
+  rows = whole_queue(camp)
+  (earlier, later) = @pair_in(rng.choice(rows) else return)
+  (duplicate, kept) = if rng.below(2) == 0 { (earlier, later) } else { (later, earlier) }
+  @merge(camp, duplicate, kept)
+}
+
+fn Model.try_merge_dismissed(edit self, camp: Camp, edit rng: random.Rng) {
+  dismissed = rng.choice(@dismissed.keys()) else return
+  duplicate = @person_behind(if rng.below(2) == 0 { dismissed.0 } else { dismissed.1 })
+  kept = rng.choice(@counted().filter(other => other != duplicate)) else return
+  @merge(camp, duplicate, kept)
+}
+
+// Merges any two people, and usually undoes that straight away.
+fn Model.try_merge_by_slip(edit self, camp: Camp, edit rng: random.Rng) {
+  duplicate = rng.choice(@counted()) else return
+  kept = rng.choice(@counted().filter(other => other != duplicate)) else return
+  before = whole_queue(camp)
+  @merge(camp, duplicate, kept)
+  if rng.below(3) == 0 { return }
+  @undo_merge(camp, duplicate)
+  @check_put_back(camp, before, [kept])
+}
+
+fn Model.try_undo_merge(edit self, camp: Camp, edit rng: random.Rng) {
+  merged = @everyone().filter(other => @records[other].merged_into is not none)
+  @undo_merge(camp, rng.choice(merged) else return)
+}
+
+fn Model.try_move(edit self, camp: Camp, edit rng: random.Rng) {
+  (who, to) = @draw_move(edit rng) else return
+  expect camp.move([@records[who].id], @records[who].card, to).status() == 200
+  @arrive([who], to)
+}
+
+fn Model.try_split(edit self, camp: Camp, edit rng: random.Rng) {
+  @split(camp, rng.choice(@counted()) else return)
+}
+
+// Half of the joins are undone, once someone else has been added.
+fn Model.try_join(edit self, camp: Camp, edit waiting: List<Entry>, edit rng: random.Rng) {
+  (who, to) = @draw_move(edit rng) else return
+  from = @records[who].card
+  carried = @everyone().filter(other => @share_card(who, other))
+  id = camp.join(from, to).text_at("id")
+  @arrive(carried, to)
+  if rng.below(2) == 0 { return }
+  @try_add_person(camp, edit waiting, edit rng)
+  expect camp.undo_join(id).status() == 200
+  @arrive(carried, from)
+}
+
+// A third of the family merges stay, and the rest are undone, straight away or after other steps.
+fn Model.try_merge_family(edit self, camp: Camp, edit rng: random.Rng) {
+  (who, to) = @draw_move(edit rng) else return
+  from = @records[who].card
+  pairs = @draw_pairs(from, to, edit rng)
+  before = whole_queue(camp)
+  var made = @merge_family(camp, from, to, pairs)
+  if rng.below(3) == 0 { return }
+
+  @check(camp)
+  if rng.below(3) == 0 {
+    @undo_family_merge(camp, made)
+    @check_put_back(camp, before, pairs.map(pair => pair.1), made.moved)
+  } else {
+    // Whoever is moved by name here stays put, and a kept record's new card is examined too.
+    leaver = rng.choice(@on_card(to)) else panic("a kept record is on it")
+    @split(camp, leaver)
+    made.carried.retain(other => other != leaver)
+    @try_dismiss(camp, edit rng)
+    @undo_family_merge(camp, made)
   }
 }
 
