@@ -120,24 +120,6 @@ pub fn reissue(edit state: State, household: HouseholdId) {
   state.households.put(household, Household { ..state.household(household), card })
 }
 
-pub fn find_person(state: State, id: PersonId) -> Person {
-  state.people.get(id) else fail error.not_found("There's no such person.")
-}
-
-// Like `find_person`, but refuses a duplicate that has been merged.
-pub fn find_counted(state: State, id: PersonId) -> Person {
-  person = find_person(state, id)
-  if not person.is_counted() {
-    fail error.conflict("That registration has been merged into another.", code: "merged")
-  }
-
-  person
-}
-
-pub fn same_person() -> error.Error {
-  error.conflict("Those are the same person.", code: "same_person")
-}
-
 pub fn not_on_card() -> error.Error {
   error.conflict("That person isn't on this card.", code: "not_on_card")
 }
@@ -173,16 +155,4 @@ fn unused_number(state: State) -> CardNumber {
 pub fn add_person(edit state: State, edit tx: Tx, household: HouseholdId, name: Name, age: Age) {
   state.people.insert(PersonId(tx.new_id()), Person { name, age, household })
   check_size(state.size_of(household))
-}
-
-// Corrects a name and an age, even a merged duplicate's.
-pub fn correct(edit state: State, id: PersonId, name: Name, age: Age) {
-  claim succeeds == ((old state).people.row(id) is not none)
-  claim identical(state, State { ..old state, people: state.people })
-  claim state.people.differs_only_at((old state).people, id)
-  claim if (old state).people.row(id) is some(before) {
-    state.people.row(id) == Person { ..before, name, age }
-  }
-
-  state.people.put(id, Person { ..find_person(state, id), name, age })
 }

@@ -5,6 +5,7 @@ import server/saved_state { Tx }
 import ./cards
 import ./merges
 import ./moves
+import ./registrations
 import ./state {
   CardNumber, FamilyMerge, HouseholdId, JoinId, Merge, Pair, Person, PersonId, State,
 }
@@ -121,8 +122,8 @@ fn check_pairs(state: State, pairs: [Pair], from: HouseholdId, to: HouseholdId) 
   claim succeeds == can_pair(state, pairs, from, to)
 
   for pair in pairs {
-    _ = cards.find_person(state, pair.duplicate)
-    _ = cards.find_person(state, pair.into)
+    _ = registrations.find(state, pair.duplicate)
+    _ = registrations.find(state, pair.into)
   }
 
   (leaving, staying) = (state.members_of(from), state.members_of(to))

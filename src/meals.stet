@@ -3,6 +3,7 @@
 import time { Date }
 import ./cards
 import ./neighbors
+import ./registrations
 import ./sittings { Sitting }
 import ./slots { has_breakfast_twice, holds, keeps_other_day, was_served }
 import ./state {
@@ -150,7 +151,7 @@ fn check_may_fetch(state: State, household: HouseholdId, people: [PersonId]) {
 
   housebound = neighbors.collected_by(state, household)
   for id in people {
-    is_member = cards.find_counted(state, id).household == household
+    is_member = registrations.find_counted(state, id).household == household
     if not is_member and not housebound.has(id) { fail cards.not_on_card() }
   }
 }

@@ -2,6 +2,7 @@
 // kept. It keeps its household, its servings and its collector, which are read through that link.
 import error
 import ./cards
+import ./registrations
 import ./state { Merge, Person, PersonId, State }
 
 spec fn only_sets_merge(before: State, after: State, id: PersonId, decision: Merge?) -> Bool {
@@ -21,9 +22,9 @@ pub fn merge(edit state: State, duplicate: PersonId, decision: Merge) {
       and (old state).is_fed(decision.into)
       and duplicate != decision.into)
 
-  person = cards.find_counted(state, duplicate)
-  _ = cards.find_counted(state, decision.into)
-  if duplicate == decision.into { fail cards.same_person() }
+  person = registrations.find_counted(state, duplicate)
+  _ = registrations.find_counted(state, decision.into)
+  if duplicate == decision.into { fail registrations.same_person() }
   state.people.put(duplicate, Person { ..person, merge: decision })
 }
 
@@ -33,7 +34,7 @@ pub fn undo(edit state: State, duplicate: PersonId) -> PersonId {
   claim succeeds == ((old state).people.row(duplicate)?.merge is not none)
   claim if succeeds { only_sets_merge(old state, state, duplicate, none) }
 
-  person = cards.find_person(state, duplicate)
+  person = registrations.find(state, duplicate)
   decision = person.merge else fail error.not_found("That registration isn't merged.")
   state.people.put(duplicate, Person { ..person, merge: none })
   decision.into

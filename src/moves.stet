@@ -2,7 +2,8 @@
 import error
 import server/saved_state { Tx }
 import ./cards
-import ./state { Household, HouseholdId, Join, JoinId, KitchenId, Person, PersonId, State }
+import ./registrations
+import ./state { HouseholdId, Join, JoinId, KitchenId, Person, PersonId, State }
 
 // The total of portions is the same, so are the people who draw them, and so is who has eaten.
 spec fn keeps_portions(before: State, after: State) -> Bool {
@@ -49,7 +50,7 @@ pub fn move(edit state: State, people: [PersonId], from: HouseholdId, to: Househ
     invariant moves_only(old state, state, people[..done], to)
     invariant can_leave(old state, people[..done], from)
 
-    person = cards.find_counted(state, id)
+    person = registrations.find_counted(state, id)
     if person.household != from { fail cards.not_on_card() }
     state.people.put(id, Person { ..person, household: to, joins: [] })
   }

@@ -1,6 +1,6 @@
 // Collecting for someone who's housebound. They stay on their own card, and name a neighbor whose
 // card may also fetch their portion. It's between the two people, so it follows them to new cards.
-import ./cards
+import ./registrations
 import ./state {
   HouseholdId, Person, PersonId, State, follow_one_link, same_merges_give_same_duplicates,
 }
@@ -51,9 +51,9 @@ pub fn set_collector(edit state: State, id: PersonId, collector: PersonId?) {
     }
   }
 
-  person = cards.find_counted(state, id)
-  if collector is some(neighbor) { _ = cards.find_counted(state, neighbor) }
-  if collector == id { fail cards.same_person() }
+  person = registrations.find_counted(state, id)
+  if collector is some(neighbor) { _ = registrations.find_counted(state, neighbor) }
+  if collector == id { fail registrations.same_person() }
 
   duplicates = state.duplicates_of(id)
   for done, duplicate in duplicates {

@@ -2,10 +2,10 @@
 import json { Json }
 import server/http { Request, Response, SignedIn }
 import server/verbs { Verbs }
-import /src/cards
 import /src/lookalikes
 import /src/names { Name }
 import /src/neighbors
+import /src/registrations
 import /src/state { Age, database, PersonId }
 import /src/suspicions
 import ./views { PersonView }
@@ -39,7 +39,7 @@ data Correction is Json { name: Name, age: Age }
 
 fn correct(caller: SignedIn<Text>, request: Request, id: PersonId, new: Correction) -> Response {
   database.write(request, caller, (state, tx) => {
-    cards.correct(edit state, id, new.name, new.age)
+    registrations.correct(edit state, id, new.name, new.age)
     suspicions.examine(edit state, edit tx, state.fed_in(id))
     http.json_of(200, views.person(state, id))
   })

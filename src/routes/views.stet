@@ -3,6 +3,7 @@ import json { Json }
 import /src/cards
 import /src/names { Name }
 import /src/neighbors
+import /src/registrations
 import /src/state { CardNumber, HouseholdId, JoinId, KitchenId, Pair, PersonId, State }
 import /src/trails
 
@@ -36,7 +37,7 @@ pub data PersonView is Json {
 }
 
 pub fn person(state: State, id: PersonId) -> PersonView {
-  found = cards.find_person(state, id)
+  found = registrations.find(state, id)
   (counted, home) = (state.counted_as(id), state.fed_in(id))
   household = state.household(home)
   companions = state.members_of(home).filter(other => other != counted)
