@@ -5,6 +5,7 @@ import server/verbs { Verbs }
 import /src/merges
 import /src/state { database, Merge, Pair, PersonId, Strength, SuspicionId }
 import /src/suspicions
+import ./paging { WhichPage }
 import ./views { MergeView, PersonView }
 
 pub fn add_routes(edit router: http.Router<Text>) {
@@ -18,9 +19,6 @@ pub fn add_routes(edit router: http.Router<Text>) {
     slow.write("DELETE /merges/:id", undo_merge)
   })
 }
-
-pub type PageSize = Int where 1 <= it <= 100
-pub data WhichPage is http.Query { from: Text = "", limit: PageSize = 50 }
 
 data SuspicionView is Json {
   id: SuspicionId,

@@ -13,9 +13,8 @@ import /src/state {
   SuspicionId,
 }
 import /src/suspicions
-import ./duplicate_routes { PageSize, WhichPage }
-import ./move_routes { Joined }
-import ./views { CardView, MergeView, PersonSummary }
+import ./paging { PageSize, WhichPage }
+import ./views { CardView, Joined, MergeView, PersonSummary }
 
 pub fn add_routes(edit router: http.Router<Text>) {
   router.read("GET /family-suspicions", list_families)

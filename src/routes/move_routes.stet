@@ -6,7 +6,7 @@ import /src/cards { TypedCard }
 import /src/moves
 import /src/state { database, JoinId, KitchenId, PersonId }
 import /src/suspicions
-import ./views { CardView }
+import ./views { Joined }
 
 pub fn add_routes(edit router: http.Router<Text>) {
   router.write("POST /moves", move)
@@ -40,7 +40,6 @@ fn split(caller: SignedIn<Text>, request: Request, wanted: Split) -> Response {
 }
 
 data NewJoin is Json { from: TypedCard, to: TypedCard }
-pub data Joined is Json { id: JoinId, card: CardView }
 
 fn join(caller: SignedIn<Text>, request: Request, wanted: NewJoin) -> Response {
   database.write(request, caller, (state, tx) => {

@@ -80,3 +80,6 @@ pub fn card(state: State, number: CardNumber) -> CardView {
 pub fn current_card(state: State, household: HouseholdId) -> CardView {
   card(state, state.household(household).card)
 }
+
+// The reply to a join or a family merge: the id that undoes it, and the card that everyone is on.
+pub data Joined is Json { id: JoinId, card: CardView }
