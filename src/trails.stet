@@ -16,6 +16,21 @@ pub fn note_stopped_cards(before: State, edit after: State) {
     return
   }
 
+  for home in touched_households(before, after) {
+    card = before.household(home).card
+    is_live = after.households.get(home)?.card == card and after.size_of(home) > 0
+    if not is_live and before.size_of(home) > 0 {
+      after.last_on_card.put(card, before.members_of(home))
+    }
+  }
+}
+
+// Returns the households that a change has edited, and those that its edited people were in.
+//
+// `all_changes` is the table's way to visit just the rows that a change has edited, where a loop
+// would read the whole register. It's meant for testing a rule, and stops at the first row that
+// fails, so these closures always return true.
+fn touched_households(before: State, after: State) -> Set<HouseholdId> {
   var touched = Set<HouseholdId>()
   _ = after.people.all_changes(before.people, (_, earlier, _) => {
     if earlier is some(person) { touched.add(person.household) }
@@ -27,13 +42,7 @@ pub fn note_stopped_cards(before: State, edit after: State) {
     true
   })
 
-  for home in touched {
-    card = before.household(home).card
-    is_live = after.households.get(home)?.card == card and after.size_of(home) > 0
-    if not is_live and before.size_of(home) > 0 {
-      after.last_on_card.put(card, before.members_of(home))
-    }
-  }
+  touched
 }
 
 // Returns the card that feeds most of those who were last on this one. A tie goes to the first who
