@@ -421,13 +421,13 @@ pub fn State.counted_as(self, id: PersonId) -> PersonId {
   }
 
   var current = id
-  while @person(current).merge is some(merge) {
+  while @merged_into(current) is some(into) {
     invariant every kept: PersonId {
       if @is_fed(kept) { @is_record_of(current, kept) == @is_record_of(id, kept) }
     }
 
     proof follow_one_link(self, current)
-    current = merge.into
+    current = into
   }
 
   current
