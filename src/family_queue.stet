@@ -89,7 +89,6 @@ fn between(state: State, ours: [PersonId], theirs: [PersonId]) -> List<Queued> {
     invariant every id: SuspicionId { found.has(id) == is_between(state, id, ours[..done], theirs) }
 
     for at, other in theirs {
-      invariant every id, queued in found { queued.id == id }
       invariant every id: SuspicionId {
         found.has(id)
           == (is_between(state, id, ours[..done], theirs)

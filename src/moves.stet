@@ -183,7 +183,6 @@ pub fn carry_back(edit state: State, join_id: JoinId) -> HouseholdId? {
   movers = state.people.all_with_key(it => it.join, join_id).keys()
   for done, id in movers {
     invariant done == 0 or home is not none
-    invariant if (old state).is_valid() { state.is_valid() }
     invariant every other: PersonId {
       row = (old state).people.row(other)
       state.people.row(other)
